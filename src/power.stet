@@ -1,0 +1,115 @@
+// Places the power feeds on one rail.
+import ./catalog { Feed, Part, has_feed_for }
+import ./units { Milliamps, Voltage }
+
+// A feed, and the modules in `start..end` that it supplies. It sits just left of the first of them.
+pub data Group { feed: Feed, start: Size, end: Size, load: Milliamps }
+
+spec fn total_draw(parts: [Part]) -> Int { parts.sum(part => part.draw) }
+
+spec fn can_supply(feed: Feed, parts: [Part]) -> Bool {
+  total_draw(parts) <= feed.rating and every part in parts { part.voltage == feed.voltage }
+}
+
+// Where the group with this index has to start, if there's to be no gap and no overlap.
+spec fn boundary(groups: [Group], index: Int) -> Int {
+  if 0 < index <= groups.size { groups[index - 1].end } else { 0 }
+}
+
+// Each of the first `count` modules is in one group, whose feed is from the catalog, has the
+// module's voltage and isn't overloaded.
+spec fn is_safe(groups: [Group], parts: [Part], count: Int, feeds: [Feed]) -> Bool {
+  boundary(groups, groups.size) == count and every i, group in groups {
+    group.start == boundary(groups, i)
+      and group.start < group.end <= parts.size
+      and feeds.has(group.feed)
+      and can_supply(group.feed, parts[group.start..group.end])
+  }
+}
+
+// No feed could supply this group and the next module too.
+spec fn is_full(group: Group, parts: [Part], feeds: [Feed]) -> Bool {
+  group.start < group.end < parts.size
+    and every feed in feeds { not can_supply(feed, parts[group.start..group.end + 1]) }
+}
+
+// Each group takes as many modules as any feed could supply, which is what makes them fewest.
+pub fn place_feeds(parts: [Part], feeds: [Feed]) -> List<Group> {
+  require parts.all(part => has_feed_for(feeds, part))
+
+  claim is_safe(result, parts, parts.size, feeds)
+  claim every group in result { group.load == total_draw(parts[group.start..group.end]) }
+  claim every other: List<Group> {
+    if is_safe(other, parts, parts.size, feeds) { result.size <= other.size }
+  }
+
+  var groups = List<Group>()
+  for at, part in parts {
+    invariant is_safe(groups, parts, at, feeds)
+    invariant every group in groups { group.load == total_draw(parts[group.start..group.end]) }
+    invariant every i in 0..groups.size - 1 { is_full(groups[i], parts, feeds) }
+
+    if groups.last() is some(last)
+        and last.feed.voltage == part.voltage
+        and choose_feed(feeds, part.voltage, last.load + part.draw) is some(feed) {
+      groups[groups.size - 1] = Group {
+        feed,
+        start: last.start,
+        end: at + 1,
+        load: last.load + part.draw,
+      }
+    } else {
+      feed = choose_feed(feeds, part.voltage, part.draw) else panic("every part has a feed")
+      groups.push(Group { feed, start: at, end: at + 1, load: part.draw })
+    }
+  }
+
+  prove every other: List<Group> {
+    if is_safe(other, parts, parts.size, feeds) { groups.size <= other.size }
+  } by {
+    stays_ahead(groups, other, parts, feeds, other.size)
+  }
+
+  groups
+}
+
+// The narrowest feed that's enough, and of those the one with the lowest rating.
+fn choose_feed(feeds: [Feed], voltage: Voltage, load: Int) -> Feed? {
+  claim (result is none) == every feed in feeds { feed.voltage != voltage or feed.rating < load }
+  claim if result is some(feed) {
+    feeds.has(feed) and feed.voltage == voltage and feed.rating >= load
+  }
+
+  feeds
+    .filter(feed => feed.voltage == voltage and feed.rating >= load)
+    .min_by(feed => (feed.width, feed.rating))
+}
+
+// After the same number of feeds, no safe placement has got further along the rail than one whose
+// groups are full. So none reaches the end with fewer.
+proof fn stays_ahead(full: [Group], other: [Group], parts: [Part], feeds: [Feed], count: Int) {
+  require is_safe(full, parts, parts.size, feeds), is_safe(other, parts, parts.size, feeds)
+  require every i in 0..full.size - 1 { is_full(full[i], parts, feeds) }
+  require 0 <= count <= other.size
+
+  claim if count < full.size { boundary(other, count) <= boundary(full, count) }
+
+  if 0 < count < full.size {
+    stays_ahead(full, other, parts, feeds, count - 1)
+    ours = full[count - 1]
+    theirs = other[count - 1]
+    prove is_full(ours, parts, feeds)
+    if theirs.end > ours.end {
+      supplies_fewer(theirs.feed, parts, theirs.start, ours.start, ours.end + 1, theirs.end)
+    }
+  }
+}
+
+// A feed that can supply a run of modules can supply any stretch of it.
+proof fn supplies_fewer(feed: Feed, parts: [Part], start: Int, from: Int, to: Int, end: Int) {
+  require 0 <= start <= from <= to <= end <= parts.size, can_supply(feed, parts[start..end])
+
+  claim can_supply(feed, parts[from..to])
+
+  prove parts[start..end] == parts[start..from] + parts[from..to] + parts[to..end]
+}
