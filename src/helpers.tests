@@ -1,0 +1,23 @@
+// Layouts for tests, from the made-up catalog.
+import ./catalog { Catalog }
+import ./layout { Layout, ModuleId, Position }
+
+// "DI8 DO4 | AI2" gives two rails of 300 mm, named R1 and R2, with modules M1 to M3.
+pub fn layout_of(rails: Str) -> Layout {
+  var built = Layout.new(Catalog.made_up())
+  for rail, codes in rails.split('|').list() {
+    built.add_rail(rail, "R{rail + 1}", 300)
+    for slot, code in codes.words().list() {
+      built.add_module(Position { rail, slot }, ModuleId(built.highest_id() + 1), code)
+    }
+  }
+
+  built
+}
+
+// Returns the order of the modules, as in "M1 M2 | M3".
+pub fn tags(shown: Layout) -> Text {
+  shown.rails.map(rail => rail.modules.map(module => module.tag()).join(" ")).join(" | ")
+}
+
+pub fn at(rail: Size, slot: Size) -> Position { Position { rail, slot } }
