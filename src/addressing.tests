@@ -1,0 +1,41 @@
+import ./helpers { at, layout_of }
+
+fn labels(rails: Str) -> Text {
+  assign(layout_of(rails)).map((_, address) => address.label()).join(" ")
+}
+
+test labels {
+  ""                  => ""
+  "DI2-AC DI8"        => "I0.0 I0.1 I0.2 I0.3 I0.4 I0.5 I0.6 I0.7 I1.0 I1.1"
+  "DI2-AC DO2-H"      => "I0.0 I0.1 Q0.0 Q0.1"
+  "DO2-H | | DO2-H"   => "Q0.0 Q0.1 Q0.2 Q0.3"
+  "AI2 AO2 AI2"       => "IW0 IW2 QW0 QW2 IW4 IW6"
+  "DI2-AC AI2 DI2-AC" => "I0.0 I0.1 IW2 IW4 I6.0 I6.1"
+}
+
+fn describe(installed: Layout, current: Layout) -> List<Text> {
+  compare(assign(installed), assign(current)).map((signal, change) => {
+    was = change.was.map(address => address.label()) else "new"
+    now = change.now.map(address => address.label()) else "gone"
+    "M{signal.module}.{signal.channel} {was} {now}"
+  })
+}
+
+test "a move shifts the signals that it passes, in its own area only" {
+  installed = layout_of("DI2-AC DO2-H | AI2")
+  var current = copy installed
+  current.move_module(at(0, 0), at(1, 0))
+  expect describe(installed, current).is_empty()
+  current.move_module(at(1, 0), at(1, 1))
+  expect describe(installed, current)
+    == ["M3.0 IW2 IW0", "M3.1 IW4 IW2", "M1.0 I0.0 I4.0", "M1.1 I0.1 I4.1"]
+}
+
+test "a module that takes over another's addresses is listed, and so is the old one" {
+  installed = layout_of("DO2-H")
+  var current = copy installed
+  current.remove_module(at(0, 0))
+  current.add_module(at(0, 0), 2, "DO2-H")
+  expect describe(installed, current)
+    == ["M2.0 new Q0.0", "M2.1 new Q0.1", "M1.0 Q0.0 gone", "M1.1 Q0.1 gone"]
+}
