@@ -1,6 +1,7 @@
 // Layouts for tests, from the made-up catalog.
 import ./catalog { Catalog }
 import ./layout { Layout, ModuleId, Position }
+import ./plan { Plan }
 
 // "DI8 DO4 | AI2" gives two rails of 300 mm, named R1 and R2, with modules M1 to M3.
 pub fn layout_of(rails: Str) -> Layout {
@@ -21,3 +22,9 @@ pub fn tags(shown: Layout) -> Text {
 }
 
 pub fn at(rail: Size, slot: Size) -> Position { Position { rail, slot } }
+
+// A plan whose draft is the same as the installed version.
+pub fn installed_plan(rails: Str) -> Plan {
+  built = Frozen.of(layout_of(rails))
+  Plan(built, built)
+}

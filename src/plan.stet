@@ -1,0 +1,90 @@
+// A draft layout beside the installed one, with everything that follows from the two.
+import ./addressing { Addresses, Changes }
+import ./catalog { Catalog, Feed }
+import ./layout { Layout, Module, ModuleId, Position, Rail }
+import ./power { Group }
+import ./units { Tenths }
+
+// A rail's feeds, and the width that they and its modules take up.
+pub data Fitting { groups: List<Group>, width: Tenths }
+
+fn fit(rail: Rail, feeds: [Feed]) -> Fitting {
+  parts = rail.modules.map(module => module.part.value)
+  groups = power.place_feeds(parts, feeds)
+  Fitting { groups, width: parts.sum(part => part.width) + groups.sum(group => group.feed.width) }
+}
+
+// A layout with its feeds and addresses worked out. It's never edited, so they can't go stale.
+pub type Survey {
+  pub readonly layout: Frozen<Layout>,
+  pub readonly fittings: List<Fitting>,
+  pub readonly addresses: Addresses,
+  positions: Map<ModuleId, Position>,
+}
+
+pub fn Survey.new(take layout: Frozen<Layout>) -> Survey {
+  var positions = Map<ModuleId, Position>()
+  for index, rail in layout.rails {
+    for slot, module in rail.modules { positions[module.id] = Position { rail: index, slot } }
+  }
+
+  fittings = layout.rails.map(rail => fit(rail, layout.catalog.feeds))
+  addresses = addressing.assign(layout.value)
+  Survey { layout, fittings, addresses, positions }
+}
+
+pub fn Survey.position(self, id: ModuleId) -> Position? { @positions.get(id) }
+
+// Returns how far this rail's contents run past its end, if they do.
+pub fn Survey.overhang(self, rail: Size) -> Tenths? {
+  excess = @fittings[rail].width - @layout.rails[rail].length
+  if excess > 0 { excess } else { none }
+}
+
+// Until something is installed, `installed` has no modules, and every signal is new.
+pub type Plan {
+  pub readonly draft: Frozen<Survey>,
+  pub readonly installed: Frozen<Survey>,
+  pub readonly changes: Frozen<Changes>,
+}
+
+pub fn Plan.new(take draft: Frozen<Layout>, take installed: Frozen<Layout>) -> Plan {
+  compared(Frozen.of(Survey(draft)), Frozen.of(Survey(installed)))
+}
+
+// A plan with one empty rail.
+pub fn Plan.blank(parts: Catalog) -> Plan {
+  var draft = Layout.new(parts)
+  draft.add_rail(0, "Rail 1", 300)
+  Plan(Frozen.of(draft), Frozen.of(Layout.new(parts)))
+}
+
+fn compared(take draft: Frozen<Survey>, take installed: Frozen<Survey>) -> Plan {
+  changes = Frozen.of(addressing.compare(installed.addresses, draft.addresses))
+  Plan { draft, installed, changes }
+}
+
+pub fn Plan.with_draft(self, take draft: Layout) -> Plan {
+  compared(Frozen.of(Survey(Frozen.of(draft))), @installed)
+}
+
+// The plan once the machine has been built as the draft says.
+pub fn Plan.as_installed(self) -> Plan { compared(@draft, @draft) }
+
+pub fn Plan.has_installed(self) -> Bool { not @installed.addresses.is_empty() }
+
+// A new module can't have the id of one that's still installed, or it would pass for that one.
+pub fn Plan.next_id(self) -> ModuleId? {
+  ModuleId.of(max(@draft.layout.highest_id(), @installed.layout.highest_id()) + 1)
+}
+
+// Says how many signals the readdressing sheet has, as in "8 readdressed, 2 new".
+pub fn Plan.summary(self) -> Text {
+  if not @has_installed() { return "nothing installed yet" }
+  if @changes.is_empty() { return "addresses as installed" }
+
+  added = @changes.count((_, change) => change.was is none)
+  removed = @changes.count((_, change) => change.now is none)
+  counts = [(@changes.size - added - removed, "readdressed"), (added, "new"), (removed, "removed")]
+  counts.filter(((count, _)) => count > 0).map(((count, word)) => "{count} {word}").join(", ")
+}
