@@ -1,0 +1,136 @@
+// The two documents that the planner prints, as plain text.
+import printf
+import unicode
+import ./addressing { Address, Change, SignalId }
+import ./layout { Rail }
+import ./plan { Fitting, Plan, Survey }
+import ./units { amps, short }
+
+pub table Sheet | title: Str {
+  parts         | "Parts list"
+  readdressing  | "Readdressing sheet"
+}
+
+pub fn Sheet.render(self, plan: Plan) -> Text {
+  body = match self {
+    :parts => parts_list(plan)
+    :readdressing => readdressing_sheet(plan)
+  }
+
+  "{@title.upper_ascii()}\n\n{warnings(plan.draft.value)}{body}"
+}
+
+fn warnings(survey: Survey) -> Text {
+  var text = ""
+  for index, rail in survey.layout.rails {
+    if survey.overhang(index) is some(excess) {
+      text.add("WARNING: {printable_name(rail)} is overfilled by {short(excess)} mm.\n\n")
+    }
+  }
+
+  text
+}
+
+fn printable_name(rail: Rail) -> Text { printf.replace_control_chars(rail.name) }
+
+fn parts_list(plan: Plan) -> Text {
+  var text = quantity_table(plan)
+  for index, rail in plan.draft.layout.rails {
+    text.add("\n" + assembly_table(rail, plan.draft.fittings[index]))
+  }
+
+  text
+}
+
+// Counts the modules and feeds by their codes.
+fn quantities(survey: Survey) -> Map<Text, Int> {
+  var counts = Map<Text, Int>()
+  for rail in survey.layout.rails {
+    for module in rail.modules { counts.increment(module.part.code) }
+  }
+
+  for fitting in survey.fittings {
+    for group in fitting.groups { counts.increment(group.feed.code) }
+  }
+
+  counts
+}
+
+// Every code's description, in the catalog's order. An installed part may have left the catalog.
+fn descriptions(plan: Plan) -> Map<Text, Text> {
+  var known = Map<Text, Text>()
+  for source in [plan.draft.layout.catalog, plan.installed.layout.catalog] {
+    for part in source.parts { _ = known.get_or_insert(part.code, part.description) }
+    for feed in source.feeds { _ = known.get_or_insert(feed.code, feed.description) }
+  }
+
+  known
+}
+
+fn quantity_table(plan: Plan) -> Text {
+  needed = quantities(plan.draft.value)
+  installed = quantities(plan.installed.value)
+  var rows: List<List<Text>> = [["Part", "Needed", "Installed", "To order", "Description"]]
+  for code, description in descriptions(plan) {
+    (need, have) = (needed.get(code) else 0, installed.get(code) else 0)
+    if need == 0 and have == 0 { continue }
+    rows.push([
+      code,
+      "{need}",
+      "{have}",
+      if need > have { "{need - have}" } else { "-" },
+      description,
+    ])
+  }
+
+  unicode.format_table(rows, [:left, :right, :right, :right])
+}
+
+// Lists what goes on a rail, from left to right.
+fn assembly_table(rail: Rail, fitting: Fitting) -> Text {
+  var rows = List<List<Text>>()
+  for group in fitting.groups {
+    load = "{amps(group.load)} of {amps(group.feed.rating)} A at {group.feed.voltage.label()}"
+    rows.push(["", "feed", group.feed.code, load])
+    for slot in group.start..group.end {
+      module = rail.modules[slot]
+      rows.push(["", "slot {slot + 1}", module.part.code, module.tag()])
+    }
+  }
+
+  heading = "{printable_name(rail)}: {short(fitting.width)} of {short(rail.length)} mm"
+  "{heading}\n{unicode.format_table(rows, [])}"
+}
+
+fn readdressing_sheet(plan: Plan) -> Text {
+  var rows: List<List<Text>> = [
+    ["Module", "Part", "Rail", "Slot", "Channel", "Old", "New", "Signal"],
+  ]
+  for signal, change in plan.changes.value { rows.push(change_row(plan, signal, change)) }
+
+  heading = "Signals: {plan.summary()}.\n"
+  if plan.changes.is_empty() { return heading }
+  "{heading}\n{unicode.format_table(rows, [:left, :left, :left, :right, :right])}"
+}
+
+// A removed signal is described as it was installed.
+fn change_row(plan: Plan, signal: SignalId, change: Change) -> List<Text> {
+  survey = if change.now is none { plan.installed } else { plan.draft }
+  at = survey.position(signal.module) else panic("a signal with an address is on a module")
+  rail = survey.layout.rails[at.rail]
+  module = rail.modules[at.slot]
+  [
+    module.tag(),
+    module.part.code,
+    rail.name,
+    "{at.slot + 1}",
+    "{signal.channel + 1}",
+    label_or(change.was, "(new)"),
+    label_or(change.now, "(removed)"),
+    module.signal_name(signal.channel),
+  ]
+}
+
+fn label_or(address: Address?, otherwise: Str) -> Text {
+  if address is some(known) { known.label() } else { otherwise }
+}

@@ -1,0 +1,73 @@
+import ./catalog { Catalog }
+import ./helpers { at, installed_plan, layout_of }
+
+// M1 has moved to the second rail, M2 has gone and M5 is new.
+fn reworked() -> Plan {
+  before = installed_plan("DI2-AC DO2-H | AI2 AO2")
+  var draft = copy before.draft.layout.value
+  draft.name_signal(at(0, 0), 1, "Mains present")
+  draft.move_module(at(0, 0), at(1, 1))
+  draft.remove_module(at(0, 0))
+  draft.add_module(at(0, 0), 5, "DO2-AC")
+  before.with_draft(draft)
+}
+
+test "the parts list has the quantities, and each rail in order" {
+  expect Sheet.parts.render(reworked()) == """
+    PARTS LIST
+
+    Part    Needed  Installed  To order  Description
+    DO2-H        0          1         -  2 high-current outputs
+    AI2          1          1         -  2 analog inputs, 4-20 mA
+    AO2          1          1         -  2 analog outputs, 0-10 V
+    DI2-AC       1          1         -  2 mains inputs
+    DO2-AC       1          0         1  2 mains relay outputs
+    F24-4        2          2         -  Feed, 24 V DC, 4 A
+    F230-6       2          1         1  Feed, 230 V AC, 6 A
+
+    R1: 48 of 300 mm
+      feed    F230-6  2 of 6 A at 230VAC
+      slot 1  DO2-AC  M5
+
+    R2: 84 of 300 mm
+      feed    F24-4   0.09 of 4 A at 24VDC
+      slot 1  AI2     M3
+      feed    F230-6  0.02 of 6 A at 230VAC
+      slot 2  DI2-AC  M1
+      feed    F24-4   0.16 of 4 A at 24VDC
+      slot 3  AO2     M4
+
+    """
+}
+
+test "the readdressing sheet has the signals that are shifted, new or removed" {
+  expect Sheet.readdressing.render(reworked()) == """
+    READDRESSING SHEET
+
+    Signals: 4 readdressed, 2 new, 2 removed.
+
+    Module  Part    Rail  Slot  Channel  Old    New        Signal
+    M5      DO2-AC  R1       1        1  (new)  Q0.0
+    M5      DO2-AC  R1       1        2  (new)  Q0.1
+    M3      AI2     R2       1        1  IW2    IW0
+    M3      AI2     R2       1        2  IW4    IW2
+    M1      DI2-AC  R2       2        1  I0.0   I4.0
+    M1      DI2-AC  R2       2        2  I0.1   I4.1       Mains present
+    M2      DO2-H   R1       2        1  Q0.0   (removed)
+    M2      DO2-H   R1       2        2  Q0.1   (removed)
+
+    """
+}
+
+test "a sheet with no changes says so" {
+  expect Sheet.readdressing.render(installed_plan("DI8"))
+    == "READDRESSING SHEET\n\nSignals: addresses as installed.\n"
+  expect Sheet.parts.render(Plan.blank(Catalog.made_up())).ends_with("Rail 1: 0 of 300 mm\n")
+}
+
+test "both sheets warn of an overfilled rail, and print no control characters" {
+  var draft = layout_of("DI8 DI8")
+  draft.edit_rail(0, "Door\x1b", 30)
+  text = each(Sheet.all).render(installed_plan("").with_draft(draft))
+  expect text.contains("WARNING: Door\u{fffd} is overfilled by 6 mm.") and not text.contains("\x1b")
+}
