@@ -1,5 +1,6 @@
 // The modules and feeds that a controller can be built from, and the CSV file that lists them.
 import csv
+import json { Json }
 import ./units { Milliamps, Millimeters, Voltage }
 
 pub const made_up_csv: Str = embed "catalog.csv"
@@ -34,7 +35,10 @@ pub data Feed {
 
 pub type Catalog { pub readonly parts: List<Part>, pub readonly feeds: List<Feed> }
   // Any part can be put anywhere, since at worst it gets a feed to itself.
+  // allow(slow-guard): the file is the user's own, and a catalog has few feeds.
   claim @parts.all(part => has_feed_for(@feeds, part))
+
+pub Catalog is Json
 
 pub fn has_feed_for(feeds: [Feed], part: Part) -> Bool {
   feeds.any(feed => feed.voltage == part.voltage and feed.rating >= part.draw)
