@@ -1,42 +1,69 @@
-// railplan
+// railplan FOLDER
 //
-// A lane editor for a controller's modules.
+// A lane editor for a controller's modules. FOLDER holds one machine's catalog and plan.
 import cli
 import io
 import screen_io { ScreenIo }
 import terminal
 import extra/term_ui as ui
-import ./catalog { Catalog }
-import ./view
+import ./editor { Editor }
+import ./plan { Plan }
+import ./project { Failure }
+import ./sheets { Sheet }
+import ./view { App }
 
-// Plans a controller's rails.
-data Options is cli.Cli {}
+// Plans a controller's rails. FOLDER holds the plan and its catalog, and is made if it's new.
+data Options {
+  folder: cli.File,
+  print: Sheet?,  // print a sheet, and don't open the editor
+}
+
+Options is cli.Cli { folder as "FOLDER", print as "--print" }
 
 // How long the program has to finish after a signal such as SIGTERM.
 const time_to_stop = 5s
 
 // Takes over the terminal, runs the view until it ends, and then puts the terminal back.
-fn run_on_screen(edit app: Catalog) -> ui.Ending {
+fn run_on_screen(edit app: App) -> ui.Ending {
+  options = ui.Options { uses_mouse: false, uses_alt: false }
   (ending, received) = terminal.full_screen(time_to_stop, screen => with ScreenIo = screen.io() {
-    ui.run(edit app, (edit draft, edit provider) => with ui.View = edit provider {
-      view.show(draft)
+    ui.run(edit app, options, (edit draft, edit provider) => with ui.View = edit provider {
+      view.show(edit draft)
     })
-  })
+  }) catch e {
+    fail Failure { message: "can't use the terminal: {e}" }
+  }
 
   // If a signal stopped the program, it exits by that signal once main has returned.
   if received is some(signal) { Signals.exit_with_signal(signal) }
   ending
 }
 
-fn main() -> u8 {
-  _ = cli.read<Options>("railplan") catch e { return cli.report(e) }
-  var app = Catalog.made_up()
-  ending = run_on_screen(edit app) catch e {
-    return io.report(1, "railplan: can't use the terminal: {e}")
-  }
-
-  match ending {
+fn run_editor(folder: Path) -> u8 {
+  _lock = project.reserve(folder)
+  parts = project.load_catalog(folder)
+  opened = project.load_plan(folder, parts) else Plan.blank(parts)
+  project.offer_catalog(folder)
+  var app = App { title: folder.display(), editor: Editor(opened) }
+  match run_on_screen(edit app) {
     :quit => 0
     :interrupted => 130  // as a shell reports Ctrl-C
+  }
+}
+
+fn print_sheet(folder: Path, sheet: Sheet) -> u8 {
+  saved = project.load_plan(folder, project.load_catalog(folder))
+    else fail Failure { message: "there's no plan in {folder}" }
+  io.write_stdout(sheet.render(saved)) catch e { fail Failure { message: "{e}" } }
+  0
+}
+
+fn main() -> u8 {
+  options = cli.read<Options>("railplan") catch e { return cli.report(e) }
+  folder = options.folder.path()
+  {
+    if options.print is some(sheet) { print_sheet(folder, sheet) } else { run_editor(folder) }
+  } catch failure {
+    io.report(1, "railplan: {failure.message}")
   }
 }

@@ -1,0 +1,176 @@
+// Draws each rail as a lane. A box holds one feed and the modules that draw from it:
+//
+//     ╭─FEED──┬▼M1────┬─M2────╮
+//     │F24-4  │DI8    │DO4    │
+//     │24VDC  │I1.0   │Q0.0   │   the first address
+//     │56%    │←I0.0  │       │   the installed one, if it differs
+//     ┕━━━━━━━┷━━━━━━━┷━━━━━━━┙
+import arrays
+import extra/term_ui as ui
+import extra/tui { Color, Frame, Run, Style }
+import ./addressing { SignalId }
+import ./catalog { Catalog }
+import ./editor { Editor }
+import ./layout { Module, Position }
+import ./plan { Plan }
+import ./power { Group }
+import ./units { Voltage, short }
+
+const box_rows = 5
+pub const lane_rows = box_rows + 1
+
+// A cell's columns include its left border.
+const cell_columns = 8
+const gauge_columns = 12
+const voltage_colors: [Color; 3] = [:cyan, :magenta, :blue]
+
+pub const shifted_style = Style { color: :yellow, bold: true }
+pub const added_style = Style { color: :green, bold: true }
+pub const alarm_style = Style { color: :red, bold: true }
+pub const muted_style = Style { dim: true }
+
+data Cell { title: Text, lines: [Run; 3], is_selected: Bool = false }
+
+pub fn show(editor: Editor, height: ui.Length) {
+  ui.scroll_list("lanes", editor.rails().size, takes_focus: false, height: height, rail => {
+    heading(editor, rail)
+    ui.canvas(height: :fixed(box_rows), (edit frame) => draw_lane(edit frame, editor, rail))
+  })
+
+  ui.scroll_to("lanes", editor.cursor.rail)
+}
+
+fn heading(editor: Editor, index: Size) {
+  rail = editor.rails()[index]
+  fitting = editor.plan.draft.fittings[index]
+  overhang = editor.plan.draft.overhang(index)
+  filled = min((fitting.width.units * gauge_columns).ceil_div(rail.length.units), gauge_columns)
+  style = if overhang is none { Style {} } else { alarm_style }
+  gauge = "█".repeat(filled) + "░".repeat(gauge_columns - filled)
+  excess = if overhang is some(length) { ", {short(length)} mm over" } else { "" }
+  runs = [
+    Run {
+      text: " {tui.truncate(rail.name, 24)} ",
+      style: Style { bold: true, reverse: index == editor.cursor.rail },
+    },
+    Run { text: " {gauge} {short(fitting.width)} of {short(rail.length)} mm{excess}", style },
+    Run { text: " · {fitting.groups.size.with_noun("feed", "feeds")}", style: muted_style },
+  ]
+  ui.styled_text(runs, wraps: false)
+}
+
+// Where a group's feed starts. Each group before it has a feed, and a column for its right border.
+fn feed_column(index: Int, group: Group) -> Int { (group.start + index) * cell_columns + index }
+
+fn draw_lane(edit frame: Frame, editor: Editor, rail: Size) {
+  groups = editor.plan.draft.fittings[rail].groups
+  last = groups.last()
+    else return frame.put(2, box_rows / 2, "Empty. Press a to add a module.", muted_style)
+
+  // Every lane scrolls to the cursor's slot, so that a module can be seen before it's reached.
+  slot = min(editor.cursor.slot, last.end - 1)
+  feeds = groups.count(group => group.start <= slot)
+  middle = (slot + feeds) * cell_columns + feeds + cell_columns / 2
+  width = feed_column(groups.size - 1, last) + (last.end - last.start + 1) * cell_columns + 1
+  room = frame.columns - 2
+  scroll = max(min(middle - room / 2, width - room), 0)
+
+  for index, group in groups {
+    draw_group(edit frame, editor, rail, group, 1 + feed_column(index, group) - scroll)
+  }
+
+  for row in 0..box_rows {
+    if scroll > 0 {
+      frame.put(0, row, if row == 2 { "‹" } else { " " }, Style { bold: true })
+    }
+
+    if width - scroll > room {
+      frame.put(room + 1, row, if row == 2 { "›" } else { " " }, Style { bold: true })
+    }
+  }
+}
+
+fn draw_group(edit frame: Frame, editor: Editor, rail: Size, group: Group, left: Int) {
+  border = Style {
+    color: voltage_color(editor.plan.draft.layout.catalog.value, group.feed.voltage),
+  }
+
+  draw_border(edit frame, left, "╭", "┕", border)
+  draw_cell(edit frame, left, feed_cell(group, border), border)
+
+  var column = left + cell_columns
+  for slot in group.start..group.end {
+    if -cell_columns < column < frame.columns {
+      is_selected = editor.cursor == Position { rail, slot }
+      cell = module_cell(editor.plan, editor.rails()[rail].modules[slot])
+      draw_border(edit frame, column, "┬", "┷", border)
+      draw_cell(edit frame, column, Cell { ..cell, is_selected }, border)
+    }
+
+    column += cell_columns
+  }
+
+  draw_border(edit frame, column, "╮", "┙", border)
+}
+
+fn draw_border(edit frame: Frame, column: Int, top: Str, bottom: Str, style: Style) {
+  frame.put(column, 0, top, style)
+  for row in 1..box_rows - 1 { frame.put(column, row, "│", style) }
+  frame.put(column, box_rows - 1, bottom, style)
+}
+
+fn draw_cell(edit frame: Frame, column: Int, cell: Cell, border: Style) {
+  inner = cell_columns - 1
+  frame.put(column + 1, 0, "─".repeat(inner), border)
+  frame.put(column + 1, box_rows - 1, "━".repeat(inner), border)
+  if cell.is_selected { frame.put(column + 1, 0, "▼", Style { bold: true }) }
+  frame.put(column + 2, 0, tui.truncate(cell.title, inner - 1), Style { bold: cell.is_selected })
+  for row, line in cell.lines {
+    style = Style { ..line.style, reverse: cell.is_selected }
+    frame.put(column + 1, row + 1, " ".repeat(inner), style)
+    frame.put(column + 1, row + 1, tui.truncate(line.text, inner), style)
+  }
+}
+
+fn feed_cell(group: Group, style: Style) -> Cell {
+  // Rounding up keeps a small load from showing as none. A rating of 0 can only have no load.
+  percent = if group.load == 0 { 0 } else { (group.load * 100).ceil_div(group.feed.rating) }
+  lines = [group.feed.code, group.feed.voltage.label(), "{percent}%"]
+  Cell { title: "FEED", lines: arrays.map(lines, text => Run { text, style }) }
+}
+
+fn module_cell(plan: Plan, module: Module) -> Cell {
+  first = SignalId { module: module.id, channel: 0 }
+  address = plan.draft.addresses.get(first) else panic("every signal has an address")
+  note = change_note(plan, module)
+  Cell {
+    title: module.tag(),
+    lines: [
+      Run { text: module.part.code, style: Style { bold: true } },
+      Run { text: address.label(), style: note.style },
+      note,
+    ],
+  }
+}
+
+// A module's signals are side by side, so if the first hasn't moved, they can only differ in
+// number.
+fn change_note(plan: Plan, module: Module) -> Run {
+  if not plan.has_installed() { return Run { text: "" } }
+  if plan.changes.get(SignalId { module: module.id, channel: 0 }) is some(change) {
+    was = change.was else return Run { text: "new", style: added_style }
+    return Run { text: "←{was.label()}", style: shifted_style }
+  }
+
+  last = module.part.channels - 1
+  is_resized =
+    [last, last + 1].any(channel => plan.changes.has(SignalId { module: module.id, channel }))
+  if is_resized { Run { text: "resized", style: shifted_style } } else { Run { text: "" } }
+}
+
+fn voltage_color(parts: Catalog, voltage: Voltage) -> Color {
+  var voltages = List<Voltage>()
+  for feed in parts.feeds { _ = voltages.push_unique(feed.voltage) }
+  index = voltages.find(voltage) else panic("a placed feed is in the catalog")
+  voltage_colors[index % voltage_colors.size]
+}

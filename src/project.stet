@@ -1,0 +1,63 @@
+// A project's folder, which holds its catalog, its plan and the sheets that were last written.
+import io
+import printf
+import system
+import ./catalog { Catalog }
+import ./plan { Plan }
+import ./plan_file
+import ./sheets { Sheet }
+
+pub data Failure { message: LogLine }
+
+fn catalog_path(folder: Path) -> Path { "{folder}/catalog.csv" }
+fn plan_path(folder: Path) -> Path { "{folder}/plan.json" }
+
+fn invalid(path: Path, message: Str) -> Failure {
+  Failure { message: "{path}: {system.unquoted_line(printf.replace_control_chars(message))}" }
+}
+
+fn read_if_present(path: Path) -> Text? {
+  io.read_text(path) catch e {
+    if e.reason is :missing { return none }
+    fail Failure { message: "{e}" }
+  }
+}
+
+// Returns the folder's own catalog, or the made-up one if it has none.
+pub fn load_catalog(folder: Path) -> Catalog {
+  text = read_if_present(catalog_path(folder)) else return Catalog.made_up()
+  Catalog.read(text) catch e { fail invalid(catalog_path(folder), e.message) }
+}
+
+// Returns none if no plan has been saved here.
+pub fn load_plan(folder: Path, parts: Catalog) -> Plan? {
+  text = try read_if_present(plan_path(folder))
+  plan_file.decode(text, parts) catch e { fail invalid(plan_path(folder), e.message) }
+}
+
+// Makes the folder if it's new, and keeps other editors out of it until the lock is dropped.
+pub fn reserve(folder: Path) -> io.Lock {
+  {
+    io.make_folders(folder)
+    io.lock("{folder}/", 0s)
+  } catch e {
+    if e.reason is :busy {
+      fail Failure { message: "{folder} is open in another planner" }
+    }
+
+    fail Failure { message: "{e}" }
+  }
+}
+
+// Gives the user the made-up catalog to edit, unless she has her own.
+pub fn offer_catalog(folder: Path) {
+  io.save_new(catalog_path(folder), catalog.made_up_csv) catch e {
+    if e.reason is not :exists { fail Failure { message: "{e}" } }
+  }
+}
+
+pub fn save_plan(folder: Path, plan: Plan) { io.save(plan_path(folder), plan_file.encode(plan)) }
+
+pub fn write_sheets(folder: Path, plan: Plan) {
+  for sheet in Sheet.all { io.save("{folder}/{sheet.name}.txt", sheet.render(plan)) }
+}
