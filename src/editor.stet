@@ -1,9 +1,21 @@
 // The plan that's being edited, and what the user can do to it. This knows nothing of the screen.
-import ./layout { Module, Position, Rail }
+import ./layout { Layout, Module, Position, Rail }
 import ./plan { Plan }
 
+// Just enough to rebuild a plan, so that a long history stays small.
+data Version { draft: Frozen<Layout>, installed: Frozen<Layout>, cursor: Position }
+
 // The cursor is always on a module, or at slot 0 of an empty rail. There's always a rail.
-pub type Editor { pub readonly plan: Plan, pub readonly cursor: Position }
+pub type Editor {
+  pub readonly plan: Plan,
+  pub readonly cursor: Position,
+  // This goes up at each change that should be saved.
+  pub readonly revision: Int = 0,
+  // While a module is being carried, `plan` shows it at the cursor, and this has how things were.
+  before_carry: Version? = none,
+  past: List<Version> = [],
+  future: List<Version> = [],
+}
 
 pub type Direction = left | right | up | down | start | end
 
@@ -17,14 +29,29 @@ pub fn Editor.rails(self) -> [Rail] { @plan.draft.layout.rails }
 
 pub fn Editor.selected(self) -> read Module? { @plan.draft.layout.module_at(@cursor) }
 
+pub fn Editor.is_carrying(self) -> Bool { @before_carry is not none }
+
+// Moves the cursor, along with the module if one is being carried.
 pub fn Editor.step(edit self, direction: Direction) {
+  to = @neighbor(direction)
+  if @is_carrying() and to != @cursor {
+    var draft = copy @plan.draft.layout.value
+    draft.move_module(@cursor, to)
+    @plan = @plan.with_draft(draft)
+  }
+
+  @cursor = to
+}
+
+fn Editor.neighbor(self, direction: Direction) -> Position {
   rail = match direction {
     :up => max(@cursor.rail - 1, 0)
     :down => min(@cursor.rail + 1, @rails().size - 1)
     :left | :right | :start | :end => @cursor.rail
   }
 
-  last = max(@rails()[rail].modules.size - 1, 0)
+  arrivals = if @is_carrying() and rail != @cursor.rail { 1 } else { 0 }
+  last = max(@rails()[rail].modules.size + arrivals - 1, 0)
   slot = match direction {
     :left => max(@cursor.slot - 1, 0)
     :right => min(@cursor.slot + 1, last)
@@ -33,5 +60,58 @@ pub fn Editor.step(edit self, direction: Direction) {
     :up | :down => min(@cursor.slot, last)
   }
 
-  @cursor = Position { rail, slot }
+  Position { rail, slot }
+}
+
+pub fn Editor.pick_up(edit self) {
+  require not @is_carrying() and @selected() is not none
+
+  @before_carry = @version()
+}
+
+// The whole journey is one step to undo.
+pub fn Editor.put_down(edit self) {
+  if @before_carry.take() is some(before) and before.cursor != @cursor { @record(before) }
+}
+
+// Returns the carried module to where it was, if there is one.
+pub fn Editor.put_back(edit self) {
+  if @before_carry.take() is some(before) { @restore(before) }
+}
+
+// Returns false if there's nothing to undo.
+pub fn Editor.undo(edit self) -> Bool {
+  require not @is_carrying()
+
+  earlier = @past.pop() else return false
+  @future.push(@version())
+  @restore(earlier)
+  @revision += 1
+  true
+}
+
+// Returns false if there's nothing to redo.
+pub fn Editor.redo(edit self) -> Bool {
+  require not @is_carrying()
+
+  later = @future.pop() else return false
+  @past.push(@version())
+  @restore(later)
+  @revision += 1
+  true
+}
+
+fn Editor.version(self) -> Version {
+  Version { draft: @plan.draft.layout, installed: @plan.installed.layout, cursor: @cursor }
+}
+
+fn Editor.restore(edit self, version: Version) {
+  @plan = Plan(version.draft, version.installed)
+  @cursor = version.cursor
+}
+
+fn Editor.record(edit self, take before: Version) {
+  @past.push(before)
+  @future.clear()
+  @revision += 1
 }

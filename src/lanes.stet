@@ -29,7 +29,13 @@ pub const added_style = Style { color: :green, bold: true }
 pub const alarm_style = Style { color: :red, bold: true }
 pub const muted_style = Style { dim: true }
 
-data Cell { title: Text, lines: [Run; 3], is_selected: Bool = false }
+table Mark | symbol: Str {
+  plain    | "─"
+  selected | "▼"
+  carried  | "◆"
+}
+
+data Cell { title: Text, lines: [Run; 3], mark: Mark = :plain }
 
 pub fn show(editor: Editor, height: ui.Length) {
   ui.scroll_list("lanes", editor.rails().size, takes_focus: false, height: height, rail => {
@@ -101,16 +107,24 @@ fn draw_group(edit frame: Frame, editor: Editor, rail: Size, group: Group, left:
   var column = left + cell_columns
   for slot in group.start..group.end {
     if -cell_columns < column < frame.columns {
-      is_selected = editor.cursor == Position { rail, slot }
       cell = module_cell(editor.plan, editor.rails()[rail].modules[slot])
       draw_border(edit frame, column, "┬", "┷", border)
-      draw_cell(edit frame, column, Cell { ..cell, is_selected }, border)
+      draw_cell(
+        edit frame,
+        column,
+        Cell { ..cell, mark: mark_at(editor, Position { rail, slot }) },
+        border,
+      )
     }
 
     column += cell_columns
   }
 
   draw_border(edit frame, column, "╮", "┙", border)
+}
+
+fn mark_at(editor: Editor, at: Position) -> Mark {
+  if at != editor.cursor { :plain } else if editor.is_carrying() { :carried } else { :selected }
 }
 
 fn draw_border(edit frame: Frame, column: Int, top: Str, bottom: Str, style: Style) {
@@ -121,12 +135,18 @@ fn draw_border(edit frame: Frame, column: Int, top: Str, bottom: Str, style: Sty
 
 fn draw_cell(edit frame: Frame, column: Int, cell: Cell, border: Style) {
   inner = cell_columns - 1
+  is_selected = cell.mark is not :plain
   frame.put(column + 1, 0, "─".repeat(inner), border)
   frame.put(column + 1, box_rows - 1, "━".repeat(inner), border)
-  if cell.is_selected { frame.put(column + 1, 0, "▼", Style { bold: true }) }
-  frame.put(column + 2, 0, tui.truncate(cell.title, inner - 1), Style { bold: cell.is_selected })
+  frame.put(
+    column + 1,
+    0,
+    cell.mark.symbol,
+    if is_selected { Style { bold: true } } else { border },
+  )
+  frame.put(column + 2, 0, tui.truncate(cell.title, inner - 1), Style { bold: is_selected })
   for row, line in cell.lines {
-    style = Style { ..line.style, reverse: cell.is_selected }
+    style = Style { ..line.style, reverse: is_selected }
     frame.put(column + 1, row + 1, " ".repeat(inner), style)
     frame.put(column + 1, row + 1, tui.truncate(line.text, inner), style)
   }

@@ -6,11 +6,12 @@ import io
 import screen_io { ScreenIo }
 import terminal
 import extra/term_ui as ui
+import ./app { App }
 import ./editor { Editor }
 import ./plan { Plan }
 import ./project { Failure }
 import ./sheets { Sheet }
-import ./view { App }
+import ./view
 
 // Plans a controller's rails. FOLDER holds the plan and its catalog, and is made if it's new.
 data Options {

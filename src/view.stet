@@ -1,11 +1,10 @@
 // What the screen shows, and what each key does.
 import extra/term_ui as ui
 import extra/tui { Key, Run, Style }
+import ./app { App }
 import ./editor { Direction, Editor }
 import ./lanes
 import ./units { amps, short }
-
-pub data App { title: Text, editor: Editor }
 
 const direction_keys: List<(Key, Direction)> = [
   (:left, :left),
@@ -24,7 +23,7 @@ const direction_keys: List<(Key, Direction)> = [
 pub fn show(edit app: App) {
   title_bar(app)
   lanes.show(app.editor, :fill)
-  selection_line(app.editor)
+  status_line(app)
   handle_keys(edit app)
   ui.key_help()
 }
@@ -36,8 +35,16 @@ fn title_bar(app: App) {
   })
 }
 
-fn selection_line(editor: Editor) {
-  module = editor.selected() else return ui.label("")
+fn status_line(app: App) {
+  if not app.notice.is_empty() { return ui.label(" {app.notice}", style: lanes.shifted_style) }
+  module = app.editor.selected() else return ui.label("")
+  if app.editor.is_carrying() {
+    return ui.label(
+      " Carrying {module.tag()}. The arrows move it along and among the rails.",
+      style: lanes.shifted_style,
+    )
+  }
+
   part = module.part
   details =
     "{part.description} · {short(part.width)} mm · {amps(part.draw)} A at {part.voltage.label()}"
@@ -51,9 +58,32 @@ fn selection_line(editor: Editor) {
 }
 
 fn handle_keys(edit app: App) {
+  ui.intercept_keys(_ => {
+    app.notice.clear()
+    false
+  })
+
   for (key, direction) in direction_keys {
     if ui.is_pressed(key) { app.editor.step(direction) }
   }
 
+  if app.editor.is_carrying() { carrying_keys(edit app.editor) } else { browsing_keys(edit app) }
+}
+
+fn carrying_keys(edit editor: Editor) {
+  if ui.is_pressed(:char(' '), help: "put down") or ui.is_pressed(:enter) { editor.put_down() }
+  if ui.is_pressed(:escape, help: "put back") { editor.put_back() }
+}
+
+fn browsing_keys(edit app: App) {
+  if app.editor.selected() is not none and ui.is_pressed(:char(' '), help: "move") {
+    return app.editor.pick_up()
+  }
+
+  if ui.is_pressed(:char('u'), help: "undo") and not app.editor.undo() {
+    app.notice = "There's nothing to undo."
+  }
+
+  if ui.is_pressed(:char('U')) and not app.editor.redo() { app.notice = "There's nothing to redo." }
   if ui.is_pressed(:char('q'), help: "quit") { ui.quit() }
 }

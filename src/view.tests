@@ -1,10 +1,11 @@
 // A Session runs the view with no terminal.
-import ./helpers { at, installed_plan }
+import ./helpers { at, installed_plan, tags }
 import ./plan { Plan }
 
 const up = "\x1b[A"
 const down = "\x1b[B"
 const right = "\x1b[C"
+const escape = "\x1b"
 const end = "\x1b[F"
 
 type Driver { app: App, session: ui.Session }
@@ -18,6 +19,8 @@ fn Driver.press(edit self, keys: Str) -> Text {
   @session.send_keys(keys, uses_alt: false)
   @session.render((edit provider) => with ui.View = edit provider { show(edit @app) }).text()
 }
+
+fn Driver.tags(self) -> Text { tags(@app.editor.plan.draft.layout.value) }
 
 fn open(rails: Str) -> Driver { Driver(installed_plan(rails)) }
 
@@ -67,4 +70,42 @@ test "the lanes scroll to the cursor" {
 test "a screen of any size can be drawn" (columns: u8, rows: u8) {
   var driver = Driver(installed_plan("DI8 DO2-AC AI2 | "), (Int(columns), Int(rows)))
   _ = driver.press(end)
+}
+
+test "feeds and addresses follow a module as it's carried" {
+  var driver = open("DI8 DI4 | DI2-AC")
+  screen = driver.press("l j")
+  expect shows_lines(screen, """
+     ╭─FEED──┬─M3────╮╭─FEED──┬◆M2────╮
+     │F230-6 │DI2-AC ││F24-4  │DI4    │
+     │230VAC │I1.0   ││24VDC  │I1.2   │
+     │1%     │←I1.4  ││3%     │←I1.0  │
+    """)
+  expect screen.contains("6 readdressed") and screen.contains("Carrying M2")
+}
+
+// Returns the order of three modules after each group of keys has been typed.
+fn order_after(groups: [Str]) -> Text {
+  var driver = open("DI8 DO4 | AI2 | ")
+  for keys in groups { _ = driver.press(keys) }
+  driver.tags()
+}
+
+test order_after {
+  [" l "]           => "M2 M1 | M3 | "
+  [" jl\r"]         => "M2 | M3 M1 | "
+  [" jjjjhh "]      => "M2 | M3 | M1"
+  ["j k", end, " "] => "M1 M2 M3 |  | "
+  [" jl", escape]   => "M1 M2 | M3 | "
+  [" jl u"]         => "M1 M2 | M3 | "
+  [" jl uU"]        => "M2 | M3 M1 | "
+  [" jl u l U"]     => "M2 M1 | M3 | "
+  [" l  hl u"]      => "M1 M2 | M3 | "
+  ["jj k"]          => "M1 M2 | M3 | "
+}
+
+test "a notice lasts until the next key" {
+  var driver = open("DI8")
+  expect driver.press("u").contains("nothing to undo")
+  expect not driver.press("l").contains("nothing to undo")
 }

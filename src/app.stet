@@ -1,0 +1,5 @@
+// The state of the interface.
+import ./editor { Editor }
+
+// `notice` is shown until the next key.
+pub data App { title: Text, editor: Editor, notice: Text = "" }
