@@ -1,5 +1,14 @@
 // The state of the interface.
 import ./editor { Editor }
 
-// `notice` is shown until the next key.
-pub data App { title: Text, editor: Editor, notice: Text = "" }
+pub type Dialog = add_module
+
+pub data App {
+  title: Text,
+  editor: Editor,
+  dialog: Dialog? = none,
+  // This is shown until the next key.
+  notice: Text = "",
+  // The catalog opens at the part that was added last, since a rail often has several alike.
+  chosen_part: Size = 0,
+}

@@ -79,6 +79,41 @@ pub fn Editor.put_back(edit self) {
   if @before_carry.take() is some(before) { @restore(before) }
 }
 
+pub table Refusal | message: Str {
+  out_of_ids      | "The highest module number is in use."
+}
+
+// The new module goes to the right of the cursor. `part` is a position in the catalog.
+pub fn Editor.add_module(edit self, part: Size) {
+  id = @plan.next_id() else fail Refusal.out_of_ids
+  at = Position { ..@cursor, slot: if @selected() is none { 0 } else { @cursor.slot + 1 } }
+  @change(at, draft => {
+    draft.add_module(at, id, draft.catalog.parts[part].code) catch _ {
+      panic("the part is listed and the id is new")
+    }
+  })
+}
+
+pub fn Editor.remove_module(edit self) {
+  at = @cursor
+  remaining = @rails()[at.rail].modules.size - 1
+  @change(
+    Position { ..at, slot: max(min(at.slot, remaining - 1), 0) },
+    draft => draft.remove_module(at),
+  )
+}
+
+// Makes one change that can be undone, and leaves the cursor at `cursor`.
+fn Editor.change(edit self, cursor: Position, apply: fn(edit Layout)) {
+  require not @is_carrying()
+
+  var draft = copy @plan.draft.layout.value
+  apply(edit draft)
+  @record(@version())
+  @plan = @plan.with_draft(draft)
+  @cursor = cursor
+}
+
 // Returns false if there's nothing to undo.
 pub fn Editor.undo(edit self) -> Bool {
   require not @is_carrying()

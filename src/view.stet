@@ -2,6 +2,7 @@
 import extra/term_ui as ui
 import extra/tui { Key, Run, Style }
 import ./app { App }
+import ./dialogs
 import ./editor { Direction, Editor }
 import ./lanes
 import ./units { amps, short }
@@ -26,6 +27,7 @@ pub fn show(edit app: App) {
   status_line(app)
   handle_keys(edit app)
   ui.key_help()
+  dialogs.show(edit app)
 }
 
 fn title_bar(app: App) {
@@ -76,14 +78,19 @@ fn carrying_keys(edit editor: Editor) {
 }
 
 fn browsing_keys(edit app: App) {
-  if app.editor.selected() is not none and ui.is_pressed(:char(' '), help: "move") {
-    return app.editor.pick_up()
-  }
-
+  if ui.is_pressed(:char('a'), help: "add") { app.dialog = :add_module }
+  if app.editor.selected() is not none { module_keys(edit app) }
   if ui.is_pressed(:char('u'), help: "undo") and not app.editor.undo() {
     app.notice = "There's nothing to undo."
   }
 
   if ui.is_pressed(:char('U')) and not app.editor.redo() { app.notice = "There's nothing to redo." }
   if ui.is_pressed(:char('q'), help: "quit") { ui.quit() }
+}
+
+fn module_keys(edit app: App) {
+  if ui.is_pressed(:char(' '), help: "move") { app.editor.pick_up() }
+  if ui.is_pressed(:char('x'), help: "remove") or ui.is_pressed(:delete) {
+    app.editor.remove_module()
+  }
 }

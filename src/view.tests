@@ -109,3 +109,28 @@ test "a notice lasts until the next key" {
   expect driver.press("u").contains("nothing to undo")
   expect not driver.press("l").contains("nothing to undo")
 }
+
+test "a module from the catalog goes to the right of the cursor" {
+  var driver = open("DI8 DO4 | ")
+  expect driver.press("a").contains("2 mains relay outputs")
+  screen = driver.press(down + "\r")
+  expect driver.tags() == "M1 M3 M2 | " and screen.contains("M3 DI8") and screen.contains("│new")
+
+  _ = driver.press("ja\ra" + escape)
+  expect driver.tags() == "M1 M3 M2 | M4" and driver.app.dialog is none
+}
+
+test "a removed module's feed goes with it, and undo brings both back" {
+  var driver = open("DI8 DI2-AC")
+  screen = driver.press("lx")
+  expect screen.contains("▼M1") and screen.contains("2 removed") and not screen.contains("F230-6")
+  expect driver.press("xx").contains("Empty.")
+  expect driver.press("uu").contains("F230-6") and driver.tags() == "M1 M2"
+}
+
+test "it says so when there's no number left for a module" {
+  var draft = helpers.layout_of("")
+  draft.add_module(at(0, 0), 999_999, "DI8")
+  var driver = Driver(installed_plan("").with_draft(draft))
+  expect driver.press("a\r").contains("highest module number") and driver.tags() == "M999999"
+}
