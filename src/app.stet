@@ -9,6 +9,8 @@ pub data App {
   dialog: Dialog? = none,
   // This is shown until the next key.
   notice: Text = "",
+  // This stays until a save has worked.
+  save_problem: Text? = none,
   // The catalog opens at the part that was added last, since a rail often has several alike.
   chosen_part: Size = 0,
 }

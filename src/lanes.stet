@@ -6,7 +6,6 @@
 //     │56%    │←I0.0  │       │   the installed one, if it differs
 //     ┕━━━━━━━┷━━━━━━━┷━━━━━━━┙
 import arrays
-import extra/term_ui as ui
 import extra/tui { Color, Frame, Run, Style }
 import ./addressing { SignalId }
 import ./catalog { Catalog }
@@ -37,16 +36,29 @@ table Mark | symbol: Str {
 
 data Cell { title: Text, lines: [Run; 3], mark: Mark = :plain }
 
-pub fn show(editor: Editor, height: ui.Length) {
-  ui.scroll_list("lanes", editor.rails().size, takes_focus: false, height: height, rail => {
-    heading(editor, rail)
-    ui.canvas(height: :fixed(box_rows), (edit frame) => draw_lane(edit frame, editor, rail))
-  })
+// Draws as many lanes as fit, with the cursor's in the middle.
+pub fn draw(edit frame: Frame, editor: Editor) {
+  count = min(max(frame.rows / lane_rows, 1), editor.rails().size)
+  first = (editor.cursor.rail - count / 2).clamp(0, editor.rails().size - count)
+  for rail in first..first + count {
+    top = (rail - first) * lane_rows
+    frame.put_row(0, top, heading(editor, rail))
+    var boxes = Frame.new((frame.columns, box_rows))
+    draw_lane(edit boxes, editor, rail)
+    frame.put_frame(0, top + 1, boxes)
+  }
 
-  ui.scroll_to("lanes", editor.cursor.rail)
+  put_hidden_count(edit frame, 0, "↑", first)
+  put_hidden_count(edit frame, (count - 1) * lane_rows, "↓", editor.rails().size - first - count)
 }
 
-fn heading(editor: Editor, index: Size) {
+fn put_hidden_count(edit frame: Frame, row: Int, arrow: Str, count: Int) {
+  if count == 0 { return }
+  text = " {arrow} {count} more "
+  frame.put(frame.columns - tui.display_width(text), row, text, muted_style)
+}
+
+fn heading(editor: Editor, index: Size) -> List<Run> {
   rail = editor.rails()[index]
   fitting = editor.plan.draft.fittings[index]
   overhang = editor.plan.draft.overhang(index)
@@ -54,7 +66,7 @@ fn heading(editor: Editor, index: Size) {
   style = if overhang is none { Style {} } else { alarm_style }
   gauge = "█".repeat(filled) + "░".repeat(gauge_columns - filled)
   excess = if overhang is some(length) { ", {short(length)} mm over" } else { "" }
-  runs = [
+  [
     Run {
       text: " {tui.truncate(rail.name, 24)} ",
       style: Style { bold: true, reverse: index == editor.cursor.rail },
@@ -62,7 +74,6 @@ fn heading(editor: Editor, index: Size) {
     Run { text: " {gauge} {short(fitting.width)} of {short(rail.length)} mm{excess}", style },
     Run { text: " · {fitting.groups.size.with_noun("feed", "feeds")}", style: muted_style },
   ]
-  ui.styled_text(runs, wraps: false)
 }
 
 // Where a group's feed starts. Each group before it has a feed, and a column for its right border.

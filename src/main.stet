@@ -9,6 +9,7 @@ import extra/term_ui as ui
 import ./app { App }
 import ./editor { Editor }
 import ./plan { Plan }
+import ./plan_file
 import ./project { Failure }
 import ./sheets { Sheet }
 import ./view
@@ -23,13 +24,35 @@ Options is cli.Cli { folder as "FOLDER", print as "--print" }
 
 // How long the program has to finish after a signal such as SIGTERM.
 const time_to_stop = 5s
+const retry_interval = 2s
+
+// Each is one of the editor's revisions: the one that's in the file, and the last that was tried.
+type State { app: App, saved: Int = 0, tried: Int = 0 }
+
+fn State.is_saved(self) -> Bool { @saved == @app.editor.revision }
+
+// Saves each change as it's made. After a failure the user can work on, and it's tried again.
+fn autosave(folder: Path, edit state: State) {
+  if state.is_saved() or state.app.editor.is_carrying() { return }
+  if state.tried == state.app.editor.revision and not ui.every("retry", retry_interval) { return }
+
+  state.tried = state.app.editor.revision
+  project.save_plan(folder, state.app.editor.plan) catch e {
+    state.app.save_problem = "{e}"
+    return
+  }
+
+  state.saved = state.tried
+  state.app.save_problem = none
+}
 
 // Takes over the terminal, runs the view until it ends, and then puts the terminal back.
-fn run_on_screen(edit app: App) -> ui.Ending {
+fn run_on_screen(folder: Path, edit state: State) -> ui.Ending {
   options = ui.Options { uses_mouse: false, uses_alt: false }
   (ending, received) = terminal.full_screen(time_to_stop, screen => with ScreenIo = screen.io() {
-    ui.run(edit app, options, (edit draft, edit provider) => with ui.View = edit provider {
-      view.show(edit draft)
+    ui.run(edit state, options, (edit draft, edit provider) => with ui.View = edit provider {
+      view.show(edit draft.app)
+      autosave(folder, edit draft)
     })
   }) catch e {
     fail Failure { message: "can't use the terminal: {e}" }
@@ -40,13 +63,30 @@ fn run_on_screen(edit app: App) -> ui.Ending {
   ending
 }
 
+// A plan that still can't be saved is printed, so that the work isn't lost.
+fn save_at_exit(folder: Path, edit state: State) {
+  if state.is_saved() { return }
+  state.app.editor.put_back()
+  project.save_plan(folder, state.app.editor.plan) catch e {
+    Console.print(plan_file.encode(state.app.editor.plan))
+    fail Failure { message: "can't save the plan, so it's printed above: {e}" }
+  }
+}
+
 fn run_editor(folder: Path) -> u8 {
   _lock = project.reserve(folder)
   parts = project.load_catalog(folder)
   opened = project.load_plan(folder, parts) else Plan.blank(parts)
   project.offer_catalog(folder)
-  var app = App { title: folder.display(), editor: Editor(opened) }
-  match run_on_screen(edit app) {
+
+  var state = State { app: App { title: folder.display(), editor: Editor(opened) } }
+  ending = run_on_screen(folder, edit state) catch failure {
+    save_at_exit(folder, edit state)
+    fail failure
+  }
+
+  save_at_exit(folder, edit state)
+  match ending {
     :quit => 0
     :interrupted => 130  // as a shell reports Ctrl-C
   }

@@ -1,12 +1,12 @@
 // These tests run the real main on a simulated machine.
+import sim
 import extra/tui
 import server/scenarios {
-  CommandResult, HostProcess, becomes_true, read_file, run_command, start_command, write_file,
+  CommandResult, HostProcess, becomes_true, power_loss, read_file, set_disk_fault, run_command,
+  start_command, write_file,
 }
 import ./catalog { Catalog }
-import ./helpers { installed_plan }
-import ./layout { Layout }
-import ./plan_file
+import ./helpers { installed_plan, tags }
 
 fn screen(app: HostProcess) -> Text {
   var pane = tui.Pane.new(80, 24, 0)
@@ -51,12 +51,9 @@ test "a new folder gets the made-up catalog" with scenarios {
 test "her own catalog is used, and left as it is" with scenarios {
   scenarios.run(main, autostart: false, () => {
     write_file("mill/catalog.csv", own_catalog)
-    var draft = Layout.new(Catalog.read(own_catalog))
-    draft.add_rail(0, "Main", 100)
-    draft.add_module(helpers.at(0, 0), 1, "X9")
-    write_file("mill/plan.json", plan_file.encode(installed_plan("").with_draft(draft)))
     app = open("mill")
-    press(app, "", "Nine inputs")
+    press(app, "a\ra\r", "M2 X9 Nine inputs")
+    expect screen(app).contains("2 feeds")
     quit(app)
     expect read_file("mill/catalog.csv") == own_catalog
   })
@@ -114,5 +111,73 @@ test "it says so if there's no terminal" with scenarios {
   scenarios.run(main, autostart: false, () => {
     outcome = run_command("mill")
     expect outcome.exit_code == 1 and outcome.stderr.contains("can't use the terminal")
+  })
+}
+
+// Returns the order of the modules in the saved draft.
+fn saved_tags() -> Text {
+  saved = plan_file.decode(read_file("mill/plan.json") else "", Catalog.made_up())
+  tags(saved.draft.layout.value)
+}
+
+fn open_with_two_modules() -> HostProcess {
+  app = open("mill")
+  press(app, "a\ra\r", "M2 DI4")
+  app
+}
+
+test "a move is saved once the module is put down, however the program ends" with scenarios {
+  scenarios.run(main, autostart: false, () => {
+    app = open_with_two_modules()
+    press(app, " h", "Carrying")
+    is_put_down = each(true, false)
+    if is_put_down { press(app, " ", "M2 DI4") }
+    app.signal(each(:term, :hup, :kill))
+    expect app.wait_for_exit(10s) is not none
+    expect saved_tags() == if is_put_down { "M2 M1" } else { "M1 M2" }
+    press(open("mill"), "", if is_put_down { "▼M2" } else { "▼M1" })
+  })
+}
+
+test "what the screen has shown survives a power cut" with scenarios {
+  scenarios.run(main, autostart: false, () => {
+    press(open_with_two_modules(), "xua\r", "M3 DI4")
+    power_loss()
+    expect saved_tags() == "M1 M2 M3"
+  })
+}
+
+test "a save that fails is reported, and tried again" with scenarios {
+  scenarios.run(main, autostart: false, () => {
+    app = open_with_two_modules()
+    set_disk_fault(:full)
+    press(app, "x", "Not saved")
+    expect saved_tags() == "M1 M2"
+
+    set_disk_fault(:ok)
+    expect becomes_true(5s, () => not screen(app).contains("Not saved"))
+    expect saved_tags() == "M1"
+  })
+}
+
+test "a plan that can't be saved is printed at the end" with scenarios {
+  scenarios.run(main, autostart: false, () => {
+    app = open_with_two_modules()
+    set_disk_fault(:full)
+    app.type_text("a\rq")
+    expect app.wait_for_exit(1s) == 1
+    expect app.terminal_output().contains(`"id": 3`) and saved_tags() == "M1 M2"
+  })
+}
+
+test "the file is the old plan or the new one, wherever a save breaks off" with scenarios {
+  scenarios.run(main, autostart: false, () => {
+    app = open_with_two_modules()
+    set_disk_fault(:error_after(each(0..6)), optional: true)
+    app.type_text("x")
+    scenarios.wait(1s)
+    power_loss()
+    set_disk_fault(:ok)
+    expect saved_tags() is "M1 M2" | "M1"
   })
 }

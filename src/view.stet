@@ -23,7 +23,11 @@ const direction_keys: List<(Key, Direction)> = [
 // This runs again after every key, so change the state only inside a handler.
 pub fn show(edit app: App) {
   title_bar(app)
-  lanes.show(app.editor, :fill)
+  if app.save_problem is some(problem) {
+    ui.label(" Not saved: {problem}", style: lanes.alarm_style)
+  }
+
+  ui.canvas((edit frame) => lanes.draw(edit frame, app.editor))
   status_line(app)
   handle_keys(edit app)
   ui.key_help()

@@ -59,7 +59,7 @@ test "the cursor stays on a module, or on an empty rail" {
 
 test "the lanes scroll to the cursor" {
   var driver = open("DI4 | DI4 | DI4 | DI4 | " + "DI8 ".repeat(30))
-  expect not driver.press("").contains("R5")
+  expect not driver.press("").contains("R5") and driver.press("").contains("↓ 2 more")
   first = driver.press("jjjj")
   expect first.contains("▼M5") and first.contains("›") and not first.contains("‹")
   expect first.contains("384 of 300 mm, 84 mm over")
@@ -133,4 +133,9 @@ test "it says so when there's no number left for a module" {
   draft.add_module(at(0, 0), 999_999, "DI8")
   var driver = Driver(installed_plan("").with_draft(draft))
   expect driver.press("a\r").contains("highest module number") and driver.tags() == "M999999"
+}
+
+test "the lanes are drawn before any key is pressed" {
+  var driver = open("DI8")
+  expect driver.press("").contains("▼M1")
 }
