@@ -1,12 +1,17 @@
 // The state of the interface.
+import unicode
 import ./editor { Editor }
+import ./units { Millimeters, Tenths, short }
 
-pub type Dialog = add_module
+pub type Dialog = add_module | new_rail | edit_rail
+
+pub data RailForm { name: Text = "", length: Text = "", problem: Text = "" }
 
 pub data App {
   title: Text,
   editor: Editor,
   dialog: Dialog? = none,
+  rail_form: RailForm = RailForm {},
   // This is shown until the next key.
   notice: Text = "",
   // This stays until a save has worked.
@@ -14,3 +19,39 @@ pub data App {
   // The catalog opens at the part that was added last, since a rail often has several alike.
   chosen_part: Size = 0,
 }
+
+pub fn App.open_new_rail(edit self) {
+  rails = @editor.rails()
+  var number = rails.size + 1
+  while rails.any(rail => rail.name == "Rail {number}") { number += 1 }
+  @rail_form = RailForm { name: "Rail {number}", length: short(rails[@editor.cursor.rail].length) }
+  @dialog = :new_rail
+}
+
+pub fn App.open_edit_rail(edit self) {
+  rail = @editor.rails()[@editor.cursor.rail]
+  @rail_form = RailForm { name: rail.name, length: short(rail.length) }
+  @dialog = :edit_rail
+}
+
+// The sheets tell rails apart by name alone, so two can't have the same one.
+pub fn App.submit_rail_form(edit self) {
+  name = copy unicode.trim(@rail_form.name)
+  if name.is_empty() { return @rail_form.refuse("A rail needs a name.") }
+
+  is_new = @dialog == :new_rail
+  for index, rail in @editor.rails() {
+    if rail.name == name and (is_new or index != @editor.cursor.rail) {
+      return @rail_form.refuse("Another rail has that name.")
+    }
+  }
+
+  length = read_length(@rail_form.length)
+    else return @rail_form.refuse("Give 0.1 to 100000 mm, to one decimal place.")
+  if is_new { @editor.add_rail(name, length) } else { @editor.edit_rail(name, length) }
+  @dialog = none
+}
+
+fn RailForm.refuse(edit self, problem: Str) { @problem = problem }
+
+fn read_length(text: Str) -> Millimeters? { Millimeters.of(try Tenths.read(text.trim())) }

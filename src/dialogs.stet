@@ -2,6 +2,7 @@
 import extra/term_ui as ui
 import ./app { App }
 import ./catalog { Part }
+import ./lanes
 import ./units { amps, short }
 
 const part_columns = [
@@ -15,6 +16,8 @@ const part_columns = [
 pub fn show(edit app: App) {
   match app.dialog else return {
     :add_module => add_module(edit app)
+    :new_rail => rail_form(edit app, "New rail")
+    :edit_rail => rail_form(edit app, "Edit rail")
   }
 }
 
@@ -54,4 +57,25 @@ fn part_cell(part: Part, column: Size) -> Text {
     3 => part.voltage.label()
     else => "{amps(part.draw)} A"
   }
+}
+
+fn rail_form(edit app: App, title: Str) {
+  ui.dialog("rail", title, () => {
+    if field("Name", edit app.rail_form.name) { app.submit_rail_form() }
+    if field("Length, mm", edit app.rail_form.length) { app.submit_rail_form() }
+    ui.label(app.rail_form.problem, style: lanes.alarm_style)
+    ui.label("Tab next field  Enter accept  Esc cancel", style: lanes.muted_style)
+    if ui.is_pressed(:escape) { app.dialog = none }
+  })
+}
+
+// Returns true at Enter.
+fn field(title: Str, edit value: Text) -> Bool {
+  var is_submitted = false
+  ui.row(() => {
+    ui.label(title, style: lanes.muted_style, width: :fixed(12))
+    is_submitted = ui.text_input(title, edit value)
+  })
+
+  is_submitted
 }

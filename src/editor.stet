@@ -1,6 +1,7 @@
 // The plan that's being edited, and what the user can do to it. This knows nothing of the screen.
 import ./layout { Layout, Module, Position, Rail }
 import ./plan { Plan }
+import ./units { Millimeters }
 
 // Just enough to rebuild a plan, so that a long history stays small.
 data Version { draft: Frozen<Layout>, installed: Frozen<Layout>, cursor: Position }
@@ -81,6 +82,8 @@ pub fn Editor.put_back(edit self) {
 
 pub table Refusal | message: Str {
   out_of_ids      | "The highest module number is in use."
+  rail_in_use     | "Only an empty rail can be removed."
+  last_rail       | "A plan needs at least one rail."
 }
 
 // The new module goes to the right of the cursor. `part` is a position in the catalog.
@@ -100,6 +103,36 @@ pub fn Editor.remove_module(edit self) {
   @change(
     Position { ..at, slot: max(min(at.slot, remaining - 1), 0) },
     draft => draft.remove_module(at),
+  )
+}
+
+// The new rail goes below the cursor's.
+pub fn Editor.add_rail(edit self, name: Str, length: Millimeters) {
+  index = @cursor.rail + 1
+  @change(Position { rail: index, slot: 0 }, draft => draft.add_rail(index, name, length))
+}
+
+pub fn Editor.edit_rail(edit self, name: Str, length: Millimeters) {
+  at = @cursor
+  if @rails()[at.rail].name == name and @rails()[at.rail].length == length { return }
+  @change(at, draft => draft.edit_rail(at.rail, name, length))
+}
+
+// Swaps the cursor's rail with the one that's this far below it, if there is one.
+pub fn Editor.shift_rail(edit self, distance: Int) {
+  (from, to) = (@cursor.rail, @cursor.rail + distance)
+  if 0 <= to < @rails().size {
+    @change(Position { ..@cursor, rail: to }, draft => draft.swap_rails(from, to))
+  }
+}
+
+pub fn Editor.remove_rail(edit self) {
+  if @selected() is not none { fail Refusal.rail_in_use }
+  if @rails().size == 1 { fail Refusal.last_rail }
+  index = @cursor.rail
+  @change(
+    Position { rail: min(index, @rails().size - 2), slot: 0 },
+    draft => draft.remove_rail(index),
   )
 }
 

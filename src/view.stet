@@ -84,6 +84,7 @@ fn carrying_keys(edit editor: Editor) {
 fn browsing_keys(edit app: App) {
   if ui.is_pressed(:char('a'), help: "add") { app.dialog = :add_module }
   if app.editor.selected() is not none { module_keys(edit app) }
+  rail_keys(edit app)
   if ui.is_pressed(:char('u'), help: "undo") and not app.editor.undo() {
     app.notice = "There's nothing to undo."
   }
@@ -96,5 +97,15 @@ fn module_keys(edit app: App) {
   if ui.is_pressed(:char(' '), help: "move") { app.editor.pick_up() }
   if ui.is_pressed(:char('x'), help: "remove") or ui.is_pressed(:delete) {
     app.editor.remove_module()
+  }
+}
+
+fn rail_keys(edit app: App) {
+  if ui.is_pressed(:char('n')) { app.open_new_rail() }
+  if ui.is_pressed(:char('e')) { app.open_edit_rail() }
+  if ui.is_pressed(:char('[')) { app.editor.shift_rail(-1) }
+  if ui.is_pressed(:char(']')) { app.editor.shift_rail(1) }
+  if ui.is_pressed(:char('X')) {
+    app.editor.remove_rail() catch refusal { app.notice = refusal.message }
   }
 }

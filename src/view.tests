@@ -6,6 +6,7 @@ const up = "\x1b[A"
 const down = "\x1b[B"
 const right = "\x1b[C"
 const escape = "\x1b"
+const clear_field = "\x15"
 const end = "\x1b[F"
 
 type Driver { app: App, session: ui.Session }
@@ -138,4 +139,38 @@ test "it says so when there's no number left for a module" {
 test "the lanes are drawn before any key is pressed" {
   var driver = open("DI8")
   expect driver.press("").contains("▼M1")
+}
+
+test "a rail can be added, renamed and resized" {
+  var driver = open("DI8 | DO4")
+  expect driver.press("n\r").contains("Rail 3  ░░░░░░░░░░░░ 0 of 300 mm")
+  expect driver.tags() == "M1 |  | M2"
+  screen = driver.press("ke{clear_field}Door q\t{clear_field}20.5\r")
+  expect screen.contains("Door q  ████████████ 24 of 20.5 mm, 3.5 mm over")
+}
+
+test "a rail needs a name of its own and a length in range" {
+  (keys, problem) = each(
+    ("{clear_field} \r", "needs a name"),
+    ("{clear_field}R2\r", "Another rail"),
+    ("\t{clear_field}0\r", "0.1 to 100000"),
+    ("\t{clear_field}1.25\r", "0.1 to 100000"),
+    ("\t99999999999999999999\r", "0.1 to 100000"),
+  )
+  var driver = open("DI8 | DO4")
+  expect driver.press(each("n", "e") + keys).contains(problem)
+  expect not driver.press(escape).contains(problem) and driver.app.editor.revision == 0
+}
+
+test "the order of the rails decides their addresses" {
+  var driver = open("DI8 | DI4")
+  expect driver.press("[]]").contains("12 readdressed") and driver.tags() == "M2 | M1"
+  expect driver.press("[").contains("addresses as installed")
+}
+
+test "only an empty rail can be removed, and never the last" {
+  var driver = open("DI8 | ")
+  expect driver.press("X").contains("Only an empty rail")
+  expect driver.press("jX").contains("▼M1") and driver.tags() == "M1"
+  expect driver.press("xX").contains("at least one rail")
 }
