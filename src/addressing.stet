@@ -17,6 +17,10 @@ pub fn Address.label(self) -> Text {
   if @kind.is_analog { "{area}W{@bit / 8}" } else { "{area}{@bit / 8}.{@bit % 8}" }
 }
 
+pub fn label_or(address: Address?, otherwise: Str) -> Text {
+  if address is some(known) { known.label() } else { otherwise }
+}
+
 spec fn end_bit(address: Address) -> Int {
   address.bit + if address.kind.is_analog { 16 } else { 1 }
 }

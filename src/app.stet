@@ -3,21 +3,35 @@ import unicode
 import ./editor { Editor }
 import ./units { Millimeters, Tenths, short }
 
-pub type Dialog = add_module | new_rail | edit_rail
+pub type Dialog = add_module | signals | new_rail | edit_rail
 
 pub data RailForm { name: Text = "", length: Text = "", problem: Text = "" }
+
+// `name` is what has been typed for that channel of the selected module.
+pub data SignalForm { channel: Size = 0, name: Text = "" }
 
 pub data App {
   title: Text,
   editor: Editor,
   dialog: Dialog? = none,
   rail_form: RailForm = RailForm {},
+  signal_form: SignalForm = SignalForm {},
   // This is shown until the next key.
   notice: Text = "",
   // This stays until a save has worked.
   save_problem: Text? = none,
   // The catalog opens at the part that was added last, since a rail often has several alike.
   chosen_part: Size = 0,
+}
+
+pub fn App.open_signal(edit self, channel: Size) {
+  module = @editor.selected() else panic("signals are only opened on a module")
+  @signal_form = SignalForm { channel, name: module.signal_name(channel) }
+  @dialog = :signals
+}
+
+pub fn App.keep_signal_name(edit self) {
+  @editor.name_signal(@signal_form.channel, unicode.trim(@signal_form.name))
 }
 
 pub fn App.open_new_rail(edit self) {

@@ -1,8 +1,12 @@
 // The boxes that open over the lanes.
 import extra/term_ui as ui
+import extra/tui { Style }
+import ./addressing { SignalId, label_or }
 import ./app { App }
 import ./catalog { Part }
 import ./lanes
+import ./layout { Module }
+import ./plan { Plan }
 import ./units { amps, short }
 
 const part_columns = [
@@ -13,18 +17,28 @@ const part_columns = [
   ui.TableColumn { title: "Draw", width: :fixed(8), align: :right },
 ]
 
+const signal_columns = [
+  ui.TableColumn { title: "Channel", width: :fixed(7) },
+  ui.TableColumn { title: "Address", width: :fixed(10) },
+  ui.TableColumn { title: "Installed", width: :fixed(10) },
+  ui.TableColumn { title: "Signal" },
+]
+
 pub fn show(edit app: App) {
   match app.dialog else return {
     :add_module => add_module(edit app)
+    :signals => signals(edit app)
     :new_rail => rail_form(edit app, "New rail")
     :edit_rail => rail_form(edit app, "Edit rail")
   }
 }
 
+fn hint(keys: Str) { ui.label(keys, style: lanes.muted_style) }
+
 // Ends a dialog with its line of help, and lets Esc close it.
-fn footer(edit app: App, help: Str) {
-  if ui.is_pressed(:escape, help: help) { app.dialog = none }
-  ui.key_help()
+fn footer(edit app: App, keys: Str) {
+  hint(keys)
+  if ui.is_pressed(:escape) { app.dialog = none }
 }
 
 fn add_module(edit app: App) {
@@ -40,12 +54,12 @@ fn add_module(edit app: App) {
         ui.label(part_cell(parts.parts[row], column), align: part_columns[column].align)
       },
     )
-    if ui.is_pressed(:enter, help: "add") {
+    if ui.is_pressed(:enter) {
       app.editor.add_module(app.chosen_part) catch refusal { app.notice = refusal.message }
       app.dialog = none
     }
 
-    footer(edit app, "cancel")
+    footer(edit app, "↑↓ part  Enter add  Esc cancel")
   })
 }
 
@@ -59,13 +73,57 @@ fn part_cell(part: Part, column: Size) -> Text {
   }
 }
 
+// What's typed is kept whenever the user leaves its row, so a list of names can be typed straight
+// down.
+fn signals(edit app: App) {
+  module = copy (app.editor.selected() else panic("signals are only opened on a module"))
+  ui.dialog("signals", "Signals of {module.tag()} {module.part.code}", width: :fixed(70), () => {
+    was = app.signal_form.channel
+    var channel = ui.table_list(
+      "channels",
+      signal_columns,
+      module.part.channels,
+      was,
+      takes_focus: false,
+      height: :at_most(17),
+      (row, column) => signal_cell(app.editor.plan, module, row, column),
+    )
+    ui.separator()
+    if field("Name", edit app.signal_form.name) { channel += 1 }
+    hint("↑↓ channel  Enter next  Esc done")
+
+    if ui.is_pressed(:escape) or channel == module.part.channels {
+      app.keep_signal_name()
+      app.dialog = none
+    } else if channel != was {
+      app.keep_signal_name()
+      app.open_signal(channel)
+    }
+  })
+}
+
+fn signal_cell(plan: Plan, module: Module, channel: Size, column: Size) {
+  signal = SignalId { module: module.id, channel }
+  style = if plan.has_installed() and plan.changes.has(signal) {
+    lanes.shifted_style
+  } else {
+    Style {}
+  }
+
+  match column {
+    0 => ui.label("{channel + 1}")
+    1 => ui.label(label_or(plan.draft.addresses.get(signal), "-"), style: style)
+    2 => ui.label(label_or(plan.installed.addresses.get(signal), "-"))
+    else => ui.label(module.signal_name(channel))
+  }
+}
+
 fn rail_form(edit app: App, title: Str) {
   ui.dialog("rail", title, () => {
     if field("Name", edit app.rail_form.name) { app.submit_rail_form() }
     if field("Length, mm", edit app.rail_form.length) { app.submit_rail_form() }
     ui.label(app.rail_form.problem, style: lanes.alarm_style)
-    ui.label("Tab next field  Enter accept  Esc cancel", style: lanes.muted_style)
-    if ui.is_pressed(:escape) { app.dialog = none }
+    footer(edit app, "Tab next field  Enter accept  Esc cancel")
   })
 }
 

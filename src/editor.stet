@@ -106,6 +106,12 @@ pub fn Editor.remove_module(edit self) {
   )
 }
 
+pub fn Editor.name_signal(edit self, channel: Size, name: Str) {
+  at = @cursor
+  if @rails()[at.rail].modules[at.slot].signal_name(channel) == name { return }
+  @change(at, draft => draft.name_signal(at, channel, name))
+}
+
 // The new rail goes below the cursor's.
 pub fn Editor.add_rail(edit self, name: Str, length: Millimeters) {
   index = @cursor.rail + 1

@@ -1,7 +1,7 @@
 // The two documents that the planner prints, as plain text.
 import printf
 import unicode
-import ./addressing { Address, Change, SignalId }
+import ./addressing { Change, SignalId, label_or }
 import ./layout { Rail }
 import ./plan { Fitting, Plan, Survey }
 import ./units { amps, short }
@@ -129,8 +129,4 @@ fn change_row(plan: Plan, signal: SignalId, change: Change) -> List<Text> {
     label_or(change.now, "(removed)"),
     module.signal_name(signal.channel),
   ]
-}
-
-fn label_or(address: Address?, otherwise: Str) -> Text {
-  if address is some(known) { known.label() } else { otherwise }
 }

@@ -95,6 +95,7 @@ fn browsing_keys(edit app: App) {
 
 fn module_keys(edit app: App) {
   if ui.is_pressed(:char(' '), help: "move") { app.editor.pick_up() }
+  if ui.is_pressed(:enter, help: "signals") { app.open_signal(0) }
   if ui.is_pressed(:char('x'), help: "remove") or ui.is_pressed(:delete) {
     app.editor.remove_module()
   }

@@ -174,3 +174,23 @@ test "only an empty rail can be removed, and never the last" {
   expect driver.press("jX").contains("▼M1") and driver.tags() == "M1"
   expect driver.press("xX").contains("at least one rail")
 }
+
+test "a module's signals are listed beside their installed addresses" {
+  var driver = open("DI2-AC AI2")
+  screen = driver.press(" l \r")
+  expect screen.contains("Signals of M1 DI2-AC")
+  expect screen.contains("│ 2       I4.1       I0.1 ")
+}
+
+test "names are typed straight down, and kept however a row is left" {
+  var driver = open("DI4")
+  _ = driver.press("\rStart\r Stop {down}{down}Jam{up}Gate{escape}")
+  module = driver.app.editor.rails()[0].modules[0]
+  expect [0, 1, 2, 3].map(channel => module.signal_name(channel))
+    == ["Start", "Stop", "Gate", "Jam"]
+
+  // Enter on the last row closes the list, and rows that weren't edited leave nothing to undo.
+  expect not driver.press("\r\r\r\r\r").contains("Signals of")
+  _ = driver.press("u")
+  expect driver.app.editor.rails()[0].modules[0].signal_name(2) == ""
+}
