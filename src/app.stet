@@ -1,9 +1,13 @@
 // The state of the interface.
 import unicode
 import ./editor { Editor }
+import ./sheets { Sheet }
 import ./units { Millimeters, Tenths, short }
 
-pub type Dialog = add_module | signals | new_rail | edit_rail
+pub type Dialog = add_module | signals | new_rail | edit_rail | install
+
+// A sheet that's shown in place of the lanes.
+pub data Preview { sheet: Sheet, lines: Frozen<List<Text>>, first_column: Size = 0 }
 
 pub data RailForm { name: Text = "", length: Text = "", problem: Text = "" }
 
@@ -14,6 +18,9 @@ pub data App {
   title: Text,
   editor: Editor,
   dialog: Dialog? = none,
+  preview: Preview? = none,
+  // The view has no files, so it sets this and main writes them.
+  wants_sheets_written: Bool = false,
   rail_form: RailForm = RailForm {},
   signal_form: SignalForm = SignalForm {},
   // This is shown until the next key.
@@ -22,6 +29,11 @@ pub data App {
   save_problem: Text? = none,
   // The catalog opens at the part that was added last, since a rail often has several alike.
   chosen_part: Size = 0,
+}
+
+pub fn App.open_preview(edit self, sheet: Sheet) {
+  lines = sheet.render(@editor.plan).lines().map(line => copy line)
+  @preview = Preview { sheet, lines: Frozen.of(lines) }
 }
 
 pub fn App.open_signal(edit self, channel: Size) {

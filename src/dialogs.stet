@@ -30,6 +30,7 @@ pub fn show(edit app: App) {
     :signals => signals(edit app)
     :new_rail => rail_form(edit app, "New rail")
     :edit_rail => rail_form(edit app, "Edit rail")
+    :install => confirm_install(edit app)
   }
 }
 
@@ -136,4 +137,22 @@ fn field(title: Str, edit value: Text) -> Bool {
   })
 
   is_submitted
+}
+
+fn confirm_install(edit app: App) {
+  ui.dialog("install", "Mark this layout as installed?", width: :fixed(60), gap: 1, () => {
+    ui.text(
+      "Addresses will be compared with it from now on. That empties the readdressing sheet, so write the sheets first if you still need them."
+    )
+    if any rail in 0..app.editor.rails().size { app.editor.plan.draft.overhang(rail) is not none } {
+      ui.text("A rail is overfilled, so this layout can't be built.", style: lanes.alarm_style)
+    }
+
+    if ui.is_pressed(:char('y')) {
+      app.editor.mark_installed()
+      app.dialog = none
+    }
+
+    footer(edit app, "y mark it  Esc cancel")
+  })
 }

@@ -142,6 +142,13 @@ pub fn Editor.remove_rail(edit self) {
   )
 }
 
+pub fn Editor.mark_installed(edit self) {
+  require not @is_carrying()
+
+  @record(@version())
+  @plan = @plan.as_installed()
+}
+
 // Makes one change that can be undone, and leaves the cursor at `cursor`.
 fn Editor.change(edit self, cursor: Position, apply: fn(edit Layout)) {
   require not @is_carrying()

@@ -46,6 +46,16 @@ fn autosave(folder: Path, edit state: State) {
   state.app.save_problem = none
 }
 
+fn write_sheets_if_wanted(folder: Path, edit app: App) {
+  if not replace(edit app.wants_sheets_written, false) { return }
+  project.write_sheets(folder, app.editor.plan) catch e {
+    app.notice = "Can't write the sheets: {e}"
+    return
+  }
+
+  app.notice = "Wrote parts.txt and readdressing.txt in {app.title}"
+}
+
 // Takes over the terminal, runs the view until it ends, and then puts the terminal back.
 fn run_on_screen(folder: Path, edit state: State) -> ui.Ending {
   options = ui.Options { uses_mouse: false, uses_alt: false }
@@ -53,6 +63,7 @@ fn run_on_screen(folder: Path, edit state: State) -> ui.Ending {
     ui.run(edit state, options, (edit draft, edit provider) => with ui.View = edit provider {
       view.show(edit draft.app)
       autosave(folder, edit draft)
+      write_sheets_if_wanted(folder, edit draft.app)
     })
   }) catch e {
     fail Failure { message: "can't use the terminal: {e}" }

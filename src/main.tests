@@ -181,3 +181,21 @@ test "the file is the old plan or the new one, wherever a save breaks off" with 
     expect saved_tags() is "M1 M2" | "M1"
   })
 }
+
+test "w writes the sheets, which compare with what was installed in an earlier run" with scenarios {
+  scenarios.run(main, autostart: false, () => {
+    first = open_with_two_modules()
+    press(first, "Iy", "addresses as installed")
+    quit(first)
+
+    second = open("mill")
+    press(second, " l w", "Wrote parts.txt and readdressing.txt")
+    for sheet in Sheet.all {
+      expect read_file("mill/{sheet.name}.txt") == run_command("mill --print {sheet.name}").stdout
+    }
+
+    expect (read_file("mill/readdressing.txt") else "").contains("8 readdressed")
+    set_disk_fault(:full)
+    press(second, "rw", "Can't write the sheets")
+  })
+}

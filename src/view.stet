@@ -7,6 +7,8 @@ import ./editor { Direction, Editor }
 import ./lanes
 import ./units { amps, short }
 
+const scroll_columns = 8
+
 const direction_keys: List<(Key, Direction)> = [
   (:left, :left),
   (:right, :right),
@@ -27,11 +29,39 @@ pub fn show(edit app: App) {
     ui.label(" Not saved: {problem}", style: lanes.alarm_style)
   }
 
+  ui.intercept_keys(_ => {
+    app.notice.clear()
+    false
+  })
+
+  if app.preview is not none { show_preview(edit app) } else { show_lanes(edit app) }
+}
+
+fn show_lanes(edit app: App) {
   ui.canvas((edit frame) => lanes.draw(edit frame, app.editor))
   status_line(app)
-  handle_keys(edit app)
+  lane_keys(edit app)
   ui.key_help()
   dialogs.show(edit app)
+}
+
+fn show_preview(edit app: App) {
+  edit preview = app.preview else return
+  ui.scroll_list(preview.sheet.name, preview.lines.size, row => {
+    ui.label(" {preview.lines[row]}", first_column: preview.first_column)
+  })
+
+  ui.label(" {app.notice}", style: lanes.shifted_style)
+
+  if ui.is_pressed(:left) {
+    preview.first_column = max(preview.first_column - scroll_columns, 0)
+  }
+
+  if ui.is_pressed(:right) { preview.first_column += scroll_columns }
+  if ui.is_pressed(:escape, help: "back") or ui.is_pressed(:char('q')) { app.preview = none }
+  sheet_keys(edit app)
+  if ui.is_pressed(:char('w'), help: "write both to files") { app.wants_sheets_written = true }
+  ui.key_help()
 }
 
 fn title_bar(app: App) {
@@ -63,12 +93,7 @@ fn status_line(app: App) {
   )
 }
 
-fn handle_keys(edit app: App) {
-  ui.intercept_keys(_ => {
-    app.notice.clear()
-    false
-  })
-
+fn lane_keys(edit app: App) {
   for (key, direction) in direction_keys {
     if ui.is_pressed(key) { app.editor.step(direction) }
   }
@@ -85,6 +110,9 @@ fn browsing_keys(edit app: App) {
   if ui.is_pressed(:char('a'), help: "add") { app.dialog = :add_module }
   if app.editor.selected() is not none { module_keys(edit app) }
   rail_keys(edit app)
+  sheet_keys(edit app)
+  if ui.is_pressed(:char('w')) { app.wants_sheets_written = true }
+  if ui.is_pressed(:char('I')) { app.dialog = :install }
   if ui.is_pressed(:char('u'), help: "undo") and not app.editor.undo() {
     app.notice = "There's nothing to undo."
   }
@@ -109,4 +137,9 @@ fn rail_keys(edit app: App) {
   if ui.is_pressed(:char('X')) {
     app.editor.remove_rail() catch refusal { app.notice = refusal.message }
   }
+}
+
+fn sheet_keys(edit app: App) {
+  if ui.is_pressed(:char('p'), help: "parts") { app.open_preview(:parts) }
+  if ui.is_pressed(:char('r'), help: "readdressing") { app.open_preview(:readdressing) }
 }

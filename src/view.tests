@@ -194,3 +194,26 @@ test "names are typed straight down, and kept however a row is left" {
   _ = driver.press("u")
   expect driver.app.editor.rails()[0].modules[0].signal_name(2) == ""
 }
+
+test "marking a layout as installed asks first, and can be undone" {
+  var driver = open("DI8 DI4")
+  expect driver.press(" l I{escape}y").contains("12 readdressed")
+  expect driver.press("Iy").contains("addresses as installed")
+  expect driver.press(" h ").contains("←I0.4")
+  expect driver.press("uu").contains("12 readdressed") and driver.tags() == "M2 M1"
+}
+
+test "the question warns of an overfilled rail" {
+  var driver = open("DI8 DI4")
+  expect not driver.press("I").contains("overfilled")
+  expect driver.press("{escape}e\t{clear_field}30\rI").contains("overfilled")
+}
+
+test "the sheets can be read on the screen, and no key edits the plan there" {
+  var driver = open("DI16 DI16")
+  expect driver.press(" l p").contains("PARTS LIST")
+  expect driver.press("xr").contains("M2      DI16  R1       1        1  I2.0  I0.0")
+  expect driver.press(end).contains("M1      DI16  R1       2       16  I1.7  I3.7")
+  expect not driver.press(right).contains("M1")
+  expect driver.press(escape).contains("▼M1") and driver.tags() == "M2 M1"
+}
