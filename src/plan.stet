@@ -1,5 +1,5 @@
 // A draft layout beside the installed one, with everything that follows from the two.
-import ./addressing { Addresses, Changes }
+import ./addressing { Addresses, Change, Changes }
 import ./catalog { Catalog, Feed }
 import ./layout { Layout, Module, ModuleId, Position, Rail }
 import ./power { Group }
@@ -76,6 +76,13 @@ pub fn Plan.has_installed(self) -> Bool { not @installed.addresses.is_empty() }
 // A new module can't have the id of one that's still installed, or it would pass for that one.
 pub fn Plan.next_id(self) -> ModuleId? {
   ModuleId.of(max(@draft.layout.highest_id(), @installed.layout.highest_id()) + 1)
+}
+
+// Returns the rail and slot of a changed signal's module. A removed one is where it was installed.
+pub fn Plan.locate(self, module: ModuleId, change: Change) -> (read Rail, Size) {
+  survey = if change.now is none { @installed } else { @draft }
+  at = survey.position(module) else panic("a signal with an address is on a module")
+  (survey.layout.rails[at.rail], at.slot)
 }
 
 // Says how many signals the readdressing sheet has, as in "8 readdressed, 2 new".

@@ -113,17 +113,14 @@ fn readdressing_sheet(plan: Plan) -> Text {
   "{heading}\n{unicode.format_table(rows, [:left, :left, :left, :right, :right])}"
 }
 
-// A removed signal is described as it was installed.
 fn change_row(plan: Plan, signal: SignalId, change: Change) -> List<Text> {
-  survey = if change.now is none { plan.installed } else { plan.draft }
-  at = survey.position(signal.module) else panic("a signal with an address is on a module")
-  rail = survey.layout.rails[at.rail]
-  module = rail.modules[at.slot]
+  (rail, slot) = plan.locate(signal.module, change)
+  module = rail.modules[slot]
   [
     module.tag(),
     module.part.code,
     rail.name,
-    "{at.slot + 1}",
+    "{slot + 1}",
     "{signal.channel + 1}",
     label_or(change.was, "(new)"),
     label_or(change.now, "(removed)"),

@@ -5,8 +5,10 @@ import ./app { App }
 import ./dialogs
 import ./editor { Direction, Editor }
 import ./lanes
+import ./shifts
 import ./units { amps, short }
 
+const min_panel_rows = 5
 const scroll_columns = 8
 
 const direction_keys: List<(Key, Direction)> = [
@@ -38,7 +40,23 @@ pub fn show(edit app: App) {
 }
 
 fn show_lanes(edit app: App) {
-  ui.canvas((edit frame) => lanes.draw(edit frame, app.editor))
+  ui.with_size((_, rows) => {
+    lane_count = ((rows - min_panel_rows) / lanes.lane_rows).clamp(1, app.editor.rails().size)
+    ui.canvas(
+      height: :fixed(lane_count * lanes.lane_rows),
+      (edit frame) => lanes.draw(edit frame, app.editor),
+    )
+    ui.panel(
+      "Changed addresses",
+      height: :fill,
+      padding: (1, 0),
+      border_style: lanes.muted_style,
+      () => {
+        ui.canvas((edit frame) => shifts.draw(edit frame, app.editor.plan))
+      },
+    )
+  })
+
   status_line(app)
   lane_keys(edit app)
   ui.key_help()

@@ -1,6 +1,8 @@
 // A Session runs the view with no terminal.
+import ./catalog { Catalog }
 import ./helpers { at, installed_plan, tags }
 import ./plan { Plan }
+import ./plan_file
 
 const up = "\x1b[A"
 const down = "\x1b[B"
@@ -60,7 +62,7 @@ test "the cursor stays on a module, or on an empty rail" {
 
 test "the lanes scroll to the cursor" {
   var driver = open("DI4 | DI4 | DI4 | DI4 | " + "DI8 ".repeat(30))
-  expect not driver.press("").contains("R5") and driver.press("").contains("↓ 2 more")
+  expect not driver.press("").contains("R5") and driver.press("").contains("↓ 3 more")
   first = driver.press("jjjj")
   expect first.contains("▼M5") and first.contains("›") and not first.contains("‹")
   expect first.contains("384 of 300 mm, 84 mm over")
@@ -216,4 +218,28 @@ test "the sheets can be read on the screen, and no key edits the plan there" {
   expect driver.press(end).contains("M1      DI16  R1       2       16  I1.7  I3.7")
   expect not driver.press(right).contains("M1")
   expect driver.press(escape).contains("▼M1") and driver.tags() == "M2 M1"
+}
+
+test "the panel shows how each module's addresses have shifted" {
+  var driver = open("DI8 DO4 AI2")
+  expect driver.press("").contains("Every address is as installed.")
+  screen = driver.press(" ll hhxa\r")
+  expect screen.contains("M3 AI2                 IW2..IW4 → IW0..IW2         R1, slot 1")
+  expect screen.contains("M4 DI4                      new → I4.0..I4.3       R1, slot 2")
+  expect screen.contains("M1 DI8               I0.0..I0.7 → I4.4..I5.3       R1, slot 3")
+  expect screen.contains("M2 DO4               Q0.0..Q0.3 → removed          R1, slot 2")
+  expect not screen.contains("and more")
+}
+
+test "the panel says when it has no room for every change" {
+  var driver = open("DI4 ".repeat(20))
+  expect driver.press("x").contains("… and more")
+}
+
+test "a module that has gained channels in the catalog is marked" {
+  saved = plan_file.encode(installed_plan("DI8"))
+  var driver =
+    Driver(plan_file.decode(saved, Catalog.read(catalog.made_up_csv.replace("DI,8,", "DI,9,"))))
+  screen = driver.press("")
+  expect screen.contains("│resized│") and screen.contains("new → I1.0 ")
 }
