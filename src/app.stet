@@ -4,7 +4,7 @@ import ./editor { Editor }
 import ./sheets { Sheet }
 import ./units { Millimeters, Tenths, short }
 
-pub type Dialog = add_module | signals | new_rail | edit_rail | install
+pub type Dialog = add_module | signals | new_rail | edit_rail | install | help
 
 // A sheet that's shown in place of the lanes.
 pub data Preview { sheet: Sheet, lines: Frozen<List<Text>>, first_column: Size = 0 }

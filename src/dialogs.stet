@@ -24,6 +24,21 @@ const signal_columns = [
   ui.TableColumn { title: "Signal" },
 ]
 
+const key_guide: List<(Text, Text)> = [
+  ("←↓↑→ hjkl", "Select a module. Home and End go to a rail's ends"),
+  ("Space", "Pick it up, and put it down. Esc puts it back"),
+  ("a", "Add a module to the right of it"),
+  ("x Delete", "Remove it"),
+  ("Enter", "List and name its signals"),
+  ("n e X", "Add a rail, edit this one, or remove it if it's empty"),
+  ("[ ]", "Move this rail up or down"),
+  ("u U", "Undo, redo"),
+  ("I", "Mark this layout as the installed version"),
+  ("p r", "Read the parts list or the readdressing sheet"),
+  ("w", "Write both to the project's folder"),
+  ("q", "Quit. Each change is saved as it's made"),
+]
+
 pub fn show(edit app: App) {
   match app.dialog else return {
     :add_module => add_module(edit app)
@@ -31,6 +46,7 @@ pub fn show(edit app: App) {
     :new_rail => rail_form(edit app, "New rail")
     :edit_rail => rail_form(edit app, "Edit rail")
     :install => confirm_install(edit app)
+    :help => help(edit app)
   }
 }
 
@@ -154,5 +170,22 @@ fn confirm_install(edit app: App) {
     }
 
     footer(edit app, "y mark it  Esc cancel")
+  })
+}
+
+fn help(edit app: App) {
+  ui.dialog("help", "Keys", width: :fixed(70), gap: 1, () => {
+    ui.column(
+      () => for (keys, meaning) in key_guide {
+        ui.row(() => {
+          ui.label(keys, style: Style { bold: true }, width: :fixed(11))
+          ui.label(meaning)
+        })
+      }
+    )
+    ui.text(
+      "A box holds a feed, with its load, and the modules that it supplies. A module shows its first address, and after ← the installed one."
+    )
+    footer(edit app, "Esc close")
   })
 }

@@ -8,6 +8,7 @@ import terminal
 import extra/term_ui as ui
 import ./app { App }
 import ./editor { Editor }
+import ./example
 import ./plan { Plan }
 import ./plan_file
 import ./project { Failure }
@@ -17,8 +18,9 @@ import ./view
 // Plans a controller's rails. FOLDER holds the plan and its catalog, and is made if it's new.
 data Options {
   folder: cli.File,
+  example: Bool,  // start a new folder with a sample machine
   print: Sheet?,  // print a sheet, and don't open the editor
-}
+} where not (example and print is not none), "--example can't be used with --print"
 
 Options is cli.Cli { folder as "FOLDER", print as "--print" }
 
@@ -84,8 +86,9 @@ fn save_at_exit(folder: Path, edit state: State) {
   }
 }
 
-fn run_editor(folder: Path) -> u8 {
+fn run_editor(folder: Path, wants_example: Bool) -> u8 {
   _lock = project.reserve(folder)
+  if wants_example { project.start_with(folder, example.bottling_line()) }
   parts = project.load_catalog(folder)
   opened = project.load_plan(folder, parts) else Plan.blank(parts)
   project.offer_catalog(folder)
@@ -114,7 +117,11 @@ fn main() -> u8 {
   options = cli.read<Options>("railplan") catch e { return cli.report(e) }
   folder = options.folder.path()
   {
-    if options.print is some(sheet) { print_sheet(folder, sheet) } else { run_editor(folder) }
+    if options.print is some(sheet) {
+      print_sheet(folder, sheet)
+    } else {
+      run_editor(folder, options.example)
+    }
   } catch failure {
     io.report(1, "railplan: {failure.message}")
   }

@@ -199,3 +199,15 @@ test "w writes the sheets, which compare with what was installed in an earlier r
     press(second, "rw", "Can't write the sheets")
   })
 }
+
+test "the example only goes in a folder that has no project" with scenarios {
+  scenarios.run(main, autostart: false, () => {
+    app = open("mill --example")
+    press(app, "x", "removed")
+    quit(app)
+    edited = read_file("mill/plan.json")
+    expect run_command("mill --example") == refused(`"mill" already has a project`)
+    expect read_file("mill/plan.json") == edited
+    expect run_command("other --example --print parts").exit_code == 2
+  })
+}

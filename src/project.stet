@@ -56,6 +56,16 @@ pub fn offer_catalog(folder: Path) {
   }
 }
 
+// Saves the first plan of a folder that has no project yet.
+pub fn start_with(folder: Path, plan: Plan) {
+  has_project = (io.exists(plan_path(folder)) or io.exists(catalog_path(folder))) catch e {
+    fail Failure { message: "{e}" }
+  }
+
+  if has_project { fail Failure { message: "{folder} already has a project" } }
+  save_plan(folder, plan) catch e { fail Failure { message: "{e}" } }
+}
+
 pub fn save_plan(folder: Path, plan: Plan) { io.save(plan_path(folder), plan_file.encode(plan)) }
 
 pub fn write_sheets(folder: Path, plan: Plan) {

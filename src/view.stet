@@ -59,7 +59,7 @@ fn show_lanes(edit app: App) {
 
   status_line(app)
   lane_keys(edit app)
-  ui.key_help()
+  ui.row(height: :fixed(1), padding: (1, 0), () => if app.dialog is none { ui.key_help() })
   dialogs.show(edit app)
 }
 
@@ -131,17 +131,16 @@ fn browsing_keys(edit app: App) {
   sheet_keys(edit app)
   if ui.is_pressed(:char('w')) { app.wants_sheets_written = true }
   if ui.is_pressed(:char('I')) { app.dialog = :install }
-  if ui.is_pressed(:char('u'), help: "undo") and not app.editor.undo() {
-    app.notice = "There's nothing to undo."
-  }
+  if ui.is_pressed(:char('u')) and not app.editor.undo() { app.notice = "There's nothing to undo." }
 
   if ui.is_pressed(:char('U')) and not app.editor.redo() { app.notice = "There's nothing to redo." }
+  if ui.is_pressed(:char('?'), help: "keys") { app.dialog = :help }
   if ui.is_pressed(:char('q'), help: "quit") { ui.quit() }
 }
 
 fn module_keys(edit app: App) {
   if ui.is_pressed(:char(' '), help: "move") { app.editor.pick_up() }
-  if ui.is_pressed(:enter, help: "signals") { app.open_signal(0) }
+  if ui.is_pressed(:enter) { app.open_signal(0) }
   if ui.is_pressed(:char('x'), help: "remove") or ui.is_pressed(:delete) {
     app.editor.remove_module()
   }

@@ -243,3 +243,10 @@ test "a module that has gained channels in the catalog is marked" {
   screen = driver.press("")
   expect screen.contains("│resized│") and screen.contains("new → I1.0 ")
 }
+
+test "? lists the keys" {
+  var driver = open("DI8")
+  expect driver.press("").contains("? keys  q quit")
+  expect driver.press("?").contains("Undo, redo")
+    and not driver.press(escape).contains("Undo, redo")
+}
