@@ -160,7 +160,7 @@ fn confirm_install(edit app: App) {
     ui.text(
       "Addresses will be compared with it from now on. That empties the readdressing sheet, so write the sheets first if you still need them."
     )
-    if any rail in 0..app.editor.rails().size { app.editor.plan.draft.overhang(rail) is not none } {
+    if app.editor.plan.draft.overfilled_count() > 0 {
       ui.text("A rail is overfilled, so this layout can't be built.", style: lanes.alarm_style)
     }
 

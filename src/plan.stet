@@ -41,6 +41,15 @@ pub fn Survey.overhang(self, rail: Size) -> Tenths? {
   if excess > 0 { excess } else { none }
 }
 
+pub fn Survey.overfilled_count(self) -> Int {
+  var count = 0
+  for rail in 0..@fittings.size {
+    if @overhang(rail) is not none { count += 1 }
+  }
+
+  count
+}
+
 // Until something is installed, `installed` has no modules, and every signal is new.
 pub type Plan {
   pub readonly draft: Frozen<Survey>,

@@ -85,6 +85,11 @@ fn show_preview(edit app: App) {
 fn title_bar(app: App) {
   ui.row(gap: 2, padding: (1, 0), style: Style { reverse: true }, () => {
     ui.label("Rail Planner · {app.title}", style: Style { bold: true }, width: :fill)
+    overfilled = app.editor.plan.draft.overfilled_count()
+    if overfilled > 0 {
+      ui.label("{overfilled.with_noun("rail", "rails")} overfilled", style: lanes.alarm_style)
+    }
+
     ui.label(app.editor.plan.summary())
   })
 }

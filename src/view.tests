@@ -63,6 +63,7 @@ test "the cursor stays on a module, or on an empty rail" {
 test "the lanes scroll to the cursor" {
   var driver = open("DI4 | DI4 | DI4 | DI4 | " + "DI8 ".repeat(30))
   expect not driver.press("").contains("R5") and driver.press("").contains("↓ 3 more")
+  expect driver.press("").contains("1 rail overfilled")
   first = driver.press("jjjj")
   expect first.contains("▼M5") and first.contains("›") and not first.contains("‹")
   expect first.contains("384 of 300 mm, 84 mm over")
@@ -208,7 +209,7 @@ test "marking a layout as installed asks first, and can be undone" {
 test "the question warns of an overfilled rail" {
   var driver = open("DI8 DI4")
   expect not driver.press("I").contains("overfilled")
-  expect driver.press("{escape}e\t{clear_field}30\rI").contains("overfilled")
+  expect driver.press("{escape}e\t{clear_field}30\rI").contains("A rail is overfilled")
 }
 
 test "the sheets can be read on the screen, and no key edits the plan there" {
