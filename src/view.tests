@@ -6,9 +6,11 @@ import ./plan_file
 
 const up = "\x1b[A"
 const down = "\x1b[B"
+const left = "\x1b[D"
 const right = "\x1b[C"
-const escape = "\x1b"
 const clear_field = "\x15"
+const escape = "\x1b"
+const home = "\x1b[H"
 const end = "\x1b[F"
 
 type Driver { app: App, session: ui.Session }
@@ -250,4 +252,27 @@ test "? lists the keys" {
   expect driver.press("").contains("? keys  q quit")
   expect driver.press("?").contains("Undo, redo")
     and not driver.press(escape).contains("Undo, redo")
+}
+
+// The interface's keys apart from q, and a letter and a digit to type.
+const all_keys: List<Text> = [up, down, left, right, home, end, escape, clear_field]
+  + "\r\t axneX[]uUIyprw?z7".char_list().map(char => "{char}")
+
+type Choices = List<u8> where it.size <= 60
+
+test "after any keys, the plan reads back and undo restores it all" (choices: Choices) {
+  set_time_limit(120s)
+  original = installed_plan("DI4 DO8 DI2-AC | AI2 | ")
+  var driver = Driver(original, (60, 16))
+  for choice in choices {
+    _ = driver.press(all_keys[choice % all_keys.size])
+    cursor = driver.app.editor.cursor
+    expect cursor.slot < max(driver.app.editor.rails()[cursor.rail].modules.size, 1)
+  }
+
+  _ = driver.press(escape)
+  expect plan_file.decode(plan_file.encode(driver.app.editor.plan), Catalog.made_up())
+    == driver.app.editor.plan
+  while driver.app.editor.undo() {}
+  expect driver.app.editor.plan == original
 }
