@@ -29,7 +29,7 @@ spec fn overlap(a: Address, b: Address) -> Bool {
   a.kind.is_output == b.kind.is_output and a.bit < end_bit(b) and b.bit < end_bit(a)
 }
 
-spec fn are_apart(addresses: Addresses) -> Bool {
+pub spec fn are_apart(addresses: Addresses) -> Bool {
   every first, a in addresses {
     every second, b in addresses { first == second or not overlap(a, b) }
   }
@@ -41,12 +41,16 @@ spec fn is_addressed(module: Module, addresses: Addresses) -> Bool {
   }
 }
 
+pub spec fn are_complete(addresses: Addresses, layout: Layout) -> Bool {
+  every rail in layout.rails {
+    every module in rail.modules { is_addressed(module, addresses) }
+  }
+}
+
 // Addresses follow the rails in order, each from left to right. Feeds have none.
 pub fn assign(layout: Layout) -> Addresses {
   claim are_apart(result)
-  claim every rail in layout.rails {
-    every module in rail.modules { is_addressed(module, result) }
-  }
+  claim are_complete(result, layout)
 
   var areas = Areas {}
   for r, rail in layout.rails {
@@ -97,20 +101,29 @@ pub data Change { was: Address?, now: Address? }
 
 pub type Changes = Map<SignalId, Change>
 
-// The changes come in the order of `current`, followed by the signals that were removed.
-pub fn compare(installed: Addresses, current: Addresses) -> Changes {
-  claim every signal: SignalId {
-    if installed.get(signal) != current.get(signal) { result.has(signal) }
-  }
-
-  claim every signal, change in result {
+// Each change has a signal's true old and new addresses, and they differ.
+spec fn are_real(changes: Changes, installed: Addresses, current: Addresses) -> Bool {
+  every signal, change in changes {
     change.was == installed.get(signal)
       and change.now == current.get(signal)
       and change.was != change.now
   }
+}
+
+// Every signal whose address differs is there, and no other is.
+pub spec fn is_exact(changes: Changes, installed: Addresses, current: Addresses) -> Bool {
+  are_real(changes, installed, current) and every signal: SignalId {
+    installed.get(signal) == current.get(signal) or changes.has(signal)
+  }
+}
+
+// The changes come in the order of `current`, followed by the signals that were removed.
+pub fn compare(installed: Addresses, current: Addresses) -> Changes {
+  claim is_exact(result, installed, current)
 
   var changes = Changes()
   for signal, now in current {
+    invariant are_real(changes, installed, current)
     invariant every done, address in current {
       _rest.has(done) or installed.get(done) == address or changes.has(done)
     }
@@ -120,6 +133,7 @@ pub fn compare(installed: Addresses, current: Addresses) -> Changes {
   }
 
   for signal, was in installed {
+    invariant are_real(changes, installed, current)
     invariant every done, address in current { installed.get(done) == address or changes.has(done) }
     invariant every done, _ in installed {
       _rest.has(done) or current.has(done) or changes.has(done)

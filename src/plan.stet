@@ -8,7 +8,14 @@ import ./units { Tenths }
 // A rail's feeds, and the width that they and its modules take up.
 pub data Fitting { groups: List<Group>, width: Tenths }
 
+spec fn is_well_fed(rail: Rail, groups: [Group], feeds: [Feed]) -> Bool {
+  parts = rail.modules.map(module => module.part.value)
+  power.is_safe(groups, parts, parts.size, feeds) and power.is_fewest(groups, parts, feeds)
+}
+
 fn fit(rail: Rail, feeds: [Feed]) -> Fitting {
+  claim is_well_fed(rail, result.groups, feeds)
+
   parts = rail.modules.map(module => module.part.value)
   groups = power.place_feeds(parts, feeds)
   Fitting { groups, width: parts.sum(part => part.width) + groups.sum(group => group.feed.width) }
@@ -21,6 +28,10 @@ pub type Survey {
   pub readonly addresses: Addresses,
   positions: Map<ModuleId, Position>,
 }
+  claim @fittings.size == @layout.rails.size and every index, rail in @layout.rails {
+    is_well_fed(rail, @fittings[index].groups, @layout.catalog.feeds)
+  }
+  claim addressing.are_apart(@addresses) and addressing.are_complete(@addresses, @layout.value)
 
 pub fn Survey.new(take layout: Frozen<Layout>) -> Survey {
   var positions = Map<ModuleId, Position>()
@@ -56,6 +67,7 @@ pub type Plan {
   pub readonly installed: Frozen<Survey>,
   pub readonly changes: Frozen<Changes>,
 }
+  claim addressing.is_exact(@changes.value, @installed.addresses, @draft.addresses)
 
 pub fn Plan.new(take draft: Frozen<Layout>, take installed: Frozen<Layout>) -> Plan {
   compared(Frozen.of(Survey(draft)), Frozen.of(Survey(installed)))

@@ -18,12 +18,19 @@ spec fn boundary(groups: [Group], index: Int) -> Int {
 
 // Each of the first `count` modules is in one group, whose feed is from the catalog, has the
 // module's voltage and isn't overloaded.
-spec fn is_safe(groups: [Group], parts: [Part], count: Int, feeds: [Feed]) -> Bool {
+pub spec fn is_safe(groups: [Group], parts: [Part], count: Int, feeds: [Feed]) -> Bool {
   boundary(groups, groups.size) == count and every i, group in groups {
     group.start == boundary(groups, i)
       and group.start < group.end <= parts.size
       and feeds.has(group.feed)
       and can_supply(group.feed, parts[group.start..group.end])
+  }
+}
+
+// No safe placement has fewer feeds.
+pub spec fn is_fewest(groups: [Group], parts: [Part], feeds: [Feed]) -> Bool {
+  every other: List<Group> {
+    if is_safe(other, parts, parts.size, feeds) { groups.size <= other.size }
   }
 }
 
@@ -39,9 +46,7 @@ pub fn place_feeds(parts: [Part], feeds: [Feed]) -> List<Group> {
 
   claim is_safe(result, parts, parts.size, feeds)
   claim every group in result { group.load == total_draw(parts[group.start..group.end]) }
-  claim every other: List<Group> {
-    if is_safe(other, parts, parts.size, feeds) { result.size <= other.size }
-  }
+  claim is_fewest(result, parts, feeds)
 
   var groups = List<Group>()
   for at, part in parts {
