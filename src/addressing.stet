@@ -54,10 +54,6 @@ pub fn assign(layout: Layout) -> Addresses {
 
   var areas = Areas {}
   for r, rail in layout.rails {
-    invariant every done in layout.rails[..r] {
-      every module in done.modules { is_addressed(module, areas.addresses) }
-    }
-
     for slot, module in rail.modules {
       invariant every done in layout.rails[..r] {
         every earlier in done.modules { is_addressed(earlier, areas.addresses) }

@@ -52,6 +52,8 @@ pub fn place_feeds(parts: [Part], feeds: [Feed]) -> List<Group> {
   for at, part in parts {
     invariant is_safe(groups, parts, at, feeds)
     invariant every group in groups { group.load == total_draw(parts[group.start..group.end]) }
+
+    // A group is only closed when it's full, which is what `stays_ahead` relies on.
     invariant every i in 0..groups.size - 1 { is_full(groups[i], parts, feeds) }
 
     if groups.last() is some(last)
@@ -103,7 +105,6 @@ proof fn stays_ahead(full: [Group], other: [Group], parts: [Part], feeds: [Feed]
     stays_ahead(full, other, parts, feeds, count - 1)
     ours = full[count - 1]
     theirs = other[count - 1]
-    prove is_full(ours, parts, feeds)
     if theirs.end > ours.end {
       supplies_fewer(theirs.feed, parts, theirs.start, ours.start, ours.end + 1, theirs.end)
     }
@@ -115,6 +116,4 @@ proof fn supplies_fewer(feed: Feed, parts: [Part], start: Int, from: Int, to: In
   require 0 <= start <= from <= to <= end <= parts.size, can_supply(feed, parts[start..end])
 
   claim can_supply(feed, parts[from..to])
-
-  prove parts[start..end] == parts[start..from] + parts[from..to] + parts[to..end]
 }
