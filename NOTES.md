@@ -19,3 +19,29 @@
 5. Every address that differs from the installed version is on the readdressing sheet, and no other.
 6. Moving a module never loses it, copies it or changes the order of the others.
 7. My saved plan is never lost or half written, and a file that can't be read is left alone.
+
+## Other rules
+- Inputs are written I0.0 and IW2, and outputs Q0.0 and QW2, counting bytes from 0. A word starts at
+  an even byte, and bits that it skips aren't used. Feeds have no address.
+- The installed version's feeds and addresses are worked out again from its saved layout. So a change
+  to how either is assigned has to keep the old rule for plans that were installed under it.
+- A signal is known by its module's number and its channel. A module that's removed and added again
+  is a new one, and is listed as removed and new even if its addresses are the same.
+- A new module's number is one more than the highest in the draft or the installed version.
+- Each rail starts with a feed of its own, and feeds take up rail width but no slot number.
+- Slots and channels count from 1 on the screen and the sheets.
+- Until a layout with modules is marked as installed, the readdressing sheet lists every signal as new.
+- The parts list's "To order" is what's needed less what's installed.
+- AC and DC are different voltages, so a catalog has to say which.
+- A catalog is refused if it has no modules, a code twice, or a module that none of its feeds can
+  supply. A plan isn't opened while it uses a part that the catalog lacks.
+- The installed version keeps the catalog that it was marked with, so an edit of catalog.csv shows up
+  as a change. A module that has gained or lost channels is marked "resized".
+- A module has 1 to 1,024 channels and a number up to 999,999. A current is 0 to 1,000,000 mA. Widths,
+  lengths and volts are 0.1 to 100,000, to one decimal place.
+- A plan always has a rail. The editor only removes an empty one, and gives no two the same name.
+- A module that's being carried isn't saved until it's put down. Undo lasts until the editor quits.
+- If a save fails, the screen says so and it's tried again every 2 seconds. If it still fails at the
+  end, the plan is printed and the program exits with 1.
+- Only one editor can have a folder open. `--print` works beside it, and writes no files.
+- `--example` is refused in a folder that already has a plan or a catalog.
