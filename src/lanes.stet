@@ -5,7 +5,6 @@
 //     │24VDC  │I1.0   │Q0.0   │   the first address
 //     │56%    │←I0.0  │       │   the installed one, if it differs
 //     ┕━━━━━━━┷━━━━━━━┷━━━━━━━┙
-import arrays
 import extra/tui { Color, Frame, Run, Style }
 import ./addressing { SignalId }
 import ./catalog { Catalog }
@@ -34,7 +33,7 @@ table Mark | symbol: Str {
   carried  | "◆"
 }
 
-data Cell { title: Text, lines: [Run; 3], mark: Mark = :plain }
+data Cell { title: Text, lines: List<Run>, mark: Mark = :plain }
 
 // Draws as many lanes as fit, with the cursor's in the middle.
 pub fn draw(edit frame: Frame, editor: Editor) {
@@ -167,7 +166,7 @@ fn feed_cell(group: Group, style: Style) -> Cell {
   // Rounding up keeps a small load from showing as none. A rating of 0 can only have no load.
   percent = if group.load == 0 { 0 } else { (group.load * 100).ceil_div(group.feed.rating) }
   lines = [group.feed.code, group.feed.voltage.label(), "{percent}%"]
-  Cell { title: "FEED", lines: arrays.map(lines, text => Run { text, style }) }
+  Cell { title: "FEED", lines: lines.map(text => Run { text, style }) }
 }
 
 fn module_cell(plan: Plan, module: Module) -> Cell {
