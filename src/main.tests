@@ -211,3 +211,12 @@ test "the example only goes in a folder that has no project" with scenarios {
     expect run_command("other --example --print parts").exit_code == 2
   })
 }
+
+test "a plan that isn't text isn't taken for a missing one" with scenarios {
+  scenarios.run(main, autostart: false, () => {
+    damaged: List<u8> = [0xff, 0xfe]
+    write_file("mill/plan.json", damaged)
+    outcome = run_command("mill", has_terminal: true)
+    expect outcome.exit_code == 1 and scenarios.read_file_bytes("mill/plan.json") == damaged
+  })
+}

@@ -276,3 +276,17 @@ test "after any keys, the plan reads back and undo restores it all" (choices: Ch
   while driver.app.editor.undo() {}
   expect driver.app.editor.plan == original
 }
+
+test "a new rail is offered a name that's free" {
+  var driver = open("DI8")
+  expect driver.press("e{clear_field}Rail 2\rn\r").contains("Rail 3")
+}
+
+test "a module that draws nothing still gets a feed of its voltage" {
+  own = Catalog.read(
+    "code,description,kind,channels,width_mm,voltage,current_ma\nDRY,,DI,1,6,12VAC,0\nREF,,feed,,6,12VAC,0"
+  )
+  var driver = Driver(Plan.blank(own))
+  screen = driver.press("a\ra\r")
+  expect screen.contains("│REF    │DRY    │DRY    │") and screen.contains("│0%")
+}
