@@ -35,9 +35,11 @@ pub spec fn are_apart(addresses: Addresses) -> Bool {
   }
 }
 
+// Each channel has an address of the module's kind.
 spec fn is_addressed(module: Module, addresses: Addresses) -> Bool {
   every channel in 0..module.part.channels {
-    addresses.has(SignalId { module: module.id, channel })
+    addresses.get(SignalId { module: module.id, channel }) is some(address)
+      and address.kind == module.part.kind
   }
 }
 
@@ -47,10 +49,24 @@ pub spec fn are_complete(addresses: Addresses, layout: Layout) -> Bool {
   }
 }
 
+spec fn is_signal_of(signal: SignalId, module: Module) -> Bool {
+  signal.module == module.id and signal.channel < module.part.channels
+}
+
+// Only the channels of the layout's modules have addresses.
+pub spec fn has_no_strays(addresses: Addresses, layout: Layout) -> Bool {
+  every signal, _ in addresses {
+    any rail in layout.rails {
+      any module in rail.modules { is_signal_of(signal, module) }
+    }
+  }
+}
+
 // Addresses follow the rails in order, each from left to right. Feeds have none.
 pub fn assign(layout: Layout) -> Addresses {
   claim are_apart(result)
   claim are_complete(result, layout)
+  claim has_no_strays(result, layout)
 
   var areas = Areas {}
   for r, rail in layout.rails {
@@ -60,6 +76,7 @@ pub fn assign(layout: Layout) -> Addresses {
       }
 
       invariant every earlier in rail.modules[..slot] { is_addressed(earlier, areas.addresses) }
+      invariant has_no_strays(areas.addresses, layout)
 
       areas.add_module(module)
     }
@@ -77,7 +94,9 @@ type Areas { addresses: Addresses = Map(), input_bits: Size = 0, output_bits: Si
 
 fn Areas.add_module(edit self, module: Module) {
   claim is_addressed(module, @addresses)
-  claim every signal, _ in old @addresses { @addresses.has(signal) }
+  claim every signal: SignalId {
+    is_signal_of(signal, module) or @addresses.get(signal) == (old @addresses).get(signal)
+  }
 
   for channel in 0..module.part.channels {
     @add_signal(SignalId { module: module.id, channel }, module.part.kind)

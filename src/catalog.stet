@@ -14,6 +14,14 @@ pub table Kind   | label: Str | is_output: Bool | is_analog: Bool {
   analog_output  | "AO"       | true            | true
 }
 
+// The code and its claims both read these columns, so a slip in one would otherwise keep them all.
+claim every kind: Kind {
+  kind.is_output == (kind is :digital_output | :analog_output)
+    and kind.is_analog == (kind is :analog_input | :analog_output)
+    and kind.is_output == (kind.label is "DO" | "AO")
+    and kind.is_analog == (kind.label is "AI" | "AO")
+}
+
 // A type of input or output module.
 pub data Part {
   code: Text,

@@ -32,6 +32,7 @@ pub type Survey {
     is_well_fed(rail, @fittings[index].groups, @layout.catalog.feeds)
   }
   claim addressing.are_apart(@addresses) and addressing.are_complete(@addresses, @layout.value)
+  claim addressing.has_no_strays(@addresses, @layout.value)
 
 pub fn Survey.new(take layout: Frozen<Layout>) -> Survey {
   var positions = Map<ModuleId, Position>()
