@@ -1,6 +1,7 @@
 // Gives each signal an address, and finds the ones that differ between two versions.
 import ./catalog { Kind }
-import ./layout { Layout, Module, ModuleId }
+import ./layout { Layout, Module, ModuleId, Position }
+import ./packing
 
 const word_bits = 16
 
@@ -62,14 +63,66 @@ pub spec fn has_no_strays(addresses: Addresses, layout: Layout) -> Bool {
   }
 }
 
+spec fn starts_at(module: Module, first_bit: Int, addresses: Addresses) -> Bool {
+  every channel in 0..module.part.channels {
+    addresses.get(SignalId { module: module.id, channel }) is some(address)
+      and address.bit == first_bit + packing.bits(module.part.kind, channel)
+  }
+}
+
+// Each signal is at the bit that its position gives it.
+pub spec fn are_packed(addresses: Addresses, layout: Layout) -> Bool {
+  every r, rail in layout.rails {
+    every slot, module in rail.modules {
+      starts_at(module, packing.first_bit(layout.rails, r, slot, module.part.kind), addresses)
+    }
+  }
+}
+
+// In each area, a signal comes before those on later rails, those further right on its own rail,
+// and its module's later channels.
+pub proof fn addresses_follow_position(
+  addresses: Addresses,
+  layout: Layout,
+  first: SignalId,
+  first_at: Position,
+  second: SignalId,
+  second_at: Position,
+) {
+  require are_complete(addresses, layout), are_packed(addresses, layout)
+  require layout.module_at(first_at) is some(module) and is_signal_of(first, module)
+  require layout.module_at(second_at) is some(module) and is_signal_of(second, module)
+  require (first_at.rail, first_at.slot, first.channel)
+    < (second_at.rail, second_at.slot, second.channel)
+
+  claim addresses.get(first) is some(a)
+    and addresses.get(second) is some(b)
+    and (a.kind.is_output != b.kind.is_output or end_bit(a) <= b.bit)
+
+  if first_at != second_at and addresses.get(first) is some(a) {
+    packing.only_fills(
+      layout.rails,
+      first_at.rail,
+      first_at.slot + 1,
+      second_at.rail,
+      second_at.slot,
+      a.kind.is_output,
+    )
+  }
+}
+
 // Addresses follow the rails in order, each from left to right. Feeds have none.
 pub fn assign(layout: Layout) -> Addresses {
   claim are_apart(result)
   claim are_complete(result, layout)
   claim has_no_strays(result, layout)
+  claim are_packed(result, layout)
 
   var areas = Areas {}
   for r, rail in layout.rails {
+    invariant areas.input_bits == packing.used_bits(layout.rails, r, 0, false)
+    invariant areas.output_bits == packing.used_bits(layout.rails, r, 0, true)
+
     for slot, module in rail.modules {
       invariant every done in layout.rails[..r] {
         every earlier in done.modules { is_addressed(earlier, areas.addresses) }
@@ -77,6 +130,19 @@ pub fn assign(layout: Layout) -> Addresses {
 
       invariant every earlier in rail.modules[..slot] { is_addressed(earlier, areas.addresses) }
       invariant has_no_strays(areas.addresses, layout)
+      invariant areas.input_bits == packing.used_bits(layout.rails, r, slot, false)
+      invariant areas.output_bits == packing.used_bits(layout.rails, r, slot, true)
+      invariant every r0, rail0 in layout.rails {
+        every s0, earlier in rail0.modules {
+          if r0 < r or (r0 == r and s0 < slot) {
+            starts_at(
+              earlier,
+              packing.first_bit(layout.rails, r0, s0, earlier.part.kind),
+              areas.addresses,
+            )
+          }
+        }
+      }
 
       areas.add_module(module)
     }
@@ -92,13 +158,30 @@ type Areas { addresses: Addresses = Map(), input_bits: Size = 0, output_bits: Si
     end_bit(address) <= if address.kind.is_output { @output_bits } else { @input_bits }
   }
 
+spec fn Areas.used(self, is_output: Bool) -> Int {
+  if is_output { @output_bits } else { @input_bits }
+}
+
 fn Areas.add_module(edit self, module: Module) {
-  claim is_addressed(module, @addresses)
+  spec kind = module.part.kind
+  spec start = packing.aligned((old self).used(kind.is_output), kind)
+  claim is_addressed(module, @addresses) and starts_at(module, start, @addresses)
+  claim @used(kind.is_output) == start + packing.bits(kind, module.part.channels)
+  claim @used(not kind.is_output) == (old self).used(not kind.is_output)
   claim every signal: SignalId {
     is_signal_of(signal, module) or @addresses.get(signal) == (old @addresses).get(signal)
   }
 
   for channel in 0..module.part.channels {
+    invariant @used(kind.is_output)
+      == if channel == 0 {
+        (old self).used(kind.is_output)
+      } else {
+        start + packing.bits(kind, channel)
+      }
+
+    invariant @used(not kind.is_output) == (old self).used(not kind.is_output)
+
     @add_signal(SignalId { module: module.id, channel }, module.part.kind)
   }
 }

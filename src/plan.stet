@@ -33,6 +33,7 @@ pub type Survey {
   }
   claim addressing.are_apart(@addresses) and addressing.are_complete(@addresses, @layout.value)
   claim addressing.has_no_strays(@addresses, @layout.value)
+  claim addressing.are_packed(@addresses, @layout.value)
 
 pub fn Survey.new(take layout: Frozen<Layout>) -> Survey {
   var positions = Map<ModuleId, Position>()
