@@ -13,9 +13,30 @@ pub data Address { kind: Kind, bit: Size } where not kind.is_analog or bit % wor
 
 pub type Addresses = Map<SignalId, Address>
 
+spec fn spelling(address: Address) -> [u8] {
+  byte = decimal(address.bit / 8)
+  match address.kind {
+    :digital_input => "I" + byte + "." + decimal(address.bit % 8)
+    :digital_output => "Q" + byte + "." + decimal(address.bit % 8)
+    :analog_input => "IW" + byte
+    :analog_output => "QW" + byte
+  }
+}
+
 pub fn Address.label(self) -> Text {
+  claim result == spelling(self)
+
   area = if @kind.is_output { "Q" } else { "I" }
   if @kind.is_analog { "{area}W{@bit / 8}" } else { "{area}{@bit / 8}.{@bit % 8}" }
+}
+
+pub proof fn labels_are_distinct(a: Address, b: Address) {
+  claim a == b or a.label() != b.label()
+
+  decimal_back(a.bit / 8)
+  decimal_back(b.bit / 8)
+  decimal_back(a.bit % 8)
+  decimal_back(b.bit % 8)
 }
 
 pub fn label_or(address: Address?, otherwise: Str) -> Text {

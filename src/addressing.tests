@@ -13,6 +13,15 @@ test labels {
   "DI2-AC AI2 DI2-AC" => "I0.0 I0.1 IW2 IW4 I6.0 I6.1"
 }
 
+fn label(kind: Kind, bit: Size) -> Text { Address { kind, bit }.label() }
+
+test label {
+  :digital_input, 87     => "I10.7"
+  :digital_output, 8     => "Q1.0"
+  :analog_input, 80      => "IW10"
+  :analog_output, 16_000 => "QW2000"
+}
+
 fn describe(installed: Layout, current: Layout) -> List<Text> {
   compare(assign(installed), assign(current)).map((signal, change) => {
     was = change.was.map(address => address.label()) else "new"
