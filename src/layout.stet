@@ -21,6 +21,12 @@ pub data Position { rail: Size, slot: Size }
 pub type Layout { pub readonly catalog: Frozen<Catalog>, pub readonly rails: List<Rail> }
   // No module is in two places.
   claim has_distinct_ids(@rails)
+  // Each module's part is the one that the catalog lists under its code, so it has a feed, and the
+  // code is all that has to be saved.
+  claim every rail in @rails {
+    every module in rail.modules { @catalog.part(module.part.code) == module.part.value }
+  }
+  claim every method { identical(@catalog, old @catalog) }
 
 pub spec fn has_distinct_ids(rails: [Rail]) -> Bool {
   every r1, rail1 in rails {
@@ -40,14 +46,71 @@ pub fn Layout.module_at(self, at: Position) -> read Module? {
   (try @rails.get(at.rail)).modules.get(at.slot)
 }
 
+pub spec fn has_id(rails: [Rail], id: Int) -> Bool {
+  any rail in rails {
+    any module in rail.modules { module.id == id }
+  }
+}
+
 pub fn Layout.highest_id(self) -> Int {
+  claim every rail in @rails {
+    every module in rail.modules { module.id <= result }
+  }
+
   @rails.flat_map(rail => rail.modules.map(module => module.id)).max() else 0
+}
+
+// `larger` has a module at this position, and is otherwise the same as `smaller`: each rail has its
+// name and length, and each other module has its rail, its order, its part and its signals' names.
+pub spec fn has_one_more(larger: [Rail], smaller: [Rail], at: Position) -> Bool {
+  larger.size == smaller.size
+    and at.rail < larger.size
+    and at.slot < larger[at.rail].modules.size
+    and every index, rail in smaller {
+      is_same_rail(larger[index], rail) and identical(others(larger, index, at), rail.modules)
+    }
+}
+
+// The module arrives as it was, and all the others stay on their rails, in their order.
+pub spec fn is_move(before: [Rail], from: Position, after: [Rail], to: Position) -> Bool {
+  have_same_others(before, from, after, to)
+    and identical(after[to.rail].modules[to.slot], before[from.rail].modules[from.slot])
+}
+
+// The two are the same, apart from one module of each.
+spec fn have_same_others(before: [Rail], from: Position, after: [Rail], to: Position) -> Bool {
+  after.size == before.size
+    and from.rail < before.size
+    and from.slot < before[from.rail].modules.size
+    and to.rail < after.size
+    and to.slot < after[to.rail].modules.size
+    and every index, rail in before {
+      is_same_rail(after[index], rail)
+        and identical(others(after, index, to), others(before, index, from))
+    }
+}
+
+spec fn is_same_rail(a: Rail, b: Rail) -> Bool { a.name == b.name and a.length == b.length }
+
+// The modules of one rail, apart from the one at this position.
+spec fn others(rails: [Rail], rail: Int, at: Position) -> [Module] {
+  if rail == at.rail { rails[rail].modules.without(at.slot) } else { rails[rail].modules }
 }
 
 pub type Refusal = unknown_part | id_in_use
 
 pub fn Layout.add_module(edit self, at: Position, id: ModuleId, code: Str) {
   require at.rail < @rails.size and at.slot <= @rails[at.rail].modules.size
+
+  claim succeeds == (@catalog.part(code) is not none and not has_id(old @rails, id))
+  claim if fails { identical(self, old self) }
+  claim if succeeds {
+    has_one_more(@rails, old @rails, at)
+      and @module_at(at) is some(added)
+      and added.id == id
+      and added.part.code == code
+      and added.names.is_empty()
+  }
 
   part = @catalog.part(code) else fail Refusal.unknown_part
   if @rails.any(rail => rail.modules.any(module => module.id == id)) { fail Refusal.id_in_use }
@@ -57,12 +120,9 @@ pub fn Layout.add_module(edit self, at: Position, id: ModuleId, code: Str) {
 pub fn Layout.remove_module(edit self, at: Position) {
   require at.rail < @rails.size and at.slot < @rails[at.rail].modules.size
 
-  _ = @rails[at.rail].modules.remove(at.slot)
-}
+  claim has_one_more(old @rails, @rails, at)
 
-// The modules of one rail, apart from the one at this position.
-spec fn others(rails: [Rail], rail: Int, moved: Position) -> [Module] {
-  if rail == moved.rail { rails[rail].modules.without(moved.slot) } else { rails[rail].modules }
+  _ = @rails[at.rail].modules.remove(at.slot)
 }
 
 // `to` is where the module ends up.
@@ -71,20 +131,34 @@ pub fn Layout.move_module(edit self, from: Position, to: Position) {
   require to.rail < @rails.size
     and to.slot <= @rails[to.rail].modules.size - if to.rail == from.rail { 1 } else { 0 }
 
-  // The module arrives as it was, and all the others stay on their rails, in their order.
-  claim @rails.size == old @rails.size
-  claim identical(@rails[to.rail].modules[to.slot], (old @rails)[from.rail].modules[from.slot])
-  claim every rail in 0..@rails.size {
-    identical(others(@rails, rail, to), others(old @rails, rail, from))
-  }
+  claim is_move(old @rails, from, @rails, to)
 
   module = @rails[from.rail].modules.remove(from.slot)
   @rails[to.rail].modules.insert(to.slot, module)
 }
 
+// This signal has the name, and nothing else is different.
+pub spec fn is_naming(
+  before: [Rail],
+  after: [Rail],
+  at: Position,
+  channel: Size,
+  name: Str,
+) -> Bool {
+  if not have_same_others(before, at, after, at) { return false }
+  (was, now) = (before[at.rail].modules[at.slot], after[at.rail].modules[at.slot])
+  identical(now, Module { ..was, names: now.names })
+    and now.signal_name(channel) == name
+    and every other: Size {
+      other == channel or now.names.get(other) == was.names.get(other)
+    }
+}
+
 // An empty name clears it.
 pub fn Layout.name_signal(edit self, at: Position, channel: Size, name: Str) {
   require at.rail < @rails.size and at.slot < @rails[at.rail].modules.size
+
+  claim is_naming(old @rails, @rails, at, channel, name)
 
   edit names = @rails[at.rail].modules[at.slot].names
   if name.is_empty() { _ = names.swap_remove(channel) } else { names[channel] = name }
@@ -93,24 +167,49 @@ pub fn Layout.name_signal(edit self, at: Position, channel: Size, name: Str) {
 pub fn Layout.add_rail(edit self, index: Size, name: Str, length: Millimeters) {
   require index <= @rails.size
 
+  claim identical(@rails, (old @rails)[..index] + [Rail { name, length }] + (old @rails)[index..])
+
   @rails.insert(index, Rail { name, length })
 }
 
 pub fn Layout.edit_rail(edit self, index: Size, name: Str, length: Millimeters) {
   require index < @rails.size
 
+  claim identical(@rails, (old @rails).with_item_at(index, Rail {
+    ..(old @rails)[index],
+    name,
+    length,
+  }))
+
   @rails[index].name = name
   @rails[index].length = length
 }
 
+// Two rails have changed places, with all their modules, and the others are as they were.
+pub spec fn is_swap(before: [Rail], after: [Rail], first: Int, second: Int) -> Bool {
+  after.size == before.size
+    and 0 <= first < before.size
+    and 0 <= second < before.size
+    and every index, rail in after {
+      identical(
+        rail,
+        before[if index == first { second } else if index == second { first } else { index }],
+      )
+    }
+}
+
 pub fn Layout.swap_rails(edit self, first: Size, second: Size) {
   require first < @rails.size and second < @rails.size
+
+  claim is_swap(old @rails, @rails, first, second)
 
   @rails.swap(first, second)
 }
 
 pub fn Layout.remove_rail(edit self, index: Size) {
   require index < @rails.size and @rails[index].modules.is_empty()
+
+  claim identical(@rails, (old @rails).without(index))
 
   _ = @rails.remove(index)
 }

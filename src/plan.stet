@@ -14,6 +14,8 @@ spec fn is_well_fed(rail: Rail, groups: [Group], feeds: [Feed]) -> Bool {
 }
 
 fn fit(rail: Rail, feeds: [Feed]) -> Fitting {
+  proved require every module in rail.modules { catalog.has_feed_for(feeds, module.part.value) }
+
   claim is_well_fed(rail, result.groups, feeds)
 
   parts = rail.modules.map(module => module.part.value)

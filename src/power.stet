@@ -43,6 +43,7 @@ spec fn is_full(group: Group, parts: [Part], feeds: [Feed]) -> Bool {
 // Each group takes as many modules as any feed could supply, which is what makes them fewest.
 pub fn place_feeds(parts: [Part], feeds: [Feed]) -> List<Group> {
   require parts.all(part => has_feed_for(feeds, part))
+  proved require parts.all(part => has_feed_for(feeds, part))
 
   claim is_safe(result, parts, parts.size, feeds)
   claim every group in result { group.load == total_draw(parts[group.start..group.end]) }
