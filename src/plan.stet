@@ -10,13 +10,22 @@ pub data Fitting { groups: List<Group>, width: Tenths }
 
 spec fn is_well_fed(rail: Rail, groups: [Group], feeds: [Feed]) -> Bool {
   parts = rail.modules.map(module => module.part.value)
-  power.is_safe(groups, parts, parts.size, feeds) and power.is_fewest(groups, parts, feeds)
+  power.is_safe(groups, parts, parts.size, feeds)
+    and power.is_fewest(groups, parts, feeds)
+    and power.has_true_loads(groups, parts)
+    and every group in groups { power.is_smallest(group.feed, group.load, feeds) }
+}
+
+spec fn has_true_width(rail: Rail, fitting: Fitting) -> Bool {
+  fitting.width.units
+    == rail.modules.sum(module => module.part.width.units)
+      + fitting.groups.sum(group => group.feed.width.units)
 }
 
 fn fit(rail: Rail, feeds: [Feed]) -> Fitting {
   proved require every module in rail.modules { catalog.has_feed_for(feeds, module.part.value) }
 
-  claim is_well_fed(rail, result.groups, feeds)
+  claim is_well_fed(rail, result.groups, feeds) and has_true_width(rail, result)
 
   parts = rail.modules.map(module => module.part.value)
   groups = power.place_feeds(parts, feeds)
@@ -32,17 +41,45 @@ pub type Survey {
 }
   claim @fittings.size == @layout.rails.size and every index, rail in @layout.rails {
     is_well_fed(rail, @fittings[index].groups, @layout.catalog.feeds)
+      and has_true_width(rail, @fittings[index])
   }
   claim addressing.are_apart(@addresses) and addressing.are_complete(@addresses, @layout.value)
   claim addressing.has_no_strays(@addresses, @layout.value)
   claim addressing.are_packed(@addresses, @layout.value)
+  claim has_every_position(@positions, @layout.rails)
 
-pub fn Survey.new(take layout: Frozen<Layout>) -> Survey {
+spec fn has_every_position(positions: Map<ModuleId, Position>, rails: [Rail]) -> Bool {
+  every index, rail in rails {
+    every slot, module in rail.modules {
+      positions.get(module.id) is some(at) and at.rail == index and at.slot == slot
+    }
+  }
+}
+
+fn find_positions(layout: Layout) -> Map<ModuleId, Position> {
+  claim has_every_position(result, layout.rails)
+
   var positions = Map<ModuleId, Position>()
   for index, rail in layout.rails {
-    for slot, module in rail.modules { positions[module.id] = Position { rail: index, slot } }
+    invariant has_every_position(positions, layout.rails[..index])
+
+    for slot, module in rail.modules {
+      invariant has_every_position(positions, layout.rails[..index])
+      invariant every done in 0..slot {
+        positions.get(rail.modules[done].id) == Position { rail: index, slot: done }
+      }
+
+      positions[module.id] = Position { rail: index, slot }
+    }
   }
 
+  positions
+}
+
+pub fn Survey.new(take layout: Frozen<Layout>) -> Survey {
+  claim identical(result.layout, layout)
+
+  positions = find_positions(layout.value)
   fittings = layout.rails.map(rail => fit(rail, layout.catalog.feeds))
   addresses = addressing.assign(layout.value)
   Survey { layout, fittings, addresses, positions }
@@ -52,6 +89,13 @@ pub fn Survey.position(self, id: ModuleId) -> Position? { @positions.get(id) }
 
 // Returns how far this rail's contents run past its end, if they do.
 pub fn Survey.overhang(self, rail: Size) -> Tenths? {
+  require rail < @fittings.size
+
+  claim (result is none) == (@fittings[rail].width <= @layout.rails[rail].length)
+  claim if result is some(over) {
+    @layout.rails[rail].length.units + over.units == @fittings[rail].width.units
+  }
+
   excess = @fittings[rail].width - @layout.rails[rail].length
   if excess > 0 { excess } else { none }
 }
@@ -74,6 +118,8 @@ pub type Plan {
   claim addressing.is_exact(@changes.value, @installed.addresses, @draft.addresses)
 
 pub fn Plan.new(take draft: Frozen<Layout>, take installed: Frozen<Layout>) -> Plan {
+  claim identical(result.draft.layout, draft) and identical(result.installed.layout, installed)
+
   compared(Frozen.of(Survey(draft)), Frozen.of(Survey(installed)))
 }
 
@@ -90,21 +136,38 @@ fn compared(take draft: Frozen<Survey>, take installed: Frozen<Survey>) -> Plan 
 }
 
 pub fn Plan.with_draft(self, take draft: Layout) -> Plan {
+  claim identical(result.draft.layout.value, draft) and identical(result.installed, @installed)
+
   compared(Frozen.of(Survey(Frozen.of(draft))), @installed)
 }
 
 // The plan once the machine has been built as the draft says.
-pub fn Plan.as_installed(self) -> Plan { compared(@draft, @draft) }
+pub fn Plan.as_installed(self) -> Plan {
+  claim identical(result.draft, @draft) and identical(result.installed, @draft)
+
+  compared(@draft, @draft)
+}
 
 pub fn Plan.has_installed(self) -> Bool { not @installed.addresses.is_empty() }
 
 // A new module can't have the id of one that's still installed, or it would pass for that one.
 pub fn Plan.next_id(self) -> ModuleId? {
+  claim if result is some(id) {
+    not layout.has_id(@draft.layout.rails, id) and not layout.has_id(@installed.layout.rails, id)
+  }
+
   ModuleId.of(max(@draft.layout.highest_id(), @installed.layout.highest_id()) + 1)
 }
 
 // Returns the rail and slot of a changed signal's module. A removed one is where it was installed.
 pub fn Plan.locate(self, module: ModuleId, change: Change) -> (read Rail, Size) {
+  spec rails = if change.now is none { @installed.layout.rails } else { @draft.layout.rails }
+  claim every rail in rails {
+    every slot, placed in rail.modules {
+      if placed.id == module { identical(result.0, rail) and result.1 == slot }
+    }
+  }
+
   survey = if change.now is none { @installed } else { @draft }
   at = survey.position(module) else panic("a signal with an address is on a module")
   (survey.layout.rails[at.rail], at.slot)

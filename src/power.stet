@@ -34,6 +34,23 @@ pub spec fn is_fewest(groups: [Group], parts: [Part], feeds: [Feed]) -> Bool {
   }
 }
 
+// Each load is the total that its group's modules draw.
+pub spec fn has_true_loads(groups: [Group], parts: [Part]) -> Bool {
+  every group in groups {
+    group.start <= group.end <= parts.size
+      and group.load == total_draw(parts[group.start..group.end])
+  }
+}
+
+// No feed that would do is narrower than this one, or as narrow with a lower rating.
+pub spec fn is_smallest(chosen: Feed, load: Int, feeds: [Feed]) -> Bool {
+  every feed in feeds {
+    if feed.voltage == chosen.voltage and feed.rating >= load {
+      chosen.width < feed.width or (chosen.width == feed.width and chosen.rating <= feed.rating)
+    }
+  }
+}
+
 // No feed could supply this group and the next module too.
 spec fn is_full(group: Group, parts: [Part], feeds: [Feed]) -> Bool {
   group.start < group.end < parts.size
@@ -46,13 +63,15 @@ pub fn place_feeds(parts: [Part], feeds: [Feed]) -> List<Group> {
   proved require parts.all(part => has_feed_for(feeds, part))
 
   claim is_safe(result, parts, parts.size, feeds)
-  claim every group in result { group.load == total_draw(parts[group.start..group.end]) }
+  claim has_true_loads(result, parts)
+  claim every group in result { is_smallest(group.feed, group.load, feeds) }
   claim is_fewest(result, parts, feeds)
 
   var groups = List<Group>()
   for at, part in parts {
     invariant is_safe(groups, parts, at, feeds)
-    invariant every group in groups { group.load == total_draw(parts[group.start..group.end]) }
+    invariant has_true_loads(groups, parts)
+    invariant every group in groups { is_smallest(group.feed, group.load, feeds) }
 
     // A group is only closed when it's full, which is what `stays_ahead` relies on.
     invariant every i in 0..groups.size - 1 { is_full(groups[i], parts, feeds) }
@@ -87,6 +106,8 @@ fn choose_feed(feeds: [Feed], voltage: Voltage, load: Int) -> Feed? {
   claim if result is some(feed) {
     feeds.has(feed) and feed.voltage == voltage and feed.rating >= load
   }
+
+  claim if result is some(feed) { is_smallest(feed, load, feeds) }
 
   feeds
     .filter(feed => feed.voltage == voltage and feed.rating >= load)
