@@ -4,9 +4,18 @@ import ./plan { Plan }
 import ./units { Millimeters }
 
 // Just enough to rebuild a plan, so that a long history stays small.
-data Version { draft: Frozen<Layout>, installed: Frozen<Layout>, cursor: Position }
+type Version { draft: Frozen<Layout>, installed: Frozen<Layout>, cursor: Position }
+  claim is_valid_cursor(@draft.rails, @cursor)
 
-// The cursor is always on a module, or at slot 0 of an empty rail. There's always a rail.
+spec fn is_on_module(rails: [Rail], cursor: Position) -> Bool {
+  cursor.rail < rails.size and cursor.slot < rails[cursor.rail].modules.size
+}
+
+// The cursor is on a module, or at slot 0 of an empty rail. So there's always a rail.
+spec fn is_valid_cursor(rails: [Rail], cursor: Position) -> Bool {
+  is_on_module(rails, cursor) or (cursor.rail < rails.size and cursor.slot == 0)
+}
+
 pub type Editor {
   pub readonly plan: Plan,
   pub readonly cursor: Position,
@@ -17,6 +26,8 @@ pub type Editor {
   past: List<Version> = [],
   future: List<Version> = [],
 }
+  claim is_valid_cursor(@plan.draft.layout.rails, @cursor)
+  claim if @before_carry is not none { is_on_module(@plan.draft.layout.rails, @cursor) }
 
 pub type Direction = left | right | up | down | start | end
 
@@ -187,6 +198,8 @@ fn Editor.version(self) -> Version {
 }
 
 fn Editor.restore(edit self, version: Version) {
+  proved require not @is_carrying()
+
   @plan = Plan(version.draft, version.installed)
   @cursor = version.cursor
 }

@@ -56,6 +56,7 @@ test "the cursor stays on a module, or on an empty rail" {
     (down, at(1, 1)),
     ("jj", at(2, 0)),
     (up + end, at(1, 1)),
+    (home, at(1, 0)),
   ] {
     _ = driver.press(keys)
     expect driver.app.editor.cursor == cursor
