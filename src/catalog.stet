@@ -52,7 +52,12 @@ pub fn has_feed_for(feeds: [Feed], part: Part) -> Bool {
   feeds.any(feed => feed.voltage == part.voltage and feed.rating >= part.draw)
 }
 
-pub fn Catalog.part(self, code: Str) -> Part? { @parts.first_where(part => part.code == code) }
+pub fn Catalog.part(self, code: Str) -> Part? {
+  claim (result is none) == every part in @parts { part.code != code }
+  claim if result is some(part) { part.code == code and @parts.has(part) }
+
+  @parts.first_where(part => part.code == code)
+}
 
 pub fn Catalog.made_up() -> Catalog {
   Catalog.read(made_up_csv) catch e { panic("the made-up catalog is invalid: {e.message}") }

@@ -27,12 +27,41 @@ pub type Editor {
   future: List<Version> = [],
 }
   claim is_valid_cursor(@plan.draft.layout.rails, @cursor)
-  claim if @before_carry is not none { is_on_module(@plan.draft.layout.rails, @cursor) }
+  // However far a module has been carried, it's under the cursor and nothing else has changed.
+  claim if @before_carry is some(before) {
+    layout.is_move(before.draft.rails, before.cursor, @plan.draft.layout.rails, @cursor)
+      and identical(before.draft.catalog, @plan.draft.layout.catalog)
+      and identical(before.installed, @plan.installed.layout)
+  }
+  // No change goes unnoticed by the code that saves it.
+  claim every pub method {
+    @revision > old @revision
+      or (@revision == old @revision and identical(@settled(), (old self).settled()))
+  }
+
+// The draft and the installed version, with any carried module back where it was picked up.
+spec fn Editor.settled(self) -> (Frozen<Layout>, Frozen<Layout>) {
+  (
+    if @before_carry is some(before) { before.draft } else { @plan.draft.layout },
+    @plan.installed.layout,
+  )
+}
+
+// Undo would go back to `before`, and there's nothing to redo.
+spec fn Editor.is_step_after(self, before: Editor) -> Bool {
+  identical(@past, before.past + [before.before_carry else before.version()]) and @future.is_empty()
+}
+
+spec fn Editor.is_edit_of(self, before: Editor) -> Bool {
+  @is_step_after(before) and identical(@plan.installed, before.plan.installed)
+}
 
 pub type Direction = left | right | up | down | start | end
 
 pub fn Editor.new(take plan: Plan) -> Editor {
   require not plan.draft.layout.rails.is_empty()
+
+  claim identical(result.plan, plan)
 
   Editor { plan, cursor: Position { rail: 0, slot: 0 } }
 }
@@ -43,8 +72,25 @@ pub fn Editor.selected(self) -> read Module? { @plan.draft.layout.module_at(@cur
 
 pub fn Editor.is_carrying(self) -> Bool { @before_carry is not none }
 
+// The cursor goes one place that way, or to that end of its rail, unless it can go no further.
+spec fn is_step(from: Position, direction: Direction, to: Position, rails: [Rail]) -> Bool {
+  is_last = rails.get(to.rail) is some(rail) and to.slot + 1 >= rail.modules.size
+  keeps_slot = to.slot == from.slot or (to.slot < from.slot and is_last)
+  match direction {
+    :left => to.rail == from.rail and to.slot == max(from.slot - 1, 0)
+    :right => to.rail == from.rail and (to.slot == from.slot + 1 or (to == from and is_last))
+    :start => to.rail == from.rail and to.slot == 0
+    :end => to.rail == from.rail and is_last
+    :up => to.rail == max(from.rail - 1, 0) and keeps_slot
+    :down => to.rail == min(from.rail + 1, rails.size - 1) and keeps_slot
+  }
+}
+
 // Moves the cursor, along with the module if one is being carried.
 pub fn Editor.step(edit self, direction: Direction) {
+  claim identical(@settled(), (old self).settled()) and @is_carrying() == (old self).is_carrying()
+  claim is_step(old @cursor, direction, @cursor, @rails())
+
   to = @neighbor(direction)
   if @is_carrying() and to != @cursor {
     var draft = copy @plan.draft.layout.value
@@ -83,11 +129,16 @@ pub fn Editor.pick_up(edit self) {
 
 // The whole journey is one step to undo.
 pub fn Editor.put_down(edit self) {
+  claim not @is_carrying() and identical(@plan, old @plan)
+  claim if old @before_carry is some(before) and before.cursor != @cursor { @is_edit_of(old self) }
+
   if @before_carry.take() is some(before) and before.cursor != @cursor { @record(before) }
 }
 
 // Returns the carried module to where it was, if there is one.
 pub fn Editor.put_back(edit self) {
+  claim not @is_carrying() and identical(@settled(), (old self).settled())
+
   if @before_carry.take() is some(before) { @restore(before) }
 }
 
@@ -99,6 +150,15 @@ pub table Refusal | message: Str {
 
 // The new module goes to the right of the cursor. `part` is a position in the catalog.
 pub fn Editor.add_module(edit self, part: Size) {
+  claim fails == ((old @plan).next_id() is none)
+  claim if succeeds {
+    @is_edit_of(old self)
+      and layout.has_one_more(@rails(), (old self).rails(), @cursor)
+      and @selected() is some(added)
+      and added.part.code == @plan.draft.layout.catalog.parts.get(part)?.code
+      and not layout.has_id(@plan.installed.layout.rails, added.id)
+  }
+
   id = @plan.next_id() else fail Refusal.out_of_ids
   at = Position { ..@cursor, slot: if @selected() is none { 0 } else { @cursor.slot + 1 } }
   @change(at, draft => {
@@ -109,6 +169,8 @@ pub fn Editor.add_module(edit self, part: Size) {
 }
 
 pub fn Editor.remove_module(edit self) {
+  claim @is_edit_of(old self) and layout.has_one_more((old self).rails(), @rails(), old @cursor)
+
   at = @cursor
   remaining = @rails()[at.rail].modules.size - 1
   @change(
@@ -118,6 +180,9 @@ pub fn Editor.remove_module(edit self) {
 }
 
 pub fn Editor.name_signal(edit self, channel: Size, name: Str) {
+  claim identical(self, old self) or @is_edit_of(old self)
+  claim layout.is_naming((old self).rails(), @rails(), old @cursor, channel, name)
+
   at = @cursor
   if @rails()[at.rail].modules[at.slot].signal_name(channel) == name { return }
   @change(at, draft => draft.name_signal(at, channel, name))
@@ -125,11 +190,21 @@ pub fn Editor.name_signal(edit self, channel: Size, name: Str) {
 
 // The new rail goes below the cursor's.
 pub fn Editor.add_rail(edit self, name: Str, length: Millimeters) {
+  claim @is_edit_of(old self) and identical(@rails().without(@cursor.rail), (old self).rails())
+  claim @cursor.rail == old @cursor.rail + 1 and @rails()[@cursor.rail] == Rail { name, length }
+
   index = @cursor.rail + 1
   @change(Position { rail: index, slot: 0 }, draft => draft.add_rail(index, name, length))
 }
 
 pub fn Editor.edit_rail(edit self, name: Str, length: Millimeters) {
+  spec rail = (old self).rails()[old @cursor.rail]
+  claim identical(self, old self) or @is_edit_of(old self)
+  claim identical(
+    @rails(),
+    (old self).rails().with_item_at(old @cursor.rail, Rail { ..rail, name, length }),
+  )
+
   at = @cursor
   if @rails()[at.rail].name == name and @rails()[at.rail].length == length { return }
   @change(at, draft => draft.edit_rail(at.rail, name, length))
@@ -137,6 +212,15 @@ pub fn Editor.edit_rail(edit self, name: Str, length: Millimeters) {
 
 // Swaps the cursor's rail with the one that's this far below it, if there is one.
 pub fn Editor.shift_rail(edit self, distance: Int) {
+  spec target = old @cursor.rail + distance
+  claim if 0 <= target < (old self).rails().size {
+    @is_edit_of(old self)
+      and layout.is_swap((old self).rails(), @rails(), old @cursor.rail, target)
+      and @cursor.rail == target
+  } else {
+    identical(self, old self)
+  }
+
   (from, to) = (@cursor.rail, @cursor.rail + distance)
   if 0 <= to < @rails().size {
     @change(Position { ..@cursor, rail: to }, draft => draft.swap_rails(from, to))
@@ -144,6 +228,11 @@ pub fn Editor.shift_rail(edit self, distance: Int) {
 }
 
 pub fn Editor.remove_rail(edit self) {
+  claim succeeds == ((old self).selected() is none and (old self).rails().size > 1)
+  claim if succeeds {
+    @is_edit_of(old self) and identical(@rails(), (old self).rails().without(old @cursor.rail))
+  }
+
   if @selected() is not none { fail Refusal.rail_in_use }
   if @rails().size == 1 { fail Refusal.last_rail }
   index = @cursor.rail
@@ -156,12 +245,16 @@ pub fn Editor.remove_rail(edit self) {
 pub fn Editor.mark_installed(edit self) {
   require not @is_carrying()
 
+  claim @is_step_after(old self)
+  claim identical(@plan.draft, old @plan.draft) and identical(@plan.installed, @plan.draft)
+
   @record(@version())
   @plan = @plan.as_installed()
 }
 
-// Makes one change that can be undone, and leaves the cursor at `cursor`.
-fn Editor.change(edit self, cursor: Position, apply: fn(edit Layout)) {
+// Makes one change that can be undone, and leaves the cursor at `cursor`. Only the caller can
+// prove that the cursor will be valid, which is quicker when this is inline.
+inline fn Editor.change(edit self, cursor: Position, apply: fn(edit Layout)) {
   require not @is_carrying()
 
   var draft = copy @plan.draft.layout.value
@@ -171,9 +264,18 @@ fn Editor.change(edit self, cursor: Position, apply: fn(edit Layout)) {
   @cursor = cursor
 }
 
+// Both have the same history, and `later` is one step further along it.
+spec fn is_one_later(later: Editor, earlier: Editor) -> Bool {
+  identical(later.past, earlier.past + [earlier.version()])
+    and identical(earlier.future, later.future + [later.version()])
+}
+
 // Returns false if there's nothing to undo.
 pub fn Editor.undo(edit self) -> Bool {
   require not @is_carrying()
+
+  claim result == not (old @past).is_empty()
+  claim if result { is_one_later(old self, self) }
 
   earlier = @past.pop() else return false
   @future.push(@version())
@@ -186,6 +288,9 @@ pub fn Editor.undo(edit self) -> Bool {
 pub fn Editor.redo(edit self) -> Bool {
   require not @is_carrying()
 
+  claim result == not (old @future).is_empty()
+  claim if result { is_one_later(self, old self) }
+
   later = @future.pop() else return false
   @past.push(@version())
   @restore(later)
@@ -194,6 +299,9 @@ pub fn Editor.redo(edit self) -> Bool {
 }
 
 fn Editor.version(self) -> Version {
+  claim identical(result.draft, @plan.draft.layout) and result.cursor == @cursor
+  claim identical(result.installed, @plan.installed.layout)
+
   Version { draft: @plan.draft.layout, installed: @plan.installed.layout, cursor: @cursor }
 }
 
