@@ -1,4 +1,8 @@
 // The addressing rule, as the claims state it. None of this is built into the program.
+//
+// It's also part of plan.json's format, since a saved plan's installed addresses are worked out
+// from its layout by this rule. So don't edit it: state a new rule beside it, for plans that say
+// so.
 import ./catalog { Kind }
 import ./layout { Rail }
 

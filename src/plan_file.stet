@@ -1,7 +1,8 @@
 // The JSON that a plan is saved as.
 import json { Json }
+import ./addressing
 import ./catalog { Catalog }
-import ./layout { Layout, ModuleId, Position }
+import ./layout { Layout, ModuleId, Position, Rail }
 import ./plan { Plan }
 import ./units { Millimeters }
 
@@ -18,6 +19,24 @@ data SavedInstallation { rails: List<SavedRail>, catalog: Catalog }
 data SavedRail { name: Text, length_mm: Millimeters, modules: List<SavedModule> }
 data SavedModule { id: ModuleId, part: Text, names: Map<Size, Text> = Map() }
 
+// The same rails have the same modules in the same order. This leaves out the signals' names.
+spec fn describes(saved: [SavedRail], rails: [Rail]) -> Bool {
+  saved.size == rails.size and every index, rail in rails {
+    describes_rail(saved[index], rail, saved[index].modules.size)
+  }
+}
+
+// The rail has just the first `count` of the saved one's modules.
+spec fn describes_rail(saved: SavedRail, rail: Rail, count: Int) -> Bool {
+  rail.name == saved.name
+    and rail.length == saved.length_mm
+    and rail.modules.size == count
+    and count <= saved.modules.size
+    and every slot, module in rail.modules {
+      module.id == saved.modules[slot].id and module.part.code == saved.modules[slot].part
+    }
+}
+
 pub data Invalid { message: Text }
 
 pub fn encode(plan: Plan) -> Text {
@@ -31,6 +50,8 @@ pub fn encode(plan: Plan) -> Text {
 }
 
 fn saved_rails(layout: Layout) -> List<SavedRail> {
+  claim describes(result, layout.rails)
+
   layout.rails.map(rail => SavedRail {
     name: rail.name,
     length_mm: rail.length,
@@ -43,6 +64,22 @@ fn saved_rails(layout: Layout) -> List<SavedRail> {
 }
 
 pub fn decode(bytes: [u8], parts: Catalog) -> Plan {
+  // The file has no addresses, so this rule is what says how the machine is wired. It has to hold
+  // for these files even if drafts come to be addressed another way.
+  claim if succeeds {
+    addressing.are_packed(result.installed.addresses, result.installed.layout.value)
+  }
+
+  // What's installed comes from the file alone, whatever the folder's catalog has become.
+  claim if succeeds {
+    if json.decode_saved<SavedPlan>(bytes) returns file {
+      describes(file.installed.rails, result.installed.layout.rails)
+        and identical(result.installed.layout.catalog.value, file.installed.catalog)
+        and describes(file.rails, result.draft.layout.rails)
+        and identical(result.draft.layout.catalog.value, parts)
+    }
+  }
+
   saved = json.decode_saved<SavedPlan>(bytes) catch e { fail Invalid { message: "{e}" } }
   draft = rebuild(saved.rails, parts)
   installed = rebuild(saved.installed.rails, saved.installed.catalog)
@@ -51,10 +88,19 @@ pub fn decode(bytes: [u8], parts: Catalog) -> Plan {
 
 // The file may have been edited by hand, so each module is added as the editor would add it.
 fn rebuild(rails: [SavedRail], parts: Catalog) -> Layout {
+  claim if succeeds {
+    describes(rails, result.rails) and identical(result.catalog.value, parts)
+  }
+
   var built = Layout.new(parts)
   for index, rail in rails {
+    invariant describes(rails[..index], built.rails)
+
     built.add_rail(index, rail.name, rail.length_mm)
     for slot, module in rail.modules {
+      invariant built.rails.size == index + 1 and describes(rails[..index], built.rails[..index])
+      invariant describes_rail(rail, built.rails[index], slot)
+
       at = Position { rail: index, slot }
       built.add_module(at, module.id, module.part) catch refusal {
         fail Invalid {
@@ -65,7 +111,12 @@ fn rebuild(rails: [SavedRail], parts: Catalog) -> Layout {
         }
       }
 
-      for channel, name in module.names { built.name_signal(at, channel, name) }
+      for channel, name in module.names {
+        invariant built.rails.size == index + 1 and describes(rails[..index], built.rails[..index])
+        invariant describes_rail(rail, built.rails[index], slot + 1)
+
+        built.name_signal(at, channel, name)
+      }
     }
   }
 
