@@ -1,0 +1,186 @@
+// A slow, plain model of the rules, which says what both sheets should have. It imports none of the
+// program, so that the two can't share a mistake. Its lines have one space between their words.
+
+// A row of the catalog. `kind` and `voltage` are as the file has them, and lengths are in tenths.
+pub data Item {
+  code: Text,
+  description: Text,
+  kind: Text,
+  channels: Int,
+  width: Int,
+  voltage: Text,
+  milliamps: Int,
+}
+
+// Channels count from 1 here, as they do on the sheets.
+pub data Placed { id: Int, code: Text, names: Map<Int, Text> = Map() }
+
+pub data Row { name: Text, length: Int, modules: List<Placed> = [] }
+pub data Machine { catalog: List<Item>, rails: List<Row> = [] }
+
+pub fn Machine.item(self, code: Str) -> Item {
+  @catalog.first_where(item => item.code == code) else panic("it's in the catalog")
+}
+
+pub fn Machine.parts(self) -> List<Item> { @catalog.filter(item => item.kind != "feed") }
+
+fn Machine.feeds(self) -> List<Item> { @catalog.filter(item => item.kind == "feed") }
+
+pub fn Machine.modules(self) -> List<Placed> { @rails.flat_map(rail => rail.modules) }
+
+// Writes a number of tenths or of thousandths, with no zeros at the end.
+pub fn fraction(number: Int, places: Size) -> Text {
+  digits = number.zero_pad(places + 1)
+  var text = "{digits[..digits.size - places]}.{digits[digits.size - places..]}"
+  while text.ends_with("0") { _ = text.pop() }
+  text.trim_suffix(".")
+}
+
+// The feeds that could supply all of these modules.
+pub fn Machine.feeds_for(self, run: [Item]) -> List<Item> {
+  @feeds().filter(feed => {
+    run.all(item => item.voltage == feed.voltage)
+      and run.sum(item => item.milliamps) <= feed.milliamps
+  })
+}
+
+// Tries every place where the last feed could go.
+fn Machine.fewest_feeds(self, items: [Item]) -> Int {
+  var fewest: List<Int> = [0]
+  for end in 1..=items.size {
+    var best = end
+    for start in 0..end {
+      if not @feeds_for(items[start..end]).is_empty() { best = min(best, fewest[start] + 1) }
+    }
+
+    fewest.push(best)
+  }
+
+  fewest[items.size]
+}
+
+// Returns all that goes on a rail, from left to right, each with its line of the parts list.
+fn Machine.assembly(self, rail: Row) -> List<(Item, Text)> {
+  items = rail.modules.map(placed => @item(placed.code))
+  var assembly = List<(Item, Text)>(), start = 0
+  while start < items.size {
+    var end = items.size
+    while @feeds_for(items[start..end]).is_empty() { end -= 1 }
+
+    feed = @feeds_for(items[start..end]).sorted_by(feed => (feed.width, feed.milliamps))[0]
+    load = fraction(items[start..end].sum(item => item.milliamps), 3)
+    rating = fraction(feed.milliamps, 3)
+    assembly.push((feed, "feed {feed.code} {load} of {rating} A at {feed.voltage}"))
+    for slot in start..end {
+      assembly.push((items[slot], "slot {slot + 1} {items[slot].code} M{rail.modules[slot].id}"))
+    }
+
+    start = end
+  }
+
+  expect assembly.size - items.size == @fewest_feeds(items)
+  assembly
+}
+
+fn Machine.width(self, rail: Row) -> Int { @assembly(rail).sum(((item, _)) => item.width) }
+
+fn Machine.codes_used(self) -> List<Text> {
+  @rails.flat_map(rail => @assembly(rail).map(((item, _)) => item.code))
+}
+
+fn heading(title: Str, draft: Machine) -> List<Text> {
+  var lines: List<Text> = [title, ""]
+  for rail in draft.rails {
+    excess = draft.width(rail) - rail.length
+    if excess > 0 {
+      lines += ["WARNING: {rail.name} is overfilled by {fraction(excess, 1)} mm.", ""]
+    }
+  }
+
+  lines
+}
+
+pub fn parts_list(installed: Machine, draft: Machine) -> List<Text> {
+  var lines = heading("PARTS LIST", draft), listed = List<Text>()
+  lines.push("Part Needed Installed To order Description")
+  (needed, present) = (draft.codes_used(), installed.codes_used())
+  for item in draft.parts() + draft.feeds() + installed.parts() + installed.feeds() {
+    need = needed.count(code => code == item.code)
+    have = present.count(code => code == item.code)
+    if need + have == 0 or listed.has(item.code) { continue }
+    listed.push(item.code)
+    to_order: Text = if need <= have { "-" } else { "{need - have}" }
+    lines.push("{item.code} {need} {have} {to_order} {item.description}")
+  }
+
+  for rail in draft.rails {
+    lines += ["", "{rail.name}: {fraction(draft.width(rail), 1)} of {fraction(rail.length, 1)} mm"]
+    for (_, line) in draft.assembly(rail) { lines.push(line) }
+  }
+
+  lines
+}
+
+// `place` has the sheet's columns from Module to Channel.
+data Signal { place: Text, address: Text, name: Text }
+
+// Returns the signals in order, each under its module's number and its channel.
+fn Machine.signals(self) -> Map<(Int, Int), Signal> {
+  var signals = Map<(Int, Int), Signal>(), next_bits = Map<Text, Int>()
+  for rail in @rails {
+    for slot, placed in rail.modules {
+      item = @item(placed.code)
+      area = if item.kind is "DI" | "AI" { "I" } else { "Q" }
+      bits = if item.kind is "DI" | "DO" { 1 } else { 16 }
+      edit bit = next_bits.get_or_insert(area, 0)
+      for channel in 1..=item.channels {
+        while bit % bits != 0 { bit += 1 }
+        signals[(placed.id, channel)] = Signal {
+          place: "M{placed.id} {item.code} {rail.name} {slot + 1} {channel}",
+          address: if bits == 1 { "{area}{bit / 8}.{bit % 8}" } else { "{area}W{bit / 8}" },
+          name: placed.names.get(channel) else "",
+        }
+
+        bit += bits
+      }
+    }
+  }
+
+  signals
+}
+
+fn Signal.line(self, was: Str, now: Str) -> Text { "{@place} {was} {now} {@name}".trim_end() }
+
+pub fn readdressing_sheet(installed: Machine, draft: Machine) -> List<Text> {
+  (before, after) = (installed.signals(), draft.signals())
+  var rows = List<Text>(), counts = Map.of_pairs([("readdressed", 0), ("new", 0), ("removed", 0)])
+  for key, signal in after {
+    was = before.get(key)?.address else "(new)"
+    if was == signal.address { continue }
+    rows.push(signal.line(was, signal.address))
+    counts.increment(if before.has(key) { "readdressed" } else { "new" })
+  }
+
+  for key, signal in before {
+    if after.has(key) { continue }
+    rows.push(signal.line(signal.address, "(removed)"))
+    counts.increment("removed")
+  }
+
+  counts.retain((_, count) => count > 0)
+  summary: Text = if before.is_empty() {
+    "nothing installed yet"
+  } else if rows.is_empty() {
+    "addresses as installed"
+  } else {
+    counts.map((word, count) => "{count} {word}").join(", ")
+  }
+
+  var lines = heading("READDRESSING SHEET", draft)
+  lines.push("Signals: {summary}.")
+  if not rows.is_empty() {
+    lines += ["", "Module Part Rail Slot Channel Old New Signal"]
+  }
+
+  lines + rows
+}
