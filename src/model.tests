@@ -1,9 +1,14 @@
-// Makes generated edits to a plan and to the plain model, and compares every word of both sheets.
-import ./catalog
-import ./helpers { at, installed_plan }
-import ./plain { Item, Machine, Placed, Row }
+// Makes generated edits in the editor and in the plain model, and compares every word of both
+// sheets.
+import ./catalog { Catalog }
+import ./editor { Editor }
+import ./helpers { at }
+import ./layout { Position }
+import ./plain { Item, Machine, Placed, Row, fraction }
 import ./plan { Plan }
+import ./plan_file
 import ./sheets { Sheet }
+import ./units { Tenths }
 
 // The model reads the made-up catalog for itself. Only its descriptions are in quotes.
 fn made_up_items() -> List<Item> {
@@ -29,49 +34,287 @@ fn lines_of(sheet: Sheet, plan: Plan) -> List<Text> {
   sheet.render(plan).lines().map(line => line.words().list().join(" "))
 }
 
-type Step = add(u8, u8, u8) | remove(u8, u8) | move(u8, u8, u8, u8) | install
+// There are few of each figure, so that voltages match, feeds tie and loads equal ratings.
+const kinds: List<Text> = ["DI", "AI", "DO", "AO", "feed"]
+const channel_counts = [1, 3, 8, 2, 17]
+const widths = [60, 125, 1, 1_000_000]
+const voltages: List<Text> = ["24VDC", "24VAC", "24VDC", "3.3VDC"]
+const currents = [500, 1000, 250, 2000, 1, 0, 1_000_000]
+const lengths = [3000, 120, 245, 1, 1_000_000]
+const signal_names: List<Text> = ["Start", "", "Tür \"zu\""]
+
+fn pick<T: Copy>(choices: [T], choice: u8) -> T { choices[choice % choices.size] }
+
+data Figures { kind: u8, channels: u8, width: u8, voltage: u8, current: u8 }
+
+fn Figures.item(self, code: Str) -> Item {
+  Item {
+    code,
+    description: "{code}, mark {@width}",
+    kind: pick(kinds, @kind),
+    channels: pick(channel_counts, @channels),
+    width: pick(widths, @width),
+    voltage: pick(voltages, @voltage),
+    milliamps: pick(currents, @current),
+  }
+}
+
+// A part of each kind, three feeds, and one more for any part that those can't supply.
+fn own_items(rows: [Figures; 7]) -> List<Item> {
+  var own = Machine { catalog: [] }
+  for index, figures in rows {
+    own.catalog.push(Item { ..figures.item("X{index}"), kind: kinds[min(index, 4)] })
+  }
+
+  for part in own.parts() {
+    if own.feeds_for([part]).is_empty() {
+      own.catalog.insert(0, Item { ..part, code: "F{part.code}", kind: "feed" })
+    }
+  }
+
+  own.catalog
+}
+
+fn read_catalog(items: [Item]) -> Catalog {
+  var text = "code,description,kind,channels,width_mm,voltage,current_ma\n"
+  for item in items {
+    channels: Text = if item.kind == "feed" { "" } else { "{item.channels}" }
+    text.add("{item.code},\"{item.description}\",{item.kind},{channels},")
+    text.add("{fraction(item.width, 1)},{item.voltage},{item.milliamps}\n")
+  }
+
+  Catalog.read(text)
+}
+
+data Spot { rail: u8, slot: u8 }
+
+type Step =
+  | add(Spot, part: u8)
+  | remove(Spot)
+  | carry(from: Spot, to: Spot, is_put_back: Bool)
+  | name(Spot, channel: u8, name: u8)
+  | add_rail(below: u8, length: u8)
+  | edit_rail(rail: u8, length: u8)
+  | shift_rail(rail: u8, is_up: Bool)
+  | remove_rail(rail: u8)
+  | install
+  | undo
+  | redo
+  | revise_catalog(row: u8, Figures)
+  | delist(row: u8)
+
+data Version { draft: Machine, installed: Machine }
+
+// The editor beside the model. `rail_number` is the last one that was used in a rail's name.
+type Pair {
+  editor: Editor,
+  draft: Machine,
+  installed: Machine,
+  past: List<Version> = [],
+  future: List<Version> = [],
+  rail_number: Int = 1,
+}
+
+// Starts with two rails of modules and an empty one.
+fn Pair.new(items: [Item]) -> Pair {
+  var pair = Pair {
+    editor: Editor(Plan.blank(read_catalog(items))),
+    draft: Machine { catalog: items, rails: [Row { name: "Rail 1", length: 3000 }] },
+    installed: Machine { catalog: items },
+  }
+
+  for _ in 0..2 { pair.run(:add_rail(0, 0)) }
+  for slot, part in [u8(0), 5, 5, 6] { pair.run(:add(Spot { rail: 0, slot: u8(slot) }, part)) }
+  for slot, part in [u8(3), 4, 8] { pair.run(:add(Spot { rail: 1, slot: u8(slot) }, part)) }
+  pair
+}
+
+fn Pair.run(edit self, step: Step) {
+  match step {
+    :add(spot, part) => @add(@select(spot), part % @draft.parts().size)
+    :remove(spot) => if @select_module(spot) is some(from) {
+      @editor.remove_module()
+      @record()
+      _ = @draft.rails[from.rail].modules.remove(from.slot)
+    }
+    :carry(spot, to, is_put_back) => if @select_module(spot) is some(from) {
+      @carry(from, to, is_put_back)
+    }
+    :name(spot, channel, name) => if @select_module(spot) is some(on) {
+      @name(on, channel, pick(signal_names, name))
+    }
+    :add_rail(below, length) => @add_rail(@select_rail(below), pick(lengths, length))
+    :edit_rail(rail, length) => @edit_rail(@select_rail(rail), pick(lengths, length))
+    :shift_rail(rail, is_up) => @shift_rail(@select_rail(rail), if is_up { -1 } else { 1 })
+    :remove_rail(rail) => @remove_rail(@select_rail(rail))
+    :install => {
+      @editor.mark_installed()
+      @record()
+      @installed = @draft
+    }
+    :undo => {
+      expect @editor.undo() == not @past.is_empty()
+      if @past.pop() is some(earlier) { @future.push(@exchange(earlier)) }
+    }
+    :redo => {
+      expect @editor.redo() == not @future.is_empty()
+      if @future.pop() is some(later) { @past.push(@exchange(later)) }
+    }
+    :revise_catalog(row, figures) => {
+      code = pick(@draft.catalog, row).code
+      @reopen(@draft.catalog.map(item => if item.code == code { figures.item(code) } else { item }))
+    }
+    :delist(row) => @reopen(@draft.catalog.filter(item => item != pick(@draft.catalog, row)))
+  }
+
+  @compare()
+}
+
+fn Pair.compare(self) {
+  expect lines_of(:parts, @editor.plan) == plain.parts_list(@installed, @draft)
+  expect lines_of(:readdressing, @editor.plan) == plain.readdressing_sheet(@installed, @draft)
+}
+
+fn Pair.record(edit self) {
+  @past.push(Version { draft: @draft, installed: @installed })
+  @future.clear()
+}
+
+// Puts the model at this version, and returns the one that it was at.
+fn Pair.exchange(edit self, version: Version) -> Version {
+  Version {
+    draft: replace(edit @draft, version.draft),
+    installed: replace(edit @installed, version.installed),
+  }
+}
+
+fn Pair.walk_to(edit self, to: Position) {
+  for _ in @draft.rails { @editor.step(:up) }
+  for _ in 0..to.rail { @editor.step(:down) }
+  @editor.step(:start)
+  for _ in 0..to.slot { @editor.step(:right) }
+  expect @editor.cursor == to
+}
+
+fn Pair.select(edit self, spot: Spot) -> Position {
+  rail = spot.rail % @draft.rails.size
+  to = at(rail, spot.slot % max(@draft.rails[rail].modules.size, 1))
+  @walk_to(to)
+  to
+}
+
+fn Pair.select_rail(edit self, rail: u8) -> Size { @select(Spot { rail, slot: 0 }).rail }
+
+// Returns none if the rail is empty.
+fn Pair.select_module(edit self, spot: Spot) -> Position? {
+  to = @select(spot)
+  if @draft.rails[to.rail].modules.is_empty() { none } else { to }
+}
+
+fn Pair.add(edit self, after: Position, part: Size) {
+  @editor.add_module(part)
+  @record()
+  highest = (@draft.modules() + @installed.modules()).map(placed => placed.id).max() else 0
+  placed = Placed { id: highest + 1, code: @draft.parts()[part].code }
+  edit modules = @draft.rails[after.rail].modules
+  modules.insert(min(after.slot + 1, modules.size), placed)
+}
+
+fn Pair.carry(edit self, from: Position, spot: Spot, is_put_back: Bool) {
+  var moved = copy @draft
+  placed = moved.rails[from.rail].modules.remove(from.slot)
+  rail = spot.rail % moved.rails.size
+  to = at(rail, spot.slot % (moved.rails[rail].modules.size + 1))
+  moved.rails[to.rail].modules.insert(to.slot, placed)
+
+  @editor.pick_up()
+  @walk_to(to)
+  if is_put_back { return @editor.put_back() }
+  @editor.put_down()
+  if to != from { @record() }
+  @draft = moved
+}
+
+fn Pair.name(edit self, on: Position, choice: u8, name: Str) {
+  placed = @draft.rails[on.rail].modules[on.slot]
+  channel = choice % @draft.item(placed.code).channels
+  @editor.name_signal(channel, name)
+  if (placed.names.get(channel + 1) else "") != name { @record() }
+  @draft.rails[on.rail].modules[on.slot].names[channel + 1] = name
+}
+
+fn Pair.new_rail_name(edit self) -> Text {
+  @rail_number += 1
+  "Rail {@rail_number}"
+}
+
+fn Pair.add_rail(edit self, below: Size, length: Int) {
+  name = @new_rail_name()
+  @editor.add_rail(name, Tenths.units(length))
+  @record()
+  @draft.rails.insert(below + 1, Row { name, length })
+}
+
+fn Pair.edit_rail(edit self, rail: Size, length: Int) {
+  name = @new_rail_name()
+  @editor.edit_rail(name, Tenths.units(length))
+  @record()
+  @draft.rails[rail] = Row { ..@draft.rails[rail], name, length }
+}
+
+fn Pair.shift_rail(edit self, rail: Size, distance: Int) {
+  @editor.shift_rail(distance)
+  if not 0 <= rail + distance < @draft.rails.size { return }
+  @record()
+  shifted = @draft.rails.remove(rail)
+  @draft.rails.insert(rail + distance, shifted)
+}
+
+fn Pair.remove_rail(edit self, rail: Size) {
+  if not @draft.rails[rail].modules.is_empty() {
+    expect @editor.remove_rail() fails :rail_in_use
+  } else if @draft.rails.size == 1 {
+    expect @editor.remove_rail() fails :last_rail
+  } else {
+    @editor.remove_rail()
+    @record()
+    _ = @draft.rails.remove(rail)
+  }
+}
+
+// Saves the plan, and opens it with this catalog. If that's refused, the session goes on as it was.
+fn Pair.reopen(edit self, items: [Item]) {
+  revised = Machine { ..@draft, catalog: items }
+  parts = revised.parts()
+  is_usable = not parts.is_empty()
+    and parts.all(part => not revised.feeds_for([part]).is_empty())
+    and revised.modules().all(placed => parts.any(part => part.code == placed.code))
+  opened = plan_file.decode(plan_file.encode(@editor.plan), read_catalog(items)) catch _ {
+    expect not is_usable
+    return
+  }
+
+  expect is_usable
+  self = Pair {
+    editor: Editor(opened),
+    draft: revised,
+    installed: @installed,
+    rail_number: @rail_number,
+  }
+}
+
 type Steps = List<Step> where it.size <= 40
 
 test "the sheets agree with the model after any edits" (steps: Steps) {
-  var real = installed_plan("DI4 DO8 DO8 AI2 | DO2-H DO4 AO2 | ")
-  var draft = Machine {
-    catalog: made_up_items(),
-    rails: ["R1", "R2", "R3"].map(name => Row { name, length: 3000 }),
-  }
+  set_time_limit(120s)
+  var pair = Pair(made_up_items())
+  pair.run(:install)
+  for step in steps { pair.run(step) }
+}
 
-  for index, code in ["DI4", "DO8", "DO8", "AI2", "DO2-H", "DO4", "AO2"] {
-    draft.rails[index / 4].modules.push(Placed { id: index + 1, code })
-  }
-
-  var installed = copy draft
-  for step in steps {
-    var layout = copy real.draft.layout.value
-    match step {
-      :add(part, rail, slot) => {
-        code = draft.parts()[part % draft.parts().size].code
-        to = at(rail % 3, slot % (draft.rails[rail % 3].modules.size + 1))
-        id = real.next_id() else panic("there are ids left")
-        layout.add_module(to, id, code)
-        draft.rails[to.rail].modules.insert(to.slot, Placed { id, code })
-      }
-      :remove(rail, slot) => if not draft.rails[rail % 3].modules.is_empty() {
-        from = at(rail % 3, slot % draft.rails[rail % 3].modules.size)
-        layout.remove_module(from)
-        _ = draft.rails[from.rail].modules.remove(from.slot)
-      }
-      :move(rail, slot, to_rail, to_slot) => if not draft.rails[rail % 3].modules.is_empty() {
-        from = at(rail % 3, slot % draft.rails[rail % 3].modules.size)
-        moved = draft.rails[from.rail].modules.remove(from.slot)
-        to = at(to_rail % 3, to_slot % (draft.rails[to_rail % 3].modules.size + 1))
-        draft.rails[to.rail].modules.insert(to.slot, moved)
-        layout.move_module(from, to)
-      }
-      :install => (real, installed) = (real.as_installed(), draft)
-    }
-
-    real = real.with_draft(layout)
-  }
-
-  expect lines_of(:parts, real) == plain.parts_list(installed, draft)
-  expect lines_of(:readdressing, real) == plain.readdressing_sheet(installed, draft)
+test "the sheets agree with the model for her own catalog too" (rows: [Figures; 7], steps: Steps) {
+  set_time_limit(120s)
+  var pair = Pair(own_items(rows))
+  pair.run(:install)
+  for step in steps { pair.run(step) }
 }
