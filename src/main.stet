@@ -15,6 +15,16 @@ import ./project { Failure }
 import ./sheets { Sheet }
 import ./view
 
+// A file is only ever written whole, by a call that leaves the old one or the new one.
+claim never uses files except [
+  io.read_text,
+  io.exists,
+  io.make_folders,
+  io.lock,
+  io.save,
+  io.save_new,
+]
+
 // Plans a controller's rails. FOLDER holds the plan and its catalog, and is made if it's new.
 data Options {
   folder: cli.File,
@@ -87,6 +97,11 @@ fn save_at_exit(folder: Path, edit state: State) {
 }
 
 fn run_editor(folder: Path, wants_example: Bool) -> u8 {
+  // The editor never opens, and so never saves, over a plan that's unreadable or open elsewhere.
+  claim before run_on_screen(_, _) {
+    project.reserve returned _ and project.load_catalog returned _ and project.load_plan returned _
+  }
+
   _lock = project.reserve(folder)
   if wants_example { project.start_with(folder, example.bottling_line()) }
   parts = project.load_catalog(folder)
@@ -107,6 +122,8 @@ fn run_editor(folder: Path, wants_example: Bool) -> u8 {
 }
 
 fn print_sheet(folder: Path, sheet: Sheet) -> u8 {
+  claim never uses files except [io.read_text]
+
   saved = project.load_plan(folder, project.load_catalog(folder))
     else fail Failure { message: "there's no plan in {folder}" }
   io.write_stdout(sheet.render(saved)) catch e { fail Failure { message: "{e}" } }

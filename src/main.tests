@@ -170,6 +170,31 @@ test "a plan that can't be saved is printed at the end" with scenarios {
   })
 }
 
+test "a save that's tried again leaves out a module that's being carried" with scenarios {
+  scenarios.run(main, autostart: false, () => {
+    app = open_with_two_modules()
+    set_disk_fault(:full)
+    press(app, "a\r", "Not saved")
+    press(app, " h", "Carrying")
+    set_disk_fault(:ok)
+    scenarios.wait(5s)
+
+    if each(true, false) { app.type_text("\x03") } else { app.signal(each(:term, :hup)) }
+    expect app.wait_for_exit(10s) is not none
+    expect saved_tags() == "M1 M2 M3"
+  })
+}
+
+test "a plan that has been saved isn't saved again" with scenarios {
+  scenarios.run(main, autostart: false, () => {
+    app = open_with_two_modules()
+    set_disk_fault(:full, optional: true)
+    scenarios.wait(5s)
+    expect not screen(app).contains("Not saved")
+    quit(app)
+  })
+}
+
 test "the file is the old plan or the new one, wherever a save breaks off" with scenarios {
   scenarios.run(main, autostart: false, () => {
     app = open_with_two_modules()
@@ -209,6 +234,18 @@ test "the example only goes in a folder that has no project" with scenarios {
     expect run_command("mill --example") == refused(`"mill" already has a project`)
     expect read_file("mill/plan.json") == edited
     expect run_command("other --example --print parts").exit_code == 2
+  })
+}
+
+test "a plan alone or a catalog alone keeps the example out" with scenarios {
+  scenarios.run(main, autostart: false, () => {
+    (file, text, other) = each(
+      ("mill/plan.json", plan_file.encode(installed_plan("DI8")), "mill/catalog.csv"),
+      ("mill/catalog.csv", own_catalog, "mill/plan.json"),
+    )
+    write_file(file, text)
+    expect run_command("mill --example") == refused(`"mill" already has a project`)
+    expect read_file(file) == text and read_file(other) is none
   })
 }
 
