@@ -12,6 +12,7 @@ const clear_field = "\x15"
 const escape = "\x1b"
 const home = "\x1b[H"
 const end = "\x1b[F"
+const delete = "\x1b[3~"
 
 type Driver { app: App, session: ui.Session }
 
@@ -57,6 +58,7 @@ test "the cursor stays on a module, or on an empty rail" {
     ("jj", at(2, 0)),
     (up + end, at(1, 1)),
     (home, at(1, 0)),
+    (right + left, at(1, 0)),
   ] {
     _ = driver.press(keys)
     expect driver.app.editor.cursor == cursor
@@ -120,6 +122,7 @@ test "a notice lasts until the next key" {
 test "a module from the catalog goes to the right of the cursor" {
   var driver = open("DI8 DO4 | ")
   expect driver.press("a").contains("2 mains relay outputs")
+  expect driver.press("").words().list().join(" ").contains("relay outputs 24 mm 230VAC 2 A")
   screen = driver.press(down + "\r")
   expect driver.tags() == "M1 M3 M2 | " and screen.contains("M3 DI8") and screen.contains("│new")
 
@@ -129,7 +132,7 @@ test "a module from the catalog goes to the right of the cursor" {
 
 test "a removed module's feed goes with it, and undo brings both back" {
   var driver = open("DI8 DI2-AC")
-  screen = driver.press("lx")
+  screen = driver.press("l" + each("x", delete))
   expect screen.contains("▼M1") and screen.contains("2 removed") and not screen.contains("F230-6")
   expect driver.press("xx").contains("Empty.")
   expect driver.press("uu").contains("F230-6") and driver.tags() == "M1 M2"
@@ -166,6 +169,17 @@ test "a rail needs a name of its own and a length in range" {
   var driver = open("DI8 | DO4")
   expect driver.press(each("n", "e") + keys).contains(problem)
   expect not driver.press(escape).contains(problem) and driver.app.editor.revision == 0
+}
+
+test "a new rail can't have the name of the one that it's added below" {
+  var driver = open("DI8")
+  expect driver.press("n{clear_field}R1\r").contains("Another rail") and driver.tags() == "M1"
+}
+
+test "the title bar counts the overfilled rails" {
+  var driver = open("DI8 | DI8 | DI8")
+  shorten = "e\t{clear_field}20\r"
+  expect driver.press("{shorten}jj{shorten}").contains("2 rails overfilled")
 }
 
 test "the order of the rails decides their addresses" {
@@ -221,6 +235,7 @@ test "the sheets can be read on the screen, and no key edits the plan there" {
   expect driver.press("xr").contains("M2      DI16  R1       1        1  I2.0  I0.0")
   expect driver.press(end).contains("M1      DI16  R1       2       16  I1.7  I3.7")
   expect not driver.press(right).contains("M1")
+  expect driver.press(left).contains("M1")
   expect driver.press(escape).contains("▼M1") and driver.tags() == "M2 M1"
 }
 
@@ -240,12 +255,47 @@ test "the panel says when it has no room for every change" {
   expect driver.press("x").contains("… and more")
 }
 
-test "a module that has gained channels in the catalog is marked" {
-  saved = plan_file.encode(installed_plan("DI8"))
+test "the panel lists as many modules as it has rows for" {
+  (count, fits) = each((13, true), (14, false))
+  var driver = open("DI4 ".repeat(count))
+  screen = driver.press("x")
+  expect screen.contains("→ removed") == fits and screen.contains("and more") != fits
+}
+
+// Returns the first screen of an installed plan, after DI8's kind and channels have been edited.
+fn screen_after_revision(rails: Str, revised: Str) -> Text {
+  saved = plan_file.encode(installed_plan(rails))
   var driver =
-    Driver(plan_file.decode(saved, Catalog.read(catalog.made_up_csv.replace("DI,8,", "DI,9,"))))
-  screen = driver.press("")
+    Driver(plan_file.decode(saved, Catalog.read(catalog.made_up_csv.replace("DI,8", revised))))
+  driver.press("")
+}
+
+test "a module that has gained channels in the catalog is marked" {
+  screen = screen_after_revision("DI8", "DI,9")
   expect screen.contains("│resized│") and screen.contains("new → I1.0 ")
+}
+
+test "a module that has lost channels in the catalog is marked" {
+  screen = screen_after_revision("DI8", "DI,6")
+  expect screen.contains("│resized│") and screen.contains("I0.6..I0.7 → removed")
+}
+
+test "a module whose kind has changed is readdressed, even at the same bits" {
+  screen = screen_after_revision("DI8", "DO,8")
+  expect screen.contains("│←I0.0  │") and screen.contains("I0.0..I0.7 → Q0.0..Q0.7")
+}
+
+test "a module's shifted channels are listed apart from its new or removed ones" {
+  gained = screen_after_revision("DI8 DI8", "DI,9")
+  expect gained.contains("I1.0..I1.7 → I1.1..I2.0") and gained.contains("new → I2.1 ")
+  lost = screen_after_revision("DI8 DI8", "DI,7")
+  expect lost.contains("I1.0..I1.6 → I0.7..I1.5") and lost.contains(" I1.7 → removed")
+}
+
+test "no module is marked as new until something is installed" {
+  var driver = Driver(Plan.blank(Catalog.made_up()))
+  expect not driver.press("a\r").contains("│new")
+  expect driver.press("Iya\r").contains("│new")
 }
 
 test "? lists the keys" {
