@@ -38,6 +38,12 @@ pub type Editor {
     @revision > old @revision
       or (@revision == old @revision and identical(@settled(), (old self).settled()))
   }
+  claim every pub method {
+    @revision > old @revision or (identical(@past, old @past) and identical(@future, old @future))
+  }
+  claim every pub method except [mark_installed, undo, redo] {
+    identical(@plan.installed.layout, old @plan.installed.layout)
+  }
 
 // The draft and the installed version, with any carried module back where it was picked up.
 spec fn Editor.settled(self) -> (Frozen<Layout>, Frozen<Layout>) {
@@ -89,7 +95,7 @@ spec fn is_step(from: Position, direction: Direction, to: Position, rails: [Rail
 // Moves the cursor, along with the module if one is being carried.
 pub fn Editor.step(edit self, direction: Direction) {
   claim identical(@settled(), (old self).settled()) and @is_carrying() == (old self).is_carrying()
-  claim is_step(old @cursor, direction, @cursor, @rails())
+  claim @revision == old @revision and is_step(old @cursor, direction, @cursor, @rails())
 
   to = @neighbor(direction)
   if @is_carrying() and to != @cursor {
@@ -124,6 +130,8 @@ fn Editor.neighbor(self, direction: Direction) -> Position {
 pub fn Editor.pick_up(edit self) {
   require not @is_carrying() and @selected() is not none
 
+  claim identical(self, Editor { ..old self, before_carry: (old self).version() })
+
   @before_carry = @version()
 }
 
@@ -138,6 +146,7 @@ pub fn Editor.put_down(edit self) {
 // Returns the carried module to where it was, if there is one.
 pub fn Editor.put_back(edit self) {
   claim not @is_carrying() and identical(@settled(), (old self).settled())
+  claim @revision == old @revision
 
   if @before_carry.take() is some(before) { @restore(before) }
 }
@@ -151,6 +160,7 @@ pub table Refusal | message: Str {
 // The new module goes to the right of the cursor. `part` is a position in the catalog.
 pub fn Editor.add_module(edit self, part: Size) {
   claim fails == ((old @plan).next_id() is none)
+  claim if fails { identical(self, old self) }
   claim if succeeds {
     @is_edit_of(old self)
       and layout.has_one_more(@rails(), (old self).rails(), @cursor)
@@ -229,6 +239,7 @@ pub fn Editor.shift_rail(edit self, distance: Int) {
 
 pub fn Editor.remove_rail(edit self) {
   claim succeeds == ((old self).selected() is none and (old self).rails().size > 1)
+  claim if fails { identical(self, old self) }
   claim if succeeds {
     @is_edit_of(old self) and identical(@rails(), (old self).rails().without(old @cursor.rail))
   }
