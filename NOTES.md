@@ -15,16 +15,21 @@
 2. Every module draws from the nearest feed on its left, and that feed has the module's voltage. So
    modules that need different voltages never share one.
 3. Each rail gets the fewest feeds that its order permits.
-4. Every signal has an address, and no two signals share one or overlap.
+4. Every signal has an address of its module's kind, which follows from its position, and nothing
+   else has one. No two addresses overlap or are written alike.
 5. Every address that differs from the installed version is on the readdressing sheet, and no other.
-6. Moving a module never loses it, copies it or changes the order of the others.
+6. Moving a module never loses it or copies it, and no edit changes the other modules or their order
+   on their rails.
 7. My saved plan is never lost or half written, and a file that can't be read is left alone.
+8. A saved plan's installed addresses and feeds are the same in every later release. They're worked
+   out again from its layout, so a new rule for either has to keep the old one for existing plans.
+9. The cursor is always on a module or on an empty rail.
 
 ## Other rules
 - Inputs are written I0.0 and IW2, and outputs Q0.0 and QW2, counting bytes from 0. A word starts at
   an even byte, and bits that it skips aren't used. Feeds have no address.
-- The installed version's feeds and addresses are worked out again from its saved layout. So a change
-  to how either is assigned has to keep the old rule for plans that were installed under it.
+- Going from the left, each feed takes as many modules as any feed could. Of two that are alike in
+  width and rating, the one that's first in the catalog is used.
 - A signal is known by its module's number and its channel. A module that's removed and added again
   is a new one, and is listed as removed and new even if its addresses are the same.
 - A new module's number is one more than the highest in the draft or the installed version.
@@ -41,7 +46,7 @@
   lengths and volts are 0.1 to 100,000, to one decimal place.
 - A plan always has a rail. The editor only removes an empty one, and gives no two the same name.
 - A module that's being carried isn't saved until it's put down. Undo lasts until the editor quits.
-- If a save fails, the screen says so and it's tried again every 2 seconds. If it still fails at the
-  end, the plan is printed and the program exits with 1.
+- If a save fails, the screen says so and it's tried again every 2 seconds, except during a carry. If
+  it still fails at the end, the plan is printed and the program exits with 1.
 - Only one editor can have a folder open. `--print` works beside it, and writes no files.
 - `--example` is refused in a folder that already has a plan or a catalog.

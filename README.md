@@ -52,20 +52,54 @@ The kinds are DI, DO, AI, AO and feed. `current_ma` is what a module draws, or a
 
 ## What's proved
 
-These hold for every plan that the program works out, from any catalog:
+These hold for every plan that the program works out, from any catalog.
 
+**Feeds and widths** (src/power.stet, src/plan.stet)
 - Every module is supplied by one feed from the catalog, which has its voltage, and no feed supplies
   more than its rating. A feed's modules are side by side.
 - No placement that keeps those rules and the rail's order has fewer feeds.
-- Every channel of every module has an address, and no two addresses overlap, counting a word as
-  its 16 bits.
+- Each feed is the narrowest that would do, and of those the one with the lowest rating. Its load is
+  what its modules draw, and a rail's width is that of its modules and feeds.
+
+**Addresses** (src/addressing.stet, with the rule in src/packing.stet)
+- Every channel of every module has an address of the module's kind, and nothing else has one.
+- Each address is the one that its position gives. Among the inputs, and among the outputs, addresses
+  rise along a module's channels, along a rail and from rail to rail.
+- No two addresses overlap, counting a word as its 16 bits. Each is written as I1.2, Q1.2, IW2 or QW2
+  according to its kind, and no two are written alike.
 - The list of changes has every signal whose address differs from the installed version, with the
   old and the new address, and it has no others.
-- No two modules of a layout have the same number. A move takes the module to its new slot
-  unchanged, and leaves the others in their order.
 
-The rest is only tested: which address a signal gets and how it's written, the choice among feeds
-that would do, rail widths, reading the catalog, the keys, undo, saving, and turning a plan into the
-screen and the sheets. The printed sheets are compared with a plain model on generated edits, saving
-is tried with kills, power cuts and a failing disk, and the built program is run on 10,000 modules.
-That the catalog has a feed for every module on a rail is checked whenever feeds are placed.
+**Editing** (src/layout.stet, src/editor.stet)
+- No two modules of a layout have the same number, and a new one doesn't get an installed one's.
+- Adding, removing or carrying a module, or naming one of its signals, leaves every other module as it
+  was, on its rail and in its order. A carried module arrives unchanged, however far it goes.
+- Adding, editing, removing or swapping rails leaves every module as it was, on its own rail.
+- None of those edits changes the installed version. Undo goes back to the version before the last
+  change, and redo reverses that.
+- The cursor is always on a module or on an empty rail.
+
+**Files** (src/plan_file.stet, src/main.stet)
+- A plan that's opened has the rails and modules that its file lists. Its installed version has the
+  catalog from that file, whatever catalog.csv now says, and is addressed by the rule above.
+- Files are only written whole, and `--print` writes none. The editor doesn't open if locking the
+  folder or loading a file has failed.
+
+## Where the proofs stop
+
+They cover the plan and the editor's commands, and not the keys that call them or the text that
+shows the result. They're about calls that return: that a command is only given when it makes sense,
+such as no removal during a carry, is checked as the program runs.
+
+The rest is only tested:
+
+- **The sheets.** Every word of both is compared with a plain model after each of a series of
+  generated edits, on the made-up catalog and on generated ones. The edits include reordering rails,
+  undo, and reopening the saved plan with an edited catalog. Spacing is checked by examples.
+- **Plans that were saved earlier.** A claim could be changed along with the code, so
+  src/first_release/ keeps a project that the first release saved. It has to open with the same
+  installed addresses and feeds, even after it's saved again.
+- **Saving.** That a saved plan opens again with its signals' names, that a file that can't be read
+  is refused, and that each change reaches the disk, with kills, power cuts and a failing disk.
+- **The screen, the keys and reading the catalog,** by examples and by random keys.
+- **Size.** The built program is run on 10,000 modules.
