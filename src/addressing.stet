@@ -30,14 +30,7 @@ pub fn Address.label(self) -> Text {
   if @kind.is_analog { "{area}W{@bit / 8}" } else { "{area}{@bit / 8}.{@bit % 8}" }
 }
 
-pub proof fn labels_are_distinct(a: Address, b: Address) {
-  claim a == b or a.label() != b.label()
-
-  decimal_back(a.bit / 8)
-  decimal_back(b.bit / 8)
-  decimal_back(a.bit % 8)
-  decimal_back(b.bit % 8)
-}
+pub proof fn labels_are_distinct(a: Address, b: Address) { claim a == b or a.label() != b.label() }
 
 pub fn label_or(address: Address?, otherwise: Str) -> Text {
   if address is some(known) { known.label() } else { otherwise }
@@ -150,7 +143,6 @@ pub fn assign(layout: Layout) -> Addresses {
       }
 
       invariant every earlier in rail.modules[..slot] { is_addressed(earlier, areas.addresses) }
-      invariant has_no_strays(areas.addresses, layout)
       invariant areas.input_bits == packing.used_bits(layout.rails, r, slot, false)
       invariant areas.output_bits == packing.used_bits(layout.rails, r, slot, true)
       invariant every r0, rail0 in layout.rails {

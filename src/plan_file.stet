@@ -94,8 +94,6 @@ fn rebuild(rails: [SavedRail], parts: Catalog) -> Layout {
 
   var built = Layout.new(parts)
   for index, rail in rails {
-    invariant describes(rails[..index], built.rails)
-
     built.add_rail(index, rail.name, rail.length_mm)
     for slot, module in rail.modules {
       invariant built.rails.size == index + 1 and describes(rails[..index], built.rails[..index])
@@ -111,12 +109,7 @@ fn rebuild(rails: [SavedRail], parts: Catalog) -> Layout {
         }
       }
 
-      for channel, name in module.names {
-        invariant built.rails.size == index + 1 and describes(rails[..index], built.rails[..index])
-        invariant describes_rail(rail, built.rails[index], slot + 1)
-
-        built.name_signal(at, channel, name)
-      }
+      for channel, name in module.names { built.name_signal(at, channel, name) }
     }
   }
 

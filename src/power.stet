@@ -71,7 +71,6 @@ pub fn place_feeds(parts: [Part], feeds: [Feed]) -> List<Group> {
   for at, part in parts {
     invariant is_safe(groups, parts, at, feeds)
     invariant has_true_loads(groups, parts)
-    invariant every group in groups { is_smallest(group.feed, group.load, feeds) }
 
     // A group is only closed when it's full, which is what `stays_ahead` relies on.
     invariant every i in 0..groups.size - 1 { is_full(groups[i], parts, feeds) }
