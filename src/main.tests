@@ -59,6 +59,21 @@ test "her own catalog is used, and left as it is" with scenarios {
   })
 }
 
+test "a plan whose catalog has gone isn't given the made-up one's figures" with scenarios {
+  scenarios.run(main, autostart: false, () => {
+    // Her DI4 draws so much that each needs a feed to itself.
+    write_file("mill/catalog.csv", catalog.made_up_csv.replace("24VDC,120", "24VDC,9000"))
+    app = open("mill")
+    press(app, "a\ra\r", "2 feeds")
+    quit(app)
+
+    scenarios.remove_file("mill/catalog.csv")
+    expect run_command(each("mill --print parts", "mill"))
+      == refused(`"mill/catalog.csv" is missing, and a plan can't be opened without it`)
+    expect read_file("mill/catalog.csv") is none
+  })
+}
+
 test "a sheet is printed with no terminal" with scenarios {
   scenarios.run(main, autostart: false, () => {
     expect run_command("mill --print parts") == refused("there's no plan in mill")
