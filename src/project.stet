@@ -25,12 +25,18 @@ fn read_if_present(path: Path) -> Text? {
 
 // Returns the folder's own catalog, or the made-up one if it has none.
 pub fn load_catalog(folder: Path) -> Catalog {
+  // Feeds are only safe by the user's own figures, so no others ever stand in for them.
+  claim if succeeds { Catalog.read returned result }
+  claim before Catalog.read(text) { io.read_text returned text }
+
   text = read_if_present(catalog_path(folder)) else return Catalog.made_up()
   Catalog.read(text) catch e { fail invalid(catalog_path(folder), e.message) }
 }
 
 // Returns none if no plan has been saved here.
 pub fn load_plan(folder: Path, parts: Catalog) -> Plan? {
+  claim before plan_file.decode(_, used) { load_catalog returned used }
+
   text = try read_if_present(plan_path(folder))
   plan_file.decode(text, parts) catch e { fail invalid(plan_path(folder), e.message) }
 }
