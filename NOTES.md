@@ -39,7 +39,8 @@
 - The parts list's "To order" is what's needed less what's installed.
 - AC and DC are different voltages, so a catalog has to say which.
 - A catalog is refused if it has no modules, a code twice, or a module that none of its feeds can
-  supply. A plan isn't opened while it uses a part that the catalog lacks.
+  supply. A plan isn't opened while it uses a part that the catalog lacks, or while catalog.csv is
+  missing. Only a folder with no plan is given the made-up catalog.
 - The installed version keeps the catalog that it was marked with, so an edit of catalog.csv shows up
   as a change. A module that has gained or lost channels is marked "resized".
 - A module has 1 to 1,024 channels and a number up to 999,999. A current is 0 to 1,000,000 mA. Widths,

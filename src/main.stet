@@ -9,7 +9,6 @@ import extra/term_ui as ui
 import ./app { App }
 import ./editor { Editor }
 import ./example
-import ./plan { Plan }
 import ./plan_file
 import ./project { Failure }
 import ./sheets { Sheet }
@@ -104,9 +103,7 @@ fn run_editor(folder: Path, wants_example: Bool) -> u8 {
 
   _lock = project.reserve(folder)
   if wants_example { project.start_with(folder, example.bottling_line()) }
-  parts = project.load_catalog(folder)
-  opened = project.load_plan(folder, parts) else Plan.blank(parts)
-  project.offer_catalog(folder)
+  opened = project.load_plan(folder) else project.start_blank(folder)
 
   var state = State { app: App { title: folder.display(), editor: Editor(opened) } }
   ending = run_on_screen(folder, edit state) catch failure {
@@ -124,8 +121,7 @@ fn run_editor(folder: Path, wants_example: Bool) -> u8 {
 fn print_sheet(folder: Path, sheet: Sheet) -> u8 {
   claim never uses files except [io.read_text]
 
-  saved = project.load_plan(folder, project.load_catalog(folder))
-    else fail Failure { message: "there's no plan in {folder}" }
+  saved = project.load_plan(folder) else fail Failure { message: "there's no plan in {folder}" }
   io.write_stdout(sheet.render(saved)) catch e { fail Failure { message: "{e}" } }
   0
 }

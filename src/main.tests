@@ -78,6 +78,7 @@ test "a sheet is printed with no terminal" with scenarios {
   scenarios.run(main, autostart: false, () => {
     expect run_command("mill --print parts") == refused("there's no plan in mill")
     saved = installed_plan("DI8 DO4")
+    write_file("mill/catalog.csv", catalog.made_up_csv)
     write_file("mill/plan.json", plan_file.encode(saved))
     for sheet in Sheet.all {
       expect run_command("mill --print {sheet.name}")
@@ -89,6 +90,7 @@ test "a sheet is printed with no terminal" with scenarios {
 test "a plan or a catalog that can't be read is left alone" with scenarios {
   scenarios.run(main, autostart: false, () => {
     file = each("mill/plan.json", "mill/catalog.csv")
+    write_file("mill/catalog.csv", catalog.made_up_csv)
     write_file(file, "shopping list")
     outcome = run_command("mill")
     expect outcome.exit_code == 1 and outcome.stderr.contains(file)

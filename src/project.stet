@@ -23,21 +23,23 @@ fn read_if_present(path: Path) -> Text? {
   }
 }
 
-// Returns the folder's own catalog, or the made-up one if it has none.
-pub fn load_catalog(folder: Path) -> Catalog {
+fn load_catalog(folder: Path) -> Catalog {
   // Feeds are only safe by the user's own figures, so no others ever stand in for them.
   claim if succeeds { Catalog.read returned result }
   claim before Catalog.read(text) { io.read_text returned text }
 
-  text = read_if_present(catalog_path(folder)) else return Catalog.made_up()
-  Catalog.read(text) catch e { fail invalid(catalog_path(folder), e.message) }
+  path = catalog_path(folder)
+  text = read_if_present(path)
+    else fail Failure { message: "{path} is missing, and a plan can't be opened without it" }
+  Catalog.read(text) catch e { fail invalid(path, e.message) }
 }
 
 // Returns none if no plan has been saved here.
-pub fn load_plan(folder: Path, parts: Catalog) -> Plan? {
+pub fn load_plan(folder: Path) -> Plan? {
   claim before plan_file.decode(_, used) { load_catalog returned used }
 
   text = try read_if_present(plan_path(folder))
+  parts = load_catalog(folder)
   plan_file.decode(text, parts) catch e { fail invalid(plan_path(folder), e.message) }
 }
 
@@ -56,19 +58,26 @@ pub fn reserve(folder: Path) -> io.Lock {
 }
 
 // Gives the user the made-up catalog to edit, unless she has her own.
-pub fn offer_catalog(folder: Path) {
+fn offer_catalog(folder: Path) {
   io.save_new(catalog_path(folder), catalog.made_up_csv) catch e {
     if e.reason is not :exists { fail Failure { message: "{e}" } }
   }
 }
 
-// Saves the first plan of a folder that has no project yet.
+// Returns the first plan of a folder that has none, without saving it.
+pub fn start_blank(folder: Path) -> Plan {
+  offer_catalog(folder)
+  Plan.blank(load_catalog(folder))
+}
+
+// Saves the made-up catalog and a plan that uses it, in a folder that has no project yet.
 pub fn start_with(folder: Path, plan: Plan) {
   has_project = (io.exists(plan_path(folder)) or io.exists(catalog_path(folder))) catch e {
     fail Failure { message: "{e}" }
   }
 
   if has_project { fail Failure { message: "{folder} already has a project" } }
+  offer_catalog(folder)
   save_plan(folder, plan) catch e { fail Failure { message: "{e}" } }
 }
 
