@@ -224,6 +224,23 @@ test "the file is the old plan or the new one, wherever a save breaks off" with 
   })
 }
 
+test "a plan that another program saved while the editor was open isn't overwritten"
+    with scenarios {
+  scenarios.run(main, autostart: false, () => {
+    app = open_with_two_modules()
+    theirs = plan_file.encode(installed_plan("DO8 | AI2"))
+    write_file("mill/plan.json", theirs)
+    app.type_text("a\r")
+    scenarios.wait(5s)
+    expect read_file("mill/plan.json") == theirs
+    expect screen(app).contains("Not saved")
+
+    app.type_text("q")
+    expect app.wait_for_exit(1s) == 1 and app.terminal_output().contains(`"id": 3`)
+    expect read_file("mill/plan.json") == theirs
+  })
+}
+
 test "w writes the sheets, which compare with what was installed in an earlier run" with scenarios {
   scenarios.run(main, autostart: false, () => {
     first = open_with_two_modules()
