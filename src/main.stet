@@ -24,6 +24,9 @@ claim never uses files except [
   io.save_new,
 ]
 
+// Only the sheets, which can be made again, are replaced without a look at what's there.
+claim never uses io.save except [project.write_sheets]
+
 // Plans a controller's rails. FOLDER holds the plan and its catalog, and is made if it's new.
 data Options {
   folder: cli.File,

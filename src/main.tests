@@ -241,6 +241,45 @@ test "a plan that another program saved while the editor was open isn't overwrit
   })
 }
 
+// What can happen while the editor is open. Another program does the overwriting and deleting.
+type Happening = add_module | overwrite | delete | break_disk(syncs: u8) | mend_disk
+type Happenings = List<Happening> where it.size <= 8
+
+test "every change is saved, unless that would lose another program's" (
+  happenings: Happenings,
+) with scenarios {
+  set_time_limit(120s)
+  scenarios.run(main, autostart: false, () => {
+    app = open_with_two_modules()
+    var theirs: Text? = none, ours = "M1 M2", count = 2
+    for index, happening in happenings + [:mend_disk, :add_module] {
+      match happening {
+        :add_module => {
+          count += 1
+          ours.add(" M{count}")
+          press(app, "a\r", "M{count} DI4")
+        }
+        :overwrite => {
+          theirs = "version {index}"
+          write_file("mill/plan.json", "version {index}")
+        }
+        :delete => {
+          theirs = none
+          scenarios.remove_file("mill/plan.json")
+        }
+        :break_disk(syncs) => set_disk_fault(:error_after(syncs % 4), optional: true)
+        :mend_disk => set_disk_fault(:ok)
+      }
+
+      scenarios.wait(3s)
+      if theirs is not none { expect read_file("mill/plan.json") == theirs }
+    }
+
+    expect screen(app).contains("Not saved") == (theirs is not none)
+    if theirs is none { expect saved_tags() == ours }
+  })
+}
+
 test "w writes the sheets, which compare with what was installed in an earlier run" with scenarios {
   scenarios.run(main, autostart: false, () => {
     first = open_with_two_modules()
