@@ -20,7 +20,8 @@
 5. Every address that differs from the installed version is on the readdressing sheet, and no other.
 6. Moving a module never loses it or copies it, and no edit changes the other modules or their order
    on their rails.
-7. My saved plan is never lost or half written, and a file that can't be read is left alone.
+7. My saved plan is never lost or half written. A file that can't be read is left alone, and so is
+   one that another program has changed since the editor loaded or saved it.
 8. A saved plan's installed addresses and feeds are the same in every later release. They're worked
    out again from its layout, so a new rule for either has to keep the old one for existing plans.
 9. The cursor is always on a module or on an empty rail.
@@ -49,5 +50,7 @@
 - A module that's being carried isn't saved until it's put down. Undo lasts until the editor quits.
 - If a save fails, the screen says so and it's tried again every 2 seconds, except during a carry. If
   it still fails at the end, the plan is printed and the program exits with 1.
+- If another program changes plan.json while the editor is open, saves fail until that file is moved
+  away. The editor doesn't load it again.
 - Only one editor can have a folder open. `--print` works beside it, and writes no files.
 - `--example` is refused in a folder that already has a plan or a catalog.

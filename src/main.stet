@@ -10,7 +10,7 @@ import ./app { App }
 import ./editor { Editor }
 import ./example
 import ./plan_file
-import ./project { Failure }
+import ./project { Failure, OwnTexts }
 import ./sheets { Sheet }
 import ./view
 
@@ -22,6 +22,7 @@ claim never uses files except [
   io.lock,
   io.save,
   io.save_new,
+  io.update,
 ]
 
 // Only the sheets, which can be made again, are replaced without a look at what's there.
@@ -40,8 +41,8 @@ Options is cli.Cli { folder as "FOLDER", print as "--print" }
 const time_to_stop = 5s
 const retry_interval = 2s
 
-// Each is one of the editor's revisions: the one that's in the file, and the last that was tried.
-type State { app: App, saved: Int = 0, tried: Int = 0 }
+// `saved` is the editor's revision that's in the file, and `tried` is the last that was tried.
+type State { app: App, own: OwnTexts, saved: Int = 0, tried: Int = 0 }
 
 fn State.is_saved(self) -> Bool { @saved == @app.editor.revision }
 
@@ -51,8 +52,8 @@ fn autosave(folder: Path, edit state: State) {
   if state.tried == state.app.editor.revision and not ui.every("retry", retry_interval) { return }
 
   state.tried = state.app.editor.revision
-  project.save_plan(folder, state.app.editor.plan) catch e {
-    state.app.save_problem = "{e}"
+  project.save_plan(folder, state.app.editor.plan, edit state.own) catch e {
+    state.app.save_problem = "{e.message}"
     return
   }
 
@@ -92,9 +93,9 @@ fn run_on_screen(folder: Path, edit state: State) -> ui.Ending {
 fn save_at_exit(folder: Path, edit state: State) {
   if state.is_saved() { return }
   state.app.editor.put_back()
-  project.save_plan(folder, state.app.editor.plan) catch e {
+  project.save_plan(folder, state.app.editor.plan, edit state.own) catch e {
     Console.print(plan_file.encode(state.app.editor.plan))
-    fail Failure { message: "can't save the plan, so it's printed above: {e}" }
+    fail Failure { message: "can't save the plan, so it's printed above: {e.message}" }
   }
 }
 
@@ -108,7 +109,11 @@ fn run_editor(folder: Path, wants_example: Bool) -> u8 {
   if wants_example { project.start_with(folder, example.bottling_line()) }
   opened = project.load_plan(folder) else project.start_blank(folder)
 
-  var state = State { app: App { title: folder.display(), editor: Editor(opened) } }
+  var state = State {
+    app: App { title: folder.display(), editor: Editor(opened.plan) },
+    own: opened.own,
+  }
+
   ending = run_on_screen(folder, edit state) catch failure {
     save_at_exit(folder, edit state)
     fail failure
@@ -125,7 +130,7 @@ fn print_sheet(folder: Path, sheet: Sheet) -> u8 {
   claim never uses files except [io.read_text]
 
   saved = project.load_plan(folder) else fail Failure { message: "there's no plan in {folder}" }
-  io.write_stdout(sheet.render(saved)) catch e { fail Failure { message: "{e}" } }
+  io.write_stdout(sheet.render(saved.plan)) catch e { fail Failure { message: "{e}" } }
   0
 }
 

@@ -228,12 +228,14 @@ test "a plan that another program saved while the editor was open isn't overwrit
     with scenarios {
   scenarios.run(main, autostart: false, () => {
     app = open_with_two_modules()
-    theirs = plan_file.encode(installed_plan("DO8 | AI2"))
+    earlier = read_file("mill/plan.json") else panic("it has been saved")
+    press(app, "x", "▼M1")
+    theirs = each(plan_file.encode(installed_plan("DO8 | AI2")), earlier)
     write_file("mill/plan.json", theirs)
-    app.type_text("a\r")
+    app.type_text("a\ra\r")
     scenarios.wait(5s)
     expect read_file("mill/plan.json") == theirs
-    expect screen(app).contains("Not saved")
+    expect screen(app).contains(`Not saved: "mill/plan.json" was changed by another program`)
 
     app.type_text("q")
     expect app.wait_for_exit(1s) == 1 and app.terminal_output().contains(`"id": 3`)
@@ -245,9 +247,8 @@ test "a plan that another program saved while the editor was open isn't overwrit
 type Happening = add_module | overwrite | delete | break_disk(syncs: u8) | mend_disk
 type Happenings = List<Happening> where it.size <= 8
 
-test "every change is saved, unless that would lose another program's" (
-  happenings: Happenings,
-) with scenarios {
+test "every change is saved, unless that would lose another program's" (happenings: Happenings)
+    with scenarios {
   set_time_limit(120s)
   scenarios.run(main, autostart: false, () => {
     app = open_with_two_modules()

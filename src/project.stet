@@ -9,6 +9,12 @@ import ./sheets { Sheet }
 
 pub data Failure { message: LogLine }
 
+// What the editor knows plan.json to hold: the text that it loaded or last saved. After a save that
+// failed there are two, since that may have replaced the file all the same.
+pub type OwnTexts { texts: List<Frozen<Text>> = [] }
+
+pub data Opened { plan: Plan, own: OwnTexts }
+
 fn catalog_path(folder: Path) -> Path { "{folder}/catalog.csv" }
 fn plan_path(folder: Path) -> Path { "{folder}/plan.json" }
 
@@ -35,12 +41,13 @@ fn load_catalog(folder: Path) -> Catalog {
 }
 
 // Returns none if no plan has been saved here.
-pub fn load_plan(folder: Path) -> Plan? {
+pub fn load_plan(folder: Path) -> Opened? {
   claim before plan_file.decode(_, used) { load_catalog returned used }
 
   text = try read_if_present(plan_path(folder))
   parts = load_catalog(folder)
-  plan_file.decode(text, parts) catch e { fail invalid(plan_path(folder), e.message) }
+  plan = plan_file.decode(text, parts) catch e { fail invalid(plan_path(folder), e.message) }
+  Opened { plan, own: OwnTexts { texts: [Frozen.of(text)] } }
 }
 
 // Makes the folder if it's new, and keeps other editors out of it until the lock is dropped.
@@ -65,9 +72,9 @@ fn offer_catalog(folder: Path) {
 }
 
 // Returns the first plan of a folder that has none, without saving it.
-pub fn start_blank(folder: Path) -> Plan {
+pub fn start_blank(folder: Path) -> Opened {
   offer_catalog(folder)
-  Plan.blank(load_catalog(folder))
+  Opened { plan: Plan.blank(load_catalog(folder)), own: OwnTexts {} }
 }
 
 // Saves the made-up catalog and a plan that uses it, in a folder that has no project yet.
@@ -78,10 +85,27 @@ pub fn start_with(folder: Path, plan: Plan) {
 
   if has_project { fail Failure { message: "{folder} already has a project" } }
   offer_catalog(folder)
-  save_plan(folder, plan) catch e { fail Failure { message: "{e}" } }
+  io.save_new(plan_path(folder), plan_file.encode(plan)) catch e { fail Failure { message: "{e}" } }
 }
 
-pub fn save_plan(folder: Path, plan: Plan) { io.save(plan_path(folder), plan_file.encode(plan)) }
+// The lock only keeps out other planners, so this refuses to replace what anyone else has saved.
+pub fn save_plan(folder: Path, plan: Plan, edit own: OwnTexts) {
+  path = plan_path(folder)
+  text = Frozen.of(plan_file.encode(plan))
+  io.update(path, wait: 0s, found => {
+    kept = own.texts.first_where(known => found == known.bytes)
+    if found is not none and kept is none {
+      fail Failure { message: "{path} was changed by another program" }
+    }
+
+    own.texts = if kept is some(known) { [known, text] } else { [text] }
+    copy text.bytes
+  }) catch io.Error(e) {
+    fail Failure { message: "{e}" }
+  }
+
+  own.texts = [text]
+}
 
 pub fn write_sheets(folder: Path, plan: Plan) {
   for sheet in Sheet.all { io.save("{folder}/{sheet.name}.txt", sheet.render(plan)) }
