@@ -196,7 +196,7 @@ test "a save that's tried again leaves out a module that's being carried" with s
     set_disk_fault(:ok)
     scenarios.wait(5s)
 
-    if each(true, false) { app.type_text("\x03") } else { app.signal(each(:term, :hup)) }
+    if each(true, false) { app.type_text("\x03") } else { app.signal(each(:term, :hup, :kill)) }
     expect app.wait_for_exit(10s) is not none
     expect saved_tags() == "M1 M2 M3"
   })
