@@ -244,40 +244,51 @@ test "a plan that another program saved while the editor was open isn't overwrit
 }
 
 // What can happen while the editor is open. Another program does the overwriting and deleting.
-type Happening = add_module | overwrite | delete | break_disk(syncs: u8) | mend_disk
-type Happenings = List<Happening> where it.size <= 8
+type Happening = add_module | carry | overwrite | delete
 
-test "every change is saved, unless that would lose another program's" (happenings: Happenings)
+// Each happening is followed by a pause, from which on the disk works or fails after some syncs.
+data Turn { happening: Happening, fails_after: u8? }
+type Turns = List<Turn> where it.size <= 8
+
+test "every change is saved, unless that would lose another program's" (turns: Turns)
     with scenarios {
   set_time_limit(120s)
   scenarios.run(main, autostart: false, () => {
     app = open_with_two_modules()
-    var theirs: Text? = none, ours = "M1 M2", count = 2
-    for index, happening in happenings + [:mend_disk, :add_module] {
-      match happening {
+    var theirs: Text? = none, ours = "M1 M2", count = 2, is_carrying = false, is_deleted = false
+    for index, turn in turns + [Turn { happening: :add_module, fails_after: none }] {
+      match turn.happening {
         :add_module => {
+          if replace(edit is_carrying, false) { press(app, "\x1b", "M{count} DI4") }
           count += 1
           ours.add(" M{count}")
+          is_deleted = false
           press(app, "a\r", "M{count} DI4")
         }
+        :carry => if not replace(edit is_carrying, true) { press(app, " h", "Carrying") }
         :overwrite => {
           theirs = "version {index}"
           write_file("mill/plan.json", "version {index}")
         }
         :delete => {
-          theirs = none
+          (theirs, is_deleted) = (none, true)
           scenarios.remove_file("mill/plan.json")
         }
-        :break_disk(syncs) => set_disk_fault(:error_after(syncs % 4), optional: true)
-        :mend_disk => set_disk_fault(:ok)
       }
 
+      set_disk_fault(
+        if turn.fails_after is some(n) { :error_after(n % 2) } else { :ok },
+        optional: true,
+      )
       scenarios.wait(3s)
-      if theirs is not none { expect read_file("mill/plan.json") == theirs }
+      if theirs is not none {
+        expect read_file("mill/plan.json") == theirs
+      } else if turn.fails_after is none and not is_deleted {
+        expect saved_tags() == ours
+      }
     }
 
     expect screen(app).contains("Not saved") == (theirs is not none)
-    if theirs is none { expect saved_tags() == ours }
   })
 }
 
