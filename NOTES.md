@@ -48,8 +48,8 @@
   lengths and volts are 0.1 to 100,000, to one decimal place.
 - A plan always has a rail. The editor only removes an empty one, and gives no two the same name.
 - A module that's being carried isn't saved until it's put down. Undo lasts until the editor quits.
-- If a save fails, the screen says so and it's tried again every 2 seconds, except during a carry. If
-  it still fails at the end, the plan is printed and the program exits with 1.
+- If a save fails, the screen says so and it's tried again every 2 seconds. If it still fails at the
+  end, the plan is printed and the program exits with 1.
 - If another program changes plan.json while the editor is open, saves fail until that file is moved
   away. The editor doesn't load it again.
 - Only one editor can have a folder open. `--print` works beside it, and writes no files.

@@ -78,6 +78,13 @@ pub fn Editor.selected(self) -> read Module? { @plan.draft.layout.module_at(@cur
 
 pub fn Editor.is_carrying(self) -> Bool { @before_carry is not none }
 
+// The plan that should be saved, in which a carried module is still where it was picked up.
+pub fn Editor.settled_plan(self) -> Plan {
+  claim identical((result.draft.layout, result.installed.layout), @settled())
+
+  if @before_carry is some(before) { Plan(before.draft, before.installed) } else { @plan }
+}
+
 // The cursor goes one place that way, or to that end of its rail, unless it can go no further.
 spec fn is_step(from: Position, direction: Direction, to: Position, rails: [Rail]) -> Bool {
   is_last = rails.get(to.rail) is some(rail) and to.slot + 1 >= rail.modules.size

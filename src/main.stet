@@ -48,11 +48,11 @@ fn State.is_saved(self) -> Bool { @saved == @app.editor.revision }
 
 // Saves each change as it's made. After a failure the user can work on, and it's tried again.
 fn autosave(folder: Path, edit state: State) {
-  if state.is_saved() or state.app.editor.is_carrying() { return }
+  if state.is_saved() { return }
   if state.tried == state.app.editor.revision and not ui.every("retry", retry_interval) { return }
 
   state.tried = state.app.editor.revision
-  project.save_plan(folder, state.app.editor.plan, edit state.own) catch e {
+  project.save_plan(folder, state.app.editor.settled_plan(), edit state.own) catch e {
     state.app.save_problem = "{e.message}"
     return
   }
@@ -92,9 +92,9 @@ fn run_on_screen(folder: Path, edit state: State) -> ui.Ending {
 // A plan that still can't be saved is printed, so that the work isn't lost.
 fn save_at_exit(folder: Path, edit state: State) {
   if state.is_saved() { return }
-  state.app.editor.put_back()
-  project.save_plan(folder, state.app.editor.plan, edit state.own) catch e {
-    Console.print(plan_file.encode(state.app.editor.plan))
+  plan = state.app.editor.settled_plan()
+  project.save_plan(folder, plan, edit state.own) catch e {
+    Console.print(plan_file.encode(plan))
     fail Failure { message: "can't save the plan, so it's printed above: {e.message}" }
   }
 }
