@@ -1,5 +1,7 @@
 import tasks
+import ./catalog { Catalog }
 import ./helpers { installed_plan }
+import ./plan_file
 
 // Names every channel of 40 modules, one edit at a time.
 fn named_by_hand() -> Editor {
@@ -19,4 +21,49 @@ fn named_by_hand() -> Editor {
 test "undo doesn't keep every name again for each one that's typed" {
   limits = tasks.Limits { memory: 4 << 20 }
   expect tasks.isolated(limits: limits, () => named_by_hand().revision) == 640
+}
+
+type Edit = carry | add | name | add_rail | edit_rail | shift_rail | install
+
+fn Editor.apply(edit self, kind: Edit, turn: Int) {
+  match kind {
+    :carry => {
+      @pick_up()
+      @step(if turn % 2 == 0 { :down } else { :up })
+      @put_down()
+    }
+    :add => {
+      @add_module(0)
+      @remove_module()
+    }
+    :name => @name_signal(1, "{turn}")
+    :add_rail => {
+      @add_rail("New", 300)
+      @remove_rail()
+    }
+    :edit_rail => @edit_rail("{turn}", 300)
+    :shift_rail => @shift_rail(if turn % 2 == 0 { 1 } else { -1 })
+    :install => @mark_installed()
+  }
+}
+
+// Each of the two modules that are left alone has 100 KB of text, so 100 copies won't fit.
+test "no kind of edit keeps a copy of the other modules' text" {
+  kind = each(Edit.all)
+  long = "x".repeat(50_000)
+  parts = Catalog.read(catalog.made_up_csv.replace("16 digital inputs", long))
+  revision = tasks.isolated(limits: tasks.Limits { memory: 4 << 20 }, () => {
+    var editor =
+      Editor(plan_file.decode(plan_file.encode(installed_plan("DI4 DI16 | DI16")), parts))
+    for direction in [Direction.right, :down] {
+      editor.step(direction)
+      editor.name_signal(0, long)
+    }
+
+    editor.step(:up)
+    for turn in 0..100 { editor.apply(kind, turn) }
+    editor.revision
+  })
+
+  expect revision > 100
 }
