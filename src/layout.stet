@@ -6,8 +6,13 @@ import ./units { Millimeters }
 // A module keeps its id wherever it's moved, which is how it's matched with the installed version.
 pub type ModuleId = Int where 1 <= it <= 999_999
 
-// `names` has a name for each channel that was given one, counting from 0.
-pub data Module { id: ModuleId, part: Frozen<Part>, names: Map<Size, Text> = Map() }
+// `names` has a name for each channel that was given one, counting from 0. Undo keeps a module
+// once for each edit, so all of its text is Frozen.
+pub data Module {
+  id: ModuleId,
+  part: Frozen<Part>,
+  names: Frozen<Map<Size, Text>> = Frozen.of(Map()),
+}
 
 pub fn Module.tag(self) -> Text { "M{@id}" }
 
@@ -160,8 +165,9 @@ pub fn Layout.name_signal(edit self, at: Position, channel: Size, name: Str) {
 
   claim is_naming(old @rails, @rails, at, channel, name)
 
-  edit names = @rails[at.rail].modules[at.slot].names
-  if name.is_empty() { _ = names.swap_remove(channel) } else { names[channel] = name }
+  @rails[at.rail].modules[at.slot].names.edit_value(names => {
+    if name.is_empty() { _ = names.swap_remove(channel) } else { names[channel] = name }
+  })
 }
 
 pub fn Layout.add_rail(edit self, index: Size, name: Str, length: Millimeters) {

@@ -58,7 +58,7 @@ fn saved_rails(layout: Layout) -> List<SavedRail> {
     modules: rail.modules.map(module => SavedModule {
       id: module.id,
       part: module.part.code,
-      names: module.names,
+      names: module.names.value,
     }),
   })
 }
