@@ -176,6 +176,13 @@ test "a new rail can't have the name of the one that it's added below" {
   expect driver.press("n{clear_field}R1\r").contains("Another rail") and driver.tags() == "M1"
 }
 
+test "a rail's name is taken however its accents are typed" {
+  (first, second) = each(("T\u{fc}r", "Tu\u{308}r"), ("Tu\u{308}r", "T\u{fc}r"))
+  var driver = open("DI8 | DO4")
+  _ = driver.press("e{clear_field}{first}\rj")
+  expect driver.press("{each("n", "e")}{clear_field}{second}\r").contains("Another rail")
+}
+
 test "the title bar counts the overfilled rails" {
   var driver = open("DI8 | DI8 | DI8")
   shorten = "e\t{clear_field}20\r"
