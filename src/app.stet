@@ -67,7 +67,7 @@ pub fn App.submit_rail_form(edit self) {
 
   is_new = @dialog == :new_rail
   for index, rail in @editor.rails() {
-    if rail.name == name and (is_new or index != @editor.cursor.rail) {
+    if unicode.nfc(rail.name) == unicode.nfc(name) and (is_new or index != @editor.cursor.rail) {
       return @rail_form.refuse("Another rail has that name.")
     }
   }
