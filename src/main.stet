@@ -105,6 +105,10 @@ fn run_editor(folder: Path, wants_example: Bool) -> u8 {
     project.reserve returned _ and project.load_catalog returned _ and project.load_plan returned _
   }
 
+  // However the screen ends, even by a failure of the terminal, what's unsaved gets a last try.
+  claim after run_on_screen(_, _) returned _ { save_at_exit called }
+  claim after run_on_screen(_, _) failed _ { save_at_exit called }
+
   _lock = project.reserve(folder)
   if wants_example { project.start_with(folder, example.bottling_line()) }
   opened = project.load_plan(folder) else project.start_blank(folder)

@@ -202,6 +202,21 @@ test "a save that's tried again leaves out a module that's being carried" with s
   })
 }
 
+test "a change that's waiting to be saved is saved if the terminal goes away" with scenarios {
+  scenarios.run(main, autostart: false, () => {
+    app = open_with_two_modules()
+    set_disk_fault(:full)
+    press(app, "x", "Not saved")
+    set_disk_fault(:ok)
+    expect saved_tags() == "M1 M2"
+
+    if each(true, false) { app.close_output() }
+    app.close_input()
+    expect app.wait_for_exit(1s) is not none
+    expect saved_tags() == "M1"
+  })
+}
+
 test "a plan that has been saved isn't saved again" with scenarios {
   scenarios.run(main, autostart: false, () => {
     app = open_with_two_modules()

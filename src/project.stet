@@ -23,6 +23,8 @@ fn invalid(path: Path, message: Str) -> Failure {
 }
 
 fn read_if_present(path: Path) -> Text? {
+  claim if succeeds and result is none { io.read_text failed io.Error { reason: :missing, .. } }
+
   io.read_text(path) catch e {
     if e.reason is :missing { return none }
     fail Failure { message: "{e}" }
@@ -44,6 +46,15 @@ fn load_catalog(folder: Path) -> Catalog {
 pub fn load_plan(folder: Path) -> Opened? {
   claim before plan_file.decode(_, used) { load_catalog returned used }
 
+  // A file that can't be read or decoded is never taken for a missing one.
+  claim if succeeds {
+    if result is some(opened) {
+      plan_file.decode returned opened.plan
+    } else {
+      read_if_present returned none and load_catalog never called
+    }
+  }
+
   text = try read_if_present(plan_path(folder))
   parts = load_catalog(folder)
   plan = plan_file.decode(text, parts) catch e { fail invalid(plan_path(folder), e.message) }
@@ -52,6 +63,8 @@ pub fn load_plan(folder: Path) -> Opened? {
 
 // Makes the folder if it's new, and keeps other editors out of it until the lock is dropped.
 pub fn reserve(folder: Path) -> io.Lock {
+  claim if succeeds { io.lock returned _ }
+
   {
     io.make_folders(folder)
     io.lock("{folder}/", 0s)
