@@ -8,7 +8,17 @@
 - **May a rail be overfilled?** It may, since a module often has to cross a full rail to reach
   another. The screen and both sheets warn of it until it's put right.
 - **Which feed is used when several would do?** The narrowest, and of those the one with the lowest
-  rating. The number of feeds is the smallest possible, but their total width may not be.
+  rating. The number of feeds is the smallest possible, but their total width may not be. So a rail
+  can be called overfilled when it needn't be. DO2-H, DO8, DO8, DO4 gets two F24-10 and takes 96 mm,
+  but an F24-4 for the first and an F24-10 for the rest would take 84 mm. Should the narrowest of the
+  fewest be chosen? Rule 8 would keep today's choice for what's already installed.
+- **Which name should a removed signal have on the sheet?** It has the one that it had when the layout
+  was marked as installed, and so has its rail. So if a signal is named or renamed after that and its
+  module is then removed, the sheet shows no name or the old one. The alternative is its latest name.
+- **Should the editor notice a change to catalog.csv while it's open?** It doesn't, so `w` and `I` use
+  the figures that it started with, while `--print` uses the new ones. It could warn, or reload.
+- **Should a plan.json that was edited by hand be refused if two rails have one name?** It's opened,
+  so that one can be renamed in the editor. Until then the sheets don't tell them apart.
 
 ## Rules that must always hold
 1. No feed supplies more than its rating.
@@ -47,10 +57,12 @@
 - A module has 1 to 1,024 channels and a number up to 999,999. A current is 0 to 1,000,000 mA. Widths,
   lengths and volts are 0.1 to 100,000, to one decimal place.
 - A plan always has a rail. The editor only removes an empty one, and gives no two the same name.
-- A module that's being carried isn't saved until it's put down. Undo lasts until the editor quits.
+- A module that's being carried isn't saved until it's put down. A signal's name isn't saved until
+  its row is left, so Ctrl-C drops one that's being typed. Undo lasts until the editor quits.
 - If a save fails, the screen says so and it's tried again every 2 seconds. If it still fails at the
   end, the plan is printed and the program exits with 1.
 - If another program changes plan.json while the editor is open, saves fail until that file is moved
   away. The editor doesn't load it again.
+- A file in the folder can't be a link that leads out of it.
 - Only one editor can have a folder open. `--print` works beside it, and writes no files.
 - `--example` is refused in a folder that already has a plan or a catalog.

@@ -38,11 +38,13 @@ In the sample, press Space, Down, Right, Right and Space to make the move above.
 | `?`, `q` | List the keys, quit |
 
 Each change is saved at once, in the folder's plan.json. The sheets go in parts.txt and
-readdressing.txt.
+readdressing.txt. If another program changes plan.json while the editor is open, the editor says so
+and leaves that file alone. Move it away to have yours saved, or quit to have yours printed.
 
 ## Your own catalog
 
 A new folder gets a made-up catalog, as catalog.csv. Edit or replace it, and open the folder again.
+Keep it with plan.json, which isn't opened without it.
 
     code,description,kind,channels,width_mm,voltage,current_ma
     DI8,8 digital inputs,DI,8,12,24VDC,240
@@ -79,11 +81,13 @@ These hold for every plan that the program works out, from any catalog.
   change, and redo reverses that.
 - The cursor is always on a module or on an empty rail.
 
-**Files** (src/plan_file.stet, src/main.stet)
+**Files** (src/plan_file.stet, src/project.stet, src/main.stet)
 - A plan that's opened has the rails and modules that its file lists. Its installed version has the
   catalog from that file, whatever catalog.csv now says, and is addressed by the rule above.
+- A saved plan's draft is only worked out from a catalog that was read from a file.
 - Files are only written whole, and `--print` writes none. The editor doesn't open if locking the
-  folder or loading a file has failed.
+  folder has failed, or if a saved plan or its catalog can't be read.
+- The step that saves any unsaved change is run when the editor closes, even if the terminal failed.
 
 ## Where the proofs stop
 
@@ -99,7 +103,8 @@ The rest is only tested:
 - **Plans that were saved earlier.** A claim could be changed along with the code, so
   src/first_release/ keeps a project that the first release saved. It has to open with the same
   installed addresses and feeds, even after it's saved again.
-- **Saving.** That a saved plan opens again with its signals' names, that a file that can't be read
-  is refused, and that each change reaches the disk, with kills, power cuts and a failing disk.
+- **Saving.** That a saved plan opens again with its signals' names, that a damaged file is refused,
+  that another program's changes aren't overwritten, and that each change reaches the disk, with
+  kills, power cuts and a failing disk.
 - **The screen, the keys and reading the catalog,** by examples and by random keys.
-- **Size.** The built program is run on 10,000 modules.
+- **Size.** The built program is run on 10,000 modules, and undo is run within a limit on memory.
