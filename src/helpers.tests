@@ -4,8 +4,8 @@ import ./layout { Layout, ModuleId, Position }
 import ./plan { Plan }
 
 // "DI8 DO4 | AI2" gives two rails of 300 mm, named R1 and R2, with modules M1 to M3.
-pub fn layout_of(rails: Str) -> Layout {
-  var built = Layout.new(Catalog.made_up())
+pub fn layout_of(rails: Str, parts: Catalog = Catalog.made_up()) -> Layout {
+  var built = Layout.new(parts)
   for rail, codes in rails.split('|').list() {
     built.add_rail(rail, "R{rail + 1}", 300)
     for slot, code in codes.words().list() {

@@ -1,5 +1,6 @@
 import ./catalog { Catalog }
 import ./helpers { at, installed_plan, layout_of }
+import ./units { Millimeters }
 
 // M1 has moved to the second rail, M2 has gone and M5 is new.
 fn reworked() -> Plan {
@@ -70,4 +71,53 @@ test "both sheets warn of an overfilled rail, and print no control characters" {
   draft.edit_rail(0, "Door\x1b", 30)
   text = each(Sheet.all).render(installed_plan("").with_draft(draft))
   expect text.contains("WARNING: Door\u{fffd} is overfilled by 6 mm.") and not text.contains("\x1b")
+}
+
+// Returns the parts list for one rail of this length.
+fn parts_list_for(codes: Str, length: Millimeters, catalog_csv: Str = catalog.made_up_csv) -> Text {
+  var draft = layout_of(codes, Catalog.read(catalog_csv))
+  draft.edit_rail(0, "R1", length)
+  Sheet.parts.render(installed_plan("").with_draft(draft))
+}
+
+test "a rail that fits with a narrower feed isn't called overfilled" {
+  list = parts_list_for("DO2-H DO8 DO8 DO4", 90)
+  expect not list.contains("WARNING")
+  expect list.ends_with("""
+    R1: 84 of 90 mm
+      feed    F24-4   4 of 4 A at 24VDC
+      slot 1  DO2-H   M1
+      feed    F24-10  8.4 of 10 A at 24VDC
+      slot 2  DO8     M2
+      slot 3  DO8     M3
+      slot 4  DO4     M4
+
+    """)
+}
+
+test "of two placements that are as narrow, the one whose first feed supplies more is used" {
+  expect parts_list_for("DO2-H DO2-H DO2-H DO8 DO8 DO4", 160).ends_with("""
+    R1: 132 of 160 mm
+      feed    F24-10  8 of 10 A at 24VDC
+      slot 1  DO2-H   M1
+      slot 2  DO2-H   M2
+      feed    F24-4   4 of 4 A at 24VDC
+      slot 3  DO2-H   M3
+      feed    F24-10  8.4 of 10 A at 24VDC
+      slot 4  DO8     M4
+      slot 5  DO8     M5
+      slot 6  DO4     M6
+
+    """)
+}
+
+test "the fewest feeds are used, even where more would be narrower" {
+  wider = catalog.made_up_csv.replace("24,24VDC,10000", "30,24VDC,10000")
+  expect parts_list_for("DO2-H DO2-H", 160, wider).ends_with("""
+    R1: 54 of 160 mm
+      feed    F24-10  8 of 10 A at 24VDC
+      slot 1  DO2-H   M1
+      slot 2  DO2-H   M2
+
+    """)
 }
