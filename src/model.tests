@@ -318,3 +318,28 @@ test "the sheets agree with the model for her own catalog too" (rows: [Figures; 
   pair.run(:install)
   for step in steps { pair.run(step) }
 }
+
+// All of these have one voltage, and a feed supplies a few modules, so a rail has many placements.
+fn crowded_items(feeds: [Figures; 3]) -> List<Item> {
+  base = Item { ..feeds[0].item("P"), kind: "DI", channels: 1, width: 60, voltage: "24VDC" }
+  var items = List.filled_by(5, draw => Item { ..base, code: "P{draw}", milliamps: draw })
+  for index, figures in feeds {
+    items.push(Item {
+      ..base,
+      code: "F{index}",
+      kind: "feed",
+      width: 10 * (1 + figures.width % 4),
+      milliamps: 4 * index + figures.current % 5,
+    })
+  }
+
+  items
+}
+
+type Draws = List<u8> where it.size <= 16
+
+test "a rail with many placements gets the model's" (feeds: [Figures; 3], draws: Draws) {
+  set_time_limit(120s)
+  var pair = Pair(crowded_items(feeds))
+  for draw in draws { pair.run(:add(Spot { rail: 1, slot: 0 }, draw)) }
+}

@@ -44,30 +44,42 @@ pub fn Machine.feeds_for(self, run: [Item]) -> List<Item> {
   })
 }
 
+fn Machine.smallest_feed(self, run: [Item]) -> Item? {
+  @feeds_for(run).sorted_by(feed => (feed.width, feed.milliamps)).first()
+}
+
+// `sizes` says how many modules each feed supplies, and `width` is that of the feeds.
+data Placement { sizes: List<Int> = [], width: Int = 0 }
+
 // Tries every place where the last feed could go.
-fn Machine.fewest_feeds(self, items: [Item]) -> Int {
-  var fewest: List<Int> = [0]
+fn Machine.best_placement(self, items: [Item]) -> Placement {
+  var best: List<Placement> = [Placement {}]
   for end in 1..=items.size {
-    var best = end
+    var tried = List<Placement>()
     for start in 0..end {
-      if not @feeds_for(items[start..end]).is_empty() { best = min(best, fewest[start] + 1) }
+      feed = @smallest_feed(items[start..end]) else continue
+      tried.push(Placement {
+        sizes: best[start].sizes + [end - start],
+        width: best[start].width + feed.width,
+      })
     }
 
-    fewest.push(best)
+    tried.sort_by(
+      placement => (placement.sizes.size, placement.width, placement.sizes.map(size => -size))
+    )
+    best.push(tried[0])
   }
 
-  fewest[items.size]
+  best[items.size]
 }
 
 // Returns all that goes on a rail, from left to right, each with its line of the parts list.
 fn Machine.assembly(self, rail: Row) -> List<(Item, Text)> {
   items = rail.modules.map(placed => @item(placed.code))
   var assembly = List<(Item, Text)>(), start = 0
-  while start < items.size {
-    var end = items.size
-    while @feeds_for(items[start..end]).is_empty() { end -= 1 }
-
-    feed = @feeds_for(items[start..end]).sorted_by(feed => (feed.width, feed.milliamps))[0]
+  for size in @best_placement(items).sizes {
+    end = start + size
+    feed = @smallest_feed(items[start..end]) else panic("the placement has a feed for them")
     load = fraction(items[start..end].sum(item => item.milliamps), 3)
     rating = fraction(feed.milliamps, 3)
     assembly.push((feed, "feed {feed.code} {load} of {rating} A at {feed.voltage}"))
@@ -78,7 +90,6 @@ fn Machine.assembly(self, rail: Row) -> List<(Item, Text)> {
     start = end
   }
 
-  expect assembly.size - items.size == @fewest_feeds(items)
   assembly
 }
 

@@ -12,6 +12,7 @@ spec fn is_well_fed(rail: Rail, groups: [Group], feeds: [Feed]) -> Bool {
   parts = rail.modules.map(module => module.part.value)
   power.is_safe(groups, parts, parts.size, feeds)
     and power.is_fewest(groups, parts, feeds)
+    and power.is_narrowest(groups, parts, feeds)
     and power.has_true_loads(groups, parts)
     and every group in groups { power.is_smallest(group.feed, group.load, feeds) }
 }

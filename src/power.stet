@@ -34,6 +34,26 @@ pub spec fn is_fewest(groups: [Group], parts: [Part], feeds: [Feed]) -> Bool {
   }
 }
 
+spec fn total_width(groups: [Group]) -> Int { groups.sum(group => group.feed.width.units) }
+
+// The first group in which the two differ, if there is one, has more modules in `groups`.
+spec fn wins_tie(groups: [Group], other: [Group]) -> Bool {
+  groups.size == other.size and every i in 0..groups.size {
+    other[i].end <= groups[i].end
+      or any earlier in 0..i { other[earlier].end != groups[earlier].end }
+  }
+}
+
+// No safe placement with as many feeds has less width, or has the same and would win the tie.
+pub spec fn is_narrowest(groups: [Group], parts: [Part], feeds: [Feed]) -> Bool {
+  every other: List<Group> {
+    if is_safe(other, parts, parts.size, feeds) and other.size == groups.size {
+      total_width(groups) < total_width(other)
+        or (total_width(groups) == total_width(other) and wins_tie(groups, other))
+    }
+  }
+}
+
 // Each load is the total that its group's modules draw.
 pub spec fn has_true_loads(groups: [Group], parts: [Part]) -> Bool {
   every group in groups {
@@ -66,6 +86,7 @@ pub fn place_feeds(parts: [Part], feeds: [Feed]) -> List<Group> {
   claim has_true_loads(result, parts)
   claim every group in result { is_smallest(group.feed, group.load, feeds) }
   claim is_fewest(result, parts, feeds)
+  claim is_narrowest(result, parts, feeds)
 
   var groups = List<Group>()
   for at, part in parts {
