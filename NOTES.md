@@ -7,11 +7,6 @@
   that starts each rail or each module on a boundary of its own would need another rule.
 - **May a rail be overfilled?** It may, since a module often has to cross a full rail to reach
   another. The screen and both sheets warn of it until it's put right.
-- **Which feed is used when several would do?** The narrowest, and of those the one with the lowest
-  rating. The number of feeds is the smallest possible, but their total width may not be. So a rail
-  can be called overfilled when it needn't be. DO2-H, DO8, DO8, DO4 gets two F24-10 and takes 96 mm,
-  but an F24-4 for the first and an F24-10 for the rest would take 84 mm. Should the narrowest of the
-  fewest be chosen? Rule 8 would keep today's choice for what's already installed.
 - **Which name should a removed signal have on the sheet?** It has the one that it had when the layout
   was marked as installed, and so has its rail. So if a signal is named or renamed after that and its
   module is then removed, the sheet shows no name or the old one. The alternative is its latest name.
@@ -24,7 +19,8 @@
 1. No feed supplies more than its rating.
 2. Every module draws from the nearest feed on its left, and that feed has the module's voltage. So
    modules that need different voltages never share one.
-3. Each rail gets the fewest feeds that its order permits.
+3. Each rail gets the fewest feeds that its order permits. In the draft, no placement that keeps the
+   order, the ratings and the voltages has as few with less width.
 4. Every signal has an address of its module's kind, which follows from its position, and nothing
    else has one. No two addresses overlap or are written alike.
 5. Every address that differs from the installed version is on the readdressing sheet, and no other.
@@ -32,15 +28,20 @@
    on their rails.
 7. My saved plan is never lost or half written. A file that can't be read is left alone, and so is
    one that another program has changed since the editor loaded or saved it.
-8. A saved plan's installed addresses and feeds are the same in every later release. They're worked
-   out again from its layout, so a new rule for either has to keep the old one for existing plans.
+8. A saved plan's installed addresses and feeds stay as they were when it was marked, in every later
+   release. They're worked out again from its layout, so a new rule for either has to keep the old
+   one for existing plans.
 9. The cursor is always on a module or on an empty rail.
 
 ## Other rules
 - Inputs are written I0.0 and IW2, and outputs Q0.0 and QW2, counting bytes from 0. A word starts at
   an even byte, and bits that it skips aren't used. Feeds have no address.
-- Going from the left, each feed takes as many modules as any feed could. Of two that are alike in
-  width and rating, the one that's first in the catalog is used.
+- Of the placements that tie in number and width of feeds, the one whose first feed supplies the most
+  modules is used, then whose second does, and so on. The rail's length plays no part.
+- Each feed is the narrowest that would do for its modules, then the lowest in rating, then the first
+  in the catalog.
+- plan.json names the rule that placed the installed feeds. If it names none, each feed, going from
+  the left, took as many modules as any could. The first release refuses a file that names one.
 - A signal is known by its module's number and its channel. A module that's removed and added again
   is a new one, and is listed as removed and new even if its addresses are the same.
 - A new module's number is one more than the highest in the draft or the installed version.

@@ -41,6 +41,15 @@ Each change is saved at once, in the folder's plan.json. The sheets go in parts.
 readdressing.txt. If another program changes plan.json while the editor is open, the editor says so
 and leaves that file alone. Move it away to have yours saved, or quit to have yours printed.
 
+## Feeds
+
+Each rail gets the fewest feeds, and of those placements the one whose feeds take the least width.
+
+The installed version keeps the feeds that it had when it was marked. The first release didn't look
+for the least width, and what it marked keeps its feeds too, since they're in the cabinet. The draft
+follows today's rule, so the parts list may show a feed to order though nothing was moved. Once that
+feed is fitted, mark the layout as installed again.
+
 ## Your own catalog
 
 A new folder gets a made-up catalog, as catalog.csv. Edit or replace it, and open the folder again.

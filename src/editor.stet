@@ -5,7 +5,7 @@ import ./units { Millimeters }
 
 // Just enough to rebuild a plan, so that a long history stays small.
 type Version { draft: Frozen<Layout>, installed: Frozen<Layout>, cursor: Position }
-  claim is_valid_cursor(@draft.rails, @cursor)
+  claim is_valid_cursor(@draft.rails, @cursor) and @draft.feed_rule == :least_width
 
 spec fn is_on_module(rails: [Rail], cursor: Position) -> Bool {
   cursor.rail < rails.size and cursor.slot < rails[cursor.rail].modules.size

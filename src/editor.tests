@@ -67,3 +67,13 @@ test "no kind of edit keeps a copy of the other modules' text" {
 
   expect revision > 100
 }
+
+test "the installed feeds outlast a carry that's saved or put back" {
+  old_file = helpers.first_release_file(installed_plan("DO2-H DO8 DO8 DO4"))
+  var editor = Editor(plan_file.decode(old_file, Catalog.made_up()))
+  editor.pick_up()
+  editor.step(:end)
+  if each(true, false) { editor.put_back() }
+  groups = editor.settled_plan().installed.fittings[0].groups
+  expect groups.map(group => group.feed.code) == ["F24-10", "F24-10"]
+}

@@ -4,7 +4,7 @@
 // files.
 import ./catalog { Catalog }
 import ./helpers { tags }
-import ./plan { Plan }
+import ./plan { Plan, Survey }
 import ./plan_file
 import ./sheets { Sheet }
 
@@ -40,12 +40,21 @@ test "an old plan keeps its installed addresses" {
   ]
 }
 
-test "an old plan keeps its installed feeds" {
-  rails = open(each(false, true)).installed.fittings.map(fitting => {
+fn feeds(survey: Survey) -> List<Text> {
+  survey.fittings.map(fitting => {
     fitting.groups.map(group => "{group.feed.code} {group.start}..{group.end}").join(", ")
   })
+}
 
+test "an old plan keeps its installed feeds" {
+  rails = feeds(open(each(false, true)).installed.value)
   expect rails == ["WEAK 0..2, AC 2..3, WEAK 3..4", "", "WIDE 0..3, WEAK 3..4, AC 4..5"]
+}
+
+test "a plan that was marked under the rule of least width keeps its feeds too" {
+  marked = saved_plan.replace(`"installed": {`, `"installed": { "feed_rule": "least_width",`)
+  rails = feeds(plan_file.decode(marked, Catalog.read(saved_catalog)).installed.value)
+  expect rails == ["WEAK 0..2, AC 2..3, WEAK 3..4", "", "WEAK 0..2, WEAK 2..4, AC 4..5"]
 }
 
 test "an old plan keeps its draft, and the names of its signals" {

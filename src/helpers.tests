@@ -2,6 +2,7 @@
 import ./catalog { Catalog }
 import ./layout { Layout, ModuleId, Position }
 import ./plan { Plan }
+import ./plan_file
 
 // "DI8 DO4 | AI2" gives two rails of 300 mm, named R1 and R2, with modules M1 to M3.
 pub fn layout_of(rails: Str, parts: Catalog = Catalog.made_up()) -> Layout {
@@ -27,4 +28,10 @@ pub fn at(rail: Size, slot: Size) -> Position { Position { rail, slot } }
 pub fn installed_plan(rails: Str) -> Plan {
   built = Frozen.of(layout_of(rails))
   Plan(built, built)
+}
+
+// The file that the first release saved for the same layouts, which named no rule for feeds.
+pub fn first_release_file(plan: Plan) -> Text {
+  rule = plan.installed.layout.feed_rule
+  plan_file.encode(plan).replace(",\n    \"feed_rule\": \"{rule.name}\"", "")
 }

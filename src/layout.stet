@@ -1,6 +1,7 @@
 // What the engineer decides: the rails, and the order of the modules on them. Feeds and addresses
 // follow from that, so they aren't stored.
 import ./catalog { Catalog, Part }
+import ./power { FeedRule }
 import ./units { Millimeters }
 
 // A module keeps its id wherever it's moved, which is how it's matched with the installed version.
@@ -23,7 +24,11 @@ pub data Rail { name: Text, length: Millimeters, modules: List<Module> = [] }
 // Both count from 0, and feeds don't take a slot.
 pub data Position { rail: Size, slot: Size }
 
-pub type Layout { pub readonly catalog: Frozen<Catalog>, pub readonly rails: List<Rail> }
+pub type Layout {
+  pub readonly catalog: Frozen<Catalog>,
+  pub readonly feed_rule: FeedRule,
+  pub readonly rails: List<Rail>,
+}
   // No module is in two places.
   claim has_distinct_ids(@rails)
   // Each module's part is the one that the catalog lists under its code, so it has a feed, and the
@@ -31,7 +36,9 @@ pub type Layout { pub readonly catalog: Frozen<Catalog>, pub readonly rails: Lis
   claim every rail in @rails {
     every module in rail.modules { @catalog.part(module.part.code) == module.part.value }
   }
-  claim every method { identical(@catalog, old @catalog) }
+  claim every method {
+    identical(@catalog, old @catalog) and @feed_rule == old @feed_rule
+  }
 
 pub spec fn has_distinct_ids(rails: [Rail]) -> Bool {
   every r1, rail1 in rails {
@@ -43,8 +50,8 @@ pub spec fn has_distinct_ids(rails: [Rail]) -> Bool {
   }
 }
 
-pub fn Layout.new(take catalog: Catalog) -> Layout {
-  Layout { catalog: Frozen.of(catalog), rails: [] }
+pub fn Layout.new(take catalog: Catalog, feed_rule: FeedRule = :least_width) -> Layout {
+  Layout { catalog: Frozen.of(catalog), feed_rule, rails: [] }
 }
 
 pub fn Layout.module_at(self, at: Position) -> read Module? {

@@ -6,7 +6,7 @@ import server/scenarios {
   start_command, write_file,
 }
 import ./catalog { Catalog }
-import ./helpers { installed_plan, tags }
+import ./helpers { first_release_file, installed_plan, tags }
 
 fn screen(app: HostProcess) -> Text {
   var pane = tui.Pane.new(80, 24, 0)
@@ -322,6 +322,56 @@ test "w writes the sheets, which compare with what was installed in an earlier r
     expect (read_file("mill/readdressing.txt") else "").contains("8 readdressed")
     set_disk_fault(:full)
     press(second, "rw", "Can't write the sheets")
+  })
+}
+
+// The first release gave this rail two F24-10, where an F24-4 and an F24-10 would do.
+fn open_old_installation() -> HostProcess {
+  var built = helpers.layout_of("DO2-H DO8 DO8 DO4")
+  built.edit_rail(0, "R1", 90)
+  write_file("mill/catalog.csv", catalog.made_up_csv)
+  write_file(
+    "mill/plan.json",
+    first_release_file(installed_plan("").with_draft(built).as_installed()),
+  )
+  open("mill")
+}
+
+// The parts list's counts of what's needed, installed and to order.
+const old_feed_rows = """
+  F24-4        1          0         1  Feed, 24 V DC, 4 A
+  F24-10       1          2         -  Feed, 24 V DC, 10 A
+  """
+
+const new_feed_rows = """
+  F24-4        1          1         -  Feed, 24 V DC, 4 A
+  F24-10       1          1         -  Feed, 24 V DC, 10 A
+  """
+
+fn expect_parts_preview(app: HostProcess, rows: Str) {
+  press(app, "p", "PARTS LIST")
+  for row in rows.lines() { expect screen(app).contains(row) }
+  expect screen(app).contains("R1: 84 of 90 mm") and screen(app).contains("addresses as installed")
+  press(app, "q", "FEED")
+}
+
+test "what was installed before keeps its feeds until it's marked again" with scenarios {
+  scenarios.run(main, autostart: false, () => {
+    app = open_old_installation()
+    expect_parts_preview(app, old_feed_rows)
+    before = read_file("mill/plan.json")
+
+    (keys, rows) = each(
+      ("\rPump\r\r", old_feed_rows),
+      ("Iy", new_feed_rows),
+      ("Iyu", old_feed_rows),
+      ("IyuU", new_feed_rows),
+    )
+    app.type_text(keys)
+    expect_parts_preview(app, rows)
+    quit(app)
+    expect read_file("mill/plan.json") != before
+    expect_parts_preview(open("mill"), rows)
   })
 }
 

@@ -2,7 +2,7 @@
 // sheets.
 import ./catalog { Catalog }
 import ./editor { Editor }
-import ./helpers { at }
+import ./helpers { at, first_release_file }
 import ./layout { Position }
 import ./plain { Item, Machine, Placed, Row, fraction }
 import ./plan { Plan }
@@ -303,6 +303,19 @@ fn Pair.reopen(edit self, items: [Item]) {
   }
 }
 
+// Goes on as if the first release had marked and saved what's installed now.
+fn Pair.backdate(edit self) {
+  opened = plan_file.decode(first_release_file(@editor.plan), read_catalog(@draft.catalog))
+  self = Pair {
+    editor: Editor(opened),
+    draft: @draft,
+    installed: Machine { ..@installed, has_old_feeds: true },
+    rail_number: @rail_number,
+  }
+
+  @compare()
+}
+
 type Steps = List<Step> where it.size <= 40
 
 test "the sheets agree with the model after any edits" (steps: Steps) {
@@ -342,4 +355,18 @@ test "a rail with many placements gets the model's" (feeds: [Figures; 3], draws:
   set_time_limit(120s)
   var pair = Pair(crowded_items(feeds))
   for draw in draws { pair.run(:add(Spot { rail: 1, slot: 0 }, draw)) }
+}
+
+test "an installed version keeps its feeds, whichever release marked it" (
+  feeds: [Figures; 3],
+  draws: Draws,
+  is_old: Bool,
+  steps: Steps,
+) {
+  set_time_limit(120s)
+  var pair = Pair(crowded_items(feeds))
+  for draw in draws { pair.add(pair.select(Spot { rail: 1, slot: 0 }), draw % 5) }
+  pair.run(:install)
+  if is_old { pair.backdate() }
+  for step in steps { pair.run(step) }
 }

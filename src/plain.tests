@@ -16,7 +16,9 @@ pub data Item {
 pub data Placed { id: Int, code: Text, names: Map<Int, Text> = Map() }
 
 pub data Row { name: Text, length: Int, modules: List<Placed> = [] }
-pub data Machine { catalog: List<Item>, rails: List<Row> = [] }
+
+// A machine that was installed with the first release has the feeds that it chose.
+pub data Machine { catalog: List<Item>, rails: List<Row> = [], has_old_feeds: Bool = false }
 
 pub fn Machine.item(self, code: Str) -> Item {
   @catalog.first_where(item => item.code == code) else panic("it's in the catalog")
@@ -73,11 +75,25 @@ fn Machine.best_placement(self, items: [Item]) -> Placement {
   best[items.size]
 }
 
+// Going from the left, each feed takes as many modules as any feed could.
+fn Machine.old_sizes(self, items: [Item]) -> List<Int> {
+  var sizes = List<Int>()
+  while sizes.sum() < items.size {
+    var end = items.size
+    while @feeds_for(items[sizes.sum()..end]).is_empty() { end -= 1 }
+    sizes.push(end - sizes.sum())
+  }
+
+  expect sizes.size == @best_placement(items).sizes.size
+  sizes
+}
+
 // Returns all that goes on a rail, from left to right, each with its line of the parts list.
 fn Machine.assembly(self, rail: Row) -> List<(Item, Text)> {
   items = rail.modules.map(placed => @item(placed.code))
   var assembly = List<(Item, Text)>(), start = 0
-  for size in @best_placement(items).sizes {
+  sizes = if @has_old_feeds { @old_sizes(items) } else { @best_placement(items).sizes }
+  for size in sizes {
     end = start + size
     feed = @smallest_feed(items[start..end]) else panic("the placement has a feed for them")
     load = fraction(items[start..end].sum(item => item.milliamps), 3)

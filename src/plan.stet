@@ -2,19 +2,14 @@
 import ./addressing { Addresses, Change, Changes }
 import ./catalog { Catalog, Feed }
 import ./layout { Layout, Module, ModuleId, Position, Rail }
-import ./power { Group }
+import ./power { FeedRule, Group }
 import ./units { Tenths }
 
 // A rail's feeds, and the width that they and its modules take up.
 pub data Fitting { groups: List<Group>, width: Tenths }
 
-spec fn is_well_fed(rail: Rail, groups: [Group], feeds: [Feed]) -> Bool {
-  parts = rail.modules.map(module => module.part.value)
-  power.is_safe(groups, parts, parts.size, feeds)
-    and power.is_fewest(groups, parts, feeds)
-    and power.is_narrowest(groups, parts, feeds)
-    and power.has_true_loads(groups, parts)
-    and every group in groups { power.is_smallest(group.feed, group.load, feeds) }
+spec fn is_well_fed(rail: Rail, groups: [Group], feeds: [Feed], rule: FeedRule) -> Bool {
+  power.is_placed_by(rule, groups, rail.modules.map(module => module.part.value), feeds)
 }
 
 spec fn has_true_width(rail: Rail, fitting: Fitting) -> Bool {
@@ -23,13 +18,13 @@ spec fn has_true_width(rail: Rail, fitting: Fitting) -> Bool {
       + fitting.groups.sum(group => group.feed.width.units)
 }
 
-fn fit(rail: Rail, feeds: [Feed]) -> Fitting {
+fn fit(rail: Rail, feeds: [Feed], rule: FeedRule) -> Fitting {
   proved require every module in rail.modules { catalog.has_feed_for(feeds, module.part.value) }
 
-  claim is_well_fed(rail, result.groups, feeds) and has_true_width(rail, result)
+  claim is_well_fed(rail, result.groups, feeds, rule) and has_true_width(rail, result)
 
   parts = rail.modules.map(module => module.part.value)
-  groups = power.place_feeds(parts, feeds)
+  groups = power.place_feeds(parts, feeds, rule)
   Fitting { groups, width: parts.sum(part => part.width) + groups.sum(group => group.feed.width) }
 }
 
@@ -41,7 +36,7 @@ pub type Survey {
   positions: Map<ModuleId, Position>,
 }
   claim @fittings.size == @layout.rails.size and every index, rail in @layout.rails {
-    is_well_fed(rail, @fittings[index].groups, @layout.catalog.feeds)
+    is_well_fed(rail, @fittings[index].groups, @layout.catalog.feeds, @layout.feed_rule)
       and has_true_width(rail, @fittings[index])
   }
   claim addressing.are_apart(@addresses) and addressing.are_complete(@addresses, @layout.value)
@@ -81,7 +76,7 @@ pub fn Survey.new(take layout: Frozen<Layout>) -> Survey {
   claim identical(result.layout, layout)
 
   positions = find_positions(layout.value)
-  fittings = layout.rails.map(rail => fit(rail, layout.catalog.feeds))
+  fittings = layout.rails.map(rail => fit(rail, layout.catalog.feeds, layout.feed_rule))
   addresses = addressing.assign(layout.value)
   Survey { layout, fittings, addresses, positions }
 }
@@ -117,8 +112,12 @@ pub type Plan {
   pub readonly changes: Frozen<Changes>,
 }
   claim addressing.is_exact(@changes.value, @installed.addresses, @draft.addresses)
+  // Only the installed version can have its feeds by an earlier rule.
+  claim @draft.layout.feed_rule == :least_width
 
 pub fn Plan.new(take draft: Frozen<Layout>, take installed: Frozen<Layout>) -> Plan {
+  proved require draft.feed_rule == :least_width
+
   claim identical(result.draft.layout, draft) and identical(result.installed.layout, installed)
 
   compared(Frozen.of(Survey(draft)), Frozen.of(Survey(installed)))
@@ -132,11 +131,15 @@ pub fn Plan.blank(parts: Catalog) -> Plan {
 }
 
 fn compared(take draft: Frozen<Survey>, take installed: Frozen<Survey>) -> Plan {
+  proved require draft.layout.feed_rule == :least_width
+
   changes = Frozen.of(addressing.compare(installed.addresses, draft.addresses))
   Plan { draft, installed, changes }
 }
 
 pub fn Plan.with_draft(self, take draft: Layout) -> Plan {
+  proved require draft.feed_rule == :least_width
+
   claim identical(result.draft.layout.value, draft) and identical(result.installed, @installed)
 
   compared(Frozen.of(Survey(Frozen.of(draft))), @installed)

@@ -4,6 +4,7 @@ import ./addressing
 import ./catalog { Catalog }
 import ./layout { Layout, ModuleId, Position, Rail }
 import ./plan { Plan }
+import ./power { FeedRule }
 import ./units { Millimeters }
 
 // The draft only names its parts, so that it follows the catalog when that's edited.
@@ -13,8 +14,13 @@ data SavedPlan { rails: List<SavedRail>, installed: SavedInstallation }
 SavedPlan is Json { is_saved = true }
 
 // The installed version keeps the catalog that it was built from, so that an edit of the catalog
-// shows up as a change, and doesn't rewrite what's in the machine.
-data SavedInstallation { rails: List<SavedRail>, catalog: Catalog }
+// shows up as a change, and doesn't rewrite what's in the machine. It keeps the rule that placed
+// its feeds for the same reason. The first release had only one rule, and didn't name it.
+data SavedInstallation {
+  rails: List<SavedRail>,
+  catalog: Catalog,
+  feed_rule: FeedRule = :longest_runs,
+}
 
 data SavedRail { name: Text, length_mm: Millimeters, modules: List<SavedModule> }
 data SavedModule { id: ModuleId, part: Text, names: Map<Size, Text> = Map() }
@@ -43,6 +49,7 @@ pub fn encode(plan: Plan) -> Text {
   installed = SavedInstallation {
     rails: saved_rails(plan.installed.layout.value),
     catalog: plan.installed.layout.catalog.value,
+    feed_rule: plan.installed.layout.feed_rule,
   }
 
   json.pretty(json.encode(SavedPlan { rails: saved_rails(plan.draft.layout.value), installed }))
@@ -75,24 +82,27 @@ pub fn decode(bytes: [u8], parts: Catalog) -> Plan {
     if json.decode_saved<SavedPlan>(bytes) returns file {
       describes(file.installed.rails, result.installed.layout.rails)
         and identical(result.installed.layout.catalog.value, file.installed.catalog)
+        and result.installed.layout.feed_rule == file.installed.feed_rule
         and describes(file.rails, result.draft.layout.rails)
         and identical(result.draft.layout.catalog.value, parts)
     }
   }
 
   saved = json.decode_saved<SavedPlan>(bytes) catch e { fail Invalid { message: "{e}" } }
-  draft = rebuild(saved.rails, parts)
-  installed = rebuild(saved.installed.rails, saved.installed.catalog)
+  draft = rebuild(saved.rails, parts, :least_width)
+  installed = rebuild(saved.installed.rails, saved.installed.catalog, saved.installed.feed_rule)
   Plan(Frozen.of(draft), Frozen.of(installed))
 }
 
 // The file may have been edited by hand, so each module is added as the editor would add it.
-fn rebuild(rails: [SavedRail], parts: Catalog) -> Layout {
+fn rebuild(rails: [SavedRail], parts: Catalog, feed_rule: FeedRule) -> Layout {
   claim if succeeds {
-    describes(rails, result.rails) and identical(result.catalog.value, parts)
+    describes(rails, result.rails)
+      and identical(result.catalog.value, parts)
+      and result.feed_rule == feed_rule
   }
 
-  var built = Layout.new(parts)
+  var built = Layout.new(parts, feed_rule)
   for index, rail in rails {
     built.add_rail(index, rail.name, rail.length_mm)
     for slot, module in rail.modules {

@@ -5,6 +5,12 @@ import ./units { Milliamps, Voltage }
 // A feed, and the modules in `start..end` that it supplies. It sits just left of the first of them.
 pub data Group { feed: Feed, start: Size, end: Size, load: Milliamps }
 
+// How to choose among the placements that have the fewest feeds. Plans are saved with these names,
+// and their machines are built that way, so neither can change. A new rule needs a new case.
+pub type FeedRule =
+  | longest_runs  // Each feed takes as many modules as any could. Only older installations have it.
+  | least_width
+
 spec fn total_draw(parts: [Part]) -> Int { parts.sum(part => part.draw) }
 
 spec fn can_supply(feed: Feed, parts: [Part]) -> Bool {
@@ -18,7 +24,7 @@ spec fn boundary(groups: [Group], index: Int) -> Int {
 
 // Each of the first `count` modules is in one group, whose feed is from the catalog, has the
 // module's voltage and isn't overloaded.
-pub spec fn is_safe(groups: [Group], parts: [Part], count: Int, feeds: [Feed]) -> Bool {
+spec fn is_safe(groups: [Group], parts: [Part], count: Int, feeds: [Feed]) -> Bool {
   boundary(groups, groups.size) == count and every i, group in groups {
     group.start == boundary(groups, i)
       and group.start < group.end <= parts.size
@@ -28,7 +34,7 @@ pub spec fn is_safe(groups: [Group], parts: [Part], count: Int, feeds: [Feed]) -
 }
 
 // No safe placement has fewer feeds.
-pub spec fn is_fewest(groups: [Group], parts: [Part], feeds: [Feed]) -> Bool {
+spec fn is_fewest(groups: [Group], parts: [Part], feeds: [Feed]) -> Bool {
   every other: List<Group> {
     if is_safe(other, parts, parts.size, feeds) { groups.size <= other.size }
   }
@@ -45,7 +51,7 @@ spec fn wins_tie(groups: [Group], other: [Group]) -> Bool {
 }
 
 // No safe placement with as many feeds has less width, or has the same and would win the tie.
-pub spec fn is_narrowest(groups: [Group], parts: [Part], feeds: [Feed]) -> Bool {
+spec fn is_narrowest(groups: [Group], parts: [Part], feeds: [Feed]) -> Bool {
   every other: List<Group> {
     if is_safe(other, parts, parts.size, feeds) and other.size == groups.size {
       total_width(groups) < total_width(other)
@@ -55,7 +61,7 @@ pub spec fn is_narrowest(groups: [Group], parts: [Part], feeds: [Feed]) -> Bool 
 }
 
 // Each load is the total that its group's modules draw.
-pub spec fn has_true_loads(groups: [Group], parts: [Part]) -> Bool {
+spec fn has_true_loads(groups: [Group], parts: [Part]) -> Bool {
   every group in groups {
     group.start <= group.end <= parts.size
       and group.load == total_draw(parts[group.start..group.end])
@@ -63,7 +69,7 @@ pub spec fn has_true_loads(groups: [Group], parts: [Part]) -> Bool {
 }
 
 // No feed that would do is narrower than this one, or as narrow with a lower rating.
-pub spec fn is_smallest(chosen: Feed, load: Int, feeds: [Feed]) -> Bool {
+spec fn is_smallest(chosen: Feed, load: Int, feeds: [Feed]) -> Bool {
   every feed in feeds {
     if feed.voltage == chosen.voltage and feed.rating >= load {
       chosen.width < feed.width or (chosen.width == feed.width and chosen.rating <= feed.rating)
@@ -77,16 +83,96 @@ spec fn is_full(group: Group, parts: [Part], feeds: [Feed]) -> Bool {
     and every feed in feeds { not can_supply(feed, parts[group.start..group.end + 1]) }
 }
 
-// Each group takes as many modules as any feed could supply, which is what makes them fewest.
-pub fn place_feeds(parts: [Part], feeds: [Feed]) -> List<Group> {
+pub spec fn is_placed_by(rule: FeedRule, groups: [Group], parts: [Part], feeds: [Feed]) -> Bool {
+  is_safe(groups, parts, parts.size, feeds)
+    and has_true_loads(groups, parts)
+    and (every group in groups { is_smallest(group.feed, group.load, feeds) })
+    and is_fewest(groups, parts, feeds)
+    and match rule {
+      :longest_runs => every i in 0..groups.size - 1 { is_full(groups[i], parts, feeds) }
+      :least_width => is_narrowest(groups, parts, feeds)
+    }
+}
+
+pub fn place_feeds(parts: [Part], feeds: [Feed], rule: FeedRule) -> List<Group> {
   require parts.all(part => has_feed_for(feeds, part))
   proved require parts.all(part => has_feed_for(feeds, part))
 
-  claim is_safe(result, parts, parts.size, feeds)
-  claim has_true_loads(result, parts)
-  claim every group in result { is_smallest(group.feed, group.load, feeds) }
-  claim is_fewest(result, parts, feeds)
-  claim is_narrowest(result, parts, feeds)
+  claim is_placed_by(rule, result, parts, feeds)
+
+  match rule {
+    :longest_runs => place_longest_runs(parts, feeds)
+    :least_width => place_least_width(parts, feeds)
+  }
+}
+
+fn place_least_width(parts: [Part], feeds: [Feed]) -> List<Group> {
+  proved require parts.all(part => has_feed_for(feeds, part))
+
+  claim is_placed_by(:least_width, result, parts, feeds)
+
+  tails = best_tails(parts, feeds)
+  var groups = List<Group>(), start = 0
+  while start < parts.size {
+    end = tails[start].end
+    load = parts[start..end].sum(part => part.draw)
+    feed = choose_feed(feeds, parts[start].voltage, load) else panic("a feed reaches that far")
+    groups.push(Group { feed, start, end, load })
+    start = end
+  }
+
+  groups
+}
+
+// A way to supply a rail from some module to its end. It takes `count` feeds, whose widths add up
+// to `width` tenths of a millimeter, and the first of them supplies the modules up to `end`.
+data Tail { count: Int, width: Int, end: Size }
+
+// Returns the best tail from each module, and last the empty one.
+fn best_tails(parts: [Part], feeds: [Feed]) -> List<Tail> {
+  reaches = feeds.map(feed => find_reaches(parts, feed))
+  var tails = List.filled(parts.size + 1, Tail { count: 0, width: 0, end: parts.size })
+  for start in reverse 0..parts.size {
+    // Fewer modules never need more feeds or width, so each feed is only tried at its full reach.
+    var best: Tail? = none
+    for index, feed in feeds {
+      end = reaches[index][start]
+      if end == start { continue }
+      tail = Tail { count: tails[end].count + 1, width: tails[end].width + feed.width.units, end }
+      if best is not some(known) or is_better(tail, known) { best = tail }
+    }
+
+    tails[start] = best else panic("every part has a feed")
+  }
+
+  tails
+}
+
+fn is_better(a: Tail, b: Tail) -> Bool { (a.count, a.width, -a.end) < (b.count, b.width, -b.end) }
+
+// For each module, returns the end of the longest run from there that the feed could supply.
+fn find_reaches(parts: [Part], feed: Feed) -> List<Size> {
+  var reaches = List<Size>(), end = 0, load = 0
+  for start, first in parts {
+    while parts.get(end) is some(next)
+        and next.voltage == feed.voltage
+        and load + next.draw <= feed.rating {
+      load += next.draw
+      end += 1
+    }
+
+    reaches.push(end)
+    if end == start { end += 1 } else { load -= first.draw }
+  }
+
+  reaches
+}
+
+// Each group takes as many modules as any feed could supply, which is what makes them fewest.
+fn place_longest_runs(parts: [Part], feeds: [Feed]) -> List<Group> {
+  proved require parts.all(part => has_feed_for(feeds, part))
+
+  claim is_placed_by(:longest_runs, result, parts, feeds)
 
   var groups = List<Group>()
   for at, part in parts {

@@ -4,7 +4,7 @@ import ./catalog { Catalog }
 fn with_feeds(codes: Str) -> Text {
   made_up = Catalog.made_up()
   parts = codes.words().map(code => made_up.part(code) else panic("it's in the catalog"))
-  place_feeds(parts, made_up.feeds)
+  place_feeds(parts, made_up.feeds, :least_width)
     .map(group => {
       "[{group.feed.code}] " + parts[group.start..group.end].map(part => part.code).join(" ")
     })
