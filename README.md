@@ -69,6 +69,9 @@ These hold for every plan that the program works out, from any catalog.
 - Every module is supplied by one feed from the catalog, which has its voltage, and no feed supplies
   more than its rating. A feed's modules are side by side.
 - No placement that keeps those rules and the rail's order has fewer feeds.
+- In the draft, none has as few with less width. Of any that tie, the draft has the one whose first
+  feed supplies the most modules, then whose second does, and so on.
+- In a version that the first release marked, no feed could also have supplied the next module.
 - Each feed is the narrowest that would do, and of those the one with the lowest rating. Its load is
   what its modules draw, and a rail's width is that of its modules and feeds.
 
@@ -86,13 +89,14 @@ These hold for every plan that the program works out, from any catalog.
 - Adding, removing or carrying a module, or naming one of its signals, leaves every other module as it
   was, on its rail and in its order. A carried module arrives unchanged, however far it goes.
 - Adding, editing, removing or swapping rails leaves every module as it was, on its own rail.
-- None of those edits changes the installed version. Undo goes back to the version before the last
-  change, and redo reverses that.
+- None of those edits changes the installed version, and marking gives it the draft's feeds and
+  addresses. Undo goes back to the version before the last change, and redo reverses that.
 - The cursor is always on a module or on an empty rail.
 
 **Files** (src/plan_file.stet, src/project.stet, src/main.stet)
 - A plan that's opened has the rails and modules that its file lists. Its installed version has the
-  catalog from that file, whatever catalog.csv now says, and is addressed by the rule above.
+  catalog and the rule for feeds from that file, whatever catalog.csv now says, and is addressed by
+  the rule above.
 - A saved plan's draft is only worked out from a catalog that was read from a file.
 - Files are only written whole, and `--print` writes none. The editor doesn't open if locking the
   folder has failed, or if a saved plan or its catalog can't be read.
@@ -108,7 +112,8 @@ The rest is only tested:
 
 - **The sheets.** Every word of both is compared with a plain model after each of a series of
   generated edits, on the made-up catalog and on generated ones. The edits include reordering rails,
-  undo, and reopening the saved plan with an edited catalog. Spacing is checked by examples.
+  undo, and reopening the saved plan with an edited catalog. That covers which of two like feeds is
+  used, and that saving keeps the installed version's rule for feeds. Spacing is checked by examples.
 - **Plans that were saved earlier.** A claim could be changed along with the code, so
   src/first_release/ keeps a project that the first release saved. It has to open with the same
   installed addresses and feeds, even after it's saved again.

@@ -1,4 +1,6 @@
 // Places the power feeds on one rail.
+part proofs/least_width
+
 import ./catalog { Feed, Part, has_feed_for }
 import ./units { Milliamps, Voltage }
 
@@ -114,13 +116,22 @@ fn place_least_width(parts: [Part], feeds: [Feed]) -> List<Group> {
   tails = best_tails(parts, feeds)
   var groups = List<Group>(), start = 0
   while start < parts.size {
+    invariant 0 <= start <= parts.size and is_safe(groups, parts, start, feeds)
+    invariant has_true_loads(groups, parts)
+    invariant every group in groups { is_smallest(group.feed, group.load, feeds) }
+    invariant follows(groups, tails)
+
     end = tails[start].end
+    prove is_possible(tails, start, parts, feeds)
     load = parts[start..end].sum(part => part.draw)
     feed = choose_feed(feeds, parts[start].voltage, load) else panic("a feed reaches that far")
+    prove can_supply(feed, parts[start..end])
+    prove feed.width.units + tails[end].width == tails[start].width
     groups.push(Group { feed, start, end, load })
     start = end
   }
 
+  proof best_tails_win(groups, tails, parts, feeds)
   groups
 }
 
@@ -130,19 +141,50 @@ data Tail { count: Int, width: Int, end: Size }
 
 // Returns the best tail from each module, and last the empty one.
 fn best_tails(parts: [Part], feeds: [Feed]) -> List<Tail> {
+  claim are_best(result, 0, parts, feeds)
+
   reaches = feeds.map(feed => find_reaches(parts, feed))
   var tails = List.filled(parts.size + 1, Tail { count: 0, width: 0, end: parts.size })
   for start in reverse 0..parts.size {
+    invariant are_best(tails, start, parts, feeds)
+
     // Fewer modules never need more feeds or width, so each feed is only tried at its full reach.
     var best: Tail? = none
     for index, feed in feeds {
+      invariant if best is some(known) {
+        start < known.end <= parts.size
+          and known.count == tails[known.end].count + 1
+          and any first in feeds {
+            can_supply(first, parts[start..known.end])
+              and known.width == tails[known.end].width + first.width.units
+          }
+      }
+
+      invariant every done in 0..index {
+        reaches[done][start] == start
+          or (best is some(known) and is_as_good(known, feeds[done], reaches[done][start], tails))
+      }
+
       end = reaches[index][start]
+      prove is_reach(feed, parts, start, end)
       if end == start { continue }
       tail = Tail { count: tails[end].count + 1, width: tails[end].width + feed.width.units, end }
       if best is not some(known) or is_better(tail, known) { best = tail }
     }
 
-    tails[start] = best else panic("every part has a feed")
+    chosen = best else panic("every part has a feed")
+    prove every index, feed in feeds {
+      every end in start + 1..=parts.size {
+        if can_supply(feed, parts[start..end]) { is_as_good(chosen, feed, end, tails) }
+      }
+    } by {
+      reach_is_enough(chosen, feed, start, reaches[index][start], tails, parts, feeds)
+    }
+
+    prove is_unbeaten(chosen, start, tails, parts, feeds)
+    tails[start] = chosen
+    prove is_possible(tails, start, parts, feeds)
+    prove is_unbeaten(chosen, start, tails, parts, feeds)
   }
 
   tails
@@ -152,11 +194,20 @@ fn is_better(a: Tail, b: Tail) -> Bool { (a.count, a.width, -a.end) < (b.count, 
 
 // For each module, returns the end of the longest run from there that the feed could supply.
 fn find_reaches(parts: [Part], feed: Feed) -> List<Size> {
+  claim are_reaches(result, parts, feed)
+
   var reaches = List<Size>(), end = 0, load = 0
   for start, first in parts {
+    invariant start <= end <= parts.size and load == total_draw(parts[start..end])
+    invariant can_supply(feed, parts[start..end]) and reaches.size == start
+    invariant every from, to in reaches { is_reach(feed, parts, from, to) }
+
     while parts.get(end) is some(next)
         and next.voltage == feed.voltage
         and load + next.draw <= feed.rating {
+      invariant start <= end <= parts.size and load == total_draw(parts[start..end])
+      invariant can_supply(feed, parts[start..end])
+
       load += next.draw
       end += 1
     }
