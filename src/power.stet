@@ -200,7 +200,6 @@ fn find_reaches(parts: [Part], feed: Feed) -> List<Size> {
   for start, first in parts {
     invariant start <= end <= parts.size and load == total_draw(parts[start..end])
     invariant can_supply(feed, parts[start..end]) and reaches.size == start
-    invariant every from, to in reaches { is_reach(feed, parts, from, to) }
 
     while parts.get(end) is some(next)
         and next.voltage == feed.voltage

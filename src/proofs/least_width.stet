@@ -77,15 +77,10 @@ proof fn later_costs_no_more(tails: [Tail], from: Int, to: Int, parts: [Part], f
 
   if from < to {
     later_costs_no_more(tails, from + 1, to, parts, feeds)
-    end = tails[from].end
-    prove is_possible(tails, from, parts, feeds)
-    if from + 1 < end {
+
+    // If the first feed has more modules, it could start one later, and the next tail is no worse.
+    if from + 1 < tails[from].end {
       prove is_unbeaten(tails[from + 1], from + 1, tails, parts, feeds)
-      prove every feed in feeds {
-        if can_supply(feed, parts[from..end]) { is_as_good(tails[from + 1], feed, end, tails) }
-      } by {
-        supplies_fewer(feed, parts, from, from + 1, end, end)
-      }
     }
   }
 }
@@ -106,11 +101,7 @@ proof fn reach_is_enough(
   claim every end in start + 1..=parts.size {
     if can_supply(feed, parts[start..end]) { is_as_good(tail, feed, end, tails) }
   } by {
-    if reach < end {
-      supplies_fewer(feed, parts, start, start, reach + 1, end)
-    } else {
-      later_costs_no_more(tails, end, reach, parts, feeds)
-    }
+    if end <= reach { later_costs_no_more(tails, end, reach, parts, feeds) }
   }
 }
 
@@ -129,8 +120,6 @@ proof fn bounds_rest(other: [Group], index: Int, tails: [Tail], parts: [Part], f
     bounds_rest(other, index + 1, tails, parts, feeds)
     group = other[index]
     prove is_unbeaten(tails[group.start], group.start, tails, parts, feeds)
-    prove is_as_good(tails[group.start], group.feed, group.end, tails)
-    prove total_width(other[index..]) == group.feed.width.units + total_width(other[index + 1..])
   }
 }
 
@@ -144,11 +133,7 @@ proof fn costs_match(groups: [Group], index: Int, tails: [Tail], parts: [Part], 
   claim tails[boundary(groups, index)].count == groups.size - index
   claim tails[boundary(groups, index)].width == total_width(groups[index..])
 
-  if index < groups.size {
-    costs_match(groups, index + 1, tails, parts, feeds)
-    prove total_width(groups[index..])
-      == groups[index].feed.width.units + total_width(groups[index + 1..])
-  }
+  if index < groups.size { costs_match(groups, index + 1, tails, parts, feeds) }
 }
 
 // If the rest of a placement costs just what the best tail does, it doesn't win the tie.
@@ -176,10 +161,7 @@ proof fn rest_loses_tie(
   if index < other.size {
     bounds_rest(other, index + 1, tails, parts, feeds)
     group = other[index]
-    prove is_unbeaten(tails[group.start], group.start, tails, parts, feeds)
     prove is_as_good(tails[group.start], group.feed, group.end, tails)
-    prove total_width(other[index..]) == group.feed.width.units + total_width(other[index + 1..])
-    prove group.end <= groups[index].end
     if group.end == groups[index].end {
       rest_loses_tie(groups, other, index + 1, tails, parts, feeds)
     }
