@@ -375,6 +375,52 @@ test "what was installed before keeps its feeds until it's marked again" with sc
   })
 }
 
+const corrected_catalog: Text = catalog.made_up_csv.replace("24VDC,240", "24VDC,3240")
+const reopen_notice = "catalog.csv has changed, so the folder has to be opened again."
+
+fn written_sheets() -> List<Text?> { Sheet.all.map(sheet => read_file("mill/{sheet.name}.txt")) }
+
+test "nothing is written or marked from a catalog that has since been corrected" with scenarios {
+  scenarios.run(main, autostart: false, () => {
+    app = open("mill --example")
+    press(app, "w", "Wrote")
+    before = written_sheets()
+    press(app, "j\x1b[Fx", "4 removed")
+    write_file("mill/catalog.csv", corrected_catalog)
+
+    for keys in ["w", "Iy"] {
+      app.type_text(keys)
+      scenarios.wait(1s)
+      expect written_sheets() == before and screen(app).contains("4 removed")
+      expect screen(app).contains(reopen_notice)
+      press(app, "l", "M11 DO2-H")  // Any key clears the notice.
+    }
+
+    quit(app)
+    press(open("mill"), "w", "Wrote")
+    [some(parts), some(readdressing)] = written_sheets() else panic("both were written")
+    expect parts.contains("8.44 of 10 A") and not parts.contains("M12")
+    expect readdressing.lines()
+        .count(line => line.starts_with("M12") and line.contains("(removed)"))
+      == 4
+  })
+}
+
+test "no sheet is written while the catalog is away" with scenarios {
+  scenarios.run(main, autostart: false, () => {
+    app = open("mill --example")
+    scenarios.remove_file("mill/catalog.csv")
+    app.type_text(each("w", "pw", "rw"))
+    scenarios.wait(1s)
+    expect written_sheets() == [none, none] and read_file("mill/catalog.csv") is none
+    expect screen(app).contains(reopen_notice)
+
+    write_file("mill/catalog.csv", catalog.made_up_csv)
+    press(app, "w", "Wrote")
+    expect written_sheets().all(sheet => sheet is not none)
+  })
+}
+
 test "the example only goes in a folder that has no project" with scenarios {
   scenarios.run(main, autostart: false, () => {
     app = open("mill --example")
