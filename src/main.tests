@@ -421,6 +421,68 @@ test "no sheet is written while the catalog is away" with scenarios {
   })
 }
 
+// What another program can leave in catalog.csv. `respaced` has the same figures in other text.
+type CatalogFile = as_opened | corrected | respaced | not_text | missing
+
+fn CatalogFile.put(self) {
+  path: Text = "mill/catalog.csv"
+  match self {
+    :as_opened => write_file(path, catalog.made_up_csv)
+    :corrected => write_file(path, corrected_catalog)
+    :respaced => write_file(path, catalog.made_up_csv.replace(",DI,", ", DI,"))
+    :not_text => write_file(path, List.filled(2, u8(0xff)))
+    :missing => scenarios.remove_file(path)
+  }
+}
+
+// The keys that lead up to writing or marking, the one that does it, and those back to the lanes.
+table Attempt       | first: Str | key: Str | last: Str {
+  from_lanes        | ""         | "w"      | ""
+  from_parts        | "p"        | "w"      | "q"
+  from_readdressing | "r"        | "w"      | "q"
+  mark              | "I"        | "y"      | ""
+}
+
+// The file is `early` as the attempt starts, and `late` when its key is pressed.
+data Round { attempt: Attempt, early: CatalogFile, late: CatalogFile }
+type Rounds = List<Round> where it.size <= 6
+
+test "w and I work just when the catalog has the text that was opened" (
+  is_new: Bool,
+  rounds: Rounds,
+) with scenarios {
+  set_time_limit(120s)
+  scenarios.run(main, autostart: false, () => {
+    if not is_new { quit(open_with_two_modules()) }
+    app = open("mill")
+    var count = if is_new { 0 } else { 2 }, installed = 0, sheets = written_sheets()
+    for round in rounds {
+      round.early.put()
+      count += 1
+      press(app, "a\r", "M{count} DI4")
+      app.type_text(round.attempt.first)
+      scenarios.wait(1s)
+      round.late.put()
+      app.type_text(round.attempt.key)
+      scenarios.wait(1s)
+
+      saved = plan_file.decode(read_file("mill/plan.json") else "", Catalog.made_up())
+      if round.late is :as_opened {
+        if round.attempt is :mark {
+          installed = count
+        } else {
+          sheets = Sheet.all.map(sheet => some(sheet.render(saved)))
+        }
+      }
+
+      expect written_sheets() == sheets and saved.installed.layout.highest_id() == installed
+      expect saved.draft.layout.highest_id() == count
+      expect screen(app).contains(reopen_notice) == (round.late is not :as_opened)
+      app.type_text(round.attempt.last)
+    }
+  })
+}
+
 test "the example only goes in a folder that has no project" with scenarios {
   scenarios.run(main, autostart: false, () => {
     app = open("mill --example")
