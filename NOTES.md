@@ -10,8 +10,8 @@
 - **Which name should a removed signal have on the sheet?** It has the one that it had when the layout
   was marked as installed, and so has its rail. So if a signal is named or renamed after that and its
   module is then removed, the sheet shows no name or the old one. The alternative is its latest name.
-- **Should the editor notice a change to catalog.csv while it's open?** It doesn't, so `w` and `I` use
-  the figures that it started with, while `--print` uses the new ones. It could warn, or reload.
+- **Should redo of a mark be refused once catalog.csv has changed?** It isn't. Undo and redo count as
+  editing, and they only bring back a version that was marked before the catalog changed.
 - **Should a plan.json that was edited by hand be refused if two rails have one name?** It's opened,
   so that one can be renamed in the editor. Until then the sheets don't tell them apart.
 
@@ -32,6 +32,8 @@
    release. They're worked out again from its layout, so a new rule for either has to keep the old
    one for existing plans.
 9. The cursor is always on a module or on an empty rail.
+10. The editor never writes a sheet, or marks a version as installed, from a catalog that had already
+    been changed.
 
 ## Other rules
 - Inputs are written I0.0 and IW2, and outputs Q0.0 and QW2, counting bytes from 0. A word starts at
@@ -55,6 +57,8 @@
   missing. Only a folder with no plan is given the made-up catalog.
 - The installed version keeps the catalog that it was marked with, so an edit of catalog.csv shows up
   as a change. A module that has gained or lost channels is marked "resized".
+- catalog.csv is checked once for both sheets. Any difference in its text counts, even in spacing.
+  `I` warns of a change but still asks, and the check at `y` decides.
 - A module has 1 to 1,024 channels and a number up to 999,999. A current is 0 to 1,000,000 mA. Widths,
   lengths and volts are 0.1 to 100,000, to one decimal place.
 - A plan always has a rail. The editor only removes an empty one, and gives no two the same name.

@@ -55,6 +55,10 @@ feed is fitted, mark the layout as installed again.
 A new folder gets a made-up catalog, as catalog.csv. Edit or replace it, and open the folder again.
 Keep it with plan.json, which isn't opened without it.
 
+The editor doesn't reload the catalog. While catalog.csv differs from the text that it opened with,
+or can't be read, `w` writes no sheet and `I` marks nothing, and the screen says so. You can still
+edit, and read the previews, which have the old figures.
+
     code,description,kind,channels,width_mm,voltage,current_ma
     DI8,8 digital inputs,DI,8,12,24VDC,240
     F24-4,"Feed, 24 V DC, 4 A",feed,,12,24VDC,4000
@@ -98,6 +102,9 @@ These hold for every plan that the program works out, from any catalog.
   catalog and the rule for feeds from that file, whatever catalog.csv now says, and is addressed by
   the rule above.
 - A saved plan's draft is only worked out from a catalog that was read from a file.
+- The editor only writes the sheets, or marks a version as installed, straight after it has read
+  catalog.csv and found the text that it's keeping. That this is the text it opened with is only
+  tested.
 - Files are only written whole, and `--print` writes none. The editor doesn't open if locking the
   folder has failed, or if a saved plan or its catalog can't be read.
 - The step that saves any unsaved change is run when the editor closes, even if the terminal failed.
@@ -120,5 +127,7 @@ The rest is only tested:
 - **Saving.** That a saved plan opens again with its signals' names, that a damaged file is refused,
   that another program's changes aren't overwritten, and that each change reaches the disk, with
   kills, power cuts and a failing disk.
+- **A catalog that changes.** That `w` and `I` work just when catalog.csv has the text that was opened,
+  as it's edited, spoiled, removed and put back.
 - **The screen, the keys and reading the catalog,** by examples and by random keys.
 - **Size.** The built program is run on 10,000 modules, and undo is run within a limit on memory.

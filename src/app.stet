@@ -6,6 +6,14 @@ import ./units { Millimeters, Tenths, short }
 
 pub type Dialog = add_module | signals | new_rail | edit_rail | install | help
 
+// What main does for the view, provided that catalog.csv hasn't changed. If it has, the notice
+// starts with `refusal`.
+pub table Request      | refusal: Str {
+  write_sheets         | "Not written"
+  mark_installed       | "Not marked"
+  check_before_marking | "Can't mark it"
+}
+
 // A sheet that's shown in place of the lanes.
 pub data Preview { sheet: Sheet, lines: Frozen<List<Text>>, first_column: Size = 0 }
 
@@ -19,8 +27,8 @@ pub data App {
   editor: Editor,
   dialog: Dialog? = none,
   preview: Preview? = none,
-  // The view has no files, so it sets this and main writes them.
-  wants_sheets_written: Bool = false,
+  // The view has no files, so it sets this and main carries it out before the next key.
+  request: Request? = none,
   rail_form: RailForm = RailForm {},
   signal_form: SignalForm = SignalForm {},
   // This is shown until the next key.

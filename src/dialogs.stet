@@ -165,7 +165,7 @@ fn confirm_install(edit app: App) {
     }
 
     if ui.is_pressed(:char('y')) {
-      app.editor.mark_installed()
+      app.request = :mark_installed
       app.dialog = none
     }
 

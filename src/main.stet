@@ -28,6 +28,10 @@ claim never uses files except [
 // Only the sheets, which can be made again, are replaced without a look at what's there.
 claim never uses io.save except [project.write_sheets]
 
+// Whatever key asks for them, these two go through the function that checks the catalog.
+claim never uses project.write_sheets except [serve_request]
+claim never uses Editor.mark_installed except [serve_request]
+
 // Plans a controller's rails. FOLDER holds the plan and its catalog, and is made if it's new.
 data Options {
   folder: cli.File,
@@ -42,7 +46,7 @@ const time_to_stop = 5s
 const retry_interval = 2s
 
 // `saved` is the editor's revision that's in the file, and `tried` is the last that was tried.
-type State { app: App, own: OwnTexts, saved: Int = 0, tried: Int = 0 }
+type State { app: App, own: OwnTexts, catalog_text: Frozen<Text>, saved: Int = 0, tried: Int = 0 }
 
 fn State.is_saved(self) -> Bool { @saved == @app.editor.revision }
 
@@ -61,8 +65,30 @@ fn autosave(folder: Path, edit state: State) {
   state.app.save_problem = none
 }
 
-fn write_sheets_if_wanted(folder: Path, edit app: App) {
-  if not replace(edit app.wants_sheets_written, false) { return }
+fn serve_request(folder: Path, catalog_text: Str, edit app: App) {
+  // Neither is done unless the file has just been read, and had the text that the editor opened.
+  claim before project.write_sheets(_, _) {
+    last io.read_text(project.catalog_path(folder)) returned found and found == catalog_text
+  }
+
+  claim before Editor.mark_installed(_) {
+    last io.read_text(project.catalog_path(folder)) returned found and found == catalog_text
+  }
+
+  request = app.request.take() else return
+  if not project.has_catalog_text(folder, catalog_text) {
+    app.notice = "{request.refusal}: catalog.csv has changed, so the folder has to be opened again."
+    return
+  }
+
+  match request {
+    :write_sheets => write_sheets(folder, edit app)
+    :mark_installed => app.editor.mark_installed()
+    :check_before_marking => {}
+  }
+}
+
+fn write_sheets(folder: Path, edit app: App) {
   project.write_sheets(folder, app.editor.plan) catch e {
     app.notice = "Can't write the sheets: {e}"
     return
@@ -77,8 +103,8 @@ fn run_on_screen(folder: Path, edit state: State) -> ui.Ending {
   (ending, received) = terminal.full_screen(time_to_stop, screen => with ScreenIo = screen.io() {
     ui.run(edit state, options, (edit draft, edit provider) => with ui.View = edit provider {
       view.show(edit draft.app)
+      serve_request(folder, draft.catalog_text.value, edit draft.app)
       autosave(folder, edit draft)
-      write_sheets_if_wanted(folder, edit draft.app)
     })
   }) catch e {
     fail Failure { message: "can't use the terminal: {e}" }
@@ -116,6 +142,7 @@ fn run_editor(folder: Path, wants_example: Bool) -> u8 {
   var state = State {
     app: App { title: folder.display(), editor: Editor(opened.plan) },
     own: opened.own,
+    catalog_text: opened.catalog_text,
   }
 
   ending = run_on_screen(folder, edit state) catch failure {

@@ -462,6 +462,8 @@ test "w and I work just when the catalog has the text that was opened" (
       press(app, "a\r", "M{count} DI4")
       app.type_text(round.attempt.first)
       scenarios.wait(1s)
+      expect screen(app).contains(reopen_notice)
+        == (round.attempt is :mark and round.early is not :as_opened)
       round.late.put()
       app.type_text(round.attempt.key)
       scenarios.wait(1s)

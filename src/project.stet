@@ -13,9 +13,12 @@ pub data Failure { message: LogLine }
 // failed there are two, since that may have replaced the file all the same.
 pub type OwnTexts { texts: List<Frozen<Text>> = [] }
 
-pub data Opened { plan: Plan, own: OwnTexts }
+// `catalog_text` is what catalog.csv held when the plan's draft was worked out from it.
+pub data Opened { plan: Plan, own: OwnTexts, catalog_text: Frozen<Text> }
 
-fn catalog_path(folder: Path) -> Path { "{folder}/catalog.csv" }
+data LoadedCatalog { parts: Catalog, text: Frozen<Text> }
+
+pub fn catalog_path(folder: Path) -> Path { "{folder}/catalog.csv" }
 fn plan_path(folder: Path) -> Path { "{folder}/plan.json" }
 
 fn invalid(path: Path, message: Str) -> Failure {
@@ -31,20 +34,29 @@ fn read_if_present(path: Path) -> Text? {
   }
 }
 
-fn load_catalog(folder: Path) -> Catalog {
+fn load_catalog(folder: Path) -> LoadedCatalog {
   // Feeds are only safe by the user's own figures, so no others ever stand in for them.
-  claim if succeeds { Catalog.read returned result }
+  claim if succeeds { Catalog.read(result.text.value) returned result.parts }
   claim before Catalog.read(text) { io.read_text returned text }
 
   path = catalog_path(folder)
   text = read_if_present(path)
     else fail Failure { message: "{path} is missing, and a plan can't be opened without it" }
-  Catalog.read(text) catch e { fail invalid(path, e.message) }
+  parts = Catalog.read(text) catch e { fail invalid(path, e.message) }
+  LoadedCatalog { parts, text: Frozen.of(text) }
+}
+
+// A catalog that can't be read may have been changed, so it doesn't count.
+pub fn has_catalog_text(folder: Path, text: Str) -> Bool {
+  found = io.read_text(catalog_path(folder)) catch _ { return false }
+  found == text
 }
 
 // Returns none if no plan has been saved here.
 pub fn load_plan(folder: Path) -> Opened? {
-  claim before plan_file.decode(_, used) { load_catalog returned used }
+  claim before plan_file.decode(_, used) {
+    any load_catalog returned loaded { loaded.parts == used }
+  }
 
   // A file that can't be read or decoded is never taken for a missing one.
   claim if succeeds {
@@ -56,9 +68,9 @@ pub fn load_plan(folder: Path) -> Opened? {
   }
 
   text = try read_if_present(plan_path(folder))
-  parts = load_catalog(folder)
-  plan = plan_file.decode(text, parts) catch e { fail invalid(plan_path(folder), e.message) }
-  Opened { plan, own: OwnTexts { texts: [Frozen.of(text)] } }
+  loaded = load_catalog(folder)
+  plan = plan_file.decode(text, loaded.parts) catch e { fail invalid(plan_path(folder), e.message) }
+  Opened { plan, own: OwnTexts { texts: [Frozen.of(text)] }, catalog_text: loaded.text }
 }
 
 // Makes the folder if it's new, and keeps other editors out of it until the lock is dropped.
@@ -87,7 +99,8 @@ fn offer_catalog(folder: Path) {
 // Returns the first plan of a folder that has none, without saving it.
 pub fn start_blank(folder: Path) -> Opened {
   offer_catalog(folder)
-  Opened { plan: Plan.blank(load_catalog(folder)), own: OwnTexts {} }
+  loaded = load_catalog(folder)
+  Opened { plan: Plan.blank(loaded.parts), own: OwnTexts {}, catalog_text: loaded.text }
 }
 
 // Saves the made-up catalog and a plan that uses it, in a folder that has no project yet.

@@ -78,7 +78,7 @@ fn show_preview(edit app: App) {
   if ui.is_pressed(:right) { preview.first_column += scroll_columns }
   if ui.is_pressed(:escape, help: "back") or ui.is_pressed(:char('q')) { app.preview = none }
   sheet_keys(edit app)
-  if ui.is_pressed(:char('w'), help: "write both to files") { app.wants_sheets_written = true }
+  if ui.is_pressed(:char('w'), help: "write both to files") { app.request = :write_sheets }
   ui.key_help()
 }
 
@@ -134,8 +134,12 @@ fn browsing_keys(edit app: App) {
   if app.editor.selected() is not none { module_keys(edit app) }
   rail_keys(edit app)
   sheet_keys(edit app)
-  if ui.is_pressed(:char('w')) { app.wants_sheets_written = true }
-  if ui.is_pressed(:char('I')) { app.dialog = :install }
+  if ui.is_pressed(:char('w')) { app.request = :write_sheets }
+  if ui.is_pressed(:char('I')) {
+    app.dialog = :install
+    app.request = :check_before_marking
+  }
+
   if ui.is_pressed(:char('u')) and not app.editor.undo() { app.notice = "There's nothing to undo." }
 
   if ui.is_pressed(:char('U')) and not app.editor.redo() { app.notice = "There's nothing to redo." }

@@ -23,7 +23,14 @@ fn Driver.new(plan: Plan, size: (Int, Int) = (80, 24)) -> Driver {
 // Returns the text on the screen after these keys are typed.
 fn Driver.press(edit self, keys: Str) -> Text {
   @session.send_keys(keys, uses_alt: false)
-  @session.render((edit provider) => with ui.View = edit provider { show(edit @app) }).text()
+  frame = @session.render((edit provider) => with ui.View = edit provider {
+    show(edit @app)
+
+    // This stands in for main, in a folder whose catalog hasn't changed.
+    if @app.request.take() is :mark_installed { @app.editor.mark_installed() }
+  })
+
+  frame.text()
 }
 
 fn Driver.tags(self) -> Text { tags(@app.editor.plan.draft.layout.value) }
