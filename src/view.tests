@@ -1,5 +1,6 @@
 // A Session runs the view with no terminal.
 import ./catalog { Catalog }
+import ./example
 import ./helpers { at, installed_plan, tags }
 import ./plan { Plan }
 import ./plan_file
@@ -251,6 +252,20 @@ test "the sheets can be read on the screen, and no key edits the plan there" {
   expect not driver.press(right).contains("M1")
   expect driver.press(left).contains("M1")
   expect driver.press(escape).contains("▼M1") and driver.tags() == "M2 M1"
+}
+
+test "a sheet that fits doesn't scroll" {
+  var driver = Driver(example.bottling_line(), (100, 24))
+  before = driver.press(each("p", "r"))
+  expect driver.press(right.repeat(10)) == before
+}
+
+test "a wide sheet scrolls as far as the end of its longest line" {
+  var driver = Driver(example.bottling_line(), (50, 24))
+  at_end = driver.press("p" + right.repeat(30))
+  expect at_end.contains("2 analog inputs, 4-20 mA") and at_end.contains("2 analog outputs, 0-10 V")
+  expect not driver.press(left).contains("2 analog inputs, 4-20 mA")
+  expect driver.press(right) == at_end
 }
 
 test "the panel shows how each module's addresses have shifted" {
