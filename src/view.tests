@@ -13,6 +13,7 @@ const clear_field = "\x15"
 const escape = "\x1b"
 const home = "\x1b[H"
 const end = "\x1b[F"
+const page_down = "\x1b[6~"
 const delete = "\x1b[3~"
 
 type Driver { app: App, session: ui.Session }
@@ -266,6 +267,51 @@ test "a wide sheet scrolls as far as the end of its longest line" {
   expect at_end.contains("2 analog inputs, 4-20 mA") and at_end.contains("2 analog outputs, 0-10 V")
   expect not driver.press(left).contains("2 analog inputs, 4-20 mA")
   expect driver.press(right) == at_end
+}
+
+// Returns every page of the open preview, without the title bar.
+fn Driver.pages(edit self) -> List<Text> {
+  var pages = List<Text>()
+  loop {
+    page = @press(if pages.is_empty() { home } else { page_down }).lines()[1..].join("\n")
+    if pages.last() == page { return pages }
+    pages.push(page)
+  }
+}
+
+// Each has room for the line of keys, and for a few rows of the sheet.
+type Columns = Int where 20 <= it <= 110
+type Rows = Int where 12 <= it <= 30
+type Sizes = List<(Columns, Rows)> where 1 <= it.size <= 2
+
+test "Right moves a sheet just while a line is cut off, on any screen" (
+  sizes: Sizes,
+  is_parts: Bool,
+  name: u8,
+) {
+  set_time_limit(120s)
+  var draft = helpers.layout_of("AI2 DI8 DO4 DI2-AC")
+  text = ["x", "\u{754c}", "u\u{308}", "\t"][name % 4].repeat(name / 8) + "."
+  draft.edit_rail(0, text, 300)
+  draft.name_signal(at(0, 0), 0, text)
+  var driver = Driver(installed_plan("").with_draft(draft))
+  _ = driver.press(if is_parts { "p" } else { "r" })
+  for size in sizes {
+    driver.session.resize(size)
+    loop {
+      before = driver.pages()
+      _ = driver.press(right)
+      is_cut_off = before.any(page => page.contains("…"))
+      expect (driver.pages() != before) == is_cut_off
+      if not is_cut_off { break }
+    }
+  }
+
+  // However often Right is pressed, one Left moves the sheet unless it's at its start.
+  at_end = driver.pages()
+  _ = driver.press(right.repeat(20) + left)
+  is_at_start = [" PARTS LIST", " READDRESSING SHEET"].any(title => at_end[0].starts_with(title))
+  expect (driver.pages() == at_end) == is_at_start
 }
 
 test "the panel shows how each module's addresses have shifted" {
