@@ -62,6 +62,8 @@
 - A module has 1 to 1,024 channels and a number up to 999,999. A current is 0 to 1,000,000 mA. Widths,
   lengths and volts are 0.1 to 100,000, to one decimal place.
 - A plan always has a rail. The editor only removes an empty one, and gives no two the same name.
+- A preview scrolls right only until the end of the sheet's longest line is in view, so a sheet that
+  fits doesn't move.
 - A module that's being carried isn't saved until it's put down. A signal's name isn't saved until
   its row is left, so Ctrl-C drops one that's being typed. Undo lasts until the editor quits.
 - If a save fails, the screen says so and it's tried again every 2 seconds. If it still fails at the

@@ -1,5 +1,6 @@
 // The state of the interface.
 import unicode
+import extra/tui
 import ./editor { Editor }
 import ./sheets { Sheet }
 import ./units { Millimeters, Tenths, short }
@@ -14,8 +15,8 @@ pub table Request      | refusal: Str {
   check_before_marking | "Can't mark it"
 }
 
-// A sheet that's shown in place of the lanes.
-pub data Preview { sheet: Sheet, lines: Frozen<List<Text>>, first_column: Size = 0 }
+// A sheet that's shown in place of the lanes. `columns` is the width of its longest line.
+pub data Preview { sheet: Sheet, lines: Frozen<List<Text>>, columns: Size, first_column: Size = 0 }
 
 pub data RailForm { name: Text = "", length: Text = "", problem: Text = "" }
 
@@ -40,8 +41,9 @@ pub data App {
 }
 
 pub fn App.open_preview(edit self, sheet: Sheet) {
-  lines = sheet.render(@editor.plan).lines().map(line => copy line)
-  @preview = Preview { sheet, lines: Frozen.of(lines) }
+  lines = sheet.render(@editor.plan).lines().map(line => " {line}")
+  columns = lines.map(line => tui.display_width(line)).max() else panic("a sheet has a title")
+  @preview = Preview { sheet, lines: Frozen.of(lines), columns }
 }
 
 pub fn App.open_signal(edit self, channel: Size) {

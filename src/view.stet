@@ -1,7 +1,7 @@
 // What the screen shows, and what each key does.
 import extra/term_ui as ui
 import extra/tui { Key, Run, Style }
-import ./app { App }
+import ./app { App, Preview }
 import ./dialogs
 import ./editor { Direction, Editor }
 import ./lanes
@@ -65,21 +65,29 @@ fn show_lanes(edit app: App) {
 
 fn show_preview(edit app: App) {
   edit preview = app.preview else return
-  ui.scroll_list(preview.sheet.name, preview.lines.size, row => {
-    ui.label(" {preview.lines[row]}", first_column: preview.first_column)
-  })
-
+  ui.with_size((columns, rows) => show_sheet(edit preview, columns, rows))
   ui.label(" {app.notice}", style: lanes.shifted_style)
 
-  if ui.is_pressed(:left) {
-    preview.first_column = max(preview.first_column - scroll_columns, 0)
-  }
-
-  if ui.is_pressed(:right) { preview.first_column += scroll_columns }
   if ui.is_pressed(:escape, help: "back") or ui.is_pressed(:char('q')) { app.preview = none }
   sheet_keys(edit app)
   if ui.is_pressed(:char('w'), help: "write both to files") { app.request = :write_sheets }
   ui.key_help()
+}
+
+fn show_sheet(edit preview: Preview, columns: Size, rows: Size) {
+  scroll_bar = if preview.lines.size > rows { 1 } else { 0 }
+  furthest = max(preview.columns + scroll_bar - columns, 0)
+
+  // The screen may have been widened since the last key.
+  first_column = min(preview.first_column, furthest)
+  ui.scroll_list(preview.sheet.name, preview.lines.size, row => {
+    ui.label(preview.lines[row], first_column: first_column)
+  })
+
+  if ui.is_pressed(:left) { preview.first_column = max(first_column - scroll_columns, 0) }
+  if ui.is_pressed(:right) {
+    preview.first_column = min(first_column + scroll_columns, furthest)
+  }
 }
 
 fn title_bar(app: App) {

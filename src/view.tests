@@ -246,7 +246,7 @@ test "the question warns of an overfilled rail" {
 }
 
 test "the sheets can be read on the screen, and no key edits the plan there" {
-  var driver = open("DI16 DI16")
+  var driver = Driver(installed_plan("DI16 DI16"), (50, 24))
   expect driver.press(" l p").contains("PARTS LIST")
   expect driver.press("xr").contains("M2      DI16  R1       1        1  I2.0  I0.0")
   expect driver.press(end).contains("M1      DI16  R1       2       16  I1.7  I3.7")
