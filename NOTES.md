@@ -1,19 +1,8 @@
 # Notes
 
 ## Open questions about the spec
-- **How are addresses counted?** SPEC.md says only that they follow from position. The controller
-  is taken to have one input area and one output area, each filled from the first rail to the last
-  and from left to right. Digital signals take a bit each, and analog ones a word. A controller
-  that starts each rail or each module on a boundary of its own would need another rule.
-- **May a rail be overfilled?** It may, since a module often has to cross a full rail to reach
-  another. The screen and both sheets warn of it until it's put right.
-- **Which name should a removed signal have on the sheet?** It has the one that it had when the layout
-  was marked as installed, and so has its rail. So if a signal is named or renamed after that and its
-  module is then removed, the sheet shows no name or the old one. The alternative is its latest name.
 - **Should redo of a mark be refused once catalog.csv has changed?** It isn't. Undo and redo count as
   editing, and they only bring back a version that was marked before the catalog changed.
-- **Should a plan.json that was edited by hand be refused if two rails have one name?** It's opened,
-  so that one can be renamed in the editor. Until then the sheets don't tell them apart.
 
 ## Rules that must always hold
 1. No feed supplies more than its rating.
@@ -36,6 +25,8 @@
     been changed.
 
 ## Other rules
+- The controller has one input area and one output area. Each is packed from the first rail to the
+  last, and from left to right. Digital signals take a bit each, and analog ones a word.
 - Inputs are written I0.0 and IW2, and outputs Q0.0 and QW2, counting bytes from 0. A word starts at
   an even byte, and bits that it skips aren't used. Feeds have no address.
 - Of the placements that tie in number and width of feeds, the one whose first feed supplies the most
@@ -48,6 +39,8 @@
   is a new one, and is listed as removed and new even if its addresses are the same.
 - A new module's number is one more than the highest in the draft or the installed version.
 - Each rail starts with a feed of its own, and feeds take up rail width but no slot number.
+- An overfilled rail isn't refused. The screen and both sheets warn of it until it's put right.
+- A removed signal is listed with the name that it had when installed, if any, and so is its rail.
 - Slots and channels count from 1 on the screen and the sheets.
 - Until a layout with modules is marked as installed, the readdressing sheet lists every signal as new.
 - The parts list's "To order" is what's needed less what's installed.
@@ -62,6 +55,7 @@
 - A module has 1 to 1,024 channels and a number up to 999,999. A current is 0 to 1,000,000 mA. Widths,
   lengths and volts are 0.1 to 100,000, to one decimal place.
 - A plan always has a rail. The editor only removes an empty one, and gives no two the same name.
+  A hand-edited plan with two rails of one name is opened, and its sheets don't tell them apart.
 - A preview scrolls right only until the end of the sheet's longest line is in view, so a sheet that
   fits doesn't move.
 - A module that's being carried isn't saved until it's put down. A signal's name isn't saved until
