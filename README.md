@@ -55,15 +55,15 @@ feed is fitted, mark the layout as installed again.
 A new folder gets a made-up catalog, as catalog.csv. Edit or replace it, and open the folder again.
 Keep it with plan.json, which isn't opened without it.
 
-The editor doesn't reload the catalog. While catalog.csv differs from the text that it opened with,
-or can't be read, `w` writes no sheet and `I` marks nothing, and the screen says so. You can still
-edit, and read the previews, which have the old figures.
-
     code,description,kind,channels,width_mm,voltage,current_ma
     DI8,8 digital inputs,DI,8,12,24VDC,240
     F24-4,"Feed, 24 V DC, 4 A",feed,,12,24VDC,4000
 
 The kinds are DI, DO, AI, AO and feed. `current_ma` is what a module draws, or a feed's rating.
+
+The editor doesn't reload the catalog. While catalog.csv differs from the text that it opened with,
+or can't be read, `w` writes no sheet and `I` marks nothing, and the screen says so. You can still
+edit, and read the previews, which have the old figures.
 
 ## What's proved
 
@@ -75,7 +75,8 @@ These hold for every plan that the program works out, from any catalog.
 - No placement that keeps those rules and the rail's order has fewer feeds.
 - In the draft, none has as few with less width. Of any that tie, the draft has the one whose first
   feed supplies the most modules, then whose second does, and so on.
-- In a version that the first release marked, no feed could also have supplied the next module.
+- Under the first release's rule, each feed has as many modules as any could supply. That an old file
+  gets this rule is only tested.
 - Each feed is the narrowest that would do, and of those the one with the lowest rating. Its load is
   what its modules draw, and a rail's width is that of its modules and feeds.
 
