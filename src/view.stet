@@ -11,6 +11,9 @@ import ./units { amps, short }
 const min_panel_rows = 5
 const scroll_columns = 8
 
+// A list leaves this much room even when it draws no scroll bar.
+const scroll_bar_columns = 1
+
 const direction_keys: List<(Key, Direction)> = [
   (:left, :left),
   (:right, :right),
@@ -65,7 +68,7 @@ fn show_lanes(edit app: App) {
 
 fn show_preview(edit app: App) {
   edit preview = app.preview else return
-  ui.with_size((columns, rows) => show_sheet(edit preview, columns, rows))
+  ui.with_size((columns, _) => show_sheet(edit preview, columns))
   ui.label(" {app.notice}", style: lanes.shifted_style)
 
   if ui.is_pressed(:escape, help: "back") or ui.is_pressed(:char('q')) { app.preview = none }
@@ -74,9 +77,8 @@ fn show_preview(edit app: App) {
   ui.key_help()
 }
 
-fn show_sheet(edit preview: Preview, columns: Size, rows: Size) {
-  scroll_bar = if preview.lines.size > rows { 1 } else { 0 }
-  furthest = max(preview.columns + scroll_bar - columns, 0)
+fn show_sheet(edit preview: Preview, columns: Size) {
+  furthest = max(preview.columns + scroll_bar_columns - columns, 0)
 
   // The screen may have been widened since the last key.
   first_column = min(preview.first_column, furthest)

@@ -269,6 +269,14 @@ test "a wide sheet scrolls as far as the end of its longest line" {
   expect driver.press(right) == at_end
 }
 
+test "the end of a line comes into view in a sheet that's too short for a scroll bar" {
+  var draft = helpers.layout_of("AI2 DI8 DO4 DI2-AC")
+  draft.edit_rail(0, "xxxxx.", 300)
+  draft.name_signal(at(0, 0), 0, "xxxxx.")
+  var driver = Driver(installed_plan("").with_draft(draft), (59, 24))
+  expect driver.press("r" + right).contains("IW0   xxxxx.")
+}
+
 // Returns every page of the open preview, without the title bar.
 fn Driver.pages(edit self) -> List<Text> {
   var pages = List<Text>()
@@ -291,7 +299,10 @@ test "Right moves a sheet just while a line is cut off, on any screen" (
 ) {
   set_time_limit(120s)
   var draft = helpers.layout_of("AI2 DI8 DO4 DI2-AC")
-  text = ["x", "\u{754c}", "u\u{308}", "\t"][name % 4].repeat(name / 8) + "."
+
+  // The repeats are numbered, or a line could look the same after it has moved.
+  piece = ["x", "\u{754c}", "u\u{308}", "\t"][name % 4]
+  text = List.filled_by(name / 8, index => "{piece}{index}").join("") + "."
   draft.edit_rail(0, text, 300)
   draft.name_signal(at(0, 0), 0, text)
   var driver = Driver(installed_plan("").with_draft(draft))
