@@ -1,8 +1,7 @@
 # Notes
 
 ## Open questions about the spec
-- **Should redo of a mark be refused once catalog.csv has changed?** It isn't. Undo and redo count as
-  editing, and they only bring back a version that was marked before the catalog changed.
+None.
 
 ## Rules that must always hold
 1. No feed supplies more than its rating.
@@ -10,8 +9,8 @@
    modules that need different voltages never share one.
 3. Each rail gets the fewest feeds that its order permits. In the draft, no placement that keeps the
    order, the ratings and the voltages has as few with less width.
-4. Every signal has an address of its module's kind, which follows from its position, and nothing
-   else has one. No two addresses overlap or are written alike.
+4. Every signal has an address of its module's kind, which follows from its position and the rails'
+   starts, and nothing else has one. Whatever the starts, no two overlap or are written alike.
 5. Every address that differs from the installed version is on the readdressing sheet, and no other.
 6. Moving a module never loses it or copies it, and no edit changes the other modules or their order
    on their rails.
@@ -23,10 +22,22 @@
 9. The cursor is always on a module or on an empty rail.
 10. The editor never writes a sheet, or marks a version as installed, from a catalog that had already
     been changed.
+11. A rail with a start has the addresses that this start and its own modules give, whatever is on
+    other rails, unless the screen and every sheet say that it's pushed.
+12. `F` never changes an address.
 
 ## Other rules
-- The controller has one input area and one output area. Each is packed from the first rail to the
-  last, and from left to right. Digital signals take a bit each, and analog ones a word.
+- The controller has one input area and one output area, each laid out in blocks as README.md says.
+  A block is packed from its first rail to its last, and from left to right. Digital signals take a
+  bit each, and analog ones a word.
+- A start's bit is one digit, and spaces around a start are ignored. The form shows `4` again as `4.0`.
+- A push names the rail that begins the block, even if the block's first signal is on a later one.
+  The title bar counts inputs and outputs apart, and the question after `I` names the first push.
+- An `F` that finds every start already set leaves nothing to undo.
+- A heading that has no room for its starts drops its gauge, then its width and count of feeds, and
+  then the end of the rail's name.
+- A lane leaves out an address that the screen's edge would cut. The `←` before a long installed
+  address takes the place of the module's left border.
 - Inputs are written I0.0 and IW2, and outputs Q0.0 and QW2, counting bytes from 0. A word starts at
   an even byte, and bits that it skips aren't used. Feeds have no address.
 - Of the placements that tie in number and width of feeds, the one whose first feed supplies the most
@@ -39,7 +50,7 @@
   is a new one, and is listed as removed and new even if its addresses are the same.
 - A new module's number is one more than the highest in the draft or the installed version.
 - Each rail starts with a feed of its own, and feeds take up rail width but no slot number.
-- An overfilled rail isn't refused. The screen and both sheets warn of it until it's put right.
+- An overfilled rail isn't refused. The screen and every sheet warn of it until it's put right.
 - A removed signal is listed with the name that it had when installed, if any, and so is its rail.
 - Slots and channels count from 1 on the screen and the sheets.
 - Until a layout with modules is marked as installed, the readdressing sheet lists every signal as new.
@@ -50,8 +61,8 @@
   missing. Only a folder with no plan is given the made-up catalog.
 - The installed version keeps the catalog that it was marked with, so an edit of catalog.csv shows up
   as a change. A module that has gained or lost channels is marked "resized".
-- catalog.csv is checked once for both sheets. Any difference in its text counts, even in spacing.
-  `I` warns of a change but still asks, and the check at `y` decides.
+- catalog.csv is checked once for all three sheets. Any difference in its text counts, even in spacing.
+  `I` warns of a change but still asks, and the check at `y` decides. Redo of a mark is still allowed.
 - A module has 1 to 1,024 channels and a number up to 999,999. A current is 0 to 1,000,000 mA. Widths,
   lengths and volts are 0.1 to 100,000, to one decimal place.
 - A plan always has a rail. The editor only removes an empty one, and gives no two the same name.
