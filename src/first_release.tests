@@ -7,6 +7,7 @@ import ./helpers { tags }
 import ./plan { Plan, Survey }
 import ./plan_file
 import ./sheets { Sheet }
+import ./starts { Starts }
 
 const saved_plan: Str = embed "first_release/plan.json"
 const saved_catalog: Str = embed "first_release/catalog.csv"
@@ -38,6 +39,11 @@ test "an old plan keeps its installed addresses" {
     "M5 I8.0 I8.1 I8.2",
     "M6 Q6.0 Q6.1 Q6.2 Q6.3 Q6.4 Q6.5 Q6.6 Q6.7 Q7.0",
   ]
+}
+
+test "an old plan's starts are blank" {
+  opened = open(each(false, true))
+  expect each(opened.draft, opened.installed).layout.rails.all(rail => rail.starts == Starts {})
 }
 
 fn feeds(survey: Survey) -> List<Text> {

@@ -3,6 +3,7 @@ import ./catalog { Catalog }
 import ./layout { Layout, ModuleId, Position }
 import ./plan { Plan }
 import ./plan_file
+import ./starts { Start, Starts }
 
 // "DI8 DO4 | AI2" gives two rails of 300 mm, named R1 and R2, with modules M1 to M3.
 pub fn layout_of(rails: Str, parts: Catalog = Catalog.made_up()) -> Layout {
@@ -23,6 +24,11 @@ pub fn tags(shown: Layout) -> Text {
 }
 
 pub fn at(rail: Size, slot: Size) -> Position { Position { rail, slot } }
+
+// An empty text leaves that start blank.
+pub fn starts_of(inputs: Str, outputs: Str = "") -> Starts {
+  Starts { inputs: Start.read(inputs), outputs: Start.read(outputs) }
+}
 
 // A plan whose draft is the same as the installed version.
 pub fn installed_plan(rails: Str) -> Plan {

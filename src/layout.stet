@@ -2,6 +2,7 @@
 // follow from that, so they aren't stored.
 import ./catalog { Catalog, Part }
 import ./power { FeedRule }
+import ./starts { Starts }
 import ./units { Millimeters }
 
 // A module keeps its id wherever it's moved, which is how it's matched with the installed version.
@@ -19,7 +20,12 @@ pub fn Module.tag(self) -> Text { "M{@id}" }
 
 pub fn Module.signal_name(self, channel: Size) -> Str { @names.get(channel) else "" }
 
-pub data Rail { name: Text, length: Millimeters, modules: List<Module> = [] }
+pub data Rail {
+  name: Text,
+  length: Millimeters,
+  starts: Starts = Starts {},
+  modules: List<Module> = [],
+}
 
 // Both count from 0, and feeds don't take a slot.
 pub data Position { rail: Size, slot: Size }
@@ -73,7 +79,8 @@ pub fn Layout.highest_id(self) -> Int {
 }
 
 // `larger` has a module at this position, and is otherwise the same as `smaller`: each rail has its
-// name and length, and each other module has its rail, its order, its part and its signals' names.
+// name, length and starts, and each other module has its rail, its order, its part and its signals'
+// names.
 pub spec fn has_one_more(larger: [Rail], smaller: [Rail], at: Position) -> Bool {
   larger.size == smaller.size
     and at.rail < larger.size
@@ -102,7 +109,9 @@ spec fn have_same_others(before: [Rail], from: Position, after: [Rail], to: Posi
     }
 }
 
-spec fn is_same_rail(a: Rail, b: Rail) -> Bool { a.name == b.name and a.length == b.length }
+spec fn is_same_rail(a: Rail, b: Rail) -> Bool {
+  a.name == b.name and a.length == b.length and a.starts == b.starts
+}
 
 // The modules of one rail, apart from the one at this position.
 spec fn others(rails: [Rail], rail: Int, at: Position) -> [Module] {
@@ -196,6 +205,14 @@ pub fn Layout.edit_rail(edit self, index: Size, name: Str, length: Millimeters) 
 
   @rails[index].name = name
   @rails[index].length = length
+}
+
+pub fn Layout.set_starts(edit self, index: Size, starts: Starts) {
+  require index < @rails.size
+
+  claim identical(@rails, (old @rails).with_item_at(index, Rail { ..(old @rails)[index], starts }))
+
+  @rails[index].starts = starts
 }
 
 // Two rails have changed places, with all their modules, and the others are as they were.

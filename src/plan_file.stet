@@ -5,6 +5,7 @@ import ./catalog { Catalog }
 import ./layout { Layout, ModuleId, Position, Rail }
 import ./plan { Plan }
 import ./power { FeedRule }
+import ./starts { Start, Starts }
 import ./units { Millimeters }
 
 // The draft only names its parts, so that it follows the catalog when that's edited.
@@ -22,7 +23,14 @@ data SavedInstallation {
   feed_rule: FeedRule = :longest_runs,
 }
 
-data SavedRail { name: Text, length_mm: Millimeters, modules: List<SavedModule> }
+data SavedRail {
+  name: Text,
+  length_mm: Millimeters,
+  inputs_from: Start? = none,
+  outputs_from: Start? = none,
+  modules: List<SavedModule>,
+}
+
 data SavedModule { id: ModuleId, part: Text, names: Map<Size, Text> = Map() }
 
 // The same rails have the same modules in the same order. This leaves out the signals' names.
@@ -36,6 +44,8 @@ spec fn describes(saved: [SavedRail], rails: [Rail]) -> Bool {
 spec fn describes_rail(saved: SavedRail, rail: Rail, count: Int) -> Bool {
   rail.name == saved.name
     and rail.length == saved.length_mm
+    and rail.starts.inputs == saved.inputs_from
+    and rail.starts.outputs == saved.outputs_from
     and rail.modules.size == count
     and count <= saved.modules.size
     and every slot, module in rail.modules {
@@ -62,6 +72,8 @@ fn saved_rails(layout: Layout) -> List<SavedRail> {
   layout.rails.map(rail => SavedRail {
     name: rail.name,
     length_mm: rail.length,
+    inputs_from: rail.starts.inputs,
+    outputs_from: rail.starts.outputs,
     modules: rail.modules.map(module => SavedModule {
       id: module.id,
       part: module.part.code,
@@ -105,6 +117,7 @@ fn rebuild(rails: [SavedRail], parts: Catalog, feed_rule: FeedRule) -> Layout {
   var built = Layout.new(parts, feed_rule)
   for index, rail in rails {
     built.add_rail(index, rail.name, rail.length_mm)
+    built.set_starts(index, Starts { inputs: rail.inputs_from, outputs: rail.outputs_from })
     for slot, module in rail.modules {
       invariant built.rails.size == index + 1 and describes(rails[..index], built.rails[..index])
       invariant describes_rail(rail, built.rails[index], slot)
