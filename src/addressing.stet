@@ -1,9 +1,8 @@
 // Gives each signal an address, and finds the ones that differ between two versions.
+import ./blocks { Origins, signal_bits, word_bits }
 import ./catalog { Kind }
-import ./layout { Layout, Module, ModuleId, Position }
+import ./layout { Layout, Module, ModuleId, Position, Rail }
 import ./packing
-
-const word_bits = 16
 
 pub data SignalId { module: ModuleId, channel: Size }
 
@@ -84,7 +83,7 @@ spec fn starts_at(module: Module, first_bit: Int, addresses: Addresses) -> Bool 
   }
 }
 
-// Each signal is at the bit that its position gives it.
+// Each signal is at the bit that its position gave it before rails had starts.
 pub spec fn are_packed(addresses: Addresses, layout: Layout) -> Bool {
   every r, rail in layout.rails {
     every slot, module in rail.modules {
@@ -93,83 +92,83 @@ pub spec fn are_packed(addresses: Addresses, layout: Layout) -> Bool {
   }
 }
 
-// In each area, a signal comes before those on later rails, those further right on its own rail,
-// and its module's later channels.
+// The rail's signals in one area are packed from this bit, from left to right.
+pub spec fn is_packed_from(rail: Rail, origin: Int, is_output: Bool, addresses: Addresses) -> Bool {
+  every slot, module in rail.modules {
+    if module.part.kind.is_output == is_output {
+      starts_at(module, first_bit(rail, slot, origin), addresses)
+    }
+  }
+}
+
+spec fn first_bit(rail: Rail, slot: Int, origin: Int) -> Int {
+  kind = rail.modules.get(slot)?.part.kind else return origin
+  packing.aligned(blocks.packed_end(rail.modules, slot, origin, kind.is_output), kind)
+}
+
+// Each signal is at the bit that its position and the rails' starts give it.
+pub spec fn are_in_blocks(addresses: Addresses, layout: Layout, origins: Origins) -> Bool {
+  origins.suit(layout.rails) and every r, rail in layout.rails {
+    is_packed_from(rail, origins.inputs[r], false, addresses)
+      and is_packed_from(rail, origins.outputs[r], true, addresses)
+  }
+}
+
+pub spec fn has_no_starts(rails: [Rail]) -> Bool {
+  every rail in rails { rail.starts.inputs is none and rail.starts.outputs is none }
+}
+
+// In each area, a signal comes before those in blocks with higher starts. Where the starts are the
+// same, it comes before those on later rails, those further right on its own rail, and its module's
+// later channels.
 pub proof fn addresses_follow_position(
   addresses: Addresses,
   layout: Layout,
+  origins: Origins,
+  is_output: Bool,
   first: SignalId,
   first_at: Position,
   second: SignalId,
   second_at: Position,
 ) {
-  require are_complete(addresses, layout), are_packed(addresses, layout)
-  require layout.module_at(first_at) is some(module) and is_signal_of(first, module)
-  require layout.module_at(second_at) is some(module) and is_signal_of(second, module)
-  require (first_at.rail, first_at.slot, first.channel)
-    < (second_at.rail, second_at.slot, second.channel)
+  require are_complete(addresses, layout), are_in_blocks(addresses, layout, origins)
+  require is_signal_at(first, first_at, layout, is_output)
+  require is_signal_at(second, second_at, layout, is_output)
+  require blocks.is_earlier(layout.rails, first_at.rail, second_at.rail, is_output)
+    or (first_at.rail == second_at.rail
+      and (first_at.slot, first.channel) < (second_at.slot, second.channel))
 
-  claim addresses.get(first) is some(a)
-    and addresses.get(second) is some(b)
-    and (a.kind.is_output != b.kind.is_output or end_bit(a) <= b.bit)
-
-  if first_at != second_at and addresses.get(first) is some(a) {
-    packing.only_fills(
-      layout.rails,
-      first_at.rail,
-      first_at.slot + 1,
-      second_at.rail,
-      second_at.slot,
-      a.kind.is_output,
-    )
-  }
+  claim addresses.get(first) is some(a) and addresses.get(second) is some(b) and end_bit(a) <= b.bit
 }
 
-// Addresses follow the rails in order, each from left to right. Feeds have none.
-pub fn assign(layout: Layout) -> Addresses {
+spec fn is_signal_at(signal: SignalId, at: Position, layout: Layout, is_output: Bool) -> Bool {
+  layout.module_at(at) is some(module)
+    and is_signal_of(signal, module)
+    and module.part.kind.is_output == is_output
+}
+
+// Each rail is packed from its origin. The signals are listed by rail and from left to right,
+// whatever their addresses. Feeds have none.
+pub fn assign(layout: Layout, origins: Origins) -> Addresses {
+  proved require origins.suit(layout.rails)
+
   claim are_apart(result)
   claim are_complete(result, layout)
   claim has_no_strays(result, layout)
-  claim are_packed(result, layout)
+  claim are_in_blocks(result, layout, origins)
+  claim if has_no_starts(layout.rails) { are_packed(result, layout) }
 
   var areas = Areas {}
   for r, rail in layout.rails {
-    invariant areas.input_bits == packing.used_bits(layout.rails, r, 0, false)
-    invariant areas.output_bits == packing.used_bits(layout.rails, r, 0, true)
-
-    for slot, module in rail.modules {
-      invariant every done in layout.rails[..r] {
-        every earlier in done.modules { is_addressed(earlier, areas.addresses) }
-      }
-
-      invariant every earlier in rail.modules[..slot] { is_addressed(earlier, areas.addresses) }
-      invariant areas.input_bits == packing.used_bits(layout.rails, r, slot, false)
-      invariant areas.output_bits == packing.used_bits(layout.rails, r, slot, true)
-      invariant every r0, rail0 in layout.rails {
-        every s0, earlier in rail0.modules {
-          if r0 < r or (r0 == r and s0 < slot) {
-            starts_at(
-              earlier,
-              packing.first_bit(layout.rails, r0, s0, earlier.part.kind),
-              areas.addresses,
-            )
-          }
-        }
-      }
-
-      areas.add_module(module)
-    }
+    (areas.input_bits, areas.output_bits) = (origins.inputs[r], origins.outputs[r])
+    for module in rail.modules { areas.add_module(module) }
   }
 
   areas.addresses
 }
 
-// The two areas, as they fill up.
+// The addresses so far, and where the next module goes in each area.
 type Areas { addresses: Addresses = Map(), input_bits: Size = 0, output_bits: Size = 0 }
-  claim are_apart(@addresses)
-  claim every _, address in @addresses {
-    end_bit(address) <= if address.kind.is_output { @output_bits } else { @input_bits }
-  }
 
 spec fn Areas.used(self, is_output: Bool) -> Int {
   if is_output { @output_bits } else { @input_bits }
@@ -201,7 +200,7 @@ fn Areas.add_module(edit self, module: Module) {
 
 fn Areas.add_signal(edit self, signal: SignalId, kind: Kind) {
   edit used = if kind.is_output { @output_bits } else { @input_bits }
-  bits = if kind.is_analog { word_bits } else { 1 }
+  bits = signal_bits(kind)
   bit = used.round_up(bits)
   used = bit + bits
   @addresses[signal] = Address { kind, bit }

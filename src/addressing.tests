@@ -1,7 +1,9 @@
-import ./helpers { at, layout_of }
+import ./helpers { at, layout_of, starts_of }
+
+fn addresses_of(built: Layout) -> Addresses { assign(built, Origins(built.rails)) }
 
 fn labels(rails: Str) -> Text {
-  assign(layout_of(rails)).map((_, address) => address.label()).join(" ")
+  addresses_of(layout_of(rails)).map((_, address) => address.label()).join(" ")
 }
 
 test labels {
@@ -11,6 +13,26 @@ test labels {
   "DO2-H | | DO2-H"   => "Q0.0 Q0.1 Q0.2 Q0.3"
   "AI2 AO2 AI2"       => "IW0 IW2 QW0 QW2 IW4 IW6"
   "DI2-AC AI2 DI2-AC" => "I0.0 I0.1 IW2 IW4 I6.0 I6.1"
+}
+
+// Returns each module's first address, when the rails' inputs have these starts.
+fn first_labels(rails: Str, starts: [Str]) -> Text {
+  var built = layout_of(rails)
+  for rail, start in starts { built.set_starts(rail, starts_of(start)) }
+  addresses_of(built)
+    .filter_map((signal, address) => if signal.channel == 0 { address.label() } else { none })
+    .join(" ")
+}
+
+test first_labels {
+  "DI4 | DI4 | DI8", ["10", "", "2"]    => "I10.0 I10.4 I2.0"
+  "DI4 | DI4 | DI8", ["10", "", "10"]   => "I10.0 I10.4 I11.0"
+  "DI4 | DI4 | DI8", ["10", "", "10.4"] => "I10.0 I10.4 I11.0"
+  "DI4 | AI2 | ", ["", "0.2", "0"]      => "I0.0 IW2"
+  "DI8 | DI8 | DI8", ["0.2", "0.1", ""] => "I2.1 I0.1 I1.1"
+  "DO4 | DI4 DO4", ["5", ""]            => "Q0.0 I5.0 Q0.4"
+  "AI2 | DI4", ["0.1", "1"]             => "IW2 I6.0"
+  "DI4 | DI4", ["9999.7", ""]           => "I9999.7 I10000.3"
 }
 
 fn label(kind: Kind, bit: Size) -> Text { Address { kind, bit }.label() }
@@ -23,7 +45,7 @@ test label {
 }
 
 fn describe(installed: Layout, current: Layout) -> List<Text> {
-  compare(assign(installed), assign(current)).map((signal, change) => {
+  compare(addresses_of(installed), addresses_of(current)).map((signal, change) => {
     was = change.was.map(address => address.label()) else "new"
     now = change.now.map(address => address.label()) else "gone"
     "M{signal.module}.{signal.channel} {was} {now}"

@@ -27,6 +27,10 @@ pub data Rail {
   modules: List<Module> = [],
 }
 
+pub fn Rail.has_signals(self, is_output: Bool) -> Bool {
+  @modules.any(module => module.part.kind.is_output == is_output)
+}
+
 // Both count from 0, and feeds don't take a slot.
 pub data Position { rail: Size, slot: Size }
 

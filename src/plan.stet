@@ -1,5 +1,6 @@
 // A draft layout beside the installed one, with everything that follows from the two.
 import ./addressing { Addresses, Change, Changes }
+import ./blocks { Origins }
 import ./catalog { Catalog, Feed }
 import ./layout { Layout, Module, ModuleId, Position, Rail }
 import ./power { FeedRule, Group }
@@ -33,6 +34,7 @@ pub type Survey {
   pub readonly layout: Frozen<Layout>,
   pub readonly fittings: List<Fitting>,
   pub readonly addresses: Addresses,
+  pub readonly origins: Origins,
   positions: Map<ModuleId, Position>,
 }
   claim @fittings.size == @layout.rails.size and every index, rail in @layout.rails {
@@ -41,7 +43,10 @@ pub type Survey {
   }
   claim addressing.are_apart(@addresses) and addressing.are_complete(@addresses, @layout.value)
   claim addressing.has_no_strays(@addresses, @layout.value)
-  claim addressing.are_packed(@addresses, @layout.value)
+  claim addressing.are_in_blocks(@addresses, @layout.value, @origins)
+  claim if addressing.has_no_starts(@layout.rails) {
+    addressing.are_packed(@addresses, @layout.value)
+  }
   claim has_every_position(@positions, @layout.rails)
 
 spec fn has_every_position(positions: Map<ModuleId, Position>, rails: [Rail]) -> Bool {
@@ -77,8 +82,9 @@ pub fn Survey.new(take layout: Frozen<Layout>) -> Survey {
 
   positions = find_positions(layout.value)
   fittings = layout.rails.map(rail => fit(rail, layout.catalog.feeds, layout.feed_rule))
-  addresses = addressing.assign(layout.value)
-  Survey { layout, fittings, addresses, positions }
+  origins = Origins(layout.rails)
+  addresses = addressing.assign(layout.value, origins)
+  Survey { layout, fittings, addresses, origins, positions }
 }
 
 pub fn Survey.position(self, id: ModuleId) -> Position? { @positions.get(id) }

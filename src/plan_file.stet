@@ -83,9 +83,15 @@ fn saved_rails(layout: Layout) -> List<SavedRail> {
 }
 
 pub fn decode(bytes: [u8], parts: Catalog) -> Plan {
-  // The file has no addresses, so this rule is what says how the machine is wired. It has to hold
-  // for these files even if drafts come to be addressed another way.
+  // The file has no addresses, so these rules are what say how the machine is wired. They have to
+  // hold for these files even if drafts come to be addressed another way.
   claim if succeeds {
+    addressing.are_in_blocks(
+      result.installed.addresses, result.installed.layout.value, result.installed.origins,
+    )
+  }
+
+  claim if succeeds and addressing.has_no_starts(result.installed.layout.rails) {
     addressing.are_packed(result.installed.addresses, result.installed.layout.value)
   }
 

@@ -8,6 +8,13 @@ pub data Start { byte: StartByte, bit: StartBit }
 // A rail that has none continues from the rail above.
 pub data Starts { inputs: Start? = none, outputs: Start? = none }
 
+pub fn Starts.of_area(self, is_output: Bool) -> Start? {
+  if is_output { @outputs } else { @inputs }
+}
+
+// How many bits of its area come before it.
+pub fn Start.bits(self) -> Size { 8 * @byte + @bit }
+
 // Reads "32" or "1.2". The bit is one digit, so that "1.02" isn't taken for "1.2".
 pub fn Start.read(text: Str) -> Start? {
   (byte, after_point) = text.cut('.')

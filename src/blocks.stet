@@ -1,0 +1,135 @@
+// Lays out the input area and the output area by the rails' starts. A rail's origin is the bit that
+// its signals are packed from.
+//
+// Like packing.stet's, this rule is part of plan.json's format, since a saved plan's installed
+// addresses are worked out by it. So a new rule has to go beside it, for plans that say so.
+import ./catalog { Kind }
+import ./layout { Module, Rail }
+import ./packing
+
+// A rail without a start is in the block of the rail above. The top one's block starts at 0.0.
+pub spec fn block_start(rails: [Rail], rail: Int, is_output: Bool) -> Int {
+  decreases rail
+  claim result >= 0
+
+  if not 0 <= rail < rails.size { return 0 }
+  start = rails[rail].starts.of_area(is_output) else return block_start(rails, rail - 1, is_output)
+  8 * start.byte + start.bit
+}
+
+// Blocks go in order of their starts. Otherwise, and inside a block, the upper rail goes first.
+pub spec fn is_earlier(rails: [Rail], a: Int, b: Int, is_output: Bool) -> Bool {
+  (start_a, start_b) = (block_start(rails, a, is_output), block_start(rails, b, is_output))
+  start_a < start_b or (start_a == start_b and a < b)
+}
+
+// Where the first `count` modules end in one area, if they're packed from `origin`.
+pub spec fn packed_end(modules: [Module], count: Int, origin: Int, is_output: Bool) -> Int {
+  decreases count
+  claim result >= origin
+
+  if not 0 < count <= modules.size { return origin }
+  part = modules[count - 1].part
+  before = packed_end(modules, count - 1, origin, is_output)
+  if part.kind.is_output != is_output { return before }
+  packing.aligned(before, part.kind) + packing.bits(part.kind, part.channels)
+}
+
+pub spec fn rail_end(rail: Rail, origin: Int, is_output: Bool) -> Int {
+  packed_end(rail.modules, rail.modules.size, origin, is_output)
+}
+
+// Rail `a` has signals, and they go before rail `b`'s. A rail that has none takes no room.
+pub spec fn is_ahead(rails: [Rail], a: Int, b: Int, is_output: Bool) -> Bool {
+  0 <= a < rails.size and rails[a].has_signals(is_output) and is_earlier(rails, a, b, is_output)
+}
+
+// The rail is packed from its block's start, or straight after the earlier rails if they've run
+// past that.
+pub spec fn is_placed(origins: [Size], rails: [Rail], rail: Int, is_output: Bool) -> Bool {
+  if origins.size != rails.size or not 0 <= rail < rails.size { return false }
+  (origin, start) = (origins[rail], block_start(rails, rail, is_output))
+  origin >= start
+    and every a, other in rails {
+      if is_ahead(rails, a, rail, is_output) { rail_end(other, origins[a], is_output) <= origin }
+    }
+    and (origin == start or any a, other in rails {
+      is_ahead(rails, a, rail, is_output) and rail_end(other, origins[a], is_output) == origin
+    })
+}
+
+pub spec fn is_laid_out(origins: [Size], rails: [Rail], is_output: Bool) -> Bool {
+  origins.size == rails.size
+    and every rail in 0..rails.size { is_placed(origins, rails, rail, is_output) }
+}
+
+// Each rail's origin, in each area.
+pub data Origins { inputs: List<Size>, outputs: List<Size> }
+
+pub fn Origins.of_area(self, is_output: Bool) -> [Size] {
+  if is_output { @outputs } else { @inputs }
+}
+
+pub spec fn Origins.suit(self, rails: [Rail]) -> Bool {
+  is_laid_out(@inputs, rails, false) and is_laid_out(@outputs, rails, true)
+}
+
+pub fn Origins.new(rails: [Rail]) -> Origins {
+  claim result.suit(rails)
+
+  Origins { inputs: lay_out(rails, false), outputs: lay_out(rails, true) }
+}
+
+// A block's rails are neighbors and share a start, so sorting the rails keeps each block together.
+fn lay_out(rails: [Rail], is_output: Bool) -> List<Size> {
+  claim is_laid_out(result, rails, is_output)
+
+  starts = block_starts(rails, is_output)
+  var origins = copy starts, used: Size = 0
+  for rail in rising_order(starts) {
+    origins[rail] = max(starts[rail], used)
+    if rails[rail].has_signals(is_output) { used = pack(rails[rail], origins[rail], is_output) }
+  }
+
+  origins
+}
+
+fn block_starts(rails: [Rail], is_output: Bool) -> List<Size> {
+  claim result.size == rails.size
+    and every rail, start in result { start == block_start(rails, rail, is_output) }
+
+  var starts = List<Size>(), start: Size = 0
+  for rail in rails {
+    if rail.starts.of_area(is_output) is some(own) { start = own.bits() }
+    starts.push(start)
+  }
+
+  starts
+}
+
+// Returns the positions of the starts, from the lowest to the highest.
+fn rising_order(starts: [Size]) -> List<Size> {
+  var order = List.filled_by(starts.size, rail => Size(rail))
+  order.sort_by(rail => (starts[rail], rail))
+  order
+}
+
+// Returns where the rail's signals end.
+fn pack(rail: Rail, origin: Size, is_output: Bool) -> Size {
+  claim result == rail_end(rail, origin, is_output)
+
+  var used = origin
+  for module in rail.modules {
+    kind = module.part.kind
+    if kind.is_output != is_output { continue }
+    used = used.round_up(signal_bits(kind)) + signal_bits(kind) * module.part.channels
+  }
+
+  used
+}
+
+pub const word_bits = 16
+
+pub fn signal_bits(kind: Kind) -> Size {
+  if kind.is_analog { word_bits } else { 1 }
+}
