@@ -3,6 +3,7 @@ import unicode
 import extra/tui
 import ./editor { Editor }
 import ./sheets { Sheet }
+import ./starts { Start, Starts }
 import ./units { Millimeters, Tenths, short }
 
 pub type Dialog = add_module | signals | new_rail | edit_rail | install | help
@@ -18,7 +19,13 @@ pub table Request      | refusal: Str {
 // A sheet that's shown in place of the lanes. `columns` is the width of its longest line.
 pub data Preview { sheet: Sheet, lines: Frozen<List<Text>>, columns: Size, first_column: Size = 0 }
 
-pub data RailForm { name: Text = "", length: Text = "", problem: Text = "" }
+pub data RailForm {
+  name: Text = "",
+  length: Text = "",
+  inputs_from: Text = "",
+  outputs_from: Text = "",
+  problem: Text = "",
+}
 
 // `name` is what has been typed for that channel of the selected module.
 pub data SignalForm { channel: Size = 0, name: Text = "" }
@@ -66,7 +73,13 @@ pub fn App.open_new_rail(edit self) {
 
 pub fn App.open_edit_rail(edit self) {
   rail = @editor.rails()[@editor.cursor.rail]
-  @rail_form = RailForm { name: rail.name, length: short(rail.length) }
+  @rail_form = RailForm {
+    name: rail.name,
+    length: short(rail.length),
+    inputs_from: rail.starts.inputs?.label() else "",
+    outputs_from: rail.starts.outputs?.label() else "",
+  }
+
   @dialog = :edit_rail
 }
 
@@ -84,10 +97,36 @@ pub fn App.submit_rail_form(edit self) {
 
   length = read_length(@rail_form.length)
     else return @rail_form.refuse("Give 0.1 to 100000 mm, to one decimal place.")
-  if is_new { @editor.add_rail(name, length) } else { @editor.edit_rail(name, length) }
+  starts = @rail_form.starts() catch e {
+    return @rail_form.refuse(
+      "{e.field} must be blank, or a byte from 0 to 9999 with an optional bit from 0 to 7, such as 32 or 1.2."
+    )
+  }
+
+  if is_new {
+    @editor.add_rail(name, length, starts)
+  } else {
+    @editor.edit_rail(name, length, starts)
+  }
+
   @dialog = none
 }
 
 fn RailForm.refuse(edit self, problem: Str) { @problem = problem }
 
 fn read_length(text: Str) -> Millimeters? { Millimeters.of(try Tenths.read(text.trim())) }
+
+data InvalidStart { field: Text }
+
+fn RailForm.starts(self) -> Starts {
+  Starts {
+    inputs: read_start("Inputs from", @inputs_from),
+    outputs: read_start("Outputs from", @outputs_from),
+  }
+}
+
+fn read_start(field: Str, text: Str) -> Start? {
+  if text.is_blank() { return none }
+  start = Start.read(text.trim()) else fail InvalidStart { field }
+  start
+}

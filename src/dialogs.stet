@@ -139,7 +139,9 @@ fn rail_form(edit app: App, title: Str) {
   ui.dialog("rail", title, () => {
     if field("Name", edit app.rail_form.name) { app.submit_rail_form() }
     if field("Length, mm", edit app.rail_form.length) { app.submit_rail_form() }
-    ui.label(app.rail_form.problem, style: lanes.alarm_style)
+    if field("Inputs from", edit app.rail_form.inputs_from) { app.submit_rail_form() }
+    if field("Outputs from", edit app.rail_form.outputs_from) { app.submit_rail_form() }
+    ui.text(app.rail_form.problem, style: lanes.alarm_style)
     footer(edit app, "Tab next field  Enter accept  Esc cancel")
   })
 }
@@ -148,7 +150,7 @@ fn rail_form(edit app: App, title: Str) {
 fn field(title: Str, edit value: Text) -> Bool {
   var is_submitted = false
   ui.row(() => {
-    ui.label(title, style: lanes.muted_style, width: :fixed(12))
+    ui.label(title, style: lanes.muted_style, width: :fixed(14))
     is_submitted = ui.text_input(title, edit value)
   })
 

@@ -1,6 +1,7 @@
 // The plan that's being edited, and what the user can do to it. This knows nothing of the screen.
 import ./layout { Layout, Module, Position, Rail }
 import ./plan { Plan }
+import ./starts { Starts }
 import ./units { Millimeters }
 
 // Just enough to rebuild a plan, so that a long history stays small.
@@ -206,25 +207,33 @@ pub fn Editor.name_signal(edit self, channel: Size, name: Str) {
 }
 
 // The new rail goes below the cursor's.
-pub fn Editor.add_rail(edit self, name: Str, length: Millimeters) {
+pub fn Editor.add_rail(edit self, name: Str, length: Millimeters, starts: Starts) {
   claim @is_edit_of(old self) and identical(@rails().without(@cursor.rail), (old self).rails())
-  claim @cursor.rail == old @cursor.rail + 1 and @rails()[@cursor.rail] == Rail { name, length }
+  claim @cursor.rail == old @cursor.rail + 1
+    and @rails()[@cursor.rail] == Rail { name, length, starts }
 
   index = @cursor.rail + 1
-  @change(Position { rail: index, slot: 0 }, draft => draft.add_rail(index, name, length))
+  @change(Position { rail: index, slot: 0 }, draft => {
+    draft.add_rail(index, name, length)
+    draft.set_starts(index, starts)
+  })
 }
 
-pub fn Editor.edit_rail(edit self, name: Str, length: Millimeters) {
+pub fn Editor.edit_rail(edit self, name: Str, length: Millimeters, starts: Starts) {
   spec rail = (old self).rails()[old @cursor.rail]
   claim identical(self, old self) or @is_edit_of(old self)
   claim identical(
     @rails(),
-    (old self).rails().with_item_at(old @cursor.rail, Rail { ..rail, name, length }),
+    (old self).rails().with_item_at(old @cursor.rail, Rail { ..rail, name, length, starts }),
   )
 
   at = @cursor
-  if @rails()[at.rail].name == name and @rails()[at.rail].length == length { return }
-  @change(at, draft => draft.edit_rail(at.rail, name, length))
+  was = @rails()[at.rail]
+  if was.name == name and was.length == length and was.starts == starts { return }
+  @change(at, draft => {
+    draft.edit_rail(at.rail, name, length)
+    draft.set_starts(at.rail, starts)
+  })
 }
 
 // Swaps the cursor's rail with the one that's this far below it, if there is one.

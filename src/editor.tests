@@ -1,6 +1,6 @@
 import tasks
 import ./catalog { Catalog }
-import ./helpers { installed_plan }
+import ./helpers { installed_plan, starts_of }
 import ./plan_file
 
 // Names every channel of 40 modules, one edit at a time.
@@ -38,10 +38,10 @@ fn Editor.apply(edit self, kind: Edit, turn: Int) {
     }
     :name => @name_signal(1, "{turn}")
     :add_rail => {
-      @add_rail("New", 300)
+      @add_rail("New", 300, Starts {})
       @remove_rail()
     }
-    :edit_rail => @edit_rail("{turn}", 300)
+    :edit_rail => @edit_rail("{turn}", 300, starts_of("{turn}"))
     :shift_rail => @shift_rail(if turn % 2 == 0 { 1 } else { -1 })
     :install => @mark_installed()
   }

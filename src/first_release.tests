@@ -46,6 +46,18 @@ test "an old plan's starts are blank" {
   expect each(opened.draft, opened.installed).layout.rails.all(rail => rail.starts == Starts {})
 }
 
+test "a plan that was marked with starts keeps its addresses too" {
+  starts = `"inputs_from": {"byte": 1, "bit": 3}, "outputs_from": {"byte": 11, "bit": 0},`
+  marked = saved_plan.replace(`"name": "Press",`, `"name": "Press", ` + starts)
+  installed = plan_file.decode(marked, Catalog.read(saved_catalog)).installed
+  firsts = installed.addresses.filter_map((signal, address) => {
+    if signal.channel == 0 { "M{signal.module} {address.label()}" } else { none }
+  })
+
+  expect firsts.join(", ")
+    == "M7 I1.3, M2 IW2, M9 Q11.0, M1 I4.0, M4 I4.3, M3 QW14, M8 IW6, M5 I8.0, M6 Q18.0"
+}
+
 fn feeds(survey: Survey) -> List<Text> {
   survey.fittings.map(fitting => {
     fitting.groups.map(group => "{group.feed.code} {group.start}..{group.end}").join(", ")

@@ -2,12 +2,13 @@
 // sheets.
 import ./catalog { Catalog }
 import ./editor { Editor }
-import ./helpers { at, first_release_file }
+import ./helpers { at, first_release_file, starts_of }
 import ./layout { Position }
 import ./plain { Item, Machine, Placed, Row, fraction }
 import ./plan { Plan }
 import ./plan_file
 import ./sheets { Sheet }
+import ./starts { Starts }
 import ./units { Tenths }
 
 // The model reads the made-up catalog for itself. Only its descriptions are in quotes.
@@ -42,6 +43,9 @@ const voltages: List<Text> = ["24VDC", "24VAC", "24VDC", "3.3VDC"]
 const currents = [500, 1000, 250, 2000, 1, 0, 1_000_000]
 const lengths = [3000, 120, 245, 1, 1_000_000]
 const signal_names: List<Text> = ["Start", "", "Tür \"zu\""]
+
+// These are bits. Most are close together, so that blocks tie, touch and run into each other.
+const start_bits: List<Int?> = [none, none, 0, 1, 8, 12, 16, 17, 32, 48, 80, 79_984, 79_999]
 
 fn pick<T: Copy>(choices: [T], choice: u8) -> T { choices[choice % choices.size] }
 
@@ -95,6 +99,7 @@ type Step =
   | name(Spot, channel: u8, name: u8)
   | add_rail(below: u8, length: u8)
   | edit_rail(rail: u8, length: u8)
+  | set_starts(rail: u8, inputs: u8, outputs: u8)
   | shift_rail(rail: u8, is_up: Bool)
   | remove_rail(rail: u8)
   | install
@@ -145,6 +150,9 @@ fn Pair.run(edit self, step: Step) {
     }
     :add_rail(below, length) => @add_rail(@select_rail(below), pick(lengths, length))
     :edit_rail(rail, length) => @edit_rail(@select_rail(rail), pick(lengths, length))
+    :set_starts(rail, inputs, outputs) => {
+      @set_starts(@select_rail(rail), pick(start_bits, inputs), pick(start_bits, outputs))
+    }
     :shift_rail(rail, is_up) => @shift_rail(@select_rail(rail), if is_up { -1 } else { 1 })
     :remove_rail(rail) => @remove_rail(@select_rail(rail))
     :install => {
@@ -250,16 +258,27 @@ fn Pair.new_rail_name(edit self) -> Text {
 
 fn Pair.add_rail(edit self, below: Size, length: Int) {
   name = @new_rail_name()
-  @editor.add_rail(name, Tenths.units(length))
+  @editor.add_rail(name, Tenths.units(length), Starts {})
   @record()
   @draft.rails.insert(below + 1, Row { name, length })
 }
 
 fn Pair.edit_rail(edit self, rail: Size, length: Int) {
   name = @new_rail_name()
-  @editor.edit_rail(name, Tenths.units(length))
+  @editor.edit_rail(name, Tenths.units(length), @editor.rails()[rail].starts)
   @record()
   @draft.rails[rail] = Row { ..@draft.rails[rail], name, length }
+}
+
+fn typed(start: Int?) -> Text { start.map(bit => "{bit / 8}.{bit % 8}") else "" }
+
+fn Pair.set_starts(edit self, rail: Size, inputs: Int?, outputs: Int?) {
+  var row = Row { ..@draft.rails[rail], starts: Map() }
+  @editor.edit_rail(row.name, Tenths.units(row.length), starts_of(typed(inputs), typed(outputs)))
+  if inputs is some(bit) { row.starts["I"] = bit }
+  if outputs is some(bit) { row.starts["Q"] = bit }
+  if row != @draft.rails[rail] { @record() }
+  @draft.rails[rail] = row
 }
 
 fn Pair.shift_rail(edit self, rail: Size, distance: Int) {
@@ -328,6 +347,27 @@ test "the sheets agree with the model after any edits" (steps: Steps) {
 test "the sheets agree with the model for her own catalog too" (rows: [Figures; 7], steps: Steps) {
   set_time_limit(120s)
   var pair = Pair(own_items(rows))
+  pair.run(:install)
+  for step in steps { pair.run(step) }
+}
+
+data Section { inputs: u8, outputs: u8, parts: Parts }
+type Parts = List<u8> where it.size <= 3
+type Sections = List<Section> where it.size <= 6
+type FewSteps = List<Step> where it.size <= 8
+
+test "the sheets agree with the model for many rails with starts" (
+  sections: Sections,
+  steps: FewSteps,
+) {
+  set_time_limit(120s)
+  var pair = Pair(made_up_items())
+  for section in sections {
+    pair.add_rail(pair.select_rail(0), 3000)
+    for part in section.parts { pair.add(pair.editor.cursor, part % pair.draft.parts().size) }
+    pair.run(:set_starts(1, section.inputs, section.outputs))
+  }
+
   pair.run(:install)
   for step in steps { pair.run(step) }
 }

@@ -15,7 +15,8 @@ pub data Item {
 // Channels count from 1 here, as they do on the sheets.
 pub data Placed { id: Int, code: Text, names: Map<Int, Text> = Map() }
 
-pub data Row { name: Text, length: Int, modules: List<Placed> = [] }
+// `starts` has a number of bits under "I" or "Q", unless that start is blank.
+pub data Row { name: Text, length: Int, starts: Map<Text, Int> = Map(), modules: List<Placed> = [] }
 
 // A machine that was installed with the first release has the feeds that it chose.
 pub data Machine { catalog: List<Item>, rails: List<Row> = [], has_old_feeds: Bool = false }
@@ -148,27 +149,74 @@ pub fn parts_list(installed: Machine, draft: Machine) -> List<Text> {
   lines
 }
 
+const areas: List<Text> = ["I", "Q"]
+
+// A signal, on the rail at that position, and the bits that it takes.
+data Wire { id: Int, channel: Int, rail: Size, bit: Int, bits: Int, address: Text }
+
+// The rails in `first..end`.
+data Block { start: Int, first: Size, end: Size }
+
+// Returns the blocks in the order in which they're laid out.
+fn Machine.blocks(self, area: Str) -> List<Block> {
+  var blocks = List<Block>()
+  for index, rail in @rails {
+    if index == 0 or rail.starts.has(area) {
+      blocks.push(Block { start: rail.starts.get(area) else 0, first: index, end: index })
+    }
+
+    blocks[blocks.size - 1].end += 1
+  }
+
+  blocks.sorted_by(block => (block.start, block.first))
+}
+
+fn Machine.pack(self, area: Str, block: Block, from: Int) -> List<Wire> {
+  var wires = List<Wire>(), bit = from
+  for rail in block.first..block.end {
+    for placed in @rails[rail].modules {
+      item = @item(placed.code)
+      if (item.kind is "DI" | "AI") != (area == "I") { continue }
+      bits = if item.kind is "DI" | "DO" { 1 } else { 16 }
+      for channel in 1..=item.channels {
+        while bit % bits != 0 { bit += 1 }
+        address = if bits == 1 { "{area}{bit / 8}.{bit % 8}" } else { "{area}W{bit / 8}" }
+        wires.push(Wire { id: placed.id, channel, rail, bit, bits, address })
+        bit += bits
+      }
+    }
+  }
+
+  wires
+}
+
+// Returns one area's signals in order of address.
+fn Machine.wires(self, area: Str) -> List<Wire> {
+  var wires = List<Wire>()
+  for block in @blocks(area) {
+    reached = wires.last().map(wire => wire.bit + wire.bits) else 0
+    wires += @pack(area, block, if reached > block.start { reached } else { block.start })
+  }
+
+  wires
+}
+
 // `place` has the sheet's columns from Module to Channel.
 data Signal { place: Text, address: Text, name: Text }
 
-// Returns the signals in order, each under its module's number and its channel.
+// Returns the signals rail by rail, each under its module's number and its channel.
 fn Machine.signals(self) -> Map<(Int, Int), Signal> {
-  var signals = Map<(Int, Int), Signal>(), next_bits = Map<Text, Int>()
+  wires = areas.flat_map(area => @wires(area))
+  addresses = Map.of(wires, wire => ((wire.id, wire.channel), wire.address))
+  var signals = Map<(Int, Int), Signal>()
   for rail in @rails {
     for slot, placed in rail.modules {
-      item = @item(placed.code)
-      area = if item.kind is "DI" | "AI" { "I" } else { "Q" }
-      bits = if item.kind is "DI" | "DO" { 1 } else { 16 }
-      edit bit = next_bits.get_or_insert(area, 0)
-      for channel in 1..=item.channels {
-        while bit % bits != 0 { bit += 1 }
+      for channel in 1..=@item(placed.code).channels {
         signals[(placed.id, channel)] = Signal {
-          place: "M{placed.id} {item.code} {rail.name} {slot + 1} {channel}",
-          address: if bits == 1 { "{area}{bit / 8}.{bit % 8}" } else { "{area}W{bit / 8}" },
+          place: "M{placed.id} {placed.code} {rail.name} {slot + 1} {channel}",
+          address: addresses.get((placed.id, channel)) else panic("it's in a block"),
           name: placed.names.get(channel) else "",
         }
-
-        bit += bits
       }
     }
   }

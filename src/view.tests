@@ -1,9 +1,10 @@
 // A Session runs the view with no terminal.
 import ./catalog { Catalog }
 import ./example
-import ./helpers { at, installed_plan, tags }
+import ./helpers { at, installed_plan, starts_of, tags }
 import ./plan { Plan }
 import ./plan_file
+import ./starts { Starts }
 
 const up = "\x1b[A"
 const down = "\x1b[B"
@@ -178,6 +179,46 @@ test "a rail needs a name of its own and a length in range" {
   var driver = open("DI8 | DO4")
   expect driver.press(each("n", "e") + keys).contains(problem)
   expect not driver.press(escape).contains(problem) and driver.app.editor.revision == 0
+}
+
+// The keys that give the cursor's rail these starts.
+fn start_keys(inputs: Str, outputs: Str = "") -> Text {
+  "e\t\t{clear_field}{inputs}\t{clear_field}{outputs}\r"
+}
+
+fn Driver.starts(self) -> List<Starts> { @app.editor.rails().map(rail => rail.starts) }
+
+test "the form sets a rail's starts, shows them again, and blanks them" {
+  var driver = open("DI8 DO4")
+  expect driver.press(start_keys(" 1.2 ", "32")).contains("│I1.2   │Q32.0  │")
+  form = driver.press("e").words().list().join(" ")
+  expect form.contains("Inputs from 1.2") and form.contains("Outputs from 32.0")
+
+  // Accepting the form as it is leaves nothing to undo.
+  expect driver.press("\r" + start_keys(" ", "")).contains("│I0.0   │Q0.0   │")
+  expect driver.press("u").contains("│I1.2   │Q32.0  │")
+  expect driver.press("u").contains("addresses as installed")
+}
+
+test "a new rail's starts are blank unless they're typed, and starts move with their rail" {
+  var driver = open("DI8")
+  _ = driver.press(start_keys("1", "2") + "n\rn\t\t3\t4\r[")
+  expect driver.starts() == [starts_of("1", "2"), starts_of("3", "4"), starts_of("")]
+}
+
+test "the form refuses any other start, and says why" {
+  text = each("1.8", "1.", "-1", "10000", "x")
+  (tabs, field) = each(("\t\t", "Inputs from"), ("\t\t\t", "Outputs from"))
+  var driver = open("DI4")
+  screen = driver.press("{each("n", "e")}Renamed{tabs}{text}\r")
+  expect screen.contains("{field} must be blank") and screen.contains("32 or 1.2.")
+  _ = driver.press(escape)
+  expect driver.app.editor.plan == installed_plan("DI4")
+}
+
+test "a module takes its addresses from a rail's start as it's carried" {
+  var driver = open("DI8 DI4 | ")
+  expect driver.press("j{start_keys("20")}k j").contains("I0.0..I0.7 → I20.0..I20.7")
 }
 
 test "a new rail can't have the name of the one that it's added below" {
