@@ -125,6 +125,10 @@ fn heading(title: Str, draft: Machine) -> List<Text> {
     }
   }
 
+  for area in areas {
+    for line in draft.push_warnings(area) { lines += [line, ""] }
+  }
+
   lines
 }
 
@@ -199,6 +203,17 @@ fn Machine.wires(self, area: Str) -> List<Wire> {
   }
 
   wires
+}
+
+fn Machine.push_warnings(self, area: Str) -> List<Text> {
+  wires = @wires(area)
+  @blocks(area).filter_map(block => {
+    alone = (try @pack(area, block, block.start).first()).address
+    actual = (try wires.first_where(wire => block.first <= wire.rail < block.end)).address
+    if actual == alone { return none }
+    signals = if area == "I" { "inputs" } else { "outputs" }
+    "WARNING: The {signals} of {@rails[block.first].name} are pushed from {alone} to {actual}."
+  })
 }
 
 // `place` has the sheet's columns from Module to Channel.

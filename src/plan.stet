@@ -1,5 +1,5 @@
 // A draft layout beside the installed one, with everything that follows from the two.
-import ./addressing { Addresses, Change, Changes }
+import ./addressing { Address, Addresses, Change, Changes, SignalId }
 import ./blocks { Origins }
 import ./catalog { Catalog, Feed }
 import ./layout { Layout, Module, ModuleId, Position, Rail }
@@ -88,6 +88,19 @@ pub fn Survey.new(take layout: Frozen<Layout>) -> Survey {
 }
 
 pub fn Survey.position(self, id: ModuleId) -> Position? { @positions.get(id) }
+
+// Returns none if the rail has no signals in that area.
+pub fn Survey.first_address(self, rail: Size, is_output: Bool) -> Address? {
+  require rail < @layout.rails.size
+
+  module =
+    try @layout.rails[rail].modules.first_where(module => module.part.kind.is_output == is_output)
+  @address(module, 0)
+}
+
+fn Survey.address(self, module: Module, channel: Size) -> Address {
+  @addresses.get(SignalId { module: module.id, channel }) else panic("every signal has an address")
+}
 
 // Returns how far this rail's contents run past its end, if they do.
 pub fn Survey.overhang(self, rail: Size) -> Tenths? {

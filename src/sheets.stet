@@ -4,6 +4,7 @@ import unicode
 import ./addressing { Change, SignalId, label_or }
 import ./layout { Rail }
 import ./plan { Fitting, Plan, Survey }
+import ./pushes
 import ./units { amps, short }
 
 pub table Sheet | title: Str {
@@ -26,6 +27,10 @@ fn warnings(survey: Survey) -> Text {
     if survey.overhang(index) is some(excess) {
       text.add("WARNING: {printable_name(rail)} is overfilled by {short(excess)} mm.\n\n")
     }
+  }
+
+  for push in pushes.all(survey) {
+    text.add("WARNING: {push.sentence(printable_name(survey.layout.rails[push.rail]))}\n\n")
   }
 
   text

@@ -1,5 +1,5 @@
 import ./catalog { Catalog }
-import ./helpers { at, installed_plan, layout_of }
+import ./helpers { at, installed_plan, layout_of, starts_of }
 import ./units { Millimeters }
 
 // M1 has moved to the second rail, M2 has gone and M5 is new.
@@ -71,6 +71,24 @@ test "both sheets warn of an overfilled rail, and print no control characters" {
   draft.edit_rail(0, "Door\x1b", 30)
   text = each(Sheet.all).render(installed_plan("").with_draft(draft))
   expect text.contains("WARNING: Door\u{fffd} is overfilled by 6 mm.") and not text.contains("\x1b")
+}
+
+test "every sheet has a line for each push, after the overfilled rails and in order of address" {
+  var draft = layout_of("DI16 DO8 | DI4 DO4 | | AI2")
+  draft.set_starts(1, starts_of("1.4", "0.4"))
+  draft.set_starts(2, starts_of("0"))
+  draft.edit_rail(2, "Door\x1b", 300)
+  draft.edit_rail(3, "R4", 20)
+  expect each(Sheet.all).render(installed_plan("").with_draft(draft)).contains("""
+    WARNING: R4 is overfilled by 4 mm.
+
+    WARNING: The inputs of Door\u{fffd} are pushed from IW0 to IW2.
+
+    WARNING: The inputs of R2 are pushed from I1.4 to I6.0.
+
+    WARNING: The outputs of R2 are pushed from Q0.4 to Q1.0.
+
+    """)
 }
 
 // Returns the parts list for one rail of this length.
