@@ -7,6 +7,7 @@ import ./catalog { Part }
 import ./lanes
 import ./layout { Module }
 import ./plan { Plan }
+import ./pushes
 import ./units { amps, short }
 
 const part_columns = [
@@ -166,6 +167,7 @@ fn confirm_install(edit app: App) {
       ui.text("A rail is overfilled, so this layout can't be built.", style: lanes.alarm_style)
     }
 
+    warn_of_pushes(app.editor.plan)
     if ui.is_pressed(:char('y')) {
       app.request = :mark_installed
       app.dialog = none
@@ -173,6 +175,15 @@ fn confirm_install(edit app: App) {
 
     footer(edit app, "y mark it  Esc cancel")
   })
+}
+
+// There may be too many to list, and the sheets have them all.
+fn warn_of_pushes(plan: Plan) {
+  pushed = pushes.all(plan.draft.value)
+  first = pushed.first() else return
+  var warning = first.sentence(plan.draft.layout.rails[first.rail].name)
+  if pushed.size > 1 { warning.add(" The sheets list all {pushed.size} pushes.") }
+  ui.text(warning, style: lanes.alarm_style)
 }
 
 fn help(edit app: App) {

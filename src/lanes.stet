@@ -10,8 +10,9 @@ import ./addressing { SignalId }
 import ./catalog { Catalog }
 import ./editor { Editor }
 import ./layout { Module, Position }
-import ./plan { Plan }
+import ./plan { Plan, Survey }
 import ./power { Group }
+import ./pushes
 import ./units { Voltage, short }
 
 const box_rows = 5
@@ -20,6 +21,7 @@ pub const lane_rows = box_rows + 1
 // A cell's columns include its left border.
 const cell_columns = 8
 const gauge_columns = 12
+const name_columns = 24
 const voltage_colors: [Color; 3] = [:cyan, :magenta, :blue]
 
 pub const shifted_style = Style { color: :yellow, bold: true }
@@ -41,38 +43,75 @@ pub fn draw(edit frame: Frame, editor: Editor) {
   first = (editor.cursor.rail - count / 2).clamp(0, editor.rails().size - count)
   for rail in first..first + count {
     top = (rail - first) * lane_rows
-    frame.put_row(0, top, heading(editor, rail))
+    above = if rail == first { hidden_count("↑", first) } else { none }
+    below = if rail == first + count - 1 {
+      hidden_count("↓", editor.rails().size - rail - 1)
+    } else {
+      none
+    }
+
+    hidden = below else above else ""
+    room = frame.columns - tui.display_width(hidden)
+    frame.put_row(0, top, heading(editor, rail, room))
+    frame.put(room, top, hidden, muted_style)
+
     var boxes = Frame.new((frame.columns, box_rows))
     draw_lane(edit boxes, editor, rail)
     frame.put_frame(0, top + 1, boxes)
   }
-
-  put_hidden_count(edit frame, 0, "↑", first)
-  put_hidden_count(edit frame, (count - 1) * lane_rows, "↓", editor.rails().size - first - count)
 }
 
-fn put_hidden_count(edit frame: Frame, row: Int, arrow: Str, count: Int) {
-  if count == 0 { return }
-  text = " {arrow} {count} more "
-  frame.put(frame.columns - tui.display_width(text), row, text, muted_style)
+fn hidden_count(arrow: Str, count: Int) -> Text? {
+  if count == 0 { none } else { " {arrow} {count} more " }
 }
 
-fn heading(editor: Editor, index: Size) -> List<Run> {
+// If the starts don't fit in `room` columns, the rest gives way, so that a push isn't cut off.
+fn heading(editor: Editor, index: Size, room: Int) -> List<Run> {
   rail = editor.rails()[index]
   fitting = editor.plan.draft.fittings[index]
   overhang = editor.plan.draft.overhang(index)
   filled = min((fitting.width.units * gauge_columns).ceil_div(rail.length.units), gauge_columns)
   style = if overhang is none { Style {} } else { alarm_style }
-  gauge = "█".repeat(filled) + "░".repeat(gauge_columns - filled)
+  gauge = Run { text: " " + "█".repeat(filled) + "░".repeat(gauge_columns - filled), style }
   excess = if overhang is some(length) { ", {short(length)} mm over" } else { "" }
-  [
-    Run {
-      text: " {tui.truncate(rail.name, 24)} ",
-      style: Style { bold: true, reverse: index == editor.cursor.rail },
-    },
-    Run { text: " {gauge} {short(fitting.width)} of {short(rail.length)} mm{excess}", style },
-    Run { text: " · {fitting.groups.size.with_noun("feed", "feeds")}", style: muted_style },
-  ]
+  width = Run { text: " {short(fitting.width)} of {short(rail.length)} mm{excess}", style }
+  feeds = Run { text: " · {fitting.groups.size.with_noun("feed", "feeds")}", style: muted_style }
+  starts = start_notes(editor.plan.draft.value, index)
+
+  name = name_label(editor, index, name_columns)
+  for details in [[name, gauge, width, feeds] + starts, [name, width, feeds] + starts] {
+    if starts.is_empty() or columns_of(details) <= room { return details }
+  }
+
+  essentials = [Run { text: excess.trim_prefix(","), style }] + starts
+  [name_label(editor, index, (room - columns_of(essentials) - 2).clamp(1, name_columns))]
+    + essentials
+}
+
+fn columns_of(runs: [Run]) -> Int { runs.sum(run => tui.display_width(run.text)) }
+
+fn name_label(editor: Editor, index: Size, columns: Size) -> Run {
+  Run {
+    text: " {tui.truncate(editor.rails()[index].name, columns)} ",
+    style: Style { bold: true, reverse: index == editor.cursor.rail },
+  }
+}
+
+// Reads as " · from I4.0 (pushed), Q11.0".
+fn start_notes(survey: Survey, rail: Size) -> List<Run> {
+  var notes = List<Run>()
+  for (is_output, area) in [(false, "I"), (true, "Q")] {
+    start = survey.layout.rails[rail].starts.of_area(is_output) else continue
+    notes.push(Run {
+      text: "{if notes.is_empty() { " · from" } else { "," }} {area}{start.label()}",
+    })
+
+    if pushes.of_rail(survey, rail, is_output) is not none {
+      notes.push(Run { text: " (pushed)", style: alarm_style })
+    }
+  }
+
+  notes
 }
 
 // Where a group's feed starts. Each group before it has a feed, and a column for its right border.

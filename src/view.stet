@@ -5,6 +5,7 @@ import ./app { App, Preview }
 import ./dialogs
 import ./editor { Direction, Editor }
 import ./lanes
+import ./pushes
 import ./shifts
 import ./units { amps, short }
 
@@ -98,6 +99,11 @@ fn title_bar(app: App) {
     overfilled = app.editor.plan.draft.overfilled_count()
     if overfilled > 0 {
       ui.label("{overfilled.with_noun("rail", "rails")} overfilled", style: lanes.alarm_style)
+    }
+
+    pushed = pushes.all(app.editor.plan.draft.value).size
+    if pushed > 0 {
+      ui.label("{pushed.with_noun("block", "blocks")} pushed", style: lanes.alarm_style)
     }
 
     ui.label(app.editor.plan.summary())

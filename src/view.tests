@@ -221,6 +221,48 @@ test "a module takes its addresses from a rail's start as it's carried" {
   expect driver.press("j{start_keys("20")}k j").contains("I0.0..I0.7 → I20.0..I20.7")
 }
 
+test "a push shows in its rail's heading, the title bar and the question, until it's undone" {
+  var driver = open("DI8 DO4 | DI4 DO4")
+  var screen = driver.press("j" + start_keys("1", "11"))
+  expect shows_lines(screen, " R2  ██░░░░░░░░░░ 36 of 300 mm · 1 feed · from I1.0, Q11.0\n")
+  expect not driver.press("I").contains("pushed")
+
+  screen = driver.press(escape + "ka\r")
+  expect screen.contains("1 feed · from I1.0 (pushed), Q11.0") and screen.contains("1 block pushed")
+  expect driver.press("I").contains("The inputs of R2 are pushed from I1.0 to I1.4.")
+  screen = driver.press("{escape}j{start_keys("1", "0")}I")
+  expect screen.contains("2 blocks pushed") and screen.contains("2 pushes.")
+  expect not driver.press("{escape}uu").contains("pushed")
+}
+
+test "a push comes and goes while a module is carried" {
+  var driver = open("DI4 | DI8")
+  expect not driver.press("j{start_keys("0.4")} ").contains("pushed")
+  expect driver.press("k").contains("│I1.0   │") and not driver.press("").contains("pushed")
+  _ = driver.press(" ja\rk ")
+  expect driver.press("").contains("from I0.4 (pushed)")
+  expect not driver.press("j").contains("pushed")
+}
+
+test "the rail that begins a block shows its push, even if it has no signals" {
+  var driver = Driver(installed_plan("DI8 | | DI4"), (80, 30))
+  screen = driver.press("j" + start_keys("0.4"))
+  expect shows_lines(screen, "0 of 300 mm · 0 feeds · from I0.4 (pushed)\n")
+  expect shows_lines(screen, " R3  █░░░░░░░░░░░ 24 of 300 mm · 1 feed\n")
+}
+
+test "a crowded heading still has its starts, its pushes and its overhang" {
+  var draft = helpers.layout_of("DI8 DO8 | DI8 DO8 | ")
+  draft.edit_rail(1, "x".repeat(each(1, 8, 40)), 30)
+  for rail in 0..2 { draft.set_starts(rail, starts_of("9999.7", "9999.7")) }
+  var driver = Driver(installed_plan("").with_draft(draft), (each(80..130), 24))
+  heading = driver.press("").lines()[7]
+  expect heading.starts_with(" x")
+    and heading.contains(" 6 mm over")
+    and heading.contains("↓ 1 more")
+  expect heading.contains(" · from I9999.7 (pushed), Q9999.7 (pushed)")
+}
+
 test "a new rail can't have the name of the one that it's added below" {
   var driver = open("DI8")
   expect driver.press("n{clear_field}R1\r").contains("Another rail") and driver.tags() == "M1"
