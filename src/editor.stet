@@ -1,4 +1,5 @@
 // The plan that's being edited, and what the user can do to it. This knows nothing of the screen.
+import ./fixing
 import ./layout { Layout, Module, Position, Rail }
 import ./plan { Plan }
 import ./starts { Starts }
@@ -163,6 +164,7 @@ pub table Refusal | message: Str {
   out_of_ids      | "The highest module number is in use."
   rail_in_use     | "Only an empty rail can be removed."
   last_rail       | "A plan needs at least one rail."
+  start_too_high  | "Not fixed: a rail's first address is past 9999.7, the highest start."
 }
 
 // The new module goes to the right of the cursor. `part` is a position in the catalog.
@@ -234,6 +236,16 @@ pub fn Editor.edit_rail(edit self, name: Str, length: Millimeters, starts: Start
     draft.edit_rail(at.rail, name, length)
     draft.set_starts(at.rail, starts)
   })
+}
+
+// Sets every rail's starts to its first addresses.
+pub fn Editor.fix_starts(edit self) {
+  claim identical(self, old self) or @is_edit_of(old self)
+  claim if fails { identical(self, old self) }
+
+  fixed = fixing.fixed_layout(@plan.draft.value) catch _ { fail Refusal.start_too_high }
+  if fixed.rails.map(rail => rail.starts) == @rails().map(rail => rail.starts) { return }
+  @change(@cursor, draft => draft = fixed)
 }
 
 // Swaps the cursor's rail with the one that's this far below it, if there is one.

@@ -23,7 +23,7 @@ test "undo doesn't keep every name again for each one that's typed" {
   expect tasks.isolated(limits: limits, () => named_by_hand().revision) == 640
 }
 
-type Edit = carry | add | name | add_rail | edit_rail | shift_rail | install
+type Edit = carry | add | name | add_rail | edit_rail | fix_starts | shift_rail | install
 
 fn Editor.apply(edit self, kind: Edit, turn: Int) {
   match kind {
@@ -42,6 +42,10 @@ fn Editor.apply(edit self, kind: Edit, turn: Int) {
       @remove_rail()
     }
     :edit_rail => @edit_rail("{turn}", 300, starts_of("{turn}"))
+    :fix_starts => {
+      @edit_rail("R1", 300, Starts {})
+      @fix_starts()
+    }
     :shift_rail => @shift_rail(if turn % 2 == 0 { 1 } else { -1 })
     :install => @mark_installed()
   }

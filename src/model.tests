@@ -100,6 +100,7 @@ type Step =
   | add_rail(below: u8, length: u8)
   | edit_rail(rail: u8, length: u8)
   | set_starts(rail: u8, inputs: u8, outputs: u8)
+  | fix_starts
   | shift_rail(rail: u8, is_up: Bool)
   | remove_rail(rail: u8)
   | install
@@ -153,6 +154,7 @@ fn Pair.run(edit self, step: Step) {
     :set_starts(rail, inputs, outputs) => {
       @set_starts(@select_rail(rail), pick(start_bits, inputs), pick(start_bits, outputs))
     }
+    :fix_starts => @fix_starts()
     :shift_rail(rail, is_up) => @shift_rail(@select_rail(rail), if is_up { -1 } else { 1 })
     :remove_rail(rail) => @remove_rail(@select_rail(rail))
     :install => {
@@ -181,6 +183,8 @@ fn Pair.run(edit self, step: Step) {
 fn Pair.compare(self) {
   expect lines_of(:parts, @editor.plan) == plain.parts_list(@installed, @draft)
   expect lines_of(:readdressing, @editor.plan) == plain.readdressing_sheet(@installed, @draft)
+  expect @editor.rails().map(rail => rail.starts)
+    == @draft.rails.map(row => starts_of(typed(row.starts.get("I")), typed(row.starts.get("Q"))))
 }
 
 fn Pair.record(edit self) {
@@ -281,6 +285,20 @@ fn Pair.set_starts(edit self, rail: Size, inputs: Int?, outputs: Int?) {
   @draft.rails[rail] = row
 }
 
+fn Pair.fix_starts(edit self) {
+  before = copy @editor.plan.draft.addresses
+  if @draft.fixed() is some(fixed) {
+    @editor.fix_starts()
+    if fixed != @draft { @record() }
+    @draft = fixed
+    expect not Sheet.parts.render(@editor.plan).contains("pushed")
+  } else {
+    expect @editor.fix_starts() fails :start_too_high
+  }
+
+  expect @editor.plan.draft.addresses == before
+}
+
 fn Pair.shift_rail(edit self, rail: Size, distance: Int) {
   @editor.shift_rail(distance)
   if not 0 <= rail + distance < @draft.rails.size { return }
@@ -369,7 +387,7 @@ test "the sheets agree with the model for many rails with starts" (
   }
 
   pair.run(:install)
-  for step in steps { pair.run(step) }
+  for step in steps + [:fix_starts, :undo] { pair.run(step) }
 }
 
 // All of these have one voltage, and a feed supplies a few modules, so a rail has many placements.

@@ -216,6 +216,16 @@ fn Machine.push_warnings(self, area: Str) -> List<Text> {
   })
 }
 
+// Returns the machine after F, or none if that's refused.
+pub fn Machine.fixed(self) -> Machine? {
+  var fixed = copy self
+  for area in areas {
+    for wire in reverse @wires(area) { fixed.rails[wire.rail].starts[area] = wire.bit }
+  }
+
+  if fixed.rails.any(rail => rail.starts.any((_, bit) => bit / 8 > 9999)) { none } else { fixed }
+}
+
 // `place` has the sheet's columns from Module to Channel.
 data Signal { place: Text, address: Text, name: Text }
 

@@ -15,6 +15,13 @@ pub fn Starts.of_area(self, is_output: Bool) -> Start? {
 // How many bits of its area come before it.
 pub fn Start.bits(self) -> Size { 8 * @byte + @bit }
 
+// Returns none past 9999.7.
+pub fn Start.at(bits: Size) -> Start? {
+  claim if result is some(start) { start.bits() == bits } else { bits > 8 * 9999 + 7 }
+
+  Start { byte: try StartByte.of(bits / 8), bit: bits % 8 }
+}
+
 // Reads "32" or "1.2". The bit is one digit, so that "1.02" isn't taken for "1.2".
 pub fn Start.read(text: Str) -> Start? {
   (byte, after_point) = text.cut('.')

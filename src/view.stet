@@ -176,6 +176,11 @@ fn rail_keys(edit app: App) {
   if ui.is_pressed(:char('e')) { app.open_edit_rail() }
   if ui.is_pressed(:char('[')) { app.editor.shift_rail(-1) }
   if ui.is_pressed(:char(']')) { app.editor.shift_rail(1) }
+  if ui.is_pressed(:char('F')) {
+    app.notice = "Each rail's starts are fixed at its first addresses."
+    app.editor.fix_starts() catch refusal { app.notice = refusal.message }
+  }
+
   if ui.is_pressed(:char('X')) {
     app.editor.remove_rail() catch refusal { app.notice = refusal.message }
   }

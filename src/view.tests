@@ -263,6 +263,31 @@ test "a crowded heading still has its starts, its pushes and its overhang" {
   expect heading.contains(" · from I9999.7 (pushed), Q9999.7 (pushed)")
 }
 
+test "F fixes each rail at its first addresses, and leaves a start that has no signals" {
+  var driver = open("DI4 | AI2 | | DO4")
+  _ = driver.press("j{start_keys("0.2", "7")}j{start_keys("30")}")
+  before = driver.starts()
+  expect driver.press("FF").contains("starts are fixed")
+  expect driver.starts()
+    == [starts_of("0"), starts_of("2", "7"), starts_of("30"), starts_of("", "7")]
+  _ = driver.press("u")
+  expect driver.starts() == before
+}
+
+test "F changes nothing if a start would pass 9999.7, and says why" {
+  (start, fits) = each(("9999.3", true), ("9999.4", false))
+  var driver = open("DI4 DO4 | DI4")
+  expect driver.press(start_keys(start) + "F").contains("past 9999.7") != fits
+  expect driver.starts()
+    == if fits {
+      [starts_of(start, "0"), starts_of("9999.7")]
+    } else {
+      [starts_of(start), Starts {}]
+    }
+
+  expect driver.app.editor.revision == if fits { 2 } else { 1 }
+}
+
 test "a new rail can't have the name of the one that it's added below" {
   var driver = open("DI8")
   expect driver.press("n{clear_field}R1\r").contains("Another rail") and driver.tags() == "M1"
@@ -476,7 +501,7 @@ test "? lists the keys" {
 
 // The interface's keys apart from q, and a letter and a digit to type.
 const all_keys: List<Text> = [up, down, left, right, home, end, escape, clear_field]
-  + "\r\t axneX[]uUIyprw?z7".char_list().map(char => "{char}")
+  + "\r\t axneXF[]uUIyprw?z7".char_list().map(char => "{char}")
 
 type Choices = List<u8> where it.size <= 60
 
