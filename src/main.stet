@@ -94,7 +94,7 @@ fn write_sheets(folder: Path, edit app: App) {
     return
   }
 
-  app.notice = "Wrote parts.txt and readdressing.txt in {app.title}"
+  app.notice = "Wrote parts.txt, readdressing.txt and addresses.txt in {app.title}"
 }
 
 // Takes over the terminal, runs the view until it ends, and then puts the terminal back.

@@ -314,7 +314,7 @@ test "w writes the sheets, which compare with what was installed in an earlier r
     quit(first)
 
     second = open("mill")
-    press(second, " l w", "Wrote parts.txt and readdressing.txt")
+    press(second, " l w", "Wrote parts.txt, readdressing.txt and addresses.txt")
     for sheet in Sheet.all {
       expect read_file("mill/{sheet.name}.txt") == run_command("mill --print {sheet.name}").stdout
     }
@@ -398,7 +398,7 @@ test "nothing is written or marked from a catalog that has since been corrected"
 
     quit(app)
     press(open("mill"), "w", "Wrote")
-    [some(parts), some(readdressing)] = written_sheets() else panic("both were written")
+    [some(parts), some(readdressing), some(_)] = written_sheets() else panic("all were written")
     expect parts.contains("8.44 of 10 A") and not parts.contains("M12")
     expect readdressing.lines()
         .count(line => line.starts_with("M12") and line.contains("(removed)"))
@@ -410,9 +410,9 @@ test "no sheet is written while the catalog is away" with scenarios {
   scenarios.run(main, autostart: false, () => {
     app = open("mill --example")
     scenarios.remove_file("mill/catalog.csv")
-    app.type_text(each("w", "pw", "rw"))
+    app.type_text(each("w", "pw", "rw", "mw"))
     scenarios.wait(1s)
-    expect written_sheets() == [none, none] and read_file("mill/catalog.csv") is none
+    expect written_sheets() == [none, none, none] and read_file("mill/catalog.csv") is none
     expect screen(app).contains(reopen_notice)
 
     write_file("mill/catalog.csv", catalog.made_up_csv)
@@ -440,6 +440,7 @@ table Attempt       | first: Str | key: Str | last: Str {
   from_lanes        | ""         | "w"      | ""
   from_parts        | "p"        | "w"      | "q"
   from_readdressing | "r"        | "w"      | "q"
+  from_addresses    | "m"        | "w"      | "q"
   mark              | "I"        | "y"      | ""
 }
 

@@ -1,5 +1,5 @@
-// Makes generated edits in the editor and in the plain model, and compares every word of both
-// sheets.
+// Makes generated edits in the editor and in the plain model, and compares every word of
+// each sheet.
 import ./catalog { Catalog }
 import ./editor { Editor }
 import ./helpers { at, first_release_file, starts_of }
@@ -183,6 +183,7 @@ fn Pair.run(edit self, step: Step) {
 fn Pair.compare(self) {
   expect lines_of(:parts, @editor.plan) == plain.parts_list(@installed, @draft)
   expect lines_of(:readdressing, @editor.plan) == plain.readdressing_sheet(@installed, @draft)
+  expect lines_of(:addresses, @editor.plan) == plain.address_map(@draft)
   expect @editor.rails().map(rail => rail.starts)
     == @draft.rails.map(row => starts_of(typed(row.starts.get("I")), typed(row.starts.get("Q"))))
 }

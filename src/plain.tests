@@ -1,4 +1,4 @@
-// A slow, plain model of the rules, which says what both sheets should have. It imports none of the
+// A slow, plain model of the rules, which says what each sheet should have. It imports none of the
 // program, so that the two can't share a mistake. Its lines have one space between their words.
 
 // A row of the catalog. `kind` and `voltage` are as the file has them, and lengths are in tenths.
@@ -283,4 +283,24 @@ pub fn readdressing_sheet(installed: Machine, draft: Machine) -> List<Text> {
   }
 
   lines + rows
+}
+
+pub fn address_map(draft: Machine) -> List<Text> {
+  var lines = heading("ADDRESS MAP", draft)
+  lines.push("Rail Start First Last Free")
+  for area in areas {
+    wires = draft.wires(area)
+    var first = 0
+    for index, wire in wires {
+      next = wires.get(index + 1)
+      if next?.rail == wire.rail { continue }
+      rail = draft.rails[wire.rail]
+      start = rail.starts.get(area).map(bit => "{bit / 8}.{bit % 8}") else "-"
+      free = next.map(after => "{after.bit - wire.bit - wire.bits}") else "-"
+      lines.push("{rail.name} {start} {wires[first].address} {wire.address} {free}")
+      first = index + 1
+    }
+  }
+
+  lines
 }

@@ -98,6 +98,14 @@ pub fn Survey.first_address(self, rail: Size, is_output: Bool) -> Address? {
   @address(module, 0)
 }
 
+pub fn Survey.last_address(self, rail: Size, is_output: Bool) -> Address? {
+  require rail < @layout.rails.size
+
+  module =
+    try @layout.rails[rail].modules.last_where(module => module.part.kind.is_output == is_output)
+  @address(module, module.part.channels - 1)
+}
+
 fn Survey.address(self, module: Module, channel: Size) -> Address {
   @addresses.get(SignalId { module: module.id, channel }) else panic("every signal has an address")
 }

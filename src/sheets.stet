@@ -1,7 +1,8 @@
-// The two documents that the planner prints, as plain text.
+// The documents that the planner prints, as plain text.
 import printf
 import unicode
-import ./addressing { Change, SignalId, label_or }
+import ./addressing { Address, Change, SignalId, label_or }
+import ./blocks
 import ./layout { Rail }
 import ./plan { Fitting, Plan, Survey }
 import ./pushes
@@ -10,12 +11,14 @@ import ./units { amps, short }
 pub table Sheet | title: Str {
   parts         | "Parts list"
   readdressing  | "Readdressing sheet"
+  addresses     | "Address map"
 }
 
 pub fn Sheet.render(self, plan: Plan) -> Text {
   body = match self {
     :parts => parts_list(plan)
     :readdressing => readdressing_sheet(plan)
+    :addresses => address_map(plan.draft.value)
   }
 
   "{@title.upper_ascii()}\n\n{warnings(plan.draft.value)}{body}"
@@ -131,4 +134,39 @@ fn change_row(plan: Plan, signal: SignalId, change: Change) -> List<Text> {
     label_or(change.now, "(removed)"),
     module.signal_name(signal.channel),
   ]
+}
+
+fn address_map(survey: Survey) -> Text {
+  var rows: List<List<Text>> = [["Rail", "Start", "First", "Last", "Free"]]
+  for is_output in [false, true] {
+    spans = rail_spans(survey, is_output)
+    for index, span in spans {
+      rail = survey.layout.rails[span.rail]
+      end = span.last.bit + blocks.signal_bits(span.last.kind)
+      rows.push([
+        rail.name,
+        rail.starts.of_area(is_output)?.label() else "-",
+        span.first.label(),
+        span.last.label(),
+        if spans.get(index + 1) is some(next) { "{next.first.bit - end}" } else { "-" },
+      ])
+    }
+  }
+
+  unicode.format_table(rows, [:left, :right, :left, :left, :right])
+}
+
+// A rail's inputs, or its outputs.
+data Span { rail: Size, first: Address, last: Address }
+
+// They're in order of address, and a rail that has no signals in this area is left out.
+fn rail_spans(survey: Survey, is_output: Bool) -> List<Span> {
+  var spans = List<Span>()
+  for rail in 0..survey.layout.rails.size {
+    first = survey.first_address(rail, is_output) else continue
+    last = survey.last_address(rail, is_output) else panic("it has a first")
+    spans.push(Span { rail, first, last })
+  }
+
+  spans.sorted_by(span => span.first.bit)
 }

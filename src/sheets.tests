@@ -60,13 +60,31 @@ test "the readdressing sheet has the signals that are shifted, new or removed" {
     """
 }
 
+test "the address map has each rail's inputs in order of address, and then the outputs" {
+  var draft = layout_of("DI4 AO2 | DI4 | DO4 | DI8 AI2")
+  draft.set_starts(0, starts_of("10"))
+  draft.set_starts(2, starts_of("", "32"))
+  draft.set_starts(3, starts_of("1.2"))
+  expect Sheet.addresses.render(installed_plan("").with_draft(draft)) == """
+    ADDRESS MAP
+
+    Rail  Start  First  Last   Free
+    R4      1.2  I1.2   IW6      16
+    R1     10.0  I10.0  I10.3     0
+    R2        -  I10.4  I10.7     -
+    R1        -  QW0    QW2     224
+    R3     32.0  Q32.0  Q32.3     -
+
+    """
+}
+
 test "a sheet with no changes says so" {
   expect Sheet.readdressing.render(installed_plan("DI8"))
     == "READDRESSING SHEET\n\nSignals: addresses as installed.\n"
   expect Sheet.parts.render(Plan.blank(Catalog.made_up())).ends_with("Rail 1: 0 of 300 mm\n")
 }
 
-test "both sheets warn of an overfilled rail, and print no control characters" {
+test "every sheet warns of an overfilled rail, and prints no control characters" {
   var draft = layout_of("DI8 DI8")
   draft.edit_rail(0, "Door\x1b", 30)
   text = each(Sheet.all).render(installed_plan("").with_draft(draft))

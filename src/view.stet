@@ -74,7 +74,7 @@ fn show_preview(edit app: App) {
 
   if ui.is_pressed(:escape, help: "back") or ui.is_pressed(:char('q')) { app.preview = none }
   sheet_keys(edit app)
-  if ui.is_pressed(:char('w'), help: "write both to files") { app.request = :write_sheets }
+  if ui.is_pressed(:char('w'), help: "write all to files") { app.request = :write_sheets }
   ui.key_help()
 }
 
@@ -189,4 +189,5 @@ fn rail_keys(edit app: App) {
 fn sheet_keys(edit app: App) {
   if ui.is_pressed(:char('p'), help: "parts") { app.open_preview(:parts) }
   if ui.is_pressed(:char('r'), help: "readdressing") { app.open_preview(:readdressing) }
+  if ui.is_pressed(:char('m'), help: "map") { app.open_preview(:addresses) }
 }

@@ -363,9 +363,16 @@ test "the sheets can be read on the screen, and no key edits the plan there" {
   expect driver.press(escape).contains("▼M1") and driver.tags() == "M2 M1"
 }
 
+test "m shows the address map, from the lanes or from another sheet" {
+  var driver = open("DI8")
+  expect driver.press("").contains("m map")
+  expect driver.press(each("m", "pm", "rm")).contains("R1        -  I0.0   I0.7     -")
+  expect driver.press("").contains("w write all to files")
+}
+
 test "a sheet that fits doesn't scroll" {
   var driver = Driver(example.bottling_line(), (100, 24))
-  before = driver.press(each("p", "r"))
+  before = driver.press(each("p", "r", "m"))
   expect driver.press(right.repeat(10)) == before
 }
 
@@ -501,7 +508,7 @@ test "? lists the keys" {
 
 // The interface's keys apart from q, and a letter and a digit to type.
 const all_keys: List<Text> = [up, down, left, right, home, end, escape, clear_field]
-  + "\r\t axneXF[]uUIyprw?z7".char_list().map(char => "{char}")
+  + "\r\t axneXF[]uUIyprmw?z7".char_list().map(char => "{char}")
 
 type Choices = List<u8> where it.size <= 60
 
