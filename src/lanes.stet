@@ -35,7 +35,9 @@ table Mark | symbol: Str {
   carried  | "◆"
 }
 
-data Cell { title: Text, lines: List<Run>, mark: Mark = :plain }
+data Cell { title: Text, lines: List<Line>, mark: Mark = :plain }
+
+data Line { text: Text, style: Style = Style {}, is_address: Bool = false }
 
 // Draws as many lanes as fit, with the cursor's in the middle.
 pub fn draw(edit frame: Frame, editor: Editor) {
@@ -197,7 +199,27 @@ fn draw_cell(edit frame: Frame, column: Int, cell: Cell, border: Style) {
   for row, line in cell.lines {
     style = Style { ..line.style, reverse: is_selected }
     frame.put(column + 1, row + 1, " ".repeat(inner), style)
-    frame.put(column + 1, row + 1, tui.truncate(line.text, inner), style)
+    if line.is_address {
+      put_address(edit frame, column, row + 1, line.text, style)
+    } else {
+      frame.put(column + 1, row + 1, tui.truncate(line.text, inner), style)
+    }
+  }
+}
+
+// Part of an address could pass for another. So one that the lane's ends would cut is left out, and
+// the arrow of "←I9999.4" goes on the cell's border to make room.
+fn put_address(edit frame: Frame, column: Int, row: Int, address: Str, style: Style) {
+  indent = if address.starts_with("←") and tui.display_width(address) >= cell_columns {
+    0
+  } else {
+    1
+  }
+
+  text = tui.truncate(address, cell_columns - indent)
+  left = column + indent
+  if 0 < left and left + tui.display_width(text) < frame.columns {
+    frame.put(left, row, text, style)
   }
 }
 
@@ -205,7 +227,7 @@ fn feed_cell(group: Group, style: Style) -> Cell {
   // Rounding up keeps a small load from showing as none. A rating of 0 can only have no load.
   percent = if group.load == 0 { 0 } else { (group.load * 100).ceil_div(group.feed.rating) }
   lines = [group.feed.code, group.feed.voltage.label(), "{percent}%"]
-  Cell { title: "FEED", lines: lines.map(text => Run { text, style }) }
+  Cell { title: "FEED", lines: lines.map(text => Line { text, style }) }
 }
 
 fn module_cell(plan: Plan, module: Module) -> Cell {
@@ -215,8 +237,8 @@ fn module_cell(plan: Plan, module: Module) -> Cell {
   Cell {
     title: module.tag(),
     lines: [
-      Run { text: module.part.code, style: Style { bold: true } },
-      Run { text: address.label(), style: note.style },
+      Line { text: module.part.code, style: Style { bold: true } },
+      Line { text: address.label(), style: note.style, is_address: true },
       note,
     ],
   }
@@ -224,17 +246,17 @@ fn module_cell(plan: Plan, module: Module) -> Cell {
 
 // A module's signals are side by side, so if the first hasn't moved, they can only differ in
 // number.
-fn change_note(plan: Plan, module: Module) -> Run {
-  if not plan.has_installed() { return Run { text: "" } }
+fn change_note(plan: Plan, module: Module) -> Line {
+  if not plan.has_installed() { return Line { text: "" } }
   if plan.changes.get(SignalId { module: module.id, channel: 0 }) is some(change) {
-    was = change.was else return Run { text: "new", style: added_style }
-    return Run { text: "←{was.label()}", style: shifted_style }
+    was = change.was else return Line { text: "new", style: added_style }
+    return Line { text: "←{was.label()}", style: shifted_style, is_address: true }
   }
 
   last = module.part.channels - 1
   is_resized =
     [last, last + 1].any(channel => plan.changes.has(SignalId { module: module.id, channel }))
-  if is_resized { Run { text: "resized", style: shifted_style } } else { Run { text: "" } }
+  if is_resized { Line { text: "resized", style: shifted_style } } else { Line { text: "" } }
 }
 
 fn voltage_color(parts: Catalog, voltage: Voltage) -> Color {

@@ -288,6 +288,32 @@ test "F changes nothing if a start would pass 9999.7, and says why" {
   expect driver.app.editor.revision == if fits { 2 } else { 1 }
 }
 
+test "a lane has room for the longest addresses, new and installed" {
+  var driver = open("DI4 AI2")
+  screen = driver.press(start_keys("9995.4") + "Iy" + start_keys("9993"))
+  expect shows_lines(screen, """
+     │24VDC  │I9993.0│IW9994 │
+     │6%     ←I9995.4│←IW9996│
+    """)
+}
+
+test "a lane shows an address whole or not at all, however it's scrolled" {
+  var draft = helpers.layout_of("DI8 ".repeat(9))
+  draft.set_starts(0, starts_of("9990"))
+  installed = installed_plan("").with_draft(draft).as_installed()
+  draft.set_starts(0, starts_of("9980"))
+  var driver = Driver(installed.with_draft(draft), (each(20..40), 24))
+  for slot in 0..9 {
+    rows = driver.press(if slot == 0 { "" } else { right }).lines()[4..6]
+    expect rows[0].contains("I{9980 + slot}.0") and rows[1].contains("←I{9990 + slot}.0")
+
+    // Only the addresses have an I, a point or a 9.
+    var rest = rows.join(" ")
+    for byte in 9980..9999 { rest = rest.replace("I{byte}.0", "") }
+    expect not rest.has('I') and not rest.has('.') and not rest.has('9')
+  }
+}
+
 test "a new rail can't have the name of the one that it's added below" {
   var driver = open("DI8")
   expect driver.press("n{clear_field}R1\r").contains("Another rail") and driver.tags() == "M1"
