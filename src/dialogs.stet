@@ -31,12 +31,13 @@ const key_guide: List<(Text, Text)> = [
   ("a", "Add a module to the right of it"),
   ("x Delete", "Remove it"),
   ("Enter", "List and name its signals"),
-  ("n e X", "Add a rail, edit this one, or remove it if it's empty"),
+  ("n e X", "Add a rail, edit this one and its starts, or remove it"),
   ("[ ]", "Move this rail up or down"),
+  ("F", "Fix every rail's starts at its first addresses"),
   ("u U", "Undo, redo"),
   ("I", "Mark this layout as the installed version"),
-  ("p r", "Read the parts list or the readdressing sheet"),
-  ("w", "Write both to the project's folder"),
+  ("p r m", "Read the parts list, the readdressing sheet or the address map"),
+  ("w", "Write all three to the project's folder"),
   ("q", "Quit. Each change is saved as it's made"),
 ]
 
@@ -187,7 +188,7 @@ fn warn_of_pushes(plan: Plan) {
 }
 
 fn help(edit app: App) {
-  ui.dialog("help", "Keys", width: :fixed(70), gap: 1, () => {
+  ui.dialog("help", "Keys", width: :fixed(78), gap: 1, () => {
     ui.column(
       () => for (keys, meaning) in key_guide {
         ui.row(() => {
@@ -197,7 +198,7 @@ fn help(edit app: App) {
       }
     )
     ui.text(
-      "A box holds a feed, with its load, and the modules that it supplies. A module shows its first address, and after ← the installed one."
+      "A box holds a feed, with its load, and the modules that it supplies. A module shows its first address, and after ← the installed one. A rail's inputs or outputs begin at its start, such as 32 or 1.2, or else follow the rail above. If earlier addresses run past a start, its block is pushed after them."
     )
     footer(edit app, "Esc close")
   })

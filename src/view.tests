@@ -525,6 +525,12 @@ test "no module is marked as new until something is installed" {
   expect driver.press("Iya\r").contains("│new")
 }
 
+test "the help covers starts, F and the map, and fits the screen" {
+  var driver = open("DI8")
+  help = driver.press("?")
+  expect help.contains(each("Keys", "F          Fix", "the address map", "pushed", "Esc close"))
+}
+
 test "? lists the keys" {
   var driver = open("DI8")
   expect driver.press("").contains("? keys  q quit")
