@@ -6,7 +6,9 @@ import server/scenarios {
   start_command, write_file,
 }
 import ./catalog { Catalog }
-import ./helpers { first_release_file, installed_plan, tags }
+import ./addressing { SignalId, label_or }
+import ./helpers { first_release_file, installed_plan, starts_of, tags }
+import ./plan { Plan }
 
 fn screen(app: HostProcess) -> Text {
   var pane = tui.Pane.new(80, 24, 0)
@@ -516,5 +518,184 @@ test "a plan that isn't text isn't taken for a missing one" with scenarios {
     write_file("mill/plan.json", damaged)
     outcome = run_command("mill", has_terminal: true)
     expect outcome.exit_code == 1 and scenarios.read_file_bytes("mill/plan.json") == damaged
+  })
+}
+
+// Returns a sheet's lines that aren't blank, with one space between their words.
+fn printed(sheet: Sheet) -> List<Text> {
+  lines = run_command("mill --print {sheet.name}").stdout.lines()
+  lines.filter(line => not line.is_empty()).map(line => line.words().list().join(" "))
+}
+
+fn map_rows() -> List<Text> {
+  printed(:addresses)[1..]
+    .filter(line => not line.starts_with("Rail Start") and not line.starts_with("WARNING"))
+}
+
+fn warnings(sheet: Sheet) -> List<Text> {
+  printed(sheet).filter(line => line.starts_with("WARNING"))
+}
+
+fn changed_rows() -> List<Text> {
+  printed(:readdressing).filter(line => line.get(1) is some('0'..='9'))
+}
+
+fn saved_plan() -> Plan {
+  plan_file.decode(read_file("mill/plan.json") else "", Catalog.made_up())
+}
+
+fn first_addresses(modules: [Int]) -> Text {
+  addresses = saved_plan().draft.addresses
+  modules.map(module => label_or(addresses.get(SignalId { module, channel: 0 }), "-")).join(" ")
+}
+
+// The keys that give the cursor's rail these starts.
+fn start_keys(inputs: Str, outputs: Str = "") -> Text { "e\t\t\x15{inputs}\t\x15{outputs}\r" }
+
+test "the sample's map is printed, and written with the other sheets" with scenarios {
+  scenarios.run(main, autostart: false, () => {
+    app = open("mill --example")
+    expect printed(:addresses) == [
+      "ADDRESS MAP",
+      "Rail Start First Last Free",
+      "Main cabinet - I0.0 I1.1 0",
+      "Filler - I1.2 IW6 -",
+      "Main cabinet - Q0.0 Q1.5 2",
+      "Filler - QW2 Q6.7 -",
+    ]
+
+    write_file("mill/catalog.csv", corrected_catalog)
+    press(app, "w", reopen_notice)
+    expect written_sheets() == [none, none, none]
+    write_file("mill/catalog.csv", catalog.made_up_csv)
+    press(app, "w", "Wrote")
+    expect read_file("mill/addresses.txt") == run_command("mill --print addresses").stdout
+  })
+}
+
+// The sample, marked as installed with Filler's inputs from 4 and its outputs from 11.
+fn open_with_room() -> HostProcess {
+  app = open("mill --example")
+  press(app, "j" + start_keys("4", "11"), "20 readdressed")
+  expect first_addresses([6, 7, 8, 9, 10]) == "I4.0 I4.4 IW6 QW12 Q16.0"
+  press(app, "Iy", "addresses as installed")
+  app
+}
+
+// These add a DI16 at the end of Main cabinet, and then a DI8.
+const add_di16: Text = "k\x1b[Fa\x1b[B\x1b[B\r"
+const add_di8: Text = "a\x1b[A\r"
+
+test "a module that's added where there's room readdresses nothing" with scenarios {
+  scenarios.run(main, autostart: false, () => {
+    app = open_with_room()
+    press(app, add_di16, "16 new")
+    rows = changed_rows()
+    expect rows.size == 16 and rows[0].ends_with("(new) I1.2") and rows[15].ends_with("(new) I3.1")
+    expect map_rows()[0] == "Main cabinet - I0.0 I3.1 6"
+
+    sheets = Sheet.all.map(sheet => printed(sheet))
+    press(app, "w", "Wrote")
+    written = written_sheets()
+    quit(app)
+    reopened = open("mill")
+    press(reopened, "w", "Wrote")
+    expect screen(reopened).contains("from I4.0, Q11.0")
+    expect written_sheets() == written and Sheet.all.map(sheet => printed(sheet)) == sheets
+  })
+}
+
+const overfilled: Text = "WARNING: Main cabinet is overfilled by 2.5 mm."
+const pushed: Text = "WARNING: The inputs of Filler are pushed from I4.0 to I4.2."
+
+test "a rail that outgrows its room pushes the next, until it's put right" with scenarios {
+  scenarios.run(main, autostart: false, () => {
+    app = open_with_room()
+    press(app, add_di16, "16 new")
+    before = Sheet.all.map(sheet => printed(sheet))
+    press(app, add_di8, "8 readdressed, 24 new")
+    expect first_addresses([14, 6, 7, 8]) == "I3.2 I4.2 I4.6 IW6"
+    expect map_rows()[..2] == ["Main cabinet - I0.0 I4.1 0", "Filler 4.0 I4.2 IW8 -"]
+    for sheet in Sheet.all { expect warnings(sheet) == [overfilled, pushed] }
+    expect screen(app).contains("1 block pushed") and screen(app).contains("I4.0 (pushed)")
+
+    press(app, "x", "16 new")
+    expect Sheet.all.map(sheet => printed(sheet)) == before
+  })
+}
+
+test "F ends a push without changing an address, and u brings it back" with scenarios {
+  scenarios.run(main, autostart: false, () => {
+    app = open_with_room()
+    press(app, add_di16 + add_di8, "8 readdressed, 24 new")
+    (before, rows) = (saved_plan(), changed_rows())
+    press(app, "F", "starts are fixed")
+    expect saved_plan().draft.layout.rails.map(rail => rail.starts)
+      == [starts_of("0.0", "0.0"), starts_of("4.2", "12.0")]
+    for sheet in Sheet.all { expect warnings(sheet) == [overfilled] }
+    expect changed_rows() == rows and rows.size == 32 and not screen(app).contains("pushed")
+
+    press(app, "u", "1 block pushed")
+    expect saved_plan() == before and warnings(:addresses) == [overfilled, pushed]
+  })
+}
+
+test "once starts are fixed, moving a rail readdresses nothing" with scenarios {
+  scenarios.run(main, autostart: false, () => {
+    app = open("mill --example")
+    press(app, "]", "44 readdressed")
+    press(app, "uF]", "addresses as installed")
+    expect saved_plan().draft.layout.rails[0].name == "Filler"
+    expect map_rows()[..2] == ["Main cabinet 0.0 I0.0 I1.1 0", "Filler 1.2 I1.2 IW6 -"]
+  })
+}
+
+// Opens a plan whose three rails are named A, B and C.
+fn open_lettered(rails: Str) -> HostProcess {
+  var built = helpers.layout_of(rails)
+  for index, name in ["A", "B", "C"] { built.edit_rail(index, name, 300) }
+  write_file("mill/catalog.csv", catalog.made_up_csv)
+  write_file("mill/plan.json", plan_file.encode(installed_plan("").with_draft(built)))
+  open("mill")
+}
+
+test "blocks go in order of their starts, and of equal starts the upper one first" with scenarios {
+  scenarios.run(main, autostart: false, () => {
+    app = open_lettered("DI4 | DI4 | DI8")
+    press(app, start_keys("10") + "jj" + start_keys("2"), "from I2.0")
+    expect map_rows() == ["C 2.0 I2.0 I2.7 56", "A 10.0 I10.0 I10.3 0", "B - I10.4 I10.7 -"]
+    expect warnings(:addresses).is_empty()
+
+    for (typed, start) in [("10", "10.0"), ("10.4", "10.4")] {
+      press(app, start_keys(typed), "from I{start} (pushed)")
+      expect map_rows() == ["A 10.0 I10.0 I10.3 0", "B - I10.4 I10.7 0", "C {start} I11.0 I11.7 -"]
+      expect warnings(:addresses) == ["WARNING: The inputs of C are pushed from I{start} to I11.0."]
+    }
+  })
+}
+
+test "a block that still begins at its own word isn't pushed, nor is an empty one" with scenarios {
+  scenarios.run(main, autostart: false, () => {
+    app = open_lettered("DI4 | AI2 | ")
+    press(app, "jj" + start_keys("0") + "k" + start_keys("0.2"), "from I0.2")
+    expect map_rows() == ["A - I0.0 I0.3 12", "B 0.2 IW2 IW4 -"]
+    expect warnings(:addresses).is_empty() and not screen(app).contains("pushed")
+
+    press(app, "k" + start_keys("9999.4") + "Iy" + start_keys("9998"), "│I9998.0│")
+    expect screen(app).contains("←I9999.4│")
+  })
+}
+
+test "an edit of the catalog can push a block, and what's installed keeps its starts"
+    with scenarios {
+  scenarios.run(main, autostart: false, () => {
+    quit(open_with_room())
+    write_file("mill/catalog.csv", catalog.made_up_csv.replace("DI,8,", "DI,32,"))
+    app = open("mill")
+    expect screen(app).contains("10 readdressed, 24 new") and warnings(:readdressing) == [pushed]
+    expect changed_rows().has("M6 DI4-5V Filler 1 1 I4.0 I4.2 Encoder A")
+
+    press(app, "j" + start_keys("", ""), "│QW2 ")
+    expect changed_rows().has("M9 AO2 Filler 4 1 QW12 QW2 Pump speed")
   })
 }
