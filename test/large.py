@@ -67,3 +67,29 @@ assert len(set(new_addresses)) == (RAILS * SLOTS - 1) * 16
 
 # Twenty modules fill a 10 A feed, and the second rail's 101st needs one more.
 assert sheet("parts").count("\n  feed ") == RAILS * 5 + 1
+
+# Give every module a rail of its own and the same start, so that all but the first are pushed.
+with open("plant/plan.json") as file:
+    plan = json.load(file)
+modules = [module for rail in plan["rails"] for module in rail["modules"]]
+plan["rails"] = [
+    {"name": f"R{index}", "length_mm": 100, "inputs_from": {"byte": 0, "bit": 0}, "modules": [module]}
+    for index, module in enumerate(modules)
+]
+with open("plant/plan.json", "w") as file:
+    json.dump(plan, file)
+
+# F is refused, since the addresses run past 9999.7.
+edit(b"Fmwqq")
+addresses = sheet("addresses")
+assert addresses.count("are pushed from I0.0") == len(modules) - 1
+assert addresses.splitlines()[-1].split() == ["R9998", "0.0", "I19996.0", "I19997.7", "-"]
+with open("plant/addresses.txt") as file:
+    assert file.read() == addresses
+
+# These are as many as F can fix. After that, the order of the rails doesn't matter.
+plan["rails"] = plan["rails"][:5000]
+with open("plant/plan.json", "w") as file:
+    json.dump(plan, file)
+edit(b"IyF]]q")
+assert sheet("readdressing") == "READDRESSING SHEET\n\nSignals: addresses as installed.\n"
