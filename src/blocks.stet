@@ -85,13 +85,38 @@ fn lay_out(rails: [Rail], is_output: Bool) -> List<Size> {
   claim is_laid_out(result, rails, is_output)
 
   starts = block_starts(rails, is_output)
+  order = rising_order(starts)
   var origins = copy starts, used: Size = 0
-  for rail in rising_order(starts) {
+  for turn, rail in order {
+    invariant origins.size == rails.size
+    invariant every done in 0..turn { is_placed(origins, rails, order[done], is_output) }
+    invariant every done in 0..turn { reach(origins, rails, order[done], is_output) <= used }
+    invariant used == 0
+      or any done in 0..turn { reach(origins, rails, order[done], is_output) == used }
+
+    prove every a in 0..rails.size {
+      if is_earlier(rails, a, rail, is_output) {
+        any done in 0..turn { order[done] == a }
+      }
+    }
+
+    prove every done in 0..turn { is_earlier(rails, order[done], rail, is_output) }
     origins[rail] = max(starts[rail], used)
+    prove is_placed(origins, rails, rail, is_output)
+    prove every done in 0..turn { is_placed(origins, rails, order[done], is_output) }
     if rails[rail].has_signals(is_output) { used = pack(rails[rail], origins[rail], is_output) }
   }
 
   origins
+}
+
+// How far the rail's signals run, or 0 if it has none.
+spec fn reach(origins: [Size], rails: [Rail], rail: Int, is_output: Bool) -> Int {
+  if not 0 <= rail < min(rails.size, origins.size) or not rails[rail].has_signals(is_output) {
+    return 0
+  }
+
+  rail_end(rails[rail], origins[rail], is_output)
 }
 
 fn block_starts(rails: [Rail], is_output: Bool) -> List<Size> {
@@ -109,6 +134,14 @@ fn block_starts(rails: [Rail], is_output: Bool) -> List<Size> {
 
 // Returns the positions of the starts, from the lowest to the highest.
 fn rising_order(starts: [Size]) -> List<Size> {
+  claim every rail in result { rail < starts.size }
+  claim every rail in 0..starts.size { result.has(rail) }
+  claim every i, a in result {
+    every j, b in result {
+      if i < j { (starts[a], a) < (starts[b], b) }
+    }
+  }
+
   var order = List.filled_by(starts.size, rail => Size(rail))
   order.sort_by(rail => (starts[rail], rail))
   order
