@@ -1,4 +1,6 @@
 // Gives each signal an address, and finds the ones that differ between two versions.
+part proofs/addresses
+
 import ./blocks { Origins, signal_bits, word_bits }
 import ./catalog { Kind }
 import ./layout { Layout, Module, ModuleId, Position, Rail }
@@ -139,6 +141,20 @@ pub proof fn addresses_follow_position(
       and (first_at.slot, first.channel) < (second_at.slot, second.channel))
 
   claim addresses.get(first) is some(a) and addresses.get(second) is some(b) and end_bit(a) <= b.bit
+
+  modules = layout.rails[first_at.rail].modules
+  more = if first_at.rail == second_at.rail { second_at.slot } else { modules.size }
+  prove blocks.is_placed(origins.of_area(is_output), layout.rails, second_at.rail, is_output)
+  prove layout.rails[first_at.rail].has_signals(is_output)
+  if first_at != second_at {
+    rail_only_fills(
+      modules,
+      first_at.slot + 1,
+      more,
+      origins.of_area(is_output)[first_at.rail],
+      is_output,
+    )
+  }
 }
 
 spec fn is_signal_at(signal: SignalId, at: Position, layout: Layout, is_output: Bool) -> Bool {
@@ -160,10 +176,20 @@ pub fn assign(layout: Layout, origins: Origins) -> Addresses {
 
   var areas = Areas {}
   for r, rail in layout.rails {
+    invariant are_done_before(r, 0, layout.rails, origins, areas.addresses)
+
     (areas.input_bits, areas.output_bits) = (origins.inputs[r], origins.outputs[r])
-    for module in rail.modules { areas.add_module(module) }
+    for slot, module in rail.modules {
+      invariant are_done_before(r, slot, layout.rails, origins, areas.addresses)
+      invariant areas.input_bits == blocks.packed_end(rail.modules, slot, origins.inputs[r], false)
+      invariant areas.output_bits == blocks.packed_end(rail.modules, slot, origins.outputs[r], true)
+
+      areas.add_module(module)
+    }
   }
 
+  proof blocks_are_apart(areas.addresses, layout, origins)
+  proof no_starts_are_as_before(areas.addresses, layout, origins)
   areas.addresses
 }
 

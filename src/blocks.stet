@@ -63,6 +63,34 @@ pub spec fn is_laid_out(origins: [Size], rails: [Rail], is_output: Bool) -> Bool
     and every rail in 0..rails.size { is_placed(origins, rails, rail, is_output) }
 }
 
+// A rail without a start is packed straight after the one above, so nothing comes between the two.
+pub proof fn continues_the_rail_above(origins: [Size], rails: [Rail], rail: Int, is_output: Bool) {
+  require is_laid_out(origins, rails, is_output), 0 < rail < rails.size
+  require rails[rail].starts.of_area(is_output) is none
+
+  claim origins[rail] == rail_end(rails[rail - 1], origins[rail - 1], is_output)
+
+  above = rails[rail - 1]
+  prove block_start(rails, rail, is_output) == block_start(rails, rail - 1, is_output)
+  prove is_placed(origins, rails, rail, is_output)
+    and is_placed(origins, rails, rail - 1, is_output)
+  if not above.has_signals(is_output) {
+    other_area_takes_no_room(above.modules, above.modules.size, origins[rail - 1], is_output)
+  }
+}
+
+pub proof fn other_area_takes_no_room(modules: [Module], count: Int, origin: Int, is_output: Bool) {
+  require 0 <= count <= modules.size
+  require every slot in 0..count { modules[slot].part.kind.is_output != is_output }
+  decreases count
+
+  claim packed_end(modules, count, origin, is_output) == origin
+
+  if count > 0 {
+    other_area_takes_no_room(modules, count - 1, origin, is_output)
+  }
+}
+
 // Each rail's origin, in each area.
 pub data Origins { inputs: List<Size>, outputs: List<Size> }
 

@@ -1,0 +1,138 @@
+// Why addresses that are in blocks never overlap, and are the old ones where no rail has a start.
+part of addressing
+
+// The modules on earlier rails, and those left of this slot, have their addresses.
+spec fn are_done_before(
+  rail: Int,
+  slot: Int,
+  rails: [Rail],
+  origins: Origins,
+  addresses: Addresses,
+) -> Bool {
+  origins.inputs.size == rails.size
+    and origins.outputs.size == rails.size
+    and every r, earlier in rails {
+      every s, module in earlier.modules {
+        if r < rail or (r == rail and s < slot) {
+          is_addressed(module, addresses)
+            and starts_at(
+              module,
+              first_bit(earlier, s, origins.of_area(module.part.kind.is_output)[r]),
+              addresses,
+            )
+        }
+      }
+    }
+}
+
+// A rail is at least as full at a later slot.
+proof fn rail_only_fills(modules: [Module], count: Int, more: Int, origin: Int, is_output: Bool) {
+  require 0 <= count <= more <= modules.size
+  decreases more
+
+  claim blocks.packed_end(modules, count, origin, is_output)
+    <= blocks.packed_end(modules, more, origin, is_output)
+
+  if count < more { rail_only_fills(modules, count, more - 1, origin, is_output) }
+}
+
+proof fn blocks_are_apart(addresses: Addresses, layout: Layout, origins: Origins) {
+  require are_complete(addresses, layout), has_no_strays(addresses, layout)
+  require are_in_blocks(addresses, layout, origins)
+
+  claim are_apart(addresses)
+
+  prove every first, a in addresses {
+    every second, b in addresses { first == second or not overlap(a, b) }
+  } by {
+    two_are_apart(addresses, layout, origins, first, second)
+  }
+}
+
+spec fn position_of(signal: SignalId, layout: Layout) -> Position? {
+  rail =
+    try layout.rails.find_where(rail => rail.modules.any(module => is_signal_of(signal, module)))
+  slot = try layout.rails[rail].modules.find_where(module => is_signal_of(signal, module))
+  Position { rail, slot }
+}
+
+// Of two signals in one area, one is in the earlier position.
+proof fn two_are_apart(
+  addresses: Addresses,
+  layout: Layout,
+  origins: Origins,
+  first: SignalId,
+  second: SignalId,
+) {
+  require are_complete(addresses, layout), has_no_strays(addresses, layout)
+  require are_in_blocks(addresses, layout, origins)
+
+  claim if first != second
+      and addresses.get(first) is some(a)
+      and addresses.get(second) is some(b) {
+    not overlap(a, b)
+  }
+
+  a = addresses.get(first) else return
+  b = addresses.get(second) else return
+  is_output = a.kind.is_output
+  if first == second or b.kind.is_output != is_output { return }
+  p = position_of(first, layout) else return
+  q = position_of(second, layout) else return
+  if blocks.is_earlier(layout.rails, p.rail, q.rail, is_output)
+      or (p.rail == q.rail and (p.slot, first.channel) < (q.slot, second.channel)) {
+    addresses_follow_position(addresses, layout, origins, is_output, first, p, second, q)
+  } else {
+    addresses_follow_position(addresses, layout, origins, is_output, second, q, first, p)
+  }
+}
+
+proof fn rail_is_packed_as_before(rails: [Rail], rail: Int, slot: Int, is_output: Bool) {
+  require 0 <= rail < rails.size, 0 <= slot <= rails[rail].modules.size
+  decreases slot
+
+  claim packing.used_bits(rails, rail, slot, is_output) == blocks.packed_end(
+    rails[rail].modules,
+    slot,
+    packing.used_bits(rails, rail, 0, is_output),
+    is_output,
+  )
+
+  if slot > 0 { rail_is_packed_as_before(rails, rail, slot - 1, is_output) }
+}
+
+proof fn origin_is_as_before(origins: [Size], rails: [Rail], rail: Int, is_output: Bool) {
+  require has_no_starts(rails),
+    blocks.is_laid_out(origins, rails, is_output),
+    0 <= rail < rails.size
+  decreases rail
+
+  claim origins[rail] == packing.used_bits(rails, rail, 0, is_output)
+
+  if rail == 0 {
+    prove blocks.is_placed(origins, rails, 0, is_output)
+    prove blocks.block_start(rails, 0, is_output) == 0
+    return
+  }
+
+  origin_is_as_before(origins, rails, rail - 1, is_output)
+  blocks.continues_the_rail_above(origins, rails, rail, is_output)
+  rail_is_packed_as_before(rails, rail - 1, rails[rail - 1].modules.size, is_output)
+}
+
+proof fn no_starts_are_as_before(addresses: Addresses, layout: Layout, origins: Origins) {
+  require are_in_blocks(addresses, layout, origins)
+
+  claim if has_no_starts(layout.rails) { are_packed(addresses, layout) }
+
+  if not has_no_starts(layout.rails) { return }
+  prove every r, rail in layout.rails {
+    every slot, module in rail.modules {
+      starts_at(module, packing.first_bit(layout.rails, r, slot, module.part.kind), addresses)
+    }
+  } by {
+    is_output = module.part.kind.is_output
+    origin_is_as_before(origins.of_area(is_output), layout.rails, r, is_output)
+    rail_is_packed_as_before(layout.rails, r, slot, is_output)
+  }
+}
