@@ -108,6 +108,28 @@ spec fn first_bit(rail: Rail, slot: Int, origin: Int) -> Int {
   packing.aligned(blocks.packed_end(rail.modules, slot, origin, kind.is_output), kind)
 }
 
+// Where a rail's first signal goes settles where all of them go.
+pub proof fn first_settles_the_rest(
+  rail: Rail,
+  a: Int,
+  b: Int,
+  is_output: Bool,
+  addresses: Addresses,
+) {
+  require blocks.rail_begin(rail, a, is_output) == blocks.rail_begin(rail, b, is_output)
+  require is_packed_from(rail, a, is_output, addresses)
+
+  claim is_packed_from(rail, b, is_output, addresses)
+
+  prove every slot, module in rail.modules {
+    if module.part.kind.is_output == is_output {
+      first_bit(rail, slot, a) == first_bit(rail, slot, b)
+    }
+  } by {
+    blocks.same_begin_same_end(rail, slot, a, b, is_output)
+  }
+}
+
 // Each signal is at the bit that its position and the rails' starts give it.
 pub spec fn are_in_blocks(addresses: Addresses, layout: Layout, origins: Origins) -> Bool {
   origins.suit(layout.rails) and every r, rail in layout.rails {

@@ -39,6 +39,13 @@ pub spec fn rail_end(rail: Rail, origin: Int, is_output: Bool) -> Int {
   packed_end(rail.modules, rail.modules.size, origin, is_output)
 }
 
+// Where the rail's first signal goes, if it's packed from `origin`.
+pub spec fn rail_begin(rail: Rail, origin: Int, is_output: Bool) -> Int {
+  slot =
+    rail.modules.find_where(module => module.part.kind.is_output == is_output) else return origin
+  packing.aligned(origin, rail.modules[slot].part.kind)
+}
+
 // Rail `a` has signals, and they go before rail `b`'s. A rail that has none takes no room.
 pub spec fn is_ahead(rails: [Rail], a: Int, b: Int, is_output: Bool) -> Bool {
   0 <= a < rails.size and rails[a].has_signals(is_output) and is_earlier(rails, a, b, is_output)
@@ -89,6 +96,22 @@ pub proof fn other_area_takes_no_room(modules: [Module], count: Int, origin: Int
   if count > 0 {
     other_area_takes_no_room(modules, count - 1, origin, is_output)
   }
+}
+
+pub proof fn same_begin_same_end(rail: Rail, count: Int, a: Int, b: Int, is_output: Bool) {
+  require 0 <= count <= rail.modules.size
+  require rail_begin(rail, a, is_output) == rail_begin(rail, b, is_output)
+  decreases count
+
+  spec end_a = packed_end(rail.modules, count, a, is_output)
+  spec end_b = packed_end(rail.modules, count, b, is_output)
+  claim if any slot in 0..count { rail.modules[slot].part.kind.is_output == is_output } {
+    end_a == end_b
+  } else {
+    end_a == a and end_b == b
+  }
+
+  if count > 0 { same_begin_same_end(rail, count - 1, a, b, is_output) }
 }
 
 // Each rail's origin, in each area.

@@ -3,6 +3,7 @@ import ./addressing { Address, Addresses, Change, Changes, SignalId }
 import ./blocks { Origins }
 import ./catalog { Catalog, Feed }
 import ./layout { Layout, Module, ModuleId, Position, Rail }
+import ./packing
 import ./power { FeedRule, Group }
 import ./units { Tenths }
 
@@ -93,9 +94,20 @@ pub fn Survey.position(self, id: ModuleId) -> Position? { @positions.get(id) }
 pub fn Survey.first_address(self, rail: Size, is_output: Bool) -> Address? {
   require rail < @layout.rails.size
 
-  module =
-    try @layout.rails[rail].modules.first_where(module => module.part.kind.is_output == is_output)
-  @address(module, 0)
+  spec row = @layout.rails[rail]
+  claim (result is not none) == row.has_signals(is_output)
+  claim if result is some(first) {
+    first.kind.is_output == is_output
+      and first.bit == blocks.rail_begin(row, @origins.of_area(is_output)[rail], is_output)
+      and every origin: Size {
+        blocks.rail_begin(row, origin, is_output) == packing.aligned(origin, first.kind)
+      }
+  }
+
+  modules = @layout.rails[rail].modules
+  slot = try modules.find_where(module => module.part.kind.is_output == is_output)
+  proof blocks.other_area_takes_no_room(modules, slot, @origins.of_area(is_output)[rail], is_output)
+  @address(modules[slot], 0)
 }
 
 pub fn Survey.last_address(self, rail: Size, is_output: Bool) -> Address? {
