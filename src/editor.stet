@@ -241,11 +241,18 @@ pub fn Editor.edit_rail(edit self, name: Str, length: Millimeters, starts: Start
 // Sets every rail's starts to its first addresses.
 pub fn Editor.fix_starts(edit self) {
   claim identical(self, old self) or @is_edit_of(old self)
+  claim succeeds == fixing.can_fix(old @plan.draft.value)
   claim if fails { identical(self, old self) }
+  claim if succeeds { fixing.is_fixed(old @plan.draft.value, @rails()) }
 
+  // No signal has to be changed in the controller's software because of it.
+  claim @plan.draft.addresses == old @plan.draft.addresses
+
+  spec before = @plan.draft
   fixed = fixing.fixed_layout(@plan.draft.value) catch _ { fail Refusal.start_too_high }
   if fixed.rails.map(rail => rail.starts) == @rails().map(rail => rail.starts) { return }
   @change(@cursor, draft => draft = fixed)
+  proof fixing.keeps_every_address(before.value, @plan.draft.value)
 }
 
 // Swaps the cursor's rail with the one that's this far below it, if there is one.

@@ -1,0 +1,101 @@
+// Why fixing the starts changes no address: each rail with signals becomes a block that starts
+// where it already was, and those blocks don't run into each other.
+part of fixing
+
+pub proof fn keeps_every_address(before: Survey, after: Survey) {
+  require is_fixed(before, after.layout.rails)
+
+  claim after.addresses == before.addresses
+
+  prove every r, rail in before.layout.rails {
+    every module in rail.modules {
+      every channel in 0..module.part.channels {
+        after.addresses.get(SignalId { module: module.id, channel }) is some(address)
+          and before.addresses.get(SignalId { module: module.id, channel }) == address
+      }
+    }
+  } by {
+    keeps_rail(before, after, r, module.part.kind.is_output)
+  }
+
+  prove every signal, address in before.addresses { after.addresses.get(signal) == address }
+  prove every signal, address in after.addresses { before.addresses.get(signal) == address }
+}
+
+proof fn keeps_rail(before: Survey, after: Survey, rail: Int, is_output: Bool) {
+  require is_fixed(before, after.layout.rails), 0 <= rail < before.layout.rails.size
+  require before.layout.rails[rail].has_signals(is_output)
+
+  claim addressing.is_packed_from(
+    before.layout.rails[rail],
+    before.origins.of_area(is_output)[rail],
+    is_output,
+    after.addresses,
+  )
+
+  (was, now) = (before.origins.of_area(is_output), after.origins.of_area(is_output))
+  stays_put(before.layout.rails, was, after.layout.rails, now, rail, is_output)
+  addressing.first_settles_the_rest(
+    before.layout.rails[rail],
+    now[rail],
+    was[rail],
+    is_output,
+    after.addresses,
+  )
+}
+
+// The rails ahead of this one stay put too, so none of them pushes it.
+proof fn stays_put(
+  rails: [Rail],
+  was: [Size],
+  fixed: [Rail],
+  now: [Size],
+  rail: Int,
+  is_output: Bool,
+) {
+  require blocks.is_laid_out(was, rails, is_output), blocks.is_laid_out(now, fixed, is_output)
+  require fixed.size == rails.size, 0 <= rail < rails.size, rails[rail].has_signals(is_output)
+  require every r in 0..rails.size {
+    identical(fixed[r].modules, rails[r].modules)
+      and is_fixed_start(fixed[r].starts.of_area(is_output), rails[r], was[r], is_output)
+  }
+
+  decreases blocks.rail_begin(rails[rail], was[rail], is_output)
+
+  spec begin = blocks.rail_begin(rails[rail], was[rail], is_output)
+  claim now[rail] == begin
+
+  prove blocks.block_start(fixed, rail, is_output) == begin
+  prove every a in 0..rails.size {
+    if blocks.is_ahead(fixed, a, rail, is_output) {
+      blocks.rail_end(fixed[a], now[a], is_output) <= begin
+    }
+  } by {
+    prove rails[a].has_signals(is_output)
+    prove blocks.block_start(fixed, a, is_output) == blocks.rail_begin(rails[a], was[a], is_output)
+    takes_room(rails[a], rails[a].modules.size, was[a], is_output)
+    takes_room(rails[rail], rails[rail].modules.size, was[rail], is_output)
+    prove blocks.is_placed(was, rails, a, is_output)
+      and blocks.is_placed(was, rails, rail, is_output)
+    prove blocks.is_ahead(rails, a, rail, is_output)
+    stays_put(rails, was, fixed, now, a, is_output)
+    blocks.same_begin_same_end(rails[a], rails[a].modules.size, was[a], now[a], is_output)
+  }
+
+  prove blocks.is_placed(now, fixed, rail, is_output)
+}
+
+proof fn takes_room(rail: Rail, count: Int, origin: Int, is_output: Bool) {
+  require 0 <= count <= rail.modules.size
+  require any slot in 0..count { rail.modules[slot].part.kind.is_output == is_output }
+  decreases count
+
+  claim blocks.rail_begin(rail, origin, is_output)
+    < blocks.packed_end(rail.modules, count, origin, is_output)
+
+  if any slot in 0..count - 1 { rail.modules[slot].part.kind.is_output == is_output } {
+    takes_room(rail, count - 1, origin, is_output)
+  } else {
+    blocks.other_area_takes_no_room(rail.modules, count - 1, origin, is_output)
+  }
+}
