@@ -198,8 +198,6 @@ pub fn assign(layout: Layout, origins: Origins) -> Addresses {
 
   var areas = Areas {}
   for r, rail in layout.rails {
-    invariant are_done_before(r, 0, layout.rails, origins, areas.addresses)
-
     (areas.input_bits, areas.output_bits) = (origins.inputs[r], origins.outputs[r])
     for slot, module in rail.modules {
       invariant are_done_before(r, slot, layout.rails, origins, areas.addresses)
@@ -239,8 +237,6 @@ fn Areas.add_module(edit self, module: Module) {
       } else {
         start + packing.bits(kind, channel)
       }
-
-    invariant @used(not kind.is_output) == (old self).used(not kind.is_output)
 
     @add_signal(SignalId { module: module.id, channel }, module.part.kind)
   }

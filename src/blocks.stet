@@ -76,14 +76,6 @@ pub proof fn continues_the_rail_above(origins: [Size], rails: [Rail], rail: Int,
   require rails[rail].starts.of_area(is_output) is none
 
   claim origins[rail] == rail_end(rails[rail - 1], origins[rail - 1], is_output)
-
-  above = rails[rail - 1]
-  prove block_start(rails, rail, is_output) == block_start(rails, rail - 1, is_output)
-  prove is_placed(origins, rails, rail, is_output)
-    and is_placed(origins, rails, rail - 1, is_output)
-  if not above.has_signals(is_output) {
-    other_area_takes_no_room(above.modules, above.modules.size, origins[rail - 1], is_output)
-  }
 }
 
 pub proof fn other_area_takes_no_room(modules: [Module], count: Int, origin: Int, is_output: Bool) {
@@ -139,22 +131,19 @@ fn lay_out(rails: [Rail], is_output: Bool) -> List<Size> {
   order = rising_order(starts)
   var origins = copy starts, used: Size = 0
   for turn, rail in order {
-    invariant origins.size == rails.size
     invariant every done in 0..turn { is_placed(origins, rails, order[done], is_output) }
     invariant every done in 0..turn { reach(origins, rails, order[done], is_output) <= used }
     invariant used == 0
       or any done in 0..turn { reach(origins, rails, order[done], is_output) == used }
 
+    // Every rail that could push this one has had its turn.
     prove every a in 0..rails.size {
       if is_earlier(rails, a, rail, is_output) {
         any done in 0..turn { order[done] == a }
       }
     }
 
-    prove every done in 0..turn { is_earlier(rails, order[done], rail, is_output) }
     origins[rail] = max(starts[rail], used)
-    prove is_placed(origins, rails, rail, is_output)
-    prove every done in 0..turn { is_placed(origins, rails, order[done], is_output) }
     if rails[rail].has_signals(is_output) { used = pack(rails[rail], origins[rail], is_output) }
   }
 

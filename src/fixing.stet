@@ -47,15 +47,6 @@ pub fn fixed_layout(survey: Survey) -> Layout {
 
   var fixed = copy survey.layout.value
   for rail in 0..survey.layout.rails.size {
-    invariant fixed.rails.size == survey.layout.rails.size
-    invariant every index, row in fixed.rails {
-      if index < rail {
-        is_fixed_rail(survey, index, row)
-      } else {
-        identical(row, survey.layout.rails[index])
-      }
-    }
-
     fixed.set_starts(rail, Starts {
       inputs: fixed_start(survey, rail, false),
       outputs: fixed_start(survey, rail, true),

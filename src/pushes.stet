@@ -51,8 +51,6 @@ fn first_in_block(survey: Survey, head: Size, is_output: Bool) -> Address? {
 
   rails = survey.layout.rails
   for rail in head..rails.size {
-    invariant rail == head or not rails[head].has_signals(is_output)
-
     if rail > head and rails[rail].starts.of_area(is_output) is not none { break }
     if survey.first_address(rail, is_output) is some(first) { return first }
   }

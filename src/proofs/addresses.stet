@@ -109,14 +109,11 @@ proof fn origin_is_as_before(origins: [Size], rails: [Rail], rail: Int, is_outpu
 
   claim origins[rail] == packing.used_bits(rails, rail, 0, is_output)
 
-  if rail == 0 {
-    prove blocks.is_placed(origins, rails, 0, is_output)
-    prove blocks.block_start(rails, 0, is_output) == 0
-    return
-  }
+  if rail == 0 { return }
 
-  origin_is_as_before(origins, rails, rail - 1, is_output)
+  // Both rules begin this rail where the one above ends.
   blocks.continues_the_rail_above(origins, rails, rail, is_output)
+  origin_is_as_before(origins, rails, rail - 1, is_output)
   rail_is_packed_as_before(rails, rail - 1, rails[rail - 1].modules.size, is_output)
 }
 

@@ -71,9 +71,7 @@ proof fn stays_put(
       blocks.rail_end(fixed[a], now[a], is_output) <= begin
     }
   } by {
-    prove rails[a].has_signals(is_output)
     prove blocks.block_start(fixed, a, is_output) == blocks.rail_begin(rails[a], was[a], is_output)
-    takes_room(rails[a], rails[a].modules.size, was[a], is_output)
     takes_room(rails[rail], rails[rail].modules.size, was[rail], is_output)
     prove blocks.is_placed(was, rails, a, is_output)
       and blocks.is_placed(was, rails, rail, is_output)
@@ -81,8 +79,6 @@ proof fn stays_put(
     stays_put(rails, was, fixed, now, a, is_output)
     blocks.same_begin_same_end(rails[a], rails[a].modules.size, was[a], now[a], is_output)
   }
-
-  prove blocks.is_placed(now, fixed, rail, is_output)
 }
 
 proof fn takes_room(rail: Rail, count: Int, origin: Int, is_output: Bool) {
@@ -95,7 +91,5 @@ proof fn takes_room(rail: Rail, count: Int, origin: Int, is_output: Bool) {
 
   if any slot in 0..count - 1 { rail.modules[slot].part.kind.is_output == is_output } {
     takes_room(rail, count - 1, origin, is_output)
-  } else {
-    blocks.other_area_takes_no_room(rail.modules, count - 1, origin, is_output)
   }
 }
