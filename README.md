@@ -2,7 +2,7 @@
 
 A lane editor for plug-in control modules. You put input and output modules on rails and move them
 about. The planner inserts the power feeds, assigns the signal addresses and compares them with the
-installed version. It prints a parts list and a readdressing sheet.
+installed version. It prints a parts list, a readdressing sheet and an address map.
 
 ```
  Filler  ███████████░ 144 of 160 mm · 3 feeds
@@ -20,7 +20,7 @@ address, and after `←` the installed one.
 
     stet release -o out/railplan                # builds it
     out/railplan demo --example                 # starts the folder demo with a sample machine
-    out/railplan demo --print readdressing      # prints a sheet: parts or readdressing
+    out/railplan demo --print readdressing      # prints a sheet: parts, readdressing or addresses
     out/railplan mill                           # opens the folder mill, or starts it empty
 
 In the sample, press Space, Down, Right, Right and Space to make the move above.
@@ -31,15 +31,54 @@ In the sample, press Space, Down, Right, Right and Space to make the move above.
 | Space | Pick a module up, and put it down. Esc puts it back |
 | `a`, `x` or Delete | Add a module to the right of this one, remove this one |
 | Enter | List and name its signals |
-| `n`, `e`, `X`, `[` `]` | Add a rail, edit its name and length, remove it, move it up or down |
+| `n`, `e`, `X`, `[` `]` | Add a rail, edit its name, length and starts, remove it, move it up or down |
+| `F` | Fix every rail's starts at its first addresses |
 | `u`, `U` | Undo, redo |
 | `I` | Mark this layout as the installed version |
-| `p`, `r`, `w` | Read the parts list or the readdressing sheet, or write both to the folder |
+| `p`, `r`, `m` | Read the parts list, the readdressing sheet or the address map |
+| `w` | Write all three to the folder |
 | `?`, `q` | List the keys, quit |
 
-Each change is saved at once, in the folder's plan.json. The sheets go in parts.txt and
-readdressing.txt. If another program changes plan.json while the editor is open, the editor says so
-and leaves that file alone. Move it away to have yours saved, or quit to have yours printed.
+Each change is saved at once, in the folder's plan.json. The sheets go in parts.txt,
+readdressing.txt and addresses.txt. If another program changes plan.json while the editor is open,
+the editor says so and leaves that file alone. Move it away to have yours saved, or quit to have
+yours printed.
+
+## Starts
+
+To leave a rail room to grow, give the next one a start. The rail form's "Inputs from" and "Outputs
+from" are each blank, or a byte from 0 to 9999 with an optional bit from 0 to 7, such as `32` or
+`1.2`. Starts move with their rail, and show in its heading. Inputs and outputs are worked out
+separately:
+
+- A rail with a start begins a *block*. A rail without one continues the block of the rail above,
+  and the top rail without one begins a block at 0.0.
+- A block is packed from its start, rail by rail and from left to right. Words begin at even bytes.
+- Blocks are laid out in order of their starts. Of equal starts, the upper rail's goes first.
+- If the earlier blocks have run past a block's start, the whole block is packed straight after them
+  instead. A block with no signals takes no room.
+
+A block is *pushed* if its first address isn't the one that its start alone would give. That's never
+refused, and the start stays as you typed it. The heading of the rail that begins the block says so,
+as do the title bar, the question after `I` and every sheet:
+
+    WARNING: The inputs of Filler are pushed from I4.0 to I4.2.
+
+`F` sets every rail's starts to its present first addresses, so it changes no address and leaves
+nothing pushed. Where a rail has no inputs, or no outputs, that start stays as it was. One `u` undoes
+it. If a start would pass 9999.7, `F` changes nothing and says why.
+
+The address map has a row for each rail's inputs, in order of address, and then for its outputs. Free
+is the number of unused bits before the next row's first signal.
+
+    Rail          Start  First  Last   Free
+    Main cabinet      -  I0.0   I4.1      0
+    Filler          4.0  I4.2   IW8       -
+    Main cabinet      -  Q0.0   Q1.5     82
+    Filler         11.0  QW12   Q16.7     -
+
+The installed version keeps the starts that it was marked with. Plans that were saved before rails
+had starts open with blank ones, and the same addresses.
 
 ## Feeds
 
@@ -80,28 +119,37 @@ These hold for every plan that the program works out, from any catalog.
 - Each feed is the narrowest that would do, and of those the one with the lowest rating. Its load is
   what its modules draw, and a rail's width is that of its modules and feeds.
 
-**Addresses** (src/addressing.stet, with the rule in src/packing.stet)
+**Addresses** (src/addressing.stet, src/pushes.stet, with the rule in src/blocks.stet)
 - Every channel of every module has an address of the module's kind, and nothing else has one.
-- Each address is the one that its position gives. Among the inputs, and among the outputs, addresses
-  rise along a module's channels, along a rail and from rail to rail.
-- No two addresses overlap, counting a word as its 16 bits. Each is written as I1.2, Q1.2, IW2 or QW2
-  according to its kind, and no two are written alike.
+- Each address is the one that its position and the starts give, by the rules for blocks above. Among
+  the inputs, and among the outputs, addresses rise along a module's channels, along a rail, from rail
+  to rail of a block, and from block to block in order of their starts.
+- If no rail has a start, each address is the one that it was before there were starts
+  (src/packing.stet).
+- A rail with a start has the addresses that this start and its own modules give, whatever is on other
+  rails, unless it's in the list of pushes. That the list has no others, its order, the addresses that
+  it names, and that the screen and the sheets show it, are only tested.
+- Whatever the starts, no two addresses overlap, counting a word as its 16 bits. Each is written as
+  I1.2, Q1.2, IW2 or QW2 according to its kind, and no two are written alike.
 - The list of changes has every signal whose address differs from the installed version, with the
   old and the new address, and it has no others.
 
-**Editing** (src/layout.stet, src/editor.stet)
+**Editing** (src/layout.stet, src/editor.stet, src/fixing.stet)
 - No two modules of a layout have the same number, and a new one doesn't get an installed one's.
 - Adding, removing or carrying a module, or naming one of its signals, leaves every other module as it
   was, on its rail and in its order. A carried module arrives unchanged, however far it goes.
 - Adding, editing, removing or swapping rails leaves every module as it was, on its own rail.
+- `F` never changes an address. It sets a rail's start to its first address wherever it has one, and
+  changes nothing else about the rails. It's refused just when one of those is past 9999.7, and then
+  changes nothing. That it leaves nothing pushed is only tested.
 - None of those edits changes the installed version, and marking gives it the draft's feeds and
   addresses. Undo goes back to the version before the last change, and redo reverses that.
 - The cursor is always on a module or on an empty rail.
 
 **Files** (src/plan_file.stet, src/project.stet, src/main.stet)
-- A plan that's opened has the rails and modules that its file lists. Its installed version has the
-  catalog and the rule for feeds from that file, whatever catalog.csv now says, and is addressed by
-  the rule above.
+- A plan that's opened has the rails, starts and modules that its file lists. Its installed version
+  has the catalog and the rule for feeds from that file, whatever catalog.csv now says, and is
+  addressed by the rule above. That an older file's starts are read as blank is only tested.
 - A saved plan's draft is only worked out from a catalog that was read from a file.
 - The editor only writes the sheets, or marks a version as installed, straight after it has read
   catalog.csv and found the text that it's keeping. That this is the text it opened with is only
@@ -118,10 +166,11 @@ such as no removal during a carry, is checked as the program runs.
 
 The rest is only tested:
 
-- **The sheets.** Every word of both is compared with a plain model after each of a series of
+- **The sheets.** Every word of all three is compared with a plain model after each of a series of
   generated edits, on the made-up catalog and on generated ones. The edits include reordering rails,
-  undo, and reopening the saved plan with an edited catalog. That covers which of two like feeds is
-  used, and that saving keeps the installed version's rule for feeds. Spacing is checked by examples.
+  setting starts, `F`, undo, and reopening the saved plan with an edited catalog. That covers which of
+  two like feeds is used, and that saving keeps the installed version's rule for feeds. Spacing is
+  checked by examples.
 - **Plans that were saved earlier.** A claim could be changed along with the code, so
   src/first_release/ keeps a project that the first release saved. It has to open with the same
   installed addresses and feeds, even after it's saved again.
@@ -130,5 +179,6 @@ The rest is only tested:
   kills, power cuts and a failing disk.
 - **A catalog that changes.** That `w` and `I` work just when catalog.csv has the text that was opened,
   as it's edited, spoiled, removed and put back.
-- **The screen, the keys and reading the catalog,** by examples and by random keys.
-- **Size.** The built program is run on 10,000 modules, and undo is run within a limit on memory.
+- **The screen, the keys, the rail form and reading the catalog,** by examples and by random keys.
+- **Size.** The built program is run on 10,000 modules, and on 9,999 rails with starts. Undo is run
+  within a limit on memory.
