@@ -12,8 +12,8 @@ None.
 4. Every signal has an address of its module's kind, which follows from its position and the rails'
    starts, and nothing else has one. Whatever the starts, no two overlap or are written alike.
 5. Every address that differs from the installed version is on the readdressing sheet, and no other.
-6. Moving a module never loses it or copies it, and no edit changes the other modules or their order
-   on their rails.
+6. Moving a module never loses it or copies it, and no edit of a module or a rail changes the other
+   modules or their order on their rails.
 7. My saved plan is never lost or half written. A file that can't be read is left alone, and so is
    one that another program has changed since the editor loaded or saved it.
 8. A saved plan's installed addresses and feeds stay as they were when it was marked, in every later
@@ -25,6 +25,10 @@ None.
 11. A rail with a start has the addresses that this start and its own modules give, whatever is on
     other rails, unless the screen and every sheet say that it's pushed.
 12. `F` never changes an address.
+13. After `R` and `y`, each installed module is on its installed rail and in its slot, and the draft
+    has no others. It's never half done.
+14. `R` never changes the installed version, or the signal names of a module that stays in the draft.
+15. After `R` and `y`, one `u` brings back the whole draft that I had.
 
 ## Other rules
 - The controller has one input area and one output area, each laid out in blocks as README.md says.
@@ -34,6 +38,13 @@ None.
 - A push names the rail that begins the block, even if the block's first signal is on a later one.
   The title bar counts inputs and outputs apart, and the question after `I` names the first push.
 - An `F` that finds every start already set leaves nothing to undo.
+- After `R`, the draft still follows the catalog that the editor opened, and today's rule for feeds
+  (rule 3). So the sheets still show what an edit of catalog.csv has changed since the mark, and any
+  feed that differs from one that the first release placed.
+- `R` is refused, without asking, if the catalog no longer lists an installed module's part. It names
+  the first such module. A marked layout with no modules counts as nothing installed.
+- `R` knows a module by its number. If a hand-edited draft gives that number another part, the module
+  gets its installed part back and keeps the draft's names.
 - A heading that has no room for its starts drops its gauge, then its width and count of feeds, and
   then the end of the rail's name.
 - A lane leaves out an address that the screen's edge would cut. The `←` before a long installed
@@ -65,7 +76,7 @@ None.
   `I` warns of a change but still asks, and the check at `y` decides. Redo of a mark is still allowed.
 - A module has 1 to 1,024 channels and a number up to 999,999. A current is 0 to 1,000,000 mA. Widths,
   lengths and volts are 0.1 to 100,000, to one decimal place.
-- A plan always has a rail. The editor only removes an empty one, and gives no two the same name.
+- A plan always has a rail. `X` only removes an empty one, and the form gives no two the same name.
   A hand-edited plan with two rails of one name is opened, and its sheets don't tell them apart.
 - A preview scrolls right only until the end of the sheet's longest line is in view, so a sheet that
   fits doesn't move.
