@@ -52,7 +52,7 @@ pub fn has_feed_for(feeds: [Feed], part: Part) -> Bool {
   feeds.any(feed => feed.voltage == part.voltage and feed.rating >= part.draw)
 }
 
-pub fn Catalog.part(self, code: Str) -> Part? {
+pub fn Catalog.part(self, code: Str) -> read Part? {
   claim (result is none) == every part in @parts { part.code != code }
   claim if result is some(part) { part.code == code and @parts.has(part) }
 

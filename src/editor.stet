@@ -2,6 +2,7 @@
 import ./fixing
 import ./layout { Layout, Module, Position, Rail }
 import ./plan { Plan }
+import ./reverting
 import ./starts { Starts }
 import ./units { Millimeters }
 
@@ -296,6 +297,12 @@ pub fn Editor.mark_installed(edit self) {
 
   @record(@version())
   @plan = @plan.as_installed()
+}
+
+// Gives the draft the installed version's rails and modules.
+pub fn Editor.revert(edit self) {
+  rails = reverting.reverted_rails(@plan)
+  @change(Position { rail: 0, slot: 0 }, draft => draft.replace_rails(rails))
 }
 
 // Makes one change that can be undone, and leaves the cursor at `cursor`. Only the caller can

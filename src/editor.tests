@@ -23,7 +23,7 @@ test "undo doesn't keep every name again for each one that's typed" {
   expect tasks.isolated(limits: limits, () => named_by_hand().revision) == 640
 }
 
-type Edit = carry | add | name | add_rail | edit_rail | fix_starts | shift_rail | install
+type Edit = carry | add | name | add_rail | edit_rail | fix_starts | shift_rail | install | revert
 
 fn Editor.apply(edit self, kind: Edit, turn: Int) {
   match kind {
@@ -48,6 +48,10 @@ fn Editor.apply(edit self, kind: Edit, turn: Int) {
     }
     :shift_rail => @shift_rail(if turn % 2 == 0 { 1 } else { -1 })
     :install => @mark_installed()
+    :revert => {
+      @remove_module()
+      @revert()
+    }
   }
 }
 

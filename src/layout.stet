@@ -43,9 +43,7 @@ pub type Layout {
   claim has_distinct_ids(@rails)
   // Each module's part is the one that the catalog lists under its code, so it has a feed, and the
   // code is all that has to be saved.
-  claim every rail in @rails {
-    every module in rail.modules { @catalog.part(module.part.code) == module.part.value }
-  }
+  claim has_parts_from(@rails, @catalog.value)
   claim every method {
     identical(@catalog, old @catalog) and @feed_rule == old @feed_rule
   }
@@ -57,6 +55,12 @@ pub spec fn has_distinct_ids(rails: [Rail]) -> Bool {
         every s2, module2 in rail2.modules { module1.id != module2.id or (r1 == r2 and s1 == s2) }
       }
     }
+  }
+}
+
+pub spec fn has_parts_from(rails: [Rail], parts: Catalog) -> Bool {
+  every rail in rails {
+    every module in rail.modules { parts.part(module.part.code) == module.part.value }
   }
 }
 
@@ -246,4 +250,12 @@ pub fn Layout.remove_rail(edit self, index: Size) {
   claim identical(@rails, (old @rails).without(index))
 
   _ = @rails.remove(index)
+}
+
+pub fn Layout.replace_rails(edit self, take rails: List<Rail>) {
+  proved require has_distinct_ids(rails) and has_parts_from(rails, @catalog.value)
+
+  claim identical(@rails, rails)
+
+  @rails = rails
 }

@@ -104,6 +104,7 @@ type Step =
   | shift_rail(rail: u8, is_up: Bool)
   | remove_rail(rail: u8)
   | install
+  | revert
   | undo
   | redo
   | revise_catalog(row: u8, Figures)
@@ -162,6 +163,7 @@ fn Pair.run(edit self, step: Step) {
       @record()
       @installed = @draft
     }
+    :revert => @revert()
     :undo => {
       expect @editor.undo() == not @past.is_empty()
       if @past.pop() is some(earlier) { @future.push(@exchange(earlier)) }
@@ -320,6 +322,26 @@ fn Pair.remove_rail(edit self, rail: Size) {
   }
 }
 
+fn Pair.revert(edit self) {
+  reverted = @draft.reverted(@installed) else {
+    expect @editor.revert() fails _
+    return
+  }
+
+  @editor.revert()
+  @record()
+  @draft = reverted
+  expect @editor.cursor == at(0, 0)
+
+  // The sheets only have the names of signals that have changed, and now there may be none.
+  modules = @editor.rails().flat_map(rail => rail.modules)
+  for index, placed in @draft.modules() {
+    for channel in 0..@draft.item(placed.code).channels {
+      expect modules[index].signal_name(channel) == (placed.names.get(channel + 1) else "")
+    }
+  }
+}
+
 // Saves the plan, and opens it with this catalog. If that's refused, the session goes on as it was.
 fn Pair.reopen(edit self, items: [Item]) {
   revised = Machine { ..@draft, catalog: items }
@@ -389,6 +411,15 @@ test "the sheets agree with the model for many rails with starts" (
 
   pair.run(:install)
   for step in steps + [:fix_starts, :undo] { pair.run(step) }
+}
+
+test "going back agrees with the model, whatever was edited before and after the mark" (
+  before: FewSteps,
+  after: FewSteps,
+) {
+  set_time_limit(120s)
+  var pair = Pair(made_up_items())
+  for step in before + [:install] + after + [:revert, :revert, :undo, :redo] { pair.run(step) }
 }
 
 // All of these have one voltage, and a feed supplies a few modules, so a rail has many placements.

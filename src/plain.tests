@@ -226,6 +226,22 @@ pub fn Machine.fixed(self) -> Machine? {
   if fixed.rails.any(rail => rail.starts.any((_, bit) => bit / 8 > 9999)) { none } else { fixed }
 }
 
+// Returns the machine after R, or none if that can't be done or would change nothing.
+pub fn Machine.reverted(self, installed: Machine) -> Machine? {
+  if installed.modules().is_empty() { return none }
+  var reverted = Machine { ..self, rails: installed.rails }
+  for edit rail in reverted.rails {
+    for edit placed in rail.modules {
+      if not @parts().any(part => part.code == placed.code) { return none }
+      for present in @modules() {
+        if present.id == placed.id { placed.names = present.names }
+      }
+    }
+  }
+
+  if reverted == self { none } else { reverted }
+}
+
 // `place` has the sheet's columns from Module to Channel.
 data Signal { place: Text, address: Text, name: Text }
 

@@ -90,6 +90,8 @@ pub fn Survey.new(take layout: Frozen<Layout>) -> Survey {
 
 pub fn Survey.position(self, id: ModuleId) -> Position? { @positions.get(id) }
 
+pub fn Survey.module(self, id: ModuleId) -> read Module? { @layout.module_at(try @position(id)) }
+
 // Returns none if the rail has no signals in that area.
 pub fn Survey.first_address(self, rail: Size, is_output: Bool) -> Address? {
   require rail < @layout.rails.size

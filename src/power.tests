@@ -3,7 +3,8 @@ import ./catalog { Catalog }
 // Lists a rail of parts from the made-up catalog, with its feeds in brackets.
 fn with_feeds(codes: Str) -> Text {
   made_up = Catalog.made_up()
-  parts = codes.words().map(code => made_up.part(code) else panic("it's in the catalog"))
+  parts: List<Part> =
+    codes.words().map(code => made_up.part(code) else panic("it's in the catalog"))
   place_feeds(parts, made_up.feeds, :least_width)
     .map(group => {
       "[{group.feed.code}] " + parts[group.start..group.end].map(part => part.code).join(" ")
