@@ -2,11 +2,12 @@
 import unicode
 import extra/tui
 import ./editor { Editor }
+import ./reverting
 import ./sheets { Sheet }
 import ./starts { Start, Starts }
 import ./units { Millimeters, Tenths, short }
 
-pub type Dialog = add_module | signals | new_rail | edit_rail | install | help
+pub type Dialog = add_module | signals | new_rail | edit_rail | install | revert | help
 
 // What main does for the view, provided that catalog.csv hasn't changed. If it has, the notice
 // starts with `refusal`.
@@ -61,6 +62,14 @@ pub fn App.open_signal(edit self, channel: Size) {
 
 pub fn App.keep_signal_name(edit self) {
   @editor.name_signal(@signal_form.channel, unicode.trim(@signal_form.name))
+}
+
+pub fn App.ask_to_revert(edit self) {
+  if reverting.refusal(@editor.plan) is some(refusal) {
+    @notice = refusal.message()
+  } else {
+    @dialog = :revert
+  }
 }
 
 pub fn App.open_new_rail(edit self) {

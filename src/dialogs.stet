@@ -36,6 +36,7 @@ const key_guide: List<(Text, Text)> = [
   ("F", "Fix every rail's starts at its first addresses"),
   ("u U", "Undo, redo"),
   ("I", "Mark this layout as the installed version"),
+  ("R", "Go back to the installed version"),
   ("p r m", "Read the parts list, the readdressing sheet or the address map"),
   ("w", "Write all three to the project's folder"),
   ("q", "Quit. Each change is saved as it's made"),
@@ -48,6 +49,7 @@ pub fn show(edit app: App) {
     :new_rail => rail_form(edit app, "New rail")
     :edit_rail => rail_form(edit app, "Edit rail")
     :install => confirm_install(edit app)
+    :revert => confirm_revert(edit app)
     :help => help(edit app)
   }
 }
@@ -185,6 +187,20 @@ fn warn_of_pushes(plan: Plan) {
   var warning = first.sentence(plan.draft.layout.rails[first.rail].name)
   if pushed.size > 1 { warning.add(" The sheets list all {pushed.size} pushes.") }
   ui.text(warning, style: lanes.alarm_style)
+}
+
+fn confirm_revert(edit app: App) {
+  ui.dialog("revert", "Go back to the installed version?", width: :fixed(60), gap: 1, () => {
+    ui.text(
+      "The rails and modules go back to how they were marked, and any that you've added since are dropped. Modules that stay keep their signals' names."
+    )
+    if ui.is_pressed(:char('y')) {
+      app.editor.revert() catch refusal { app.notice = refusal.message() }
+      app.dialog = none
+    }
+
+    footer(edit app, "y go back  Esc cancel")
+  })
 }
 
 fn help(edit app: App) {

@@ -156,6 +156,7 @@ fn browsing_keys(edit app: App) {
     app.request = :check_before_marking
   }
 
+  if ui.is_pressed(:char('R')) { app.ask_to_revert() }
   if ui.is_pressed(:char('u')) and not app.editor.undo() { app.notice = "There's nothing to undo." }
 
   if ui.is_pressed(:char('U')) and not app.editor.redo() { app.notice = "There's nothing to redo." }
