@@ -87,6 +87,14 @@ assert addresses.splitlines()[-1].split() == ["R9998", "0.0", "I19996.0", "I1999
 with open("plant/addresses.txt") as file:
     assert file.read() == addresses
 
+# R gathers those rails' modules onto the hundred that are installed, with the one that was removed.
+edit(b"Ryuq")
+assert sheet("addresses") == addresses
+edit(b"Ryq")
+assert sheet("readdressing") == "READDRESSING SHEET\n\nSignals: addresses as installed.\n"
+with open("plant/plan.json") as file:
+    assert json.load(file) == {"rails": plan["installed"]["rails"], "installed": plan["installed"]}
+
 # These are as many as F can fix. After that, the order of the rails doesn't matter.
 plan["rails"] = plan["rails"][:5000]
 with open("plant/plan.json", "w") as file:
