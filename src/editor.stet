@@ -301,6 +301,18 @@ pub fn Editor.mark_installed(edit self) {
 
 // Gives the draft the installed version's rails and modules.
 pub fn Editor.revert(edit self) {
+  claim succeeds == reverting.can_revert(old @plan)
+  claim if fails { identical(self, old self) }
+  claim if succeeds {
+    @is_edit_of(old self)
+      and reverting.is_reverted(old @plan, @rails())
+      and @cursor == Position { rail: 0, slot: 0 }
+  }
+
+  // The draft never gets figures that have since been corrected, or a part that would keep the
+  // saved plan from opening.
+  claim layout.has_parts_from(@rails(), old @plan.draft.layout.catalog.value)
+
   rails = reverting.reverted_rails(@plan)
   @change(Position { rail: 0, slot: 0 }, draft => draft.replace_rails(rails))
 }

@@ -117,7 +117,7 @@ spec fn have_same_others(before: [Rail], from: Position, after: [Rail], to: Posi
     }
 }
 
-spec fn is_same_rail(a: Rail, b: Rail) -> Bool {
+pub spec fn is_same_rail(a: Rail, b: Rail) -> Bool {
   a.name == b.name and a.length == b.length and a.starts == b.starts
 }
 

@@ -49,6 +49,7 @@ pub type Survey {
     addressing.are_packed(@addresses, @layout.value)
   }
   claim has_every_position(@positions, @layout.rails)
+  claim has_only_modules(@positions, @layout.rails)
 
 spec fn has_every_position(positions: Map<ModuleId, Position>, rails: [Rail]) -> Bool {
   every index, rail in rails {
@@ -58,8 +59,12 @@ spec fn has_every_position(positions: Map<ModuleId, Position>, rails: [Rail]) ->
   }
 }
 
+spec fn has_only_modules(positions: Map<ModuleId, Position>, rails: [Rail]) -> Bool {
+  every id, _ in positions { layout.has_id(rails, id) }
+}
+
 fn find_positions(layout: Layout) -> Map<ModuleId, Position> {
-  claim has_every_position(result, layout.rails)
+  claim has_every_position(result, layout.rails) and has_only_modules(result, layout.rails)
 
   var positions = Map<ModuleId, Position>()
   for index, rail in layout.rails {
@@ -90,7 +95,16 @@ pub fn Survey.new(take layout: Frozen<Layout>) -> Survey {
 
 pub fn Survey.position(self, id: ModuleId) -> Position? { @positions.get(id) }
 
-pub fn Survey.module(self, id: ModuleId) -> read Module? { @layout.module_at(try @position(id)) }
+pub fn Survey.module(self, id: ModuleId) -> read Module? {
+  claim (result is not none) == layout.has_id(@layout.rails, id)
+  claim every rail in @layout.rails {
+    every module in rail.modules {
+      if module.id == id { result is some(found) and identical(found, module) }
+    }
+  }
+
+  @layout.module_at(try @position(id))
+}
 
 // Returns none if the rail has no signals in that area.
 pub fn Survey.first_address(self, rail: Size, is_output: Bool) -> Address? {
