@@ -35,6 +35,7 @@ In the sample, press Space, Down, Right, Right and Space to make the move above.
 | `F` | Fix every rail's starts at its first addresses |
 | `u`, `U` | Undo, redo |
 | `I` | Mark this layout as the installed version |
+| `R` | Go back to the installed version |
 | `p`, `r`, `m` | Read the parts list, the readdressing sheet or the address map |
 | `w` | Write all three to the folder |
 | `?`, `q` | List the keys, quit |
@@ -43,6 +44,20 @@ Each change is saved at once, in the folder's plan.json. The sheets go in parts.
 readdressing.txt and addresses.txt. If another program changes plan.json while the editor is open,
 the editor says so and leaves that file alone. Move it away to have yours saved, or quit to have
 yours printed.
+
+## Going back
+
+When a change is called off, `R` and then `y` give the draft the installed version's rails, with
+their order, names, lengths and starts, and its modules, with their numbers and slots. Any that you've
+added since are dropped. A module that's still in the draft keeps its signals' names, and one that
+comes back has those that it was marked with. One `u` undoes it all.
+
+`R` doesn't ask, and says why, if the draft is already as installed, if nothing is installed, or if
+the catalog no longer has an installed module's part. In that case, put the part back in catalog.csv
+and open the folder again.
+
+The draft still follows today's catalog and rule for feeds. If either has changed since the mark,
+the sheets may have something to readdress or order even after `R`.
 
 ## Starts
 
@@ -134,7 +149,7 @@ These hold for every plan that the program works out, from any catalog.
 - The list of changes has every signal whose address differs from the installed version, with the
   old and the new address, and it has no others.
 
-**Editing** (src/layout.stet, src/editor.stet, src/fixing.stet)
+**Editing** (src/layout.stet, src/editor.stet, src/fixing.stet, src/reverting.stet)
 - No two modules of a layout have the same number, and a new one doesn't get an installed one's.
 - Adding, removing or carrying a module, or naming one of its signals, leaves every other module as it
   was, on its rail and in its order. A carried module arrives unchanged, however far it goes.
@@ -142,6 +157,13 @@ These hold for every plan that the program works out, from any catalog.
 - `F` never changes an address. It sets a rail's start to its first address wherever it has one, and
   changes nothing else about the rails. It's refused just when one of those is past 9999.7, and then
   changes nothing. That it leaves nothing pushed is only tested.
+- `R` gives the draft just the installed rails, in their order, with their names, lengths and starts,
+  and each has just its installed modules, in their slots. A module that stays keeps its signals' names,
+  and one that comes back has its marked ones. Every part is from the draft's catalog. It's one step to
+  undo, and leaves the cursor at the start of the top rail.
+- `R` is refused just in the three cases above, and then changes nothing, not even undo and redo.
+  Which reason it gives is only tested. So is that it leaves nothing to readdress or order, given the
+  same catalog and rule for feeds.
 - None of those edits changes the installed version, and marking gives it the draft's feeds and
   addresses. Undo goes back to the version before the last change, and redo reverses that.
 - The cursor is always on a module or on an empty rail.
@@ -168,8 +190,8 @@ The rest is only tested:
 
 - **The sheets.** Every word of all three is compared with a plain model after each of a series of
   generated edits, on the made-up catalog and on generated ones. The edits include reordering rails,
-  setting starts, `F`, undo, and reopening the saved plan with an edited catalog. That covers which of
-  two like feeds is used, and that saving keeps the installed version's rule for feeds. Spacing is
+  setting starts, `F`, `R`, undo, and reopening the saved plan with an edited catalog. That covers which
+  of two like feeds is used, and that saving keeps the installed version's rule for feeds. Spacing is
   checked by examples.
 - **Plans that were saved earlier.** A claim could be changed along with the code, so
   src/first_release/ keeps a project that the first release saved. It has to open with the same
