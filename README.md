@@ -142,12 +142,12 @@ These hold for every plan that the program works out, from any catalog.
 - If no rail has a start, each address is the one that it was before there were starts
   (src/packing.stet).
 - A rail with a start has the addresses that this start and its own modules give, whatever is on other
-  rails, unless it's in the list of pushes. That the list has no others, its order, the addresses that
-  it names, and that the screen and the sheets show it, are only tested.
+  rails, unless the planner finds that it's pushed. The warnings are only tested: that each push gets
+  one, in order and with the right addresses, and that nothing else does.
 - Whatever the starts, no two addresses overlap, counting a word as its 16 bits. Each is written as
   I1.2, Q1.2, IW2 or QW2 according to its kind, and no two are written alike.
-- The list of changes has every signal whose address differs from the installed version, with the
-  old and the new address, and it has no others.
+- The planner finds every signal whose address differs from the installed version, with its old and
+  new address, and no others. Printing them on the readdressing sheet is only tested.
 
 **Editing** (src/layout.stet, src/editor.stet, src/fixing.stet, src/reverting.stet)
 - No two modules of a layout have the same number, and a new one doesn't get an installed one's.
@@ -160,10 +160,11 @@ These hold for every plan that the program works out, from any catalog.
 - `R` gives the draft just the installed rails, in their order, with their names, lengths and starts,
   and each has just its installed modules, in their slots. A module that stays keeps its signals' names,
   and one that comes back has its marked ones. Every part is from the draft's catalog. It's one step to
-  undo, and leaves the cursor at the start of the top rail.
-- `R` is refused just in the three cases above, and then changes nothing, not even undo and redo.
-  Which reason it gives is only tested. So is that it leaves nothing to readdress or order, given the
-  same catalog and rule for feeds.
+  undo, and leaves the cursor at the start of the top rail. That it leaves nothing to readdress or
+  order, given the same catalog and rule for feeds, is only tested.
+- `R` is refused just when the draft is already as installed, an installed part has left the catalog,
+  or the planner finds nothing installed. It then changes nothing, not even undo and redo. Telling
+  whether anything is installed, and which reason is given, are only tested.
 - None of those edits changes the installed version, and marking gives it the draft's feeds and
   addresses. Undo goes back to the version before the last change, and redo reverses that.
 - The cursor is always on a module or on an empty rail.
@@ -173,12 +174,13 @@ These hold for every plan that the program works out, from any catalog.
   has the catalog and the rule for feeds from that file, whatever catalog.csv now says, and is
   addressed by the rule above. That an older file's starts are read as blank is only tested.
 - A saved plan's draft is only worked out from a catalog that was read from a file.
-- The editor only writes the sheets, or marks a version as installed, straight after it has read
-  catalog.csv and found the text that it's keeping. That this is the text it opened with is only
-  tested.
+- `w` only writes the sheets, and `I` only marks a version, straight after catalog.csv is found to
+  match the editor's copy of it. That the copy is the catalog it opened with is only tested. Redoing a
+  mark with `U` doesn't check the catalog.
 - Files are only written whole, and `--print` writes none. The editor doesn't open if locking the
   folder has failed, or if a saved plan or its catalog can't be read.
-- The step that saves any unsaved change is run when the editor closes, even if the terminal failed.
+- The editor always reaches its last chance to save when it closes, even if the terminal failed. That
+  your plan is then on the disk, or else printed, isn't proved.
 
 ## Where the proofs stop
 
