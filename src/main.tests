@@ -835,3 +835,79 @@ test "R doesn't end a carry" with scenarios {
     expect screen(app) == before and before.contains("Carrying M1")
   })
 }
+
+const the_move = " \x1b[B\x1b[C\x1b[C "
+
+fn saved_text() -> Text {
+  read_file("mill/plan.json") else panic("there's no plan.json")
+}
+
+fn shows_conflict(app: HostProcess) -> Bool {
+  screen(app).lines().any(line => {
+    ["Not saved", "plan.json", "changed by another program"].all(text => line.contains(text))
+  })
+}
+
+// Returns the plan that was printed after the screen closed.
+fn printed_plan(app: HostProcess) -> Text? {
+  output = app.terminal_output().replace("\r\n", "\n")
+  copy output[try output.find('{')..=try output.find_last('}')]
+}
+
+fn quit_silently(app: HostProcess) {
+  quit(app)
+  expect printed_plan(app) is none and not app.terminal_output().contains("railplan:")
+}
+
+test "a plan that's replaced after my last edit is printed, however soon I quit" with scenarios {
+  scenarios.run(main, autostart: false, () => {
+    app = open("mill --example")
+    older = saved_text()
+    press(app, the_move, "18 readdressed")
+    write_file("mill/plan.json", older)
+    if each(true, false) { expect becomes_true(5s, () => shows_conflict(app)) }
+    app.type_text("q")
+    expect app.wait_for_exit(1s) == 1 and saved_text() == older
+
+    write_file("mill/plan.json", printed_plan(app) else panic("it wasn't printed"))
+    expect screen(open("mill")).contains("18 readdressed")
+  })
+}
+
+test "my plan is saved again once the other program's is moved away" with scenarios {
+  scenarios.run(main, autostart: false, () => {
+    app = open("mill --example")
+    older = saved_text()
+    press(app, the_move, "18 readdressed")
+    write_file("mill/plan.json", older)
+    expect becomes_true(5s, () => shows_conflict(app))
+
+    write_file("mill/theirs.json", older)
+    scenarios.remove_file("mill/plan.json")
+    expect becomes_true(5s, () => not screen(app).contains("Not saved"))
+    expect printed(:readdressing).has("Signals: 18 readdressed.")
+    quit_silently(app)
+    expect read_file("mill/theirs.json") == older
+  })
+}
+
+test "a plan that I haven't edited is put back if it's deleted just before I quit" with scenarios {
+  scenarios.run(main, autostart: false, () => {
+    app = open("mill --example")
+    scenarios.remove_file("mill/plan.json")
+    quit_silently(app)
+    expect printed_sheets() == sample_sheets()
+  })
+}
+
+test "the warning comes without an edit, and goes when the file has my text back" with scenarios {
+  scenarios.run(main, autostart: false, () => {
+    app = open("mill --example")
+    mine = saved_text()
+    write_file("mill/plan.json", mine + "\n")
+    expect becomes_true(5s, () => shows_conflict(app))
+    write_file("mill/plan.json", mine)
+    expect becomes_true(5s, () => not screen(app).contains("Not saved"))
+    quit_silently(app)
+  })
+}
