@@ -117,6 +117,9 @@ fn run_on_screen(folder: Path, edit state: State) -> ui.Ending {
 
 // A plan that still can't be saved is printed, so that the work isn't lost.
 fn save_at_exit(folder: Path, edit state: State) {
+  // Nothing that happened earlier counts, since another program may have undone it.
+  claim if succeeds { project.save_plan returned _ } else { Console.print called }
+
   if state.is_saved() { return }
   plan = state.app.editor.settled_plan()
   project.save_plan(folder, plan, edit state.own) catch e {

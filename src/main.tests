@@ -911,3 +911,79 @@ test "the warning comes without an edit, and goes when the file has my text back
     quit_silently(app)
   })
 }
+
+// The edit is mine, and the rest are done to plan.json by another program. `tweak` keeps its size.
+type Act = add_module | replace | tweak | empty | spoil | delete | put_mine_back
+
+data Beat { act: Act, is_followed_by_pause: Bool }
+type Beats = List<Beat> where it.size <= 6
+
+table Exit | keys: Str | code: Int {
+  by_q     | "q"       | 0
+  ctrl_c   | "\x03"    | 130
+  sigterm  | ""        | 143
+}
+
+// What the other program writes in place of my text, if it's anything of its own.
+fn Act.their_bytes(self, mine: Str) -> List<u8>? {
+  match self {
+    :replace => plan_file.encode(installed_plan("DO8 | AI2")).into_bytes()
+    :tweak => mine.replace("Rail 1", "Rail 2").into_bytes()
+    :empty => List<u8>()
+    :spoil => List.filled(2, u8(0xff))
+    :add_module | :delete | :put_mine_back => none
+  }
+}
+
+fn module_count(plan_text: Text?) -> Int? {
+  plan_file.decode(try plan_text, Catalog.made_up()).draft.layout.rails[0].modules.size
+}
+
+test "whatever is done to plan.json, my plan ends up there or printed, and theirs is kept" (
+  is_new: Bool,
+  beats: Beats,
+  exit: Exit,
+) with scenarios {
+  set_time_limit(120s)
+  scenarios.run(main, autostart: false, () => {
+    path: Text = "mill/plan.json"
+    if not is_new { quit(open_with_two_modules()) }
+    app = open("mill")
+    var count = if is_new { 0 } else { 2 }, mine: Text? = none, theirs: List<u8>? = none
+    for beat in beats {
+      if theirs is none and read_file(path) is some(text) { mine = text }
+      if beat.act is :add_module {
+        count += 1
+        press(app, "\x1b[Fa\r", "M{count} DI4")
+      } else {
+        theirs = beat.act.their_bytes(mine else "")
+        if theirs is some(bytes) {
+          write_file(path, bytes)
+        } else if beat.act is :put_mine_back and mine is some(text) {
+          write_file(path, text)
+        } else {
+          scenarios.remove_file(path)
+        }
+      }
+
+      if not beat.is_followed_by_pause { continue }
+      scenarios.wait(5s)
+      if theirs is not none {
+        expect shows_conflict(app) and scenarios.read_file_bytes(path) == theirs
+      } else {
+        expect not screen(app).contains("Not saved")
+        expect module_count(read_file(path)) == if count == 0 { none } else { some(count) }
+      }
+    }
+
+    if exit is :sigterm { app.signal(:term) } else { app.type_text(exit.keys) }
+    code = app.wait_for_exit(10s)
+    if theirs is not none {
+      expect code == if exit is :sigterm { exit.code } else { 1 }
+      expect module_count(printed_plan(app)) == count and scenarios.read_file_bytes(path) == theirs
+    } else {
+      expect code == exit.code and printed_plan(app) is none
+      expect module_count(read_file(path)) == if count == 0 { none } else { some(count) }
+    }
+  })
+}
