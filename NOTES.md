@@ -29,6 +29,8 @@ None.
     has no others. It's never half done.
 14. `R` never changes the installed version, or the signal names of a module that stays in the draft.
 15. After `R` and `y`, one `u` brings back the whole draft that I had.
+16. When I quit, my plan is in plan.json or is printed, whatever another program did to that file
+    beforehand, and that program's text is never overwritten.
 
 ## Other rules
 - The controller has one input area and one output area, each laid out in blocks as README.md says.
@@ -84,8 +86,12 @@ None.
   its row is left, so Ctrl-C drops one that's being typed. Undo lasts until the editor quits.
 - If a save fails, the screen says so and it's tried again every 2 seconds. If it still fails at the
   end, the plan is printed and the program exits with 1.
-- If another program changes plan.json while the editor is open, saves fail until that file is moved
-  away. The editor doesn't load it again.
+- If another program changes plan.json, saves fail until that file is missing or has my text back. The
+  editor doesn't load it again. A plan that I haven't edited is put back just as it was loaded.
+- If my edits bring my plan to the very text of the other program's file, it counts as saved. That file
+  is still left alone, so my next edit brings the warning back.
+- A new folder gets no plan.json until my first edit. If another program puts one there before that, my
+  empty plan is "Not saved", and is printed if I quit.
 - A file in the folder can't be a link that leads out of it.
 - Only one editor can have a folder open. `--print` works beside it, and writes no files.
 - `--example` is refused in a folder that already has a plan or a catalog.

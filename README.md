@@ -41,9 +41,12 @@ In the sample, press Space, Down, Right, Right and Space to make the move above.
 | `?`, `q` | List the keys, quit |
 
 Each change is saved at once, in the folder's plan.json. The sheets go in parts.txt,
-readdressing.txt and addresses.txt. If another program changes plan.json while the editor is open,
-the editor says so and leaves that file alone. Move it away to have yours saved, or quit to have
-yours printed.
+readdressing.txt and addresses.txt. The editor checks plan.json every 2 seconds, and when you quit. If
+another program has changed it, the editor says "Not saved" and leaves that file alone. Move it away
+to have yours saved, or quit to have yours printed, with an exit code of 1.
+
+**Don't close the terminal's window while it says "Not saved".** There's then nowhere to print your
+plan, so what's unsaved is lost.
 
 ## Going back
 
@@ -179,8 +182,9 @@ These hold for every plan that the program works out, from any catalog.
   mark with `U` doesn't check the catalog.
 - Files are only written whole, and `--print` writes none. The editor doesn't open if locking the
   folder has failed, or if a saved plan or its catalog can't be read.
-- The editor always reaches its last chance to save when it closes, even if the terminal failed. That
-  your plan is then on the disk, or else printed, isn't proved.
+- When the editor closes, even if the terminal failed or you made no edit, it tries a last save, and
+  prints a plan if that fails. If there's a text to keep, a save only succeeds by finding that text in
+  the file, or by writing. That what's kept, written or printed is your plan is only tested.
 
 ## Where the proofs stop
 
@@ -200,7 +204,9 @@ The rest is only tested:
   installed addresses and feeds, even after it's saved again.
 - **Saving.** That a saved plan opens again with its signals' names, that a damaged file is refused,
   that another program's changes aren't overwritten, and that each change reaches the disk, with
-  kills, power cuts and a failing disk.
+  kills, power cuts and a failing disk. Generated runs replace, spoil, delete and restore plan.json
+  among edits, and check the warning and each way of quitting. One gap can't be closed: a change in the
+  instant between a save's last look at the old file and its replacing that file goes unseen.
 - **A catalog that changes.** That `w` and `I` work just when catalog.csv has the text that was opened,
   as it's edited, spoiled, removed and put back.
 - **The screen, the keys, the rail form and reading the catalog,** by examples and by random keys.

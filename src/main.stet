@@ -18,6 +18,7 @@ import ./view
 claim never uses files except [
   io.read_text,
   io.exists,
+  io.stat,
   io.make_folders,
   io.lock,
   io.save,
@@ -43,26 +44,32 @@ Options is cli.Cli { folder as "FOLDER", print as "--print" }
 
 // How long the program has to finish after a signal such as SIGTERM.
 const time_to_stop = 5s
-const retry_interval = 2s
+const check_interval = 2s
 
-// `saved` is the editor's revision that's in the file, and `tried` is the last that was tried.
-type State { app: App, own: OwnTexts, catalog_text: Frozen<Text>, saved: Int = 0, tried: Int = 0 }
+// `revision` is the editor's revision whose text `own` wants in the file.
+type State { app: App, own: OwnTexts, catalog_text: Frozen<Text>, revision: Int = 0 }
 
-fn State.is_saved(self) -> Bool { @saved == @app.editor.revision }
+fn State.has_new_edit(self) -> Bool { @revision != @app.editor.revision }
 
-// Saves each change as it's made. After a failure the user can work on, and it's tried again.
-fn autosave(folder: Path, edit state: State) {
-  if state.is_saved() { return }
-  if state.tried == state.app.editor.revision and not ui.every("retry", retry_interval) { return }
+fn save(folder: Path, edit state: State) {
+  claim if succeeds { project.save_plan returned _ }
 
-  state.tried = state.app.editor.revision
-  project.save_plan(folder, state.app.editor.settled_plan(), edit state.own) catch e {
-    state.app.save_problem = "{e.message}"
-    return
+  if state.has_new_edit() {
+    state.own.want(state.app.editor.settled_plan())
+    state.revision = state.app.editor.revision
   }
 
-  state.saved = state.tried
+  project.save_plan(folder, edit state.own)
+}
+
+// Saves each change as it's made. It goes on checking between them, since a save may have failed,
+// or another program may have undone it. The user can work on meanwhile.
+fn autosave(folder: Path, edit state: State) {
+  is_due = ui.every("check", check_interval)
+  if not is_due and not state.has_new_edit() { return }
+
   state.app.save_problem = none
+  save(folder, edit state) catch e { state.app.save_problem = "{e.message}" }
 }
 
 fn serve_request(folder: Path, catalog_text: Str, edit app: App) {
@@ -120,10 +127,8 @@ fn save_at_exit(folder: Path, edit state: State) {
   // Nothing that happened earlier counts, since another program may have undone it.
   claim if succeeds { project.save_plan returned _ } else { Console.print called }
 
-  if state.is_saved() { return }
-  plan = state.app.editor.settled_plan()
-  project.save_plan(folder, plan, edit state.own) catch e {
-    Console.print(plan_file.encode(plan))
+  save(folder, edit state) catch e {
+    Console.print(plan_file.encode(state.app.editor.settled_plan()))
     fail Failure { message: "can't save the plan, so it's printed above: {e.message}" }
   }
 }
@@ -134,7 +139,7 @@ fn run_editor(folder: Path, wants_example: Bool) -> u8 {
     project.reserve returned _ and project.load_catalog returned _ and project.load_plan returned _
   }
 
-  // However the screen ends, even by a failure of the terminal, what's unsaved gets a last try.
+  // However the screen ends, even by a failure of the terminal, the plan gets a last save.
   claim after run_on_screen(_, _) returned _ { save_at_exit called }
   claim after run_on_screen(_, _) failed _ { save_at_exit called }
 

@@ -272,14 +272,13 @@ test "every change is saved, unless that would lose another program's" (turns: T
   set_time_limit(120s)
   scenarios.run(main, autostart: false, () => {
     app = open_with_two_modules()
-    var theirs: Text? = none, ours = "M1 M2", count = 2, is_carrying = false, is_deleted = false
+    var theirs: Text? = none, ours = "M1 M2", count = 2, is_carrying = false
     for index, turn in turns + [Turn { happening: :add_module, fails_after: none }] {
       match turn.happening {
         :add_module => {
           if replace(edit is_carrying, false) { press(app, "\x1b", "M{count} DI4") }
           count += 1
           ours.add(" M{count}")
-          is_deleted = false
           press(app, "a\r", "M{count} DI4")
         }
         :carry => if not replace(edit is_carrying, true) { press(app, " h", "Carrying") }
@@ -288,7 +287,7 @@ test "every change is saved, unless that would lose another program's" (turns: T
           write_file("mill/plan.json", "version {index}")
         }
         :delete => {
-          (theirs, is_deleted) = (none, true)
+          theirs = none
           scenarios.remove_file("mill/plan.json")
         }
       }
@@ -300,7 +299,7 @@ test "every change is saved, unless that would lose another program's" (turns: T
       scenarios.wait(3s)
       if theirs is not none {
         expect read_file("mill/plan.json") == theirs
-      } else if turn.fails_after is none and not is_deleted {
+      } else if turn.fails_after is none {
         expect saved_tags() == ours
       }
     }
@@ -985,5 +984,75 @@ test "whatever is done to plan.json, my plan ends up there or printed, and their
       expect code == exit.code and printed_plan(app) is none
       expect module_count(read_file(path)) == if count == 0 { none } else { some(count) }
     }
+  })
+}
+
+test "a plan that I haven't edited keeps its own spacing, even when it's put back" with scenarios {
+  scenarios.run(main, autostart: false, () => {
+    quit(open("mill --example"))
+    mine = saved_text() + "\n"
+    write_file("mill/plan.json", mine)
+    app = open("mill")
+    if each(true, false) { scenarios.remove_file("mill/plan.json") }
+    scenarios.wait(5s)
+    quit_silently(app)
+    expect saved_text() == mine
+  })
+}
+
+test "checking on a plan that's in place writes nothing, and leaves a notice up" with scenarios {
+  scenarios.run(main, autostart: false, () => {
+    app = open_with_two_modules()
+    press(app, "U", "nothing to redo")
+    changes = scenarios.main_host().edit_disk(disk => disk.changes_tried)
+    scenarios.wait(10s)
+    expect screen(app).contains("nothing to redo")
+    quit_silently(app)
+    expect scenarios.main_host().edit_disk(disk => disk.changes_tried) == changes
+  })
+}
+
+test "my last save is still mine if it comes back after a save that failed" with scenarios {
+  scenarios.run(main, autostart: false, () => {
+    app = open_with_two_modules()
+    mine = saved_text()
+    scenarios.remove_file("mill/plan.json")
+    set_disk_fault(:full)
+    press(app, "x", "Not saved")
+    set_disk_fault(:ok)
+    write_file("mill/plan.json", mine)
+    quit_silently(app)
+    expect saved_tags() == "M1"
+  })
+}
+
+test "a file that my plan comes to match counts as saved, but is still left alone" with scenarios {
+  scenarios.run(main, autostart: false, () => {
+    app = open("mill --example")
+    older = saved_text()
+    press(app, the_move, "18 readdressed")
+    write_file("mill/plan.json", older)
+    press(app, "u", "addresses as installed")
+    expect not screen(app).contains("Not saved")
+    press(app, "x", "8 removed")
+    expect shows_conflict(app) and saved_text() == older
+  })
+}
+
+test "a file that arrives while mine is being put back isn't overwritten" with scenarios {
+  scenarios.run(main, autostart: false, () => {
+    app = open("mill --example")
+    scenarios.remove_file("mill/plan.json")
+    operation = each(1..=30)
+    (_, arrival) = sim.pause_at_file_operation(
+      operation,
+      1m,
+      () => scenarios.wait(3s),
+      _ => write_file("mill/plan.json", "theirs"),
+    )
+
+    if operation is 1 | 30 { expect (arrival is none) == (operation == 30) }  // So all are tried.
+    if arrival is none { return }
+    expect becomes_true(5s, () => shows_conflict(app)) and saved_text() == "theirs"
   })
 }

@@ -9,9 +9,17 @@ import ./sheets { Sheet }
 
 pub data Failure { message: LogLine }
 
-// What the editor knows plan.json to hold: the text that it loaded or last saved. After a save that
-// failed there are two, since that may have replaced the file all the same.
-pub type OwnTexts { texts: List<Frozen<Text>> = [] }
+// The editor's own texts of plan.json. It may replace `saved` or `attempted`, and no other.
+pub type OwnTexts {
+  // What the file should hold. A new folder has none until its first edit.
+  pub readonly wanted: Frozen<Text>? = none,
+  // What was loaded, or last saved.
+  saved: Frozen<Text>? = none,
+  // The text of a save that failed, and may have replaced the file all the same.
+  attempted: Frozen<Text>? = none,
+}
+
+pub fn OwnTexts.want(edit self, plan: Plan) { @wanted = Frozen.of(plan_file.encode(plan)) }
 
 // `catalog_text` is what catalog.csv held when the plan's draft was worked out from it.
 pub data Opened { plan: Plan, own: OwnTexts, catalog_text: Frozen<Text> }
@@ -70,7 +78,8 @@ pub fn load_plan(folder: Path) -> Opened? {
   text = try read_if_present(plan_path(folder))
   loaded = load_catalog(folder)
   plan = plan_file.decode(text, loaded.parts) catch e { fail invalid(plan_path(folder), e.message) }
-  Opened { plan, own: OwnTexts { texts: [Frozen.of(text)] }, catalog_text: loaded.text }
+  saved = Frozen.of(text)
+  Opened { plan, own: OwnTexts { wanted: saved, saved }, catalog_text: loaded.text }
 }
 
 // Makes the folder if it's new, and keeps other editors out of it until the lock is dropped.
@@ -114,23 +123,50 @@ pub fn start_with(folder: Path, plan: Plan) {
   io.save_new(plan_path(folder), plan_file.encode(plan)) catch e { fail Failure { message: "{e}" } }
 }
 
+// Makes sure that plan.json has the wanted text, and writes nothing if it's safely there already.
 // The lock only keeps out other planners, so this refuses to replace what anyone else has saved.
-pub fn save_plan(folder: Path, plan: Plan, edit own: OwnTexts) {
-  path = plan_path(folder)
-  text = Frozen.of(plan_file.encode(plan))
-  io.update(path, wait: 0s, found => {
-    kept = own.texts.first_where(known => found == known.bytes)
-    if found is not none and kept is none {
-      fail Failure { message: "{path} was changed by another program" }
-    }
-
-    own.texts = if kept is some(known) { [known, text] } else { [text] }
-    copy text.bytes
-  }) catch io.Error(e) {
-    fail Failure { message: "{e}" }
+pub fn save_plan(folder: Path, edit own: OwnTexts) {
+  claim if succeeds and old own.wanted is some(wanted) {
+    io.read_text returned wanted.value or io.update returned _ or io.save_new returned _
   }
 
-  own.texts = [text]
+  path = plan_path(folder)
+  conflict = Failure { message: "{path} was changed by another program" }
+  {
+    is_present = io.exists(path)
+    text = copy own.wanted else {
+      if is_present { fail conflict }
+      return
+    }
+
+    if is_present {
+      if own.attempted is none and holds(path, text.value) { return }
+      io.update(path, wait: 0s, found => {
+        if found is some(bytes) {
+          if own.attempted?.bytes == bytes { own.saved = own.attempted }
+          if own.saved?.bytes != bytes { fail conflict }
+        }
+
+        own.attempted = text
+        copy text.bytes
+      })
+    } else {
+      // Whoever removed the file may be about to write theirs, which an update could replace.
+      own.attempted = text
+      io.save_new(path, text.bytes, wait: 0s)
+    }
+  } catch io.Error(e) {
+    fail if e.reason is :exists { conflict } else { Failure { message: "{e}" } }
+  }
+
+  own.saved = own.attempted.take()
+}
+
+fn holds(path: Path, text: Str) -> Bool {
+  claim if result { io.read_text returned text }
+
+  // A read would wait forever if a pipe had taken the file's place.
+  (io.stat(path)?.kind == :file and io.read_text(path) == text) catch _ { false }
 }
 
 pub fn write_sheets(folder: Path, plan: Plan) {
