@@ -1056,3 +1056,43 @@ test "a file that arrives while mine is being put back isn't overwritten" with s
     expect becomes_true(5s, () => shows_conflict(app)) and saved_text() == "theirs"
   })
 }
+
+test "Alt-Backspace doesn't turn the rest of a signal's name into commands" with scenarios {
+  scenarios.run(main, autostart: false, () => {
+    name = each("Infeed ready", "Relay", "Box")
+    app = open("mill --example")
+    press(app, the_move + "\r", "Signals of M1")
+    press(app, "\x1b\x7f" + "\x7f".repeat(5) + name, name)
+    press(app, "\x1b", "q quit")
+    expect saved_plan().draft.layout.rails[1].modules[2].signal_name(0) == name
+    expect screen(app).contains("18 readdressed")
+  })
+}
+
+test "Alt with a letter doesn't close the rail form or the list, or remove a module"
+    with scenarios {
+  scenarios.run(main, autostart: false, () => {
+    app = open("mill --example")
+    for (keys, shown) in [
+      ("e\x1bbBox", "Edit rail"),
+      ("a\x1bx", "Add a module"),
+      ("\x1bx", "▼M1─"),
+    ] {
+      app.type_text(keys)
+      scenarios.wait(1s)
+      expect screen(app).contains(shown)
+      press(app, "\x1b", "q quit")
+    }
+
+    expect printed_sheets() == sample_sheets()
+  })
+}
+
+test "Alt-Esc doesn't close a field either" with scenarios {
+  scenarios.run(main, autostart: false, () => {
+    app = open("mill --example")
+    app.type_text("\r\x1b\x1b")
+    scenarios.wait(1s)
+    press(app, "Box", "StartBox")
+  })
+}
