@@ -1096,3 +1096,52 @@ test "Alt-Esc doesn't close a field either" with scenarios {
     press(app, "Box", "StartBox")
   })
 }
+
+// Each way that a terminal sends Alt with a key: Esc and then that key, or a sequence with a 3 in
+// it.
+fn alt_keys() -> List<Text> {
+  characters = List.filled_by(128, code => "{Char(u8(code))}") + ["é", "界"]
+  sequences = "[A [B [C [D [E [F [H [Z [2~ [3~ [5~ [6~ OA OM OP Ox".words().map(key => "\x1b{key}")
+  modified = "[1;3A [1;3B [1;3C [1;3D [1;3F [1;3H [3;3~ [5;3~ [6;3~ [13;3u [27;3u [27;3;120~"
+  (characters + sequences).map(key => "\x1b{key}") + modified.words().map(key => "\x1b{key}")
+}
+
+// Alt with B, F, D, Backspace, Left or Right.
+const word_keys: List<Text> = "b f d \x7f \x1b[C \x1b[D [1;3C [1;3D".words().map(key => "\x1b{key}")
+
+// Each has a selection that could move either way, if it has one at all.
+table Place   | keys: Str | shown: Str        | is_field: Bool {
+  lanes       | "lU"      | "nothing to redo" | false
+  carrying    | "l "      | "Carrying"        | false
+  preview     | "p"       | "PARTS LIST"      | false
+  part_list   | "a\x1b[B" | "Add a module"    | false
+  install     | "I"       | "y mark it"       | false
+  revert      | "R"       | "y go back"       | false
+  help        | "?"       | "Esc close"       | false
+  signal_name | "\r\r"    | "Signals of"      | true
+  new_rail    | "n"       | "New rail"        | true
+  rail_length | "e\t"     | "Edit rail"       | true
+}
+
+test "no key does anything with Alt, anywhere, but move or delete by a word in a field"
+    with scenarios {
+  set_time_limit(120s)
+  scenarios.run(main, autostart: false, () => {
+    place = each(Place.all)
+    app = open("mill --example")
+    press(app, the_move + place.keys, place.shown)
+    (before, saved) = (screen(app), saved_text())
+    for key in alt_keys() {
+      if place.is_field and word_keys.has(key) { continue }
+      app.type_text(key)
+      scenarios.wait(100ms)
+      expect (key, screen(app)) == (key, before)
+    }
+
+    if place.is_field {
+      for index, key in word_keys { press(app, "{key}\x05\x15Box {index}", "Box {index}") }
+    }
+
+    expect screen(app).contains(place.shown) and saved_text() == saved and app.exit_code() is none
+  })
+}
