@@ -31,6 +31,7 @@ None.
 15. After `R` and `y`, one `u` brings back the whole draft that I had.
 16. When I quit, my plan is in plan.json or is printed, whatever another program did to that file
     beforehand, and that program's text is never overwritten.
+17. What I type in a field is never run as commands because I pressed Alt with a key.
 
 ## Other rules
 - The controller has one input area and one output area, each laid out in blocks as README.md says.
@@ -84,6 +85,7 @@ None.
   fits doesn't move.
 - A module that's being carried isn't saved until it's put down. A signal's name isn't saved until
   its row is left, so Ctrl-C drops one that's being typed. Undo lasts until the editor quits.
+- Two Escs that arrive together are Alt-Esc, and do nothing. Two that arrive apart each count as Esc.
 - If a save fails, the screen says so and it's tried again every 2 seconds. If it still fails at the
   end, the plan is printed and the program exits with 1.
 - If another program changes plan.json, saves fail until that file is missing or has my text back. The

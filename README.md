@@ -40,6 +40,11 @@ In the sample, press Space, Down, Right, Right and Space to make the move above.
 | `w` | Write all three to the folder |
 | `?`, `q` | List the keys, quit |
 
+In a field, Alt with `b`, `f`, Left or Right moves by a word, and with Backspace or `d` it deletes one.
+Otherwise Alt with a key does nothing. A terminal sends Alt as an Esc before the key, so an Esc that's
+followed within 50 ms by another key counts as Alt. For the same reason, a key that comes within 50 ms
+of Alt with `[`, `]`, `_`, `O` or `P` may be lost, or be read as another, such as an arrow.
+
 Each change is saved at once, in the folder's plan.json. The sheets go in parts.txt,
 readdressing.txt and addresses.txt. The editor checks plan.json every 2 seconds, and when you quit. If
 another program has changed it, the editor says "Not saved" and leaves that file alone. Move it away

@@ -9,6 +9,7 @@ import extra/term_ui as ui
 import ./app { App }
 import ./editor { Editor }
 import ./example
+import ./keyboard { AltFilter }
 import ./plan_file
 import ./project { Failure, OwnTexts }
 import ./sheets { Sheet }
@@ -106,13 +107,15 @@ fn write_sheets(folder: Path, edit app: App) {
 
 // Takes over the terminal, runs the view until it ends, and then puts the terminal back.
 fn run_on_screen(folder: Path, edit state: State) -> ui.Ending {
-  options = ui.Options { uses_mouse: false, uses_alt: false }
+  options = ui.Options { uses_mouse: false }
   (ending, received) = terminal.full_screen(time_to_stop, screen => with ScreenIo = screen.io() {
-    ui.run(edit state, options, (edit draft, edit provider) => with ui.View = edit provider {
-      view.show(edit draft.app)
-      serve_request(folder, draft.catalog_text.value, edit draft.app)
-      autosave(folder, edit draft)
-    })
+    with ScreenIo = AltFilter {} {
+      ui.run(edit state, options, (edit draft, edit provider) => with ui.View = edit provider {
+        view.show(edit draft.app)
+        serve_request(folder, draft.catalog_text.value, edit draft.app)
+        autosave(folder, edit draft)
+      })
+    }
   }) catch e {
     fail Failure { message: "can't use the terminal: {e}" }
   }

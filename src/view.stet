@@ -1,7 +1,7 @@
 // What the screen shows, and what each key does.
 import extra/term_ui as ui
-import extra/tui { Key, Run, Style }
-import ./app { App, Preview }
+import extra/tui { Event, Key, Run, Style }
+import ./app { App, Dialog, Preview }
 import ./dialogs
 import ./editor { Direction, Editor }
 import ./lanes
@@ -35,12 +35,20 @@ pub fn show(edit app: App) {
     ui.label(" Not saved: {problem}", style: lanes.alarm_style)
   }
 
-  ui.intercept_keys(_ => {
+  ui.intercept_keys(event => {
+    if is_ignored(event, app.dialog) { return true }
     app.notice.clear()
     false
   })
 
   if app.preview is not none { show_preview(edit app) } else { show_lanes(edit app) }
+}
+
+// Alt only serves to move or delete by a word in a field.
+fn is_ignored(event: Event, dialog: Dialog?) -> Bool {
+  :key(key, mods) = event else return false
+  is_word_key = mods is :alt and key is :char('b' | 'f' | 'd') | :backspace | :left | :right
+  mods.has_alt and not (is_word_key and dialog is some(:signals | :new_rail | :edit_rail))
 }
 
 fn show_lanes(edit app: App) {

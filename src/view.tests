@@ -25,7 +25,7 @@ fn Driver.new(plan: Plan, size: (Int, Int) = (80, 24)) -> Driver {
 
 // Returns the text on the screen after these keys are typed.
 fn Driver.press(edit self, keys: Str) -> Text {
-  @session.send_keys(keys, uses_alt: false)
+  @session.send_keys(keys)
   frame = @session.render((edit provider) => with ui.View = edit provider {
     show(edit @app)
 
@@ -227,12 +227,15 @@ test "a push shows in its rail's heading, the title bar and the question, until 
   expect shows_lines(screen, " R2  ██░░░░░░░░░░ 36 of 300 mm · 1 feed · from I1.0, Q11.0\n")
   expect not driver.press("I").contains("pushed")
 
-  screen = driver.press(escape + "ka\r")
+  _ = driver.press(escape)
+  screen = driver.press("ka\r")
   expect screen.contains("1 feed · from I1.0 (pushed), Q11.0") and screen.contains("1 block pushed")
   expect driver.press("I").contains("The inputs of R2 are pushed from I1.0 to I1.4.")
-  screen = driver.press("{escape}j{start_keys("1", "0")}I")
+  _ = driver.press(escape)
+  screen = driver.press("j{start_keys("1", "0")}I")
   expect screen.contains("2 blocks pushed") and screen.contains("2 pushes.")
-  expect not driver.press("{escape}uu").contains("pushed")
+  _ = driver.press(escape)
+  expect not driver.press("uu").contains("pushed")
 }
 
 test "a push comes and goes while a module is carried" {
@@ -367,7 +370,8 @@ test "names are typed straight down, and kept however a row is left" {
 
 test "marking a layout as installed asks first, and can be undone" {
   var driver = open("DI8 DI4")
-  expect driver.press(" l I{escape}y").contains("12 readdressed")
+  _ = driver.press(" l I{escape}")
+  expect driver.press("y").contains("12 readdressed")
   expect driver.press("Iy").contains("addresses as installed")
   expect driver.press(" h ").contains("←I0.4")
   expect driver.press("uu").contains("12 readdressed") and driver.tags() == "M2 M1"
@@ -376,7 +380,8 @@ test "marking a layout as installed asks first, and can be undone" {
 test "the question warns of an overfilled rail" {
   var driver = open("DI8 DI4")
   expect not driver.press("I").contains("overfilled")
-  expect driver.press("{escape}e\t{clear_field}30\rI").contains("A rail is overfilled")
+  _ = driver.press(escape)
+  expect driver.press("e\t{clear_field}30\rI").contains("A rail is overfilled")
 }
 
 const revert_question = "Go back to the installed version?"
@@ -603,4 +608,21 @@ test "a module that draws nothing still gets a feed of its voltage" {
   var driver = Driver(Plan.blank(own))
   screen = driver.press("a\ra\r")
   expect screen.contains("│REF    │DRY    │DRY    │") and screen.contains("│0%")
+}
+
+// Returns a signal's name after Alt with this key, and then a bar, in the middle of "Infeed".
+fn name_after_alt(key: Str) -> Text {
+  var driver = open("DI8")
+  _ = driver.press("\rMain Infeed ready{left.repeat(9)}{escape}{key}|")
+  driver.app.signal_form.name
+}
+
+test name_after_alt {
+  "b"    => "Main |Infeed ready"
+  left   => "Main |Infeed ready"
+  "f"    => "Main Infeed| ready"
+  right  => "Main Infeed| ready"
+  "d"    => "Main Inf| ready"
+  "\x7f" => "Main |eed ready"
+  "x"    => "Main Inf|eed ready"
 }
