@@ -10,8 +10,8 @@ import ./addressing { SignalId, label_or }
 import ./helpers { first_release_file, installed_plan, starts_of, tags }
 import ./plan { Plan }
 
-fn screen(app: HostProcess) -> Text {
-  var pane = tui.Pane.new(80, 24, 0)
+fn screen(app: HostProcess, columns: Int = 80) -> Text {
+  var pane = tui.Pane.new(columns, 24, 0)
   _ = pane.push(app.terminal_output().bytes)
   pane.frame(0).text()
 }
@@ -841,10 +841,12 @@ fn saved_text() -> Text {
   read_file("mill/plan.json") else panic("there's no plan.json")
 }
 
+fn shows_row(app: HostProcess, texts: [Str]) -> Bool {
+  screen(app).lines().any(line => texts.all(text => line.contains(text)))
+}
+
 fn shows_conflict(app: HostProcess) -> Bool {
-  screen(app).lines().any(line => {
-    ["Not saved", "plan.json", "changed by another program"].all(text => line.contains(text))
-  })
+  shows_row(app, ["Not saved", "plan.json", "changed by another program"])
 }
 
 // Returns the plan that was printed after the screen closed.
@@ -1143,5 +1145,28 @@ test "no key does anything with Alt, anywhere, but move or delete by a word in a
     }
 
     expect screen(app).contains(place.shown) and saved_text() == saved and app.exit_code() is none
+  })
+}
+
+const real_parts = """
+  6ES7131-6BF01-0BA0,"ET 200SP digital input module, DI 8x24VDC Standard",DI,8,15,24VDC,50
+  6ES7131-6BF01-0AA0,"ET 200SP digital input module, DI 8x24VDC Basic",DI,8,15,24VDC,50
+  """
+
+test "the list tells apart real parts whose codes only differ at the end" with scenarios {
+  scenarios.run(main, autostart: false, () => {
+    quit(open("mill --example"))
+    write_file("mill/catalog.csv", catalog.made_up_csv + real_parts)
+    app = open("mill")
+    press(app, "a\x1b[F", "6ES7131")
+    for code in ["6ES7131-6BF01-0BA0", "6ES7131-6BF01-0AA0"] {
+      expect shows_row(app, [code, "15 mm", "24VDC", "0.05 A"])
+    }
+
+    app.resize(200, 24)
+    for ending in ["Standard", "Basic"] {
+      description = "ET 200SP digital input module, DI 8x24VDC {ending}"
+      expect becomes_true(1s, () => screen(app, 200).contains(description))
+    }
   })
 }
