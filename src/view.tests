@@ -1,10 +1,12 @@
 // A Session runs the view with no terminal.
+import extra/tui
 import ./catalog { Catalog }
 import ./example
 import ./helpers { at, installed_plan, starts_of, tags }
 import ./plan { Plan }
 import ./plan_file
 import ./starts { Starts }
+import ./units { Milliamps, Millimeters, Voltage }
 
 const up = "\x1b[A"
 const down = "\x1b[B"
@@ -625,4 +627,51 @@ test name_after_alt {
   "d"    => "Main Inf| ready"
   "\x7f" => "Main |eed ready"
   "x"    => "Main Inf|eed ready"
+}
+
+// Returns a text that's this many columns wide, and can't be mistaken for a part of itself.
+fn wide_text(columns: Size, script: u8) -> Text {
+  piece = ["x", "\u{754c}", "u\u{308}"][script % 3]
+  width = tui.display_width(piece)
+  "<" + piece.repeat((columns - 2) / width) + "-".repeat((columns - 2) % width) + ">"
+}
+
+type CodeColumns = Int where 2 <= it <= 30
+type DescriptionColumns = Int where 2 <= it <= 120
+type WideScreen = Int where 80 <= it <= 200
+
+test "on 80 columns or more, the list has any code of up to 30 whole, with its figures" (
+  code_columns: CodeColumns,
+  description_columns: DescriptionColumns,
+  script: u8,
+  width: Millimeters,
+  voltage: Voltage,
+  draw: Milliamps,
+  wide: WideScreen,
+) {
+  set_time_limit(120s)
+  (code, description) = (wide_text(code_columns, script), wide_text(description_columns, script))
+  figures = "{width},{voltage.label()},{draw}"
+  rows = "{code},{description},DI,1,{figures}\nOWN,,feed,,{figures}\n"
+  var driver = Driver(Plan.blank(Catalog.read(catalog.made_up_csv + rows)))
+  _ = driver.press("a" + end)
+  for columns in [80, wide] {
+    driver.session.resize((columns, 24))
+    shown = driver.press("").words().list().join(" ")
+    (_, some(row)) = shown.cut_text("│ {code} ") else panic("the code is cut: {shown}")
+    ending = " {short(width)} mm {voltage.label()} {amps(draw)} A"
+    expect row.contains(ending)
+
+    // The borders, the gaps and the longest figures take 38 columns, and a code has at least 14.
+    if 38 + max(code_columns, 14) + description_columns <= columns {
+      expect row.starts_with(description + ending)
+    }
+  }
+}
+
+test "a code that's too long for the list is marked as cut" {
+  (columns, shown) = each((30, "x> "), (31, "x… "))
+  row = "{wide_text(columns, 0)},,DI,1,12,24VDC,0\n"
+  var driver = Driver(Plan.blank(Catalog.read(catalog.made_up_csv + row)))
+  expect driver.press("a" + end).contains(shown)
 }
