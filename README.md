@@ -123,6 +123,10 @@ Keep it with plan.json, which isn't opened without it.
 
 The kinds are DI, DO, AI, AO and feed. `current_ma` is what a module draws, or a feed's rating.
 
+On a screen of 80 columns or more, the list after `a` shows whole any code that's up to 30 columns
+wide, with its width, voltage and draw. A longer code ends in `…`. Descriptions get the room that's
+left, so widen the window to read more of them.
+
 The editor doesn't reload the catalog. While catalog.csv differs from the text that it opened with,
 or can't be read, `w` writes no sheet and `I` marks nothing, and the screen says so. You can still
 edit, and read the previews, which have the old figures.

@@ -46,6 +46,8 @@ pub data App {
   save_problem: Text? = none,
   // The catalog opens at the part that was added last, since a rail often has several alike.
   chosen_part: Size = 0,
+  // How wide each column of that list needs to be.
+  part_widths: List<Size> = [],
 }
 
 pub fn App.open_preview(edit self, sheet: Sheet) {

@@ -10,13 +10,19 @@ import ./plan { Plan }
 import ./pushes
 import ./units { amps, short }
 
-const part_columns = [
-  ui.TableColumn { title: "Part", width: :fixed(14) },
-  ui.TableColumn { title: "Description" },
-  ui.TableColumn { title: "Width", width: :fixed(8), align: :right },
-  ui.TableColumn { title: "Voltage", width: :fixed(7), align: :right },
-  ui.TableColumn { title: "Draw", width: :fixed(8), align: :right },
-]
+table PartColumn | title: Str    | least_width: Size | align: ui.Align {
+  code           | "Part"        | 14                | :left
+  description    | "Description" | 30                | :left
+  width          | "Width"       | 8                 | :right
+  voltage        | "Voltage"     | 7                 | :right
+  draw           | "Draw"        | 8                 | :right
+}
+
+// On 80 columns, this leaves room for the longest figures.
+const max_code_width = 30
+
+// What the list of parts takes besides its cells: borders, padding, gaps and a scroll bar.
+const part_list_margins = 9
 
 const signal_columns = [
   ui.TableColumn { title: "Channel", width: :fixed(7) },
@@ -62,17 +68,40 @@ fn footer(edit app: App, keys: Str) {
   if ui.is_pressed(:escape) { app.dialog = none }
 }
 
+// The columns are measured here, since a large catalog would take too long at every key.
+pub fn open_add_module(edit app: App) {
+  parts = app.editor.plan.draft.layout.catalog.parts
+  app.part_widths = PartColumn.all.map(column => {
+    var widest = column.least_width
+    for part in parts {
+      widest = max(widest, tui.display_width(part_cell(part, column)))
+    }
+
+    if column is :code { min(widest, max_code_width) } else { widest }
+  })
+
+  app.dialog = :add_module
+}
+
+// If the screen is narrower than the list, the descriptions give way.
 fn add_module(edit app: App) {
   parts = app.editor.plan.draft.layout.catalog
-  ui.dialog("add", "Add a module", width: :fixed(76), () => {
+  columns = PartColumn.all.map(column => ui.TableColumn {
+    title: column.title,
+    width: if column is :description { :fill } else { :fixed(app.part_widths[Int(column)]) },
+    align: column.align,
+  })
+
+  ui.dialog("add", "Add a module", width: :fixed(app.part_widths.sum() + part_list_margins), () => {
     app.chosen_part = ui.table_list(
       "parts",
-      part_columns,
+      columns,
       parts.parts.size,
       app.chosen_part,
       height: :at_most(16),
-      (row, column) => {
-        ui.label(part_cell(parts.parts[row], column), align: part_columns[column].align)
+      (row, index) => {
+        column = PartColumn.all[index]
+        ui.label(part_cell(parts.parts[row], column), align: column.align)
       },
     )
     if ui.is_pressed(:enter) {
@@ -84,13 +113,13 @@ fn add_module(edit app: App) {
   })
 }
 
-fn part_cell(part: Part, column: Size) -> Text {
+fn part_cell(part: Part, column: PartColumn) -> Text {
   match column {
-    0 => part.code
-    1 => part.description
-    2 => "{short(part.width)} mm"
-    3 => part.voltage.label()
-    else => "{amps(part.draw)} A"
+    :code => part.code
+    :description => part.description
+    :width => "{short(part.width)} mm"
+    :voltage => part.voltage.label()
+    :draw => "{amps(part.draw)} A"
   }
 }
 

@@ -154,7 +154,7 @@ fn carrying_keys(edit editor: Editor) {
 }
 
 fn browsing_keys(edit app: App) {
-  if ui.is_pressed(:char('a'), help: "add") { app.dialog = :add_module }
+  if ui.is_pressed(:char('a'), help: "add") { dialogs.open_add_module(edit app) }
   if app.editor.selected() is not none { module_keys(edit app) }
   rail_keys(edit app)
   sheet_keys(edit app)
