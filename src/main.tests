@@ -1170,3 +1170,25 @@ test "the list tells apart real parts whose codes only differ at the end" with s
     }
   })
 }
+
+fn put_folder(path: Str) {
+  if read_file(path) is not none { scenarios.remove_file(path) }
+  write_file("{path}/inside", "")
+}
+
+test "a long folder name doesn't hide why a write failed" with scenarios {
+  scenarios.run(main, autostart: false, () => {
+    folder = "Projects/Acme-Bottling/2027/line-4-filler-and-capper/controller"
+    app = open("{folder} --example")
+    put_folder("{folder}/parts.txt")
+    press(app, "w", "Can't write the sheets")
+    expect shows_row(app, ["Can't write the sheets", "parts.txt", "it's a folder"])
+
+    write_file("{folder}/plan.json", plan_file.encode(example.bottling_line()) + "\n")
+    press(app, "x", "Not saved")
+    expect shows_conflict(app)
+    app.type_text("q")
+    expect app.wait_for_exit(1s) == 1
+    expect app.terminal_output().contains("\"{folder}/plan.json\" was changed by another program")
+  })
+}
