@@ -1192,3 +1192,27 @@ test "a long folder name doesn't hide why a write failed" with scenarios {
     expect app.terminal_output().contains("\"{folder}/plan.json\" was changed by another program")
   })
 }
+
+test "whatever the path, the screen names the file and the reason, and the exit the whole path" (
+  depth: u8,
+  blocked: Sheet?,
+) with scenarios {
+  set_time_limit(120s)
+  scenarios.run(main, autostart: false, () => {
+    folder = "plant/".repeat(depth / 8) + "mill"
+    app = open("{folder} --example")
+    if blocked is some(sheet) {
+      for name in ["{sheet.name}.txt", "plan.json"] { put_folder("{folder}/{name}") }
+    } else {
+      set_disk_fault(:full)
+    }
+
+    reason = if blocked is none { "the disk is full" } else { "it's a folder" }
+    press(app, "xw", "Can't write the sheets")
+    expect shows_row(app, ["Can't write the sheets", "{blocked?.name else "parts"}.txt", reason])
+    expect shows_row(app, ["Not saved", "plan.json", reason])
+    app.type_text("q")
+    expect app.wait_for_exit(1s) == 1
+    expect app.terminal_output().contains("\"{folder}/plan.json\": {reason}")
+  })
+}
