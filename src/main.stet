@@ -70,7 +70,7 @@ fn autosave(folder: Path, edit state: State) {
   if not is_due and not state.has_new_edit() { return }
 
   state.app.save_problem = none
-  save(folder, edit state) catch e { state.app.save_problem = "{e.message}" }
+  save(folder, edit state) catch e { state.app.save_problem = e.brief }
 }
 
 fn serve_request(folder: Path, catalog_text: Str, edit app: App) {
@@ -98,7 +98,7 @@ fn serve_request(folder: Path, catalog_text: Str, edit app: App) {
 
 fn write_sheets(folder: Path, edit app: App) {
   project.write_sheets(folder, app.editor.plan) catch e {
-    app.notice = "Can't write the sheets: {e}"
+    app.notice = "Can't write the sheets: {e.brief}"
     return
   }
 

@@ -252,7 +252,7 @@ test "a plan that another program saved while the editor was open isn't overwrit
     app.type_text("a\ra\r")
     scenarios.wait(5s)
     expect read_file("mill/plan.json") == theirs
-    expect screen(app).contains(`Not saved: "mill/plan.json" was changed by another program`)
+    expect screen(app).contains("Not saved: plan.json was changed by another program")
 
     app.type_text("q")
     expect app.wait_for_exit(1s) == 1 and app.terminal_output().contains(`"id": 3`)

@@ -9,6 +9,9 @@ import ./sheets { Sheet }
 
 pub data Failure { message: LogLine }
 
+// `message` has the file's whole path. `brief` has just its name, and fits on the screen.
+pub data WriteFailure { message: LogLine, brief: Text }
+
 // The editor's own texts of plan.json. It may replace `saved` or `attempted`, and no other.
 pub type OwnTexts {
   // What the file should hold. A new folder has none until its first edit.
@@ -131,7 +134,11 @@ pub fn save_plan(folder: Path, edit own: OwnTexts) {
   }
 
   path = plan_path(folder)
-  conflict = Failure { message: "{path} was changed by another program" }
+  conflict = WriteFailure {
+    message: "{path} was changed by another program",
+    brief: "plan.json was changed by another program",
+  }
+
   {
     is_present = io.exists(path)
     text = copy own.wanted else {
@@ -156,7 +163,7 @@ pub fn save_plan(folder: Path, edit own: OwnTexts) {
       io.save_new(path, text.bytes, wait: 0s)
     }
   } catch io.Error(e) {
-    fail if e.reason is :exists { conflict } else { Failure { message: "{e}" } }
+    fail if e.reason is :exists { conflict } else { write_failure("plan.json", e) }
   }
 
   own.saved = own.attempted.take()
@@ -170,5 +177,26 @@ fn holds(path: Path, text: Str) -> Bool {
 }
 
 pub fn write_sheets(folder: Path, plan: Plan) {
-  for sheet in Sheet.all { io.save("{folder}/{sheet.name}.txt", sheet.render(plan)) }
+  for sheet in Sheet.all {
+    name = "{sheet.name}.txt"
+    io.save("{folder}/{name}", sheet.render(plan)) catch e { fail write_failure(name, e) }
+  }
+}
+
+fn write_failure(name: Str, error: io.Error) -> WriteFailure {
+  // The library's words for these three are too long for 80 columns.
+  reason: Text = match error.reason {
+    :not_file => "it's a pipe, a socket or a device"
+    :link => "it's a symbolic link"
+    :unsupported => "the disk doesn't support that"
+    else => "{error.reason}"
+  }
+
+  WriteFailure { message: "{error}", brief: "{name}: {reason}" }
+}
+
+test "every reason fits on 80 columns, after any sheet's name" {
+  error = io.Error { path: "mill", reason: each(system.FsError.all) }
+  brief = write_failure("{each(Sheet.all).name}.txt", error).brief
+  expect " Can't write the sheets: {brief}".size <= 80
 }
