@@ -675,3 +675,15 @@ test "a code that's too long for the list is marked as cut" {
   var driver = Driver(Plan.blank(Catalog.read(catalog.made_up_csv + row)))
   expect driver.press("a" + end).contains(shown)
 }
+
+test "the screen's edge doesn't turn the sample's M12 into M1, or a DI4-5V into a DI4" {
+  var driver = Driver(example.bottling_line())
+  expect driver.press("").lines()[8]
+    == " ╭─FEED──┬─M6────╮╭─FEED──┬─M7────┬─M8────┬─M9────┬─M10───┬─M11───╮╭─FEED──┬───"
+  expect driver.press(down + end).lines()[8].contains("▼M12─")
+
+  _ = driver.press(up + end + "a{end}{up}\r" + "a{up}\r")
+  expect driver.press("").contains("M14 DI4-5V")
+  lines = driver.press(home).lines()
+  expect lines[2].ends_with("┬─M13───╮╭─FEED──┬───") and lines[3].ends_with("│DI2-AC ││F5-1   │")
+}
