@@ -687,3 +687,59 @@ test "the screen's edge doesn't turn the sample's M12 into M1, or a DI4-5V into 
   lines = driver.press(home).lines()
   expect lines[2].ends_with("┬─M13───╮╭─FEED──┬───") and lines[3].ends_with("│DI2-AC ││F5-1   │")
 }
+
+// Only the codes have Greek letters, and only the modules' numbers have an 8 or a 9.
+const greek_catalog = """
+  code,description,kind,channels,width_mm,voltage,current_ma
+  αβγ,,DI,1,100,24VDC,0
+  δεζηθικ,,DO,1,100,5VDC,0
+  λμνξοπρσλμνξοπρσ,,DI,1,100,5VDC,0
+  τυφ,,feed,,1000,24VDC,0
+  χψωχψωω,,feed,,1000,5VDC,0
+  """
+
+const greek_ids = [88888, 88889, 88898, 88988, 89888, 98888, 99999]
+
+type GreekParts = List<u8> where 1 <= it.size <= greek_ids.size
+
+fn greek_plan(choices: GreekParts) -> Plan {
+  parts = Catalog.read(greek_catalog)
+  var draft = helpers.layout_of("", parts)
+  for slot, choice in choices {
+    draft.add_module(at(0, slot), greek_ids[slot], parts.parts[choice % parts.parts.size].code)
+  }
+
+  Plan.blank(parts).with_draft(draft).as_installed()
+}
+
+// Returns the pieces of codes and numbers that aren't whole, and don't end in an ellipsis.
+fn fragments(screen: Str) -> List<Text> {
+  wholes = greek_catalog.lines().map(row => copy row.cut(',').0) + greek_ids.map(id => "M{id}")
+  var found = List<Text>(), piece = ""
+  for char in "{screen}\n".char_list() {
+    if char is 'α'..='ω' | 'M' | '8' | '9' {
+      piece.push_char(char)
+    } else if not piece.is_empty() {
+      is_honest = wholes.any(whole => whole == piece or (char == '…' and whole.starts_with(piece)))
+      if not is_honest { found.push(piece) }
+      piece = ""
+    }
+  }
+
+  found
+}
+
+type AnyWidth = Int where 12 <= it <= 130
+
+test "no part of a number or a code passes for the whole, on any screen" (
+  choices: GreekParts,
+  columns: AnyWidth,
+) {
+  set_time_limit(120s)
+  var driver = Driver(greek_plan(choices), (columns, 24))
+  for slot in 0..choices.size {
+    screen = driver.press(if slot == 0 { "" } else { right })
+    expect fragments(screen) == []
+    expect screen.contains("▼M{greek_ids[slot]}")
+  }
+}
