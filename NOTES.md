@@ -32,6 +32,7 @@ None.
 16. When I quit, my plan is in plan.json or is printed, whatever another program did to that file
     beforehand, and that program's text is never overwritten.
 17. What I type in a field is never run as commands because I pressed Alt with a key.
+18. The screen never shows part of a module's number or a part's code as if it were the whole.
 
 ## Other rules
 - The controller has one input area and one output area, each laid out in blocks as README.md says.
@@ -50,8 +51,8 @@ None.
   gets its installed part back and keeps the draft's names.
 - A heading that has no room for its starts drops its gauge, then its width and count of feeds, and
   then the end of the rail's name.
-- A lane leaves out an address that the screen's edge would cut. The `←` before a long installed
-  address takes the place of the module's left border.
+- A lane leaves out an address, a module's number, or a module's or feed's code that either edge of the
+  screen would cut. The `←` before a long installed address takes the place of the module's left border.
 - Inputs are written I0.0 and IW2, and outputs Q0.0 and QW2, counting bytes from 0. A word starts at
   an even byte, and bits that it skips aren't used. Feeds have no address.
 - Of the placements that tie in number and width of feeds, the one whose first feed supplies the most

@@ -37,7 +37,9 @@ table Mark | symbol: Str {
 
 data Cell { title: Text, lines: List<Line>, mark: Mark = :plain }
 
-data Line { text: Text, style: Style = Style {}, is_address: Bool = false }
+type LineKind = code | address | note
+
+data Line { text: Text, style: Style = Style {}, kind: LineKind = :note }
 
 // Draws as many lanes as fit, with the cursor's in the middle.
 pub fn draw(edit frame: Frame, editor: Editor) {
@@ -195,20 +197,29 @@ fn draw_cell(edit frame: Frame, column: Int, cell: Cell, border: Style) {
     cell.mark.symbol,
     if is_selected { Style { bold: true } } else { border },
   )
-  frame.put(column + 2, 0, tui.truncate(cell.title, inner - 1), Style { bold: is_selected })
+  title = tui.truncate(cell.title, inner - 1)
+  put_whole(edit frame, column + 2, 0, title, Style { bold: is_selected })
   for row, line in cell.lines {
     style = Style { ..line.style, reverse: is_selected }
     frame.put(column + 1, row + 1, " ".repeat(inner), style)
-    if line.is_address {
-      put_address(edit frame, column, row + 1, line.text, style)
-    } else {
-      frame.put(column + 1, row + 1, tui.truncate(line.text, inner), style)
+    text = tui.truncate(line.text, inner)
+    match line.kind {
+      :code => put_whole(edit frame, column + 1, row + 1, text, style)
+      :address => put_address(edit frame, column, row + 1, line.text, style)
+      :note => frame.put(column + 1, row + 1, text, style)
     }
   }
 }
 
-// Part of an address could pass for another. So one that the lane's ends would cut is left out, and
-// the arrow of "←I9999.4" goes on the cell's border to make room.
+// Part of a number, a code or an address could pass for another, so one that the lane's ends would
+// cut is left out.
+fn put_whole(edit frame: Frame, column: Int, row: Int, text: Str, style: Style) {
+  if 0 < column and column + tui.display_width(text) < frame.columns {
+    frame.put(column, row, text, style)
+  }
+}
+
+// The arrow of "←I9999.4" goes on the cell's border to make room.
 fn put_address(edit frame: Frame, column: Int, row: Int, address: Str, style: Style) {
   indent = if address.starts_with("←") and tui.display_width(address) >= cell_columns {
     0
@@ -216,18 +227,20 @@ fn put_address(edit frame: Frame, column: Int, row: Int, address: Str, style: St
     1
   }
 
-  text = tui.truncate(address, cell_columns - indent)
-  left = column + indent
-  if 0 < left and left + tui.display_width(text) < frame.columns {
-    frame.put(left, row, text, style)
-  }
+  put_whole(edit frame, column + indent, row, tui.truncate(address, cell_columns - indent), style)
 }
 
 fn feed_cell(group: Group, style: Style) -> Cell {
   // Rounding up keeps a small load from showing as none. A rating of 0 can only have no load.
   percent = if group.load == 0 { 0 } else { (group.load * 100).ceil_div(group.feed.rating) }
-  lines = [group.feed.code, group.feed.voltage.label(), "{percent}%"]
-  Cell { title: "FEED", lines: lines.map(text => Line { text, style }) }
+  Cell {
+    title: "FEED",
+    lines: [
+      Line { text: group.feed.code, style, kind: :code },
+      Line { text: group.feed.voltage.label(), style },
+      Line { text: "{percent}%", style },
+    ],
+  }
 }
 
 fn module_cell(plan: Plan, module: Module) -> Cell {
@@ -237,8 +250,8 @@ fn module_cell(plan: Plan, module: Module) -> Cell {
   Cell {
     title: module.tag(),
     lines: [
-      Line { text: module.part.code, style: Style { bold: true } },
-      Line { text: address.label(), style: note.style, is_address: true },
+      Line { text: module.part.code, style: Style { bold: true }, kind: :code },
+      Line { text: address.label(), style: note.style, kind: :address },
       note,
     ],
   }
@@ -250,7 +263,7 @@ fn change_note(plan: Plan, module: Module) -> Line {
   if not plan.has_installed() { return Line { text: "" } }
   if plan.changes.get(SignalId { module: module.id, channel: 0 }) is some(change) {
     was = change.was else return Line { text: "new", style: added_style }
-    return Line { text: "←{was.label()}", style: shifted_style, is_address: true }
+    return Line { text: "←{was.label()}", style: shifted_style, kind: :address }
   }
 
   last = module.part.channels - 1

@@ -705,6 +705,7 @@ type GreekParts = List<u8> where 1 <= it.size <= greek_ids.size
 fn greek_plan(choices: GreekParts) -> Plan {
   parts = Catalog.read(greek_catalog)
   var draft = helpers.layout_of("", parts)
+  draft.edit_rail(0, "R1", 10_000)
   for slot, choice in choices {
     draft.add_module(at(0, slot), greek_ids[slot], parts.parts[choice % parts.parts.size].code)
   }
