@@ -744,3 +744,18 @@ test "no part of a number or a code passes for the whole, on any screen" (
     expect screen.contains("▼M{greek_ids[slot]}")
   }
 }
+
+test "a box that opens over the lanes doesn't leave a DI4-5V reading DI4-5" {
+  var driver = Driver(example.bottling_line())
+  expect not driver.press("e").contains("DI4-5│")
+}
+
+test "the panel's edge doesn't turn a DI4-5V into a DI4" {
+  var driver = Driver(installed_plan("DI4-5V"), (10, 24))
+  expect driver.press("x").contains("│ M1 DI… │")
+}
+
+test "a sheet that's scrolled sideways marks where its rows are cut" {
+  var driver = Driver(installed_plan("DI4-5V"), (55, 24))
+  expect driver.press("p" + right).contains("‹I4-5V")
+}
