@@ -713,18 +713,24 @@ fn greek_plan(choices: GreekParts) -> Plan {
   Plan.blank(parts).with_draft(draft).as_installed()
 }
 
-// Returns the pieces of codes and numbers that aren't whole, and don't end in an ellipsis.
+// Returns the pieces of codes and numbers that aren't whole, and have no ‹ or … where they're cut.
 fn fragments(screen: Str) -> List<Text> {
   wholes = greek_catalog.lines().map(row => copy row.cut(',').0) + greek_ids.map(id => "M{id}")
-  var found = List<Text>(), piece = ""
+  spaced = " {wholes.join(" ")} "
+  var found = List<Text>(), piece = "", before = ' '
   for char in "{screen}\n".char_list() {
     if char is 'α'..='ω' | 'M' | '8' | '9' {
       piece.push_char(char)
-    } else if not piece.is_empty() {
-      is_honest = wholes.any(whole => whole == piece or (char == '…' and whole.starts_with(piece)))
-      if not is_honest { found.push(piece) }
-      piece = ""
+      continue
     }
+
+    // An M can also begin a word.
+    if not piece.is_empty() and char is not 'a'..='z' {
+      (start, ending) = (if before == '‹' { "" } else { " " }, if char == '…' { "" } else { " " })
+      if not spaced.contains("{start}{piece}{ending}") { found.push(piece) }
+    }
+
+    (piece, before) = ("", char)
   }
 
   found
@@ -735,6 +741,7 @@ type AnyWidth = Int where 12 <= it <= 130
 test "no part of a number or a code passes for the whole, on any screen" (
   choices: GreekParts,
   columns: AnyWidth,
+  other_size: (AnyWidth, Rows),
 ) {
   set_time_limit(120s)
   var driver = Driver(greek_plan(choices), (columns, 24))
@@ -742,6 +749,19 @@ test "no part of a number or a code passes for the whole, on any screen" (
     screen = driver.press(if slot == 0 { "" } else { right })
     expect fragments(screen) == []
     expect screen.contains("▼M{greek_ids[slot]}")
+  }
+
+  // This fills the panel. Then each box and sheet is opened, and the screen is resized under it.
+  _ = driver.press(start_keys("1", "1"))
+  for keys in ["", " ", "a", "\r", "n", "e", "e\t\tx\r", "I", "R", "?", "p", "r"] {
+    expect fragments(driver.press(keys)) == []
+    driver.session.resize(other_size)
+    for _ in 0..3 {
+      expect fragments(driver.press("") + driver.press(right)) == []
+    }
+
+    _ = driver.press(escape)
+    driver.session.resize((columns, 24))
   }
 }
 
