@@ -53,6 +53,8 @@ None.
   then the end of the rail's name.
 - A lane leaves out an address, a module's number, or a module's or feed's code that either edge of the
   screen would cut. The `←` before a long installed address takes the place of the module's left border.
+- The rows beside an open box are blank. A row of the panel that's too long ends in `…`, and each line
+  of a preview that's scrolled sideways begins with `‹`.
 - Inputs are written I0.0 and IW2, and outputs Q0.0 and QW2, counting bytes from 0. A word starts at
   an even byte, and bits that it skips aren't used. Feeds have no address.
 - Of the placements that tie in number and width of feeds, the one whose first feed supplies the most

@@ -6,7 +6,7 @@ installed version. It prints a parts list, a readdressing sheet and an address m
 
 ```
  Filler  ███████████░ 144 of 160 mm · 3 feeds
- ╭─FEED──┬─M6────╮╭─FEED──┬─M7────┬◆M1────┬─M8────┬─M9────┬─M10───┬─M11───╮╭─FE
+ ╭─FEED──┬─M6────╮╭─FEED──┬─M7────┬◆M1────┬─M8────┬─M9────┬─M10───┬─M11───╮╭───
  │F5-1   │DI4-5V ││F24-10 │DI4    │DI8    │AI2    │AO2    │DO2-H  │DO2-H  ││
  │5VDC   │I0.2   ││24VDC  │I0.6   │I1.2   │IW4    │QW2    │Q6.0   │Q6.2   ││24V›
  │35%    │←I1.2  ││87%    │←I1.6  │←I0.0  │       │       │       │       ││50%

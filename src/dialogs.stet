@@ -1,6 +1,6 @@
 // The boxes that open over the lanes.
 import extra/term_ui as ui
-import extra/tui { Style }
+import extra/tui { Run, Style }
 import ./addressing { SignalId, label_or }
 import ./app { App }
 import ./catalog { Part }
@@ -48,16 +48,29 @@ const key_guide: List<(Text, Text)> = [
   ("q", "Quit. Each change is saved as it's made"),
 ]
 
-pub fn show(edit app: App) {
+// `columns` is the screen's width.
+pub fn show(edit app: App, columns: Size) {
   match app.dialog else return {
     :add_module => add_module(edit app)
     :signals => signals(edit app)
-    :new_rail => rail_form(edit app, "New rail")
-    :edit_rail => rail_form(edit app, "Edit rail")
-    :install => confirm_install(edit app)
-    :revert => confirm_revert(edit app)
-    :help => help(edit app)
+    :new_rail => rail_form(edit app, "New rail", columns)
+    :edit_rail => rail_form(edit app, "Edit rail", columns)
+    :install => confirm_install(edit app, columns)
+    :revert => confirm_revert(edit app, columns)
+    :help => help(edit app, columns)
   }
+}
+
+// A dialog's sides would cut numbers and codes short, so the rows beside it are cleared. That comes
+// before it's laid out, so the caller says how many rows its children take.
+fn boxed(name: Str, title: Str, width: Size, rows: Size, gap: Size = 0, children: fn()) {
+  ui.overlay(:center, width: :fill, height: :fixed(rows + 2), () => {})
+  ui.dialog(name, title, width: :fixed(width), gap: gap, children)
+}
+
+// How many rows a paragraph takes, inside the borders and padding of a dialog of this width.
+fn text_rows(text: Str, width: Size) -> Size {
+  if text.is_empty() { 1 } else { tui.wrap([Run { text }], max(width - 4, 1)).size }
 }
 
 fn hint(keys: Str) { ui.label(keys, style: lanes.muted_style) }
@@ -92,13 +105,14 @@ fn add_module(edit app: App) {
     align: column.align,
   })
 
-  ui.dialog("add", "Add a module", width: :fixed(app.part_widths.sum() + part_list_margins), () => {
+  list_rows = min(parts.parts.size + 1, 16)
+  boxed("add", "Add a module", app.part_widths.sum() + part_list_margins, list_rows + 1, () => {
     app.chosen_part = ui.table_list(
       "parts",
       columns,
       parts.parts.size,
       app.chosen_part,
-      height: :at_most(16),
+      height: :at_most(list_rows),
       (row, index) => {
         column = PartColumn.all[index]
         ui.label(part_cell(parts.parts[row], column), align: column.align)
@@ -127,7 +141,8 @@ fn part_cell(part: Part, column: PartColumn) -> Text {
 // down.
 fn signals(edit app: App) {
   module = copy (app.editor.selected() else panic("signals are only opened on a module"))
-  ui.dialog("signals", "Signals of {module.tag()} {module.part.code}", width: :fixed(70), () => {
+  list_rows = min(module.part.channels + 1, 17)
+  boxed("signals", "Signals of {module.tag()} {module.part.code}", 70, list_rows + 3, () => {
     was = app.signal_form.channel
     var channel = ui.table_list(
       "channels",
@@ -135,7 +150,7 @@ fn signals(edit app: App) {
       module.part.channels,
       was,
       takes_focus: false,
-      height: :at_most(17),
+      height: :at_most(list_rows),
       (row, column) => signal_cell(app.editor.plan, module, row, column),
     )
     ui.separator()
@@ -168,8 +183,9 @@ fn signal_cell(plan: Plan, module: Module, channel: Size, column: Size) {
   }
 }
 
-fn rail_form(edit app: App, title: Str) {
-  ui.dialog("rail", title, () => {
+fn rail_form(edit app: App, title: Str, columns: Size) {
+  width = min(columns, 50)
+  boxed("rail", title, width, text_rows(app.rail_form.problem, width) + 5, () => {
     if field("Name", edit app.rail_form.name) { app.submit_rail_form() }
     if field("Length, mm", edit app.rail_form.length) { app.submit_rail_form() }
     if field("Inputs from", edit app.rail_form.inputs_from) { app.submit_rail_form() }
@@ -190,16 +206,14 @@ fn field(title: Str, edit value: Text) -> Bool {
   is_submitted
 }
 
-fn confirm_install(edit app: App) {
-  ui.dialog("install", "Mark this layout as installed?", width: :fixed(60), gap: 1, () => {
-    ui.text(
-      "Addresses will be compared with it from now on. That empties the readdressing sheet, so write the sheets first if you still need them."
-    )
-    if app.editor.plan.draft.overfilled_count() > 0 {
-      ui.text("A rail is overfilled, so this layout can't be built.", style: lanes.alarm_style)
-    }
-
-    warn_of_pushes(app.editor.plan)
+fn confirm_install(edit app: App, columns: Size) {
+  explanation = "Addresses will be compared with it from now on. That empties the readdressing sheet, so write the sheets first if you still need them."
+  warnings = install_warnings(app.editor.plan)
+  width = min(columns, 60)
+  rows = text_rows(explanation, width) + warnings.sum(text => text_rows(text, width) + 1) + 2
+  boxed("install", "Mark this layout as installed?", width, rows, gap: 1, () => {
+    ui.text(explanation)
+    for warning in warnings { ui.text(warning, style: lanes.alarm_style) }
     if ui.is_pressed(:char('y')) {
       app.request = :mark_installed
       app.dialog = none
@@ -209,20 +223,28 @@ fn confirm_install(edit app: App) {
   })
 }
 
-// There may be too many to list, and the sheets have them all.
-fn warn_of_pushes(plan: Plan) {
+fn install_warnings(plan: Plan) -> List<Text> {
+  var warnings = List<Text>()
+  if plan.draft.overfilled_count() > 0 {
+    warnings.push("A rail is overfilled, so this layout can't be built.")
+  }
+
+  // There may be too many pushes to list, and the sheets have them all.
   pushed = pushes.all(plan.draft.value)
-  first = pushed.first() else return
-  var warning = first.sentence(plan.draft.layout.rails[first.rail].name)
-  if pushed.size > 1 { warning.add(" The sheets list all {pushed.size} pushes.") }
-  ui.text(warning, style: lanes.alarm_style)
+  if pushed.first() is some(first) {
+    others = if pushed.size > 1 { " The sheets list all {pushed.size} pushes." } else { "" }
+    warnings.push(first.sentence(plan.draft.layout.rails[first.rail].name) + others)
+  }
+
+  warnings
 }
 
-fn confirm_revert(edit app: App) {
-  ui.dialog("revert", "Go back to the installed version?", width: :fixed(60), gap: 1, () => {
-    ui.text(
-      "The rails and modules go back to how they were marked, and any that you've added since are dropped. Modules that stay keep their signals' names."
-    )
+fn confirm_revert(edit app: App, columns: Size) {
+  explanation = "The rails and modules go back to how they were marked, and any that you've added since are dropped. Modules that stay keep their signals' names."
+  width = min(columns, 60)
+  rows = text_rows(explanation, width) + 2
+  boxed("revert", "Go back to the installed version?", width, rows, gap: 1, () => {
+    ui.text(explanation)
     if ui.is_pressed(:char('y')) {
       app.editor.revert() catch refusal { app.notice = refusal.message() }
       app.dialog = none
@@ -232,8 +254,10 @@ fn confirm_revert(edit app: App) {
   })
 }
 
-fn help(edit app: App) {
-  ui.dialog("help", "Keys", width: :fixed(78), gap: 1, () => {
+fn help(edit app: App, columns: Size) {
+  explanation = "A box holds a feed, with its load, and the modules that it supplies. A module shows its first address, and after ← the installed one. A rail's inputs or outputs begin at its start, such as 32 or 1.2, or else follow the rail above. If earlier addresses run past a start, its block is pushed after them."
+  width = min(columns, 78)
+  boxed("help", "Keys", width, key_guide.size + text_rows(explanation, width) + 3, gap: 1, () => {
     ui.column(
       () => for (keys, meaning) in key_guide {
         ui.row(() => {
@@ -242,9 +266,7 @@ fn help(edit app: App) {
         })
       }
     )
-    ui.text(
-      "A box holds a feed, with its load, and the modules that it supplies. A module shows its first address, and after ← the installed one. A rail's inputs or outputs begin at its start, such as 32 or 1.2, or else follow the rail above. If earlier addresses run past a start, its block is pushed after them."
-    )
+    ui.text(explanation)
     footer(edit app, "Esc close")
   })
 }

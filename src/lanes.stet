@@ -92,7 +92,7 @@ fn heading(editor: Editor, index: Size, room: Int) -> List<Run> {
     + essentials
 }
 
-fn columns_of(runs: [Run]) -> Int { runs.sum(run => tui.display_width(run.text)) }
+pub fn columns_of(runs: [Run]) -> Int { runs.sum(run => tui.display_width(run.text)) }
 
 fn name_label(editor: Editor, index: Size, columns: Size) -> Run {
   Run {

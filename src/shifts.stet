@@ -50,7 +50,9 @@ pub fn draw(edit frame: Frame, plan: Plan) {
       return frame.put(0, row, "… and more. Press r for the whole sheet.", lanes.muted_style)
     }
 
-    frame.put_row(0, row, describe(plan, shift))
+    runs = describe(plan, shift)
+    frame.put_row(0, row, runs)
+    if lanes.columns_of(runs) > frame.columns { frame.put(frame.columns - 1, row, "…", Style {}) }
   }
 }
 

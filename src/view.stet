@@ -52,7 +52,9 @@ fn is_ignored(event: Event, dialog: Dialog?) -> Bool {
 }
 
 fn show_lanes(edit app: App) {
-  ui.with_size((_, rows) => {
+  var screen_columns: Size = 0
+  ui.with_size((columns, rows) => {
+    screen_columns = columns
     lane_count = ((rows - min_panel_rows) / lanes.lane_rows).clamp(1, app.editor.rails().size)
     ui.canvas(
       height: :fixed(lane_count * lanes.lane_rows),
@@ -72,7 +74,7 @@ fn show_lanes(edit app: App) {
   status_line(app)
   lane_keys(edit app)
   ui.row(height: :fixed(1), padding: (1, 0), () => if app.dialog is none { ui.key_help() })
-  dialogs.show(edit app)
+  dialogs.show(edit app, screen_columns)
 }
 
 fn show_preview(edit app: App) {
@@ -91,9 +93,12 @@ fn show_sheet(edit preview: Preview, columns: Size) {
 
   // The screen may have been widened since the last key.
   first_column = min(preview.first_column, furthest)
-  ui.scroll_list(preview.sheet.name, preview.lines.size, row => {
-    ui.label(preview.lines[row], first_column: first_column)
-  })
+  ui.scroll_list(preview.sheet.name, preview.lines.size, row => ui.row(() => {
+    // The margin marks a line that's cut, so that the end of a code can't pass for the whole.
+    line = preview.lines[row]
+    ui.label(if first_column > 0 and not line.is_blank() { "‹" } else { " " }, width: :fixed(1))
+    ui.label(line, width: :fill, first_column: first_column + 1)
+  }))
 
   if ui.is_pressed(:left) { preview.first_column = max(first_column - scroll_columns, 0) }
   if ui.is_pressed(:right) {

@@ -698,7 +698,7 @@ const greek_catalog = """
   χψωχψωω,,feed,,1000,5VDC,0
   """
 
-const greek_ids = [88888, 88889, 88898, 88988, 89888, 98888, 99999]
+const greek_ids = [88888, 88889, 88898, 88988, 89888, 98888, 98889]
 
 type GreekParts = List<u8> where 1 <= it.size <= greek_ids.size
 
@@ -724,8 +724,8 @@ fn fragments(screen: Str) -> List<Text> {
       continue
     }
 
-    // An M can also begin a word.
-    if not piece.is_empty() and char is not 'a'..='z' {
+    // An M can also begin a word, and the rail form's refusal has a 9999.
+    if piece is not "" | "9999" and char is not 'a'..='z' {
       (start, ending) = (if before == '‹' { "" } else { " " }, if char == '…' { "" } else { " " })
       if not spaced.contains("{start}{piece}{ending}") { found.push(piece) }
     }
@@ -778,4 +778,26 @@ test "the panel's edge doesn't turn a DI4-5V into a DI4" {
 test "a sheet that's scrolled sideways marks where its rows are cut" {
   var driver = Driver(installed_plan("DI4-5V"), (55, 24))
   expect driver.press("p" + right).contains("‹I4-5V")
+}
+
+test "the rows beside a box are cleared, and no others" (columns: AnyWidth, rows: Rows) {
+  set_time_limit(120s)
+  var driver = Driver(installed_plan("DI16 DO4 | DI4 DO4"), (columns, rows))
+
+  // The question after I then warns of an overfilled rail and two pushes.
+  _ = driver.press("je\t{clear_field}30\t0\t0\r")
+  for keys in ["a", "\r", "k\r", "n", "e\t\tx\r", "I", "R", "?"] {
+    lines = driver.press(keys).lines().map(line => copy line)
+    behind = driver.press(escape).lines().map(line => copy line)
+
+    // The last row has the keys, which go while a box is open.
+    changed = List.filled_by(rows - 1, row => row).filter(row => lines[row] != behind[row])
+    expect not changed.is_empty()
+    for row in changed {
+      line = lines[row].trim()
+      expect ["╭", "│", "╰"].any(side => line.starts_with(side))
+      expect tui.display_width(line) == tui.display_width(lines[changed[0]].trim())
+      expect tui.display_width(lines[row]) == (columns + tui.display_width(line)) / 2
+    }
+  }
 }
