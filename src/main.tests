@@ -1216,3 +1216,17 @@ test "whatever the path, the screen names the file and the reason, and the exit 
     expect app.terminal_output().contains("\"{folder}/plan.json\": {reason}")
   })
 }
+
+test "the warning shows whatever is open, and leaves it open" with scenarios {
+  set_time_limit(120s)
+  scenarios.run(main, autostart: false, () => {
+    place = each(Place.all)
+    app = open("mill --example")
+    press(app, add_di16 + place.keys, place.shown)
+    before = screen(app)
+    write_file("mill/plan.json", "theirs")
+    expect becomes_true(5s, () => shows_conflict(app)) and screen(app).contains(place.shown)
+    scenarios.remove_file("mill/plan.json")
+    expect becomes_true(5s, () => screen(app) == before)
+  })
+}
