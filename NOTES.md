@@ -98,7 +98,7 @@ None.
 - A new folder gets no plan.json until my first edit. If another program puts one there before that, my
   empty plan is "Not saved", and is printed if I quit.
 - "Not saved" and "Can't write the sheets" give the file's own name and the reason. A message that's
-  printed at exit has the whole path.
+  printed at exit has the whole path. While a box is open, "Not saved" is on the bottom row too.
 - A file in the folder can't be a link that leads out of it.
 - Only one editor can have a folder open. `--print` works beside it, and writes no files.
 - `--example` is refused in a folder that already has a plan or a catalog.

@@ -31,9 +31,7 @@ const direction_keys: List<(Key, Direction)> = [
 // This runs again after every key, so change the state only inside a handler.
 pub fn show(edit app: App) {
   title_bar(app)
-  if app.save_problem is some(problem) {
-    ui.label(" Not saved: {problem}", style: lanes.alarm_style)
-  }
+  save_warning(app)
 
   ui.intercept_keys(event => {
     if is_ignored(event, app.dialog) { return true }
@@ -75,6 +73,11 @@ fn show_lanes(edit app: App) {
   lane_keys(edit app)
   ui.row(height: :fixed(1), padding: (1, 0), () => if app.dialog is none { ui.key_help() })
   dialogs.show(edit app, screen_columns)
+
+  // A tall dialog covers the warning at the top.
+  if app.dialog is not none and app.save_problem is not none {
+    ui.overlay(:bottom_left, width: :fill, () => save_warning(app))
+  }
 }
 
 fn show_preview(edit app: App) {
@@ -121,6 +124,11 @@ fn title_bar(app: App) {
 
     ui.label(app.editor.plan.summary())
   })
+}
+
+fn save_warning(app: App) {
+  problem = app.save_problem else return
+  ui.label(" Not saved: {problem}", style: lanes.alarm_style)
 }
 
 fn status_line(app: App) {
