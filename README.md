@@ -218,6 +218,8 @@ The rest is only tested:
   instant between a save's last look at the old file and its replacing that file goes unseen.
 - **A catalog that changes.** That `w` and `I` work just when catalog.csv has the text that was opened,
   as it's edited, spoiled, removed and put back.
-- **The screen, the keys, the rail form and reading the catalog,** by examples and by random keys.
+- **The screen, the keys, the rail form and reading the catalog,** by examples and by random keys. Keys
+  are tried with Alt in every part of the program. Generated lanes, catalogs and screens check that no
+  part of a module's number or a part's code passes for the whole.
 - **Size.** The built program is run on 10,000 modules, and on 9,999 rails with starts. Undo is run
   within a limit on memory.

@@ -14,23 +14,25 @@ PROGRAM = os.environ["PROGRAM"]
 RAILS, SLOTS = 100, 100
 
 
-def edit(keys):
-    """Types the keys into the editor, and waits for it to quit."""
+def edit(keys, once_open=lambda: None, exit_code=0):
+    """Types the keys into the editor, waits for it to quit, and returns its output."""
     terminal, child_end = pty.openpty()
     fcntl.ioctl(terminal, termios.TIOCSWINSZ, struct.pack("HHHH", 24, 80, 0, 0))
     child = subprocess.Popen([PROGRAM, "plant"], stdin=child_end, stdout=child_end)
     deadline = time.monotonic() + 120
     output = b""
-    while child.poll() is None:
+    while child.poll() is None or select.select([terminal], [], [], 0.05)[0]:
         if time.monotonic() > deadline:
             child.kill()
             raise SystemExit("the editor didn't quit")
         if select.select([terminal], [], [], 0.05)[0]:
             output += os.read(terminal, 65536)
         if keys and b"Rail Planner" in output:
+            once_open()
             os.write(terminal, keys)
             keys = b""
-    assert child.returncode == 0, child.returncode
+    assert child.returncode == exit_code, child.returncode
+    return output
 
 
 def sheet(name):
@@ -94,6 +96,17 @@ edit(b"Ryq")
 assert sheet("readdressing") == "READDRESSING SHEET\n\nSignals: addresses as installed.\n"
 with open("plant/plan.json") as file:
     assert json.load(file) == {"rails": plan["installed"]["rails"], "installed": plan["installed"]}
+
+# The whole plan is put back if its file goes, and printed if a pipe has taken its place.
+with open("plant/plan.json", "rb") as file:
+    mine = file.read()
+edit(b"q", lambda: os.remove("plant/plan.json"))
+with open("plant/plan.json", "rb") as file:
+    assert file.read() == mine
+os.mkfifo("pipe")
+printed = edit(b"q", lambda: os.rename("pipe", "plant/plan.json"), exit_code=1)
+assert mine in printed.replace(b"\r\n", b"\n")
+os.remove("plant/plan.json")
 
 # These are as many as F can fix. After that, the order of the rails doesn't matter.
 plan["rails"] = plan["rails"][:5000]
