@@ -90,7 +90,7 @@ None.
   its row is left, so Ctrl-C drops one that's being typed. Undo lasts until the editor quits.
 - Two Escs that arrive together are Alt-Esc, and do nothing. Two that arrive apart each count as Esc.
 - If a save fails, the screen says so and it's tried again every 2 seconds. If it still fails at the
-  end, the plan is printed and the program exits with 1.
+  end, the plan is printed and the program exits with 1, or by the signal that stopped it.
 - If another program changes plan.json, saves fail until that file is missing or has my text back. The
   editor doesn't load it again. A plan that I haven't edited is put back just as it was loaded.
 - If my edits bring my plan to the very text of the other program's file, it counts as saved. That file

@@ -43,7 +43,7 @@ In the sample, press Space, Down, Right, Right and Space to make the move above.
 In a field, Alt with `b`, `f`, Left or Right moves by a word, and with Backspace or `d` it deletes one.
 Otherwise Alt with a key does nothing. A terminal sends Alt as an Esc before the key, so an Esc that's
 followed within 50 ms by another key counts as Alt. For the same reason, a key that comes within 50 ms
-of Alt with `[`, `]`, `_`, `O` or `P` may be lost, or be read as another, such as an arrow.
+of Alt with Esc, `[`, `]`, `_`, `O` or `P` may be lost, or be read as another, such as an arrow.
 
 Each change is saved at once, in the folder's plan.json. The sheets go in parts.txt,
 readdressing.txt and addresses.txt. The editor checks plan.json every 2 seconds, and when you quit. If
@@ -193,7 +193,8 @@ These hold for every plan that the program works out, from any catalog.
   folder has failed, or if a saved plan or its catalog can't be read.
 - When the editor closes, even if the terminal failed or you made no edit, it tries a last save, and
   prints a plan if that fails. If there's a text to keep, a save only succeeds by finding that text in
-  the file, or by writing. That what's kept, written or printed is your plan is only tested.
+  a file, or by writing one. That the file is plan.json, and that the text or what's printed is your
+  plan, are only tested.
 
 ## Where the proofs stop
 
@@ -214,7 +215,7 @@ The rest is only tested:
 - **Saving.** That a saved plan opens again with its signals' names, that a damaged file is refused,
   that another program's changes aren't overwritten, and that each change reaches the disk, with
   kills, power cuts and a failing disk. Generated runs replace, spoil, delete and restore plan.json
-  among edits, and check the warning and each way of quitting. One gap can't be closed: a change in the
+  among edits, and check the warning and each way of quitting. One gap remains: a change in the
   instant between a save's last look at the old file and its replacing that file goes unseen.
 - **A catalog that changes.** That `w` and `I` work just when catalog.csv has the text that was opened,
   as it's edited, spoiled, removed and put back.
