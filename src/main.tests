@@ -1230,3 +1230,77 @@ test "the warning shows whatever is open, and leaves it open" with scenarios {
     expect becomes_true(5s, () => screen(app) == before)
   })
 }
+
+test "Ctrl-C keeps the names whose rows were left, and drops the one being typed" with scenarios {
+  scenarios.run(main, autostart: false, () => {
+    app = open("mill --example")
+    press(app, "\r button\r button", "Stop button")
+    app.type_text("\x03")
+    expect app.wait_for_exit(1s) == 130
+
+    second = open("mill")
+    press(second, "\r", "Signals of M1")
+    expect shows_row(second, ["I0.0", "Start button"]) and shows_row(second, ["I0.1", "Stop  "])
+  })
+}
+
+test "a mark that was undone can be redone, though the catalog has changed" with scenarios {
+  scenarios.run(main, autostart: false, () => {
+    app = open("mill --example")
+    press(app, the_move + "Iyu", "18 readdressed")
+    write_file("mill/catalog.csv", catalog.made_up_csv + "\n")
+    press(app, "I", "Can't mark it")
+    press(app, "y", "Not marked")
+    expect screen(app).contains("18 readdressed")
+    press(app, "U", "addresses as installed")
+    press(app, "w", "Not written")
+  })
+}
+
+test "a plan with two rails of one name opens, but the form won't keep that name" with scenarios {
+  scenarios.run(main, autostart: false, () => {
+    quit(open("mill --example"))
+
+    // The draft comes first in the file.
+    (before, some(after)) = saved_text().cut_text("Main cabinet") else panic("it has that rail")
+    write_file("mill/plan.json", "{before}Filler{after}")
+    app = open("mill")
+    expect screen(app).contains("addresses as installed")
+    expect map_rows().size == 4 and map_rows().all(row => row.starts_with("Filler - "))
+
+    press(app, "e\r", "Another rail has that name.")
+    press(app, " 2\r", "q quit")
+    expect saved_plan().draft.layout.rails.map(rail => rail.name) == ["Filler 2", "Filler"]
+  })
+}
+
+test "a plan with no rails is refused, and left alone" with scenarios {
+  scenarios.run(main, autostart: false, () => {
+    quit(open("mill --example"))
+    (_, some(installed)) = saved_text().cut_text(`"installed":`) else panic("it has that field")
+    edited = `{"rails": [], "installed":` + installed
+    write_file("mill/plan.json", edited)
+
+    outcome = run_command(each("mill", "mill --print parts"))
+    expect outcome.exit_code == 1 and saved_text() == edited
+    expect outcome.stderr.contains("plan.json") and outcome.stderr.contains("a plan needs a rail")
+  })
+}
+
+test "a channel that leaves the catalog has its name again when it comes back" with scenarios {
+  scenarios.run(main, autostart: false, () => {
+    quit(open("mill --example"))
+    write_file("mill/catalog.csv", catalog.made_up_csv.replace("DI,8,", "DI,2,"))
+    app = open("mill")
+    expect screen(app).contains("12 readdressed, 6 removed")
+    press(app, "\r button\r", "Start button")
+    press(app, "\x1b", "q quit")
+    quit(app)
+
+    write_file("mill/catalog.csv", catalog.made_up_csv)
+    expect screen(open("mill")).contains("addresses as installed")
+    module = saved_plan().draft.layout.rails[0].modules[0]
+    expect [0, 1, 2, 3].map(channel => module.signal_name(channel))
+      == ["Start button", "Stop", "Guard closed", "Air pressure OK"]
+  })
+}

@@ -801,3 +801,15 @@ test "the rows beside a box are cleared, and no others" (columns: AnyWidth, rows
     }
   }
 }
+
+test "a screen with room for one lane shows the cursor's, and counts the others" {
+  var driver = Driver(example.bottling_line(), (80, 14))
+  for (keys, name, width, hidden) in [
+    ("", "Main cabinet", "120 of 160 mm", "↓ 1 more"),
+    (down, "Filler", "132 of 160 mm", "↑ 1 more"),
+    ("n\r", "Rail 3", " 0 of 160 mm", "↑ 2 more"),
+  ] {
+    headings = driver.press(keys).lines().filter(line => line.contains(" of 160 mm"))
+    expect headings.size == 1 and [name, width, hidden].all(text => headings[0].contains(text))
+  }
+}
