@@ -7,6 +7,10 @@ import server/scenarios {
 }
 import ./catalog { Catalog }
 import ./addressing { SignalId, label_or }
+import ./feature_tests/support/typing {
+  add_di16, alt, backspace, clear_field, ctrl_c, down, end, end_of_field, escape, home, left, right,
+  start_keys, the_move, up,
+}
 import ./helpers { first_release_file, installed_plan, starts_of, tags }
 import ./plan { Plan }
 
@@ -112,7 +116,7 @@ test "a second editor is kept out until the first has quit" with scenarios {
 test "Ctrl-C isn't a success" with scenarios {
   scenarios.run(main, autostart: false, () => {
     app = open("mill")
-    app.type_text("\x03")
+    app.type_text(ctrl_c)
     expect app.wait_for_exit(1s) == 130
   })
 }
@@ -198,7 +202,7 @@ test "a save that's tried again leaves out a module that's being carried" with s
     set_disk_fault(:ok)
     scenarios.wait(5s)
 
-    if each(true, false) { app.type_text("\x03") } else { app.signal(each(:term, :hup, :kill)) }
+    if each(true, false) { app.type_text(ctrl_c) } else { app.signal(each(:term, :hup, :kill)) }
     expect app.wait_for_exit(10s) is not none
     expect saved_tags() == "M1 M2 M3"
   })
@@ -276,7 +280,7 @@ test "every change is saved, unless that would lose another program's" (turns: T
     for index, turn in turns + [Turn { happening: :add_module, fails_after: none }] {
       match turn.happening {
         :add_module => {
-          if replace(edit is_carrying, false) { press(app, "\x1b", "M{count} DI4") }
+          if replace(edit is_carrying, false) { press(app, escape, "M{count} DI4") }
           count += 1
           ours.add(" M{count}")
           press(app, "a\r", "M{count} DI4")
@@ -386,7 +390,7 @@ test "nothing is written or marked from a catalog that has since been corrected"
     app = open("mill --example")
     press(app, "w", "Wrote")
     before = written_sheets()
-    press(app, "j\x1b[Fx", "4 removed")
+    press(app, "j{end}x", "4 removed")
     write_file("mill/catalog.csv", corrected_catalog)
 
     for keys in ["w", "Iy"] {
@@ -548,9 +552,6 @@ fn first_addresses(modules: [Int]) -> Text {
   modules.map(module => label_or(addresses.get(SignalId { module, channel: 0 }), "-")).join(" ")
 }
 
-// The keys that give the cursor's rail these starts.
-fn start_keys(inputs: Str, outputs: Str = "") -> Text { "e\t\t\x15{inputs}\t\x15{outputs}\r" }
-
 test "the sample's map is printed, and written with the other sheets" with scenarios {
   scenarios.run(main, autostart: false, () => {
     app = open("mill --example")
@@ -581,9 +582,8 @@ fn open_with_room() -> HostProcess {
   app
 }
 
-// These add a DI16 at the end of Main cabinet, and then a DI8.
-const add_di16: Text = "k\x1b[Fa\x1b[B\x1b[B\r"
-const add_di8: Text = "a\x1b[A\r"
+// This adds a DI8, if a DI16 was added last.
+const add_di8: Text = "a{up}\r"
 
 test "a module that's added where there's room readdresses nothing" with scenarios {
   scenarios.run(main, autostart: false, () => {
@@ -718,13 +718,13 @@ fn answer_revert(app: HostProcess, answer: Str) {
 test "R takes back a move from an earlier run, and Esc doesn't" with scenarios {
   scenarios.run(main, autostart: false, () => {
     first = open("mill --example")
-    press(first, " \x1b[B\x1b[C\x1b[C ", "18 readdressed")
+    press(first, the_move, "18 readdressed")
     quit(first)
 
     second = open("mill")
     moved = read_file("mill/plan.json")
     press(second, "jl", "▼M7")
-    answer_revert(second, "\x1b")
+    answer_revert(second, escape)
     expect read_file("mill/plan.json") == moved and screen(second).contains("18 readdressed")
     answer_revert(second, "y")
     expect screen(second).lines()[2].starts_with(" ╭─FEED──┬▼M1─")
@@ -748,7 +748,7 @@ test "R brings back a removed module and drops a new one, in one step" with scen
     press(app, "jll\r", "Signals of M8")
     signals = screen(app).words().list().join(" ")
     expect signals.contains("1 IW4 IW4 Tank level") and signals.contains("2 IW6 IW6 Flow")
-    press(app, "\x1b", "q quit")
+    press(app, escape, "q quit")
 
     press(app, "u", "8 readdressed, 16 new, 2 removed")
     expect saved_plan() == edited and printed_sheets() == edited_sheets
@@ -760,7 +760,7 @@ test "R brings back a removed module and drops a new one, in one step" with scen
 test "R puts back the rails' order, names, lengths and starts" with scenarios {
   scenarios.run(main, autostart: false, () => {
     app = open("mill --example")
-    press(app, "je\x15Capper\t\x15100\t1\r[n\r", "Rail 3  ")
+    press(app, "je{clear_field}Capper\t{clear_field}100\t1\r[n\r", "Rail 3  ")
     expect screen(app).contains("44 readdressed")
     expect warnings(:parts) == ["WARNING: Capper is overfilled by 32 mm."]
     answer_revert(app, "y")
@@ -772,8 +772,12 @@ test "a module that stays keeps its names, and one that comes back has its marke
     with scenarios {
   scenarios.run(main, autostart: false, () => {
     app = open("mill --example")
-    press(app, "\r\x15Run\r\x15\r\r\rReset\r\r\r\r" + "jll\r\x15Level\r\rx", "2 removed")
-    press(app, "k\x1b[H j ", "▼M1─")
+    press(
+      app,
+      "\r{clear_field}Run\r{clear_field}\r\r\rReset\r\r\r\r" + "jll\r{clear_field}Level\r\rx",
+      "2 removed",
+    )
+    press(app, "k{home} j ", "▼M1─")
     expect saved_tags() == "M2 M3 M4 M5 | M1 M6 M7 M9 M10 M11 M12"
     answer_revert(app, "y")
     rails = saved_plan().draft.layout.rails
@@ -804,7 +808,7 @@ test "R takes back an F, so an installed push returns" with scenarios {
 test "R leaves a draft that's already as installed, with its names and its history" with scenarios {
   scenarios.run(main, autostart: false, () => {
     app = open("mill --example")
-    press(app, "jll\r\x15Level\r\rxuR", "The draft is already as installed.")
+    press(app, "jll\r{clear_field}Level\r\rxuR", "The draft is already as installed.")
     expect not screen(app).contains(revert_question) and screen(app).contains("▼M8")
     expect saved_plan().draft.layout.rails[1].modules[2].signal_name(0) == "Level"
     press(app, "U", "2 removed")
@@ -827,15 +831,13 @@ test "R says so if nothing is installed yet" with scenarios {
 test "R doesn't end a carry" with scenarios {
   scenarios.run(main, autostart: false, () => {
     app = open("mill --example")
-    press(app, " \x1b[B", "readdressed")
+    press(app, " {down}", "readdressed")
     before = screen(app)
     app.type_text("R")
     scenarios.wait(1s)
     expect screen(app) == before and before.contains("Carrying M1")
   })
 }
-
-const the_move = " \x1b[B\x1b[C\x1b[C "
 
 fn saved_text() -> Text {
   read_file("mill/plan.json") else panic("there's no plan.json")
@@ -921,7 +923,7 @@ type Beats = List<Beat> where it.size <= 6
 
 table Exit | keys: Str | code: Int {
   by_q     | "q"       | 0
-  ctrl_c   | "\x03"    | 130
+  ctrl_c   | ctrl_c    | 130
   sigterm  | ""        | 143
 }
 
@@ -955,7 +957,7 @@ test "whatever is done to plan.json, my plan ends up there or printed, and their
       if theirs is none and read_file(path) is some(text) { mine = text }
       if beat.act is :add_module {
         count += 1
-        press(app, "\x1b[Fa\r", "M{count} DI4")
+        press(app, "{end}a\r", "M{count} DI4")
       } else {
         theirs = beat.act.their_bytes(mine else "")
         if theirs is some(bytes) {
@@ -1064,8 +1066,8 @@ test "Alt-Backspace doesn't turn the rest of a signal's name into commands" with
     name = each("Infeed ready", "Relay", "Box")
     app = open("mill --example")
     press(app, the_move + "\r", "Signals of M1")
-    press(app, "\x1b\x7f" + "\x7f".repeat(5) + name, name)
-    press(app, "\x1b", "q quit")
+    press(app, alt(backspace) + backspace.repeat(5) + name, name)
+    press(app, escape, "q quit")
     expect saved_plan().draft.layout.rails[1].modules[2].signal_name(0) == name
     expect screen(app).contains("18 readdressed")
   })
@@ -1076,14 +1078,14 @@ test "Alt with a letter doesn't close the rail form or the list, or remove a mod
   scenarios.run(main, autostart: false, () => {
     app = open("mill --example")
     for (keys, shown) in [
-      ("e\x1bbBox", "Edit rail"),
-      ("a\x1bx", "Add a module"),
-      ("\x1bx", "▼M1─"),
+      ("e{alt("b")}Box", "Edit rail"),
+      ("a" + alt("x"), "Add a module"),
+      (alt("x"), "▼M1─"),
     ] {
       app.type_text(keys)
       scenarios.wait(1s)
       expect screen(app).contains(shown)
-      press(app, "\x1b", "q quit")
+      press(app, escape, "q quit")
     }
 
     expect printed_sheets() == sample_sheets()
@@ -1093,7 +1095,7 @@ test "Alt with a letter doesn't close the rail form or the list, or remove a mod
 test "Alt-Esc doesn't close a field either" with scenarios {
   scenarios.run(main, autostart: false, () => {
     app = open("mill --example")
-    app.type_text("\r\x1b\x1b")
+    app.type_text("\r" + alt(escape))
     scenarios.wait(1s)
     press(app, "Box", "StartBox")
   })
@@ -1103,20 +1105,21 @@ test "Alt-Esc doesn't close a field either" with scenarios {
 // it.
 fn alt_keys() -> List<Text> {
   characters = List.filled_by(128, code => "{Char(u8(code))}") + ["é", "界"]
-  sequences = "[A [B [C [D [E [F [H [Z [2~ [3~ [5~ [6~ OA OM OP Ox".words().map(key => "\x1b{key}")
+  sequences = "[A [B [C [D [E [F [H [Z [2~ [3~ [5~ [6~ OA OM OP Ox".words().map(key => escape + key)
   modified = "[1;3A [1;3B [1;3C [1;3D [1;3F [1;3H [3;3~ [5;3~ [6;3~ [13;3u [27;3u [27;3;120~"
-  (characters + sequences).map(key => "\x1b{key}") + modified.words().map(key => "\x1b{key}")
+  (characters + sequences).map(key => alt(key)) + modified.words().map(key => escape + key)
 }
 
 // Alt with B, F, D, Backspace, Left or Right.
-const word_keys: List<Text> = "b f d \x7f \x1b[C \x1b[D [1;3C [1;3D".words().map(key => "\x1b{key}")
+const word_keys: List<Text> =
+  "b f d {backspace} {right} {left} [1;3C [1;3D".words().map(key => escape + key)
 
 // Each has a selection that could move either way, if it has one at all.
 table Place   | keys: Str | shown: Str        | is_field: Bool {
   lanes       | "lU"      | "nothing to redo" | false
   carrying    | "l "      | "Carrying"        | false
   preview     | "p"       | "PARTS LIST"      | false
-  part_list   | "a\x1b[B" | "Add a module"    | false
+  part_list   | "a{down}" | "Add a module"    | false
   install     | "I"       | "y mark it"       | false
   revert      | "R"       | "y go back"       | false
   help        | "?"       | "Esc close"       | false
@@ -1141,7 +1144,9 @@ test "no key does anything with Alt, anywhere, but move or delete by a word in a
     }
 
     if place.is_field {
-      for index, key in word_keys { press(app, "{key}\x05\x15Box {index}", "Box {index}") }
+      for index, key in word_keys {
+        press(app, "{key}{end_of_field}{clear_field}Box {index}", "Box {index}")
+      }
     }
 
     expect screen(app).contains(place.shown) and saved_text() == saved and app.exit_code() is none
@@ -1158,7 +1163,7 @@ test "the list tells apart real parts whose codes only differ at the end" with s
     quit(open("mill --example"))
     write_file("mill/catalog.csv", catalog.made_up_csv + real_parts)
     app = open("mill")
-    press(app, "a\x1b[F", "6ES7131")
+    press(app, "a{end}", "6ES7131")
     for code in ["6ES7131-6BF01-0BA0", "6ES7131-6BF01-0AA0"] {
       expect shows_row(app, [code, "15 mm", "24VDC", "0.05 A"])
     }
@@ -1235,7 +1240,7 @@ test "Ctrl-C keeps the names whose rows were left, and drops the one being typed
   scenarios.run(main, autostart: false, () => {
     app = open("mill --example")
     press(app, "\r button\r button", "Stop button")
-    app.type_text("\x03")
+    app.type_text(ctrl_c)
     expect app.wait_for_exit(1s) == 130
 
     second = open("mill")
@@ -1294,7 +1299,7 @@ test "a channel that leaves the catalog has its name again when it comes back" w
     app = open("mill")
     expect screen(app).contains("12 readdressed, 6 removed")
     press(app, "\r button\r", "Start button")
-    press(app, "\x1b", "q quit")
+    press(app, escape, "q quit")
     quit(app)
 
     write_file("mill/catalog.csv", catalog.made_up_csv)

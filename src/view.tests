@@ -2,22 +2,15 @@
 import extra/tui
 import ./catalog { Catalog }
 import ./example
+import ./feature_tests/support/typing {
+  alt, backspace, clear_field, delete, down, end, escape, home, left, page_down, right, start_keys,
+  up,
+}
 import ./helpers { at, installed_plan, starts_of, tags }
 import ./plan { Plan }
 import ./plan_file
 import ./starts { Starts }
 import ./units { Milliamps, Millimeters, Voltage }
-
-const up = "\x1b[A"
-const down = "\x1b[B"
-const left = "\x1b[D"
-const right = "\x1b[C"
-const clear_field = "\x15"
-const escape = "\x1b"
-const home = "\x1b[H"
-const end = "\x1b[F"
-const page_down = "\x1b[6~"
-const delete = "\x1b[3~"
 
 type Driver { app: App, session: ui.Session }
 
@@ -181,11 +174,6 @@ test "a rail needs a name of its own and a length in range" {
   var driver = open("DI8 | DO4")
   expect driver.press(each("n", "e") + keys).contains(problem)
   expect not driver.press(escape).contains(problem) and driver.app.editor.revision == 0
-}
-
-// The keys that give the cursor's rail these starts.
-fn start_keys(inputs: Str, outputs: Str = "") -> Text {
-  "e\t\t{clear_field}{inputs}\t{clear_field}{outputs}\r"
 }
 
 fn Driver.starts(self) -> List<Starts> { @app.editor.rails().map(rail => rail.starts) }
@@ -615,18 +603,18 @@ test "a module that draws nothing still gets a feed of its voltage" {
 // Returns a signal's name after Alt with this key, and then a bar, in the middle of "Infeed".
 fn name_after_alt(key: Str) -> Text {
   var driver = open("DI8")
-  _ = driver.press("\rMain Infeed ready{left.repeat(9)}{escape}{key}|")
+  _ = driver.press("\rMain Infeed ready{left.repeat(9)}{alt(key)}|")
   driver.app.signal_form.name
 }
 
 test name_after_alt {
-  "b"    => "Main |Infeed ready"
-  left   => "Main |Infeed ready"
-  "f"    => "Main Infeed| ready"
-  right  => "Main Infeed| ready"
-  "d"    => "Main Inf| ready"
-  "\x7f" => "Main |eed ready"
-  "x"    => "Main Inf|eed ready"
+  "b"       => "Main |Infeed ready"
+  left      => "Main |Infeed ready"
+  "f"       => "Main Infeed| ready"
+  right     => "Main Infeed| ready"
+  "d"       => "Main Inf| ready"
+  backspace => "Main |eed ready"
+  "x"       => "Main Inf|eed ready"
 }
 
 // Returns a text that's this many columns wide, and can't be mistaken for a part of itself.
