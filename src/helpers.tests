@@ -1,4 +1,4 @@
-// Layouts for tests, from the made-up catalog.
+// Layouts and plans for tests, from the made-up catalog, and ways to put what they show in brief.
 import ./catalog { Catalog }
 import ./layout { Layout, ModuleId, Position }
 import ./plan { Plan }
@@ -23,6 +23,9 @@ pub fn tags(shown: Layout) -> Text {
   shown.rails.map(rail => rail.modules.map(module => module.tag()).join(" ")).join(" | ")
 }
 
+// Returns the text's words, with one space between them.
+pub fn squeezed(text: Str) -> Text { text.words().list().join(" ") }
+
 pub fn at(rail: Size, slot: Size) -> Position { Position { rail, slot } }
 
 // An empty text leaves that start blank.
@@ -34,6 +37,14 @@ pub fn starts_of(inputs: Str, outputs: Str = "") -> Starts {
 pub fn installed_plan(rails: Str) -> Plan {
   built = Frozen.of(layout_of(rails))
   Plan(built, built)
+}
+
+// A plan with this draft, and nothing installed.
+pub fn uninstalled_plan(draft: Layout) -> Plan { installed_plan("").with_draft(draft) }
+
+// Saves the plan, and opens it after this edit of the made-up catalog.
+pub fn reopened(plan: Plan, from: Str, to: Str) -> Plan {
+  plan_file.decode(plan_file.encode(plan), Catalog.read(catalog.made_up_csv.replace(from, to)))
 }
 
 // The file that the first release saved for the same layouts, which named no rule for feeds.

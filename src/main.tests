@@ -11,7 +11,7 @@ import ./feature_tests/support/typing {
   add_di16, alt, backspace, clear_field, ctrl_c, down, end, end_of_field, escape, home, left, right,
   start_keys, the_move, up,
 }
-import ./helpers { first_release_file, installed_plan, starts_of, tags }
+import ./helpers { first_release_file, installed_plan, squeezed, starts_of, tags, uninstalled_plan }
 import ./plan { Plan }
 
 fn screen(app: HostProcess, columns: Int = 80) -> Text {
@@ -137,11 +137,16 @@ test "it says so if there's no terminal" with scenarios {
   })
 }
 
-// Returns the order of the modules in the saved draft.
-fn saved_tags() -> Text {
-  saved = plan_file.decode(read_file("mill/plan.json") else "", Catalog.made_up())
-  tags(saved.draft.layout.value)
+fn saved_text() -> Text {
+  read_file("mill/plan.json") else panic("there's no plan.json")
 }
+
+fn decoded(plan_text: Str) -> Plan { plan_file.decode(plan_text, Catalog.made_up()) }
+
+fn saved_plan() -> Plan { decoded(saved_text()) }
+
+// Returns the order of the modules in the saved draft.
+fn saved_tags() -> Text { tags(saved_plan().draft.layout.value) }
 
 fn open_with_two_modules() -> HostProcess {
   app = open("mill")
@@ -335,10 +340,7 @@ fn open_old_installation() -> HostProcess {
   var built = helpers.layout_of("DO2-H DO8 DO8 DO4")
   built.edit_rail(0, "R1", 90)
   write_file("mill/catalog.csv", catalog.made_up_csv)
-  write_file(
-    "mill/plan.json",
-    first_release_file(installed_plan("").with_draft(built).as_installed()),
-  )
+  write_file("mill/plan.json", first_release_file(uninstalled_plan(built).as_installed()))
   open("mill")
 }
 
@@ -474,7 +476,7 @@ test "w and I work just when the catalog has the text that was opened" (
       app.type_text(round.attempt.key)
       scenarios.wait(1s)
 
-      saved = plan_file.decode(read_file("mill/plan.json") else "", Catalog.made_up())
+      saved = saved_plan()
       if round.late is :as_opened {
         if round.attempt is :mark {
           installed = count
@@ -527,7 +529,7 @@ test "a plan that isn't text isn't taken for a missing one" with scenarios {
 // Returns a sheet's lines that aren't blank, with one space between their words.
 fn printed(sheet: Sheet) -> List<Text> {
   lines = run_command("mill --print {sheet.name}").stdout.lines()
-  lines.filter(line => not line.is_empty()).map(line => line.words().list().join(" "))
+  lines.filter(line => not line.is_empty()).map(line => squeezed(line))
 }
 
 fn map_rows() -> List<Text> {
@@ -541,10 +543,6 @@ fn warnings(sheet: Sheet) -> List<Text> {
 
 fn changed_rows() -> List<Text> {
   printed(:readdressing).filter(line => line.get(1) is some('0'..='9'))
-}
-
-fn saved_plan() -> Plan {
-  plan_file.decode(read_file("mill/plan.json") else "", Catalog.made_up())
 }
 
 fn first_addresses(modules: [Int]) -> Text {
@@ -654,7 +652,7 @@ fn open_lettered(rails: Str) -> HostProcess {
   var built = helpers.layout_of(rails)
   for index, name in ["A", "B", "C"] { built.edit_rail(index, name, 300) }
   write_file("mill/catalog.csv", catalog.made_up_csv)
-  write_file("mill/plan.json", plan_file.encode(installed_plan("").with_draft(built)))
+  write_file("mill/plan.json", plan_file.encode(uninstalled_plan(built)))
   open("mill")
 }
 
@@ -746,7 +744,7 @@ test "R brings back a removed module and drops a new one, in one step" with scen
     expect not printed(:parts).any(line => line.contains("DI16"))
 
     press(app, "jll\r", "Signals of M8")
-    signals = screen(app).words().list().join(" ")
+    signals = squeezed(screen(app))
     expect signals.contains("1 IW4 IW4 Tank level") and signals.contains("2 IW6 IW6 Flow")
     press(app, escape, "q quit")
 
@@ -837,10 +835,6 @@ test "R doesn't end a carry" with scenarios {
     scenarios.wait(1s)
     expect screen(app) == before and before.contains("Carrying M1")
   })
-}
-
-fn saved_text() -> Text {
-  read_file("mill/plan.json") else panic("there's no plan.json")
 }
 
 fn shows_row(app: HostProcess, texts: [Str]) -> Bool {
@@ -939,7 +933,7 @@ fn Act.their_bytes(self, mine: Str) -> List<u8>? {
 }
 
 fn module_count(plan_text: Text?) -> Int? {
-  plan_file.decode(try plan_text, Catalog.made_up()).draft.layout.rails[0].modules.size
+  decoded(try plan_text).draft.layout.rails[0].modules.size
 }
 
 test "whatever is done to plan.json, my plan ends up there or printed, and theirs is kept" (

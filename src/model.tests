@@ -2,7 +2,7 @@
 // each sheet.
 import ./catalog { Catalog }
 import ./editor { Editor }
-import ./helpers { at, first_release_file, starts_of }
+import ./helpers { at, first_release_file, squeezed, starts_of }
 import ./layout { Position }
 import ./plain { Item, Machine, Placed, Row, fraction }
 import ./plan { Plan }
@@ -32,7 +32,7 @@ fn made_up_items() -> List<Item> {
 fn number(digits: Str) -> Int { digits.to_int() else panic("it's a number") }
 
 fn lines_of(sheet: Sheet, plan: Plan) -> List<Text> {
-  sheet.render(plan).lines().map(line => line.words().list().join(" "))
+  sheet.render(plan).lines().map(line => squeezed(line))
 }
 
 // There are few of each figure, so that voltages match, feeds tie and loads equal ratings.

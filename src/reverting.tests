@@ -1,13 +1,8 @@
 import ./catalog { Catalog }
 import ./editor { Editor }
-import ./helpers { at, first_release_file, installed_plan, layout_of, starts_of }
+import ./helpers { at, first_release_file, installed_plan, layout_of, reopened, starts_of }
 import ./plan_file
 import ./starts { Starts }
-
-// Saves the plan, and opens it after this edit of the made-up catalog.
-fn reopened(plan: Plan, from: Str, to: Str) -> Plan {
-  plan_file.decode(plan_file.encode(plan), Catalog.read(catalog.made_up_csv.replace(from, to)))
-}
 
 type Difference = name | length | inputs | outputs | rail_order | rail_count | slots | number
 

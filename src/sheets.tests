@@ -1,5 +1,5 @@
 import ./catalog { Catalog }
-import ./helpers { at, installed_plan, layout_of, starts_of }
+import ./helpers { at, installed_plan, layout_of, starts_of, uninstalled_plan }
 import ./units { Millimeters }
 
 // M1 has moved to the second rail, M2 has gone and M5 is new.
@@ -65,7 +65,7 @@ test "the address map has each rail's inputs in order of address, and then the o
   draft.set_starts(0, starts_of("10"))
   draft.set_starts(2, starts_of("", "32"))
   draft.set_starts(3, starts_of("1.2"))
-  expect Sheet.addresses.render(installed_plan("").with_draft(draft)) == """
+  expect Sheet.addresses.render(uninstalled_plan(draft)) == """
     ADDRESS MAP
 
     Rail  Start  First  Last   Free
@@ -87,7 +87,7 @@ test "a sheet with no changes says so" {
 test "every sheet warns of an overfilled rail, and prints no control characters" {
   var draft = layout_of("DI8 DI8")
   draft.edit_rail(0, "Door\x1b", 30)
-  text = each(Sheet.all).render(installed_plan("").with_draft(draft))
+  text = each(Sheet.all).render(uninstalled_plan(draft))
   expect text.contains("WARNING: Door\u{fffd} is overfilled by 6 mm.") and not text.contains("\x1b")
 }
 
@@ -97,7 +97,7 @@ test "every sheet has a line for each push, after the overfilled rails and in or
   draft.set_starts(2, starts_of("0"))
   draft.edit_rail(2, "Door\x1b", 300)
   draft.edit_rail(3, "R4", 20)
-  expect each(Sheet.all).render(installed_plan("").with_draft(draft)).contains("""
+  expect each(Sheet.all).render(uninstalled_plan(draft)).contains("""
     WARNING: R4 is overfilled by 4 mm.
 
     WARNING: The inputs of Door\u{fffd} are pushed from IW0 to IW2.
@@ -113,7 +113,7 @@ test "every sheet has a line for each push, after the overfilled rails and in or
 fn parts_list_for(codes: Str, length: Millimeters, catalog_csv: Str = catalog.made_up_csv) -> Text {
   var draft = layout_of(codes, Catalog.read(catalog_csv))
   draft.edit_rail(0, "R1", length)
-  Sheet.parts.render(installed_plan("").with_draft(draft))
+  Sheet.parts.render(uninstalled_plan(draft))
 }
 
 test "a rail that fits with a narrower feed isn't called overfilled" {

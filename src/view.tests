@@ -6,7 +6,7 @@ import ./feature_tests/support/typing {
   alt, backspace, clear_field, delete, down, end, escape, home, left, page_down, right, start_keys,
   up,
 }
-import ./helpers { at, installed_plan, starts_of, tags }
+import ./helpers { at, installed_plan, reopened, squeezed, starts_of, tags, uninstalled_plan }
 import ./plan { Plan }
 import ./plan_file
 import ./starts { Starts }
@@ -127,7 +127,7 @@ test "a notice lasts until the next key" {
 test "a module from the catalog goes to the right of the cursor" {
   var driver = open("DI8 DO4 | ")
   expect driver.press("a").contains("2 mains relay outputs")
-  expect driver.press("").words().list().join(" ").contains("relay outputs 24 mm 230VAC 2 A")
+  expect squeezed(driver.press("")).contains("relay outputs 24 mm 230VAC 2 A")
   screen = driver.press(down + "\r")
   expect driver.tags() == "M1 M3 M2 | " and screen.contains("M3 DI8") and screen.contains("│new")
 
@@ -146,7 +146,7 @@ test "a removed module's feed goes with it, and undo brings both back" {
 test "it says so when there's no number left for a module" {
   var draft = helpers.layout_of("")
   draft.add_module(at(0, 0), 999_999, "DI8")
-  var driver = Driver(installed_plan("").with_draft(draft))
+  var driver = Driver(uninstalled_plan(draft))
   expect driver.press("a\r").contains("highest module number") and driver.tags() == "M999999"
 }
 
@@ -181,7 +181,7 @@ fn Driver.starts(self) -> List<Starts> { @app.editor.rails().map(rail => rail.st
 test "the form sets a rail's starts, shows them again, and blanks them" {
   var driver = open("DI8 DO4")
   expect driver.press(start_keys(" 1.2 ", "32")).contains("│I1.2   │Q32.0  │")
-  form = driver.press("e").words().list().join(" ")
+  form = squeezed(driver.press("e"))
   expect form.contains("Inputs from 1.2") and form.contains("Outputs from 32.0")
 
   // Accepting the form as it is leaves nothing to undo.
@@ -248,7 +248,7 @@ test "a crowded heading still has its starts, its pushes and its overhang" {
   var draft = helpers.layout_of("DI8 DO8 | DI8 DO8 | ")
   draft.edit_rail(1, "x".repeat(each(1, 8, 40)), 30)
   for rail in 0..2 { draft.set_starts(rail, starts_of("9999.7", "9999.7")) }
-  var driver = Driver(installed_plan("").with_draft(draft), (each(80..130), 24))
+  var driver = Driver(uninstalled_plan(draft), (each(80..130), 24))
   heading = driver.press("").lines()[7]
   expect heading.starts_with(" x")
     and heading.contains(" 6 mm over")
@@ -293,7 +293,7 @@ test "a lane has room for the longest addresses, new and installed" {
 test "a lane shows an address whole or not at all, however it's scrolled" {
   var draft = helpers.layout_of("DI8 ".repeat(9))
   draft.set_starts(0, starts_of("9990"))
-  installed = installed_plan("").with_draft(draft).as_installed()
+  installed = uninstalled_plan(draft).as_installed()
   draft.set_starts(0, starts_of("9980"))
   var driver = Driver(installed.with_draft(draft), (each(20..40), 24))
   for slot in 0..9 {
@@ -393,9 +393,8 @@ test "R does nothing during a carry or in a preview" {
 }
 
 test "R names an installed module whose part has left the catalog, and doesn't ask" {
-  saved = plan_file.encode(installed_plan("DI8 AI2").with_draft(helpers.layout_of("DI8")))
-  var driver =
-    Driver(plan_file.decode(saved, Catalog.read(catalog.made_up_csv.replace("AI2,", "AI2-B,"))))
+  trimmed = installed_plan("DI8 AI2").with_draft(helpers.layout_of("DI8"))
+  var driver = Driver(reopened(trimmed, "AI2,", "AI2-B,"))
   expect driver.press("R").contains("M2 needs the part AI2, which isn't in the catalog.")
   _ = driver.press("y")
   expect driver.app.editor.revision == 0
@@ -436,7 +435,7 @@ test "the end of a line comes into view in a sheet that's too short for a scroll
   var draft = helpers.layout_of("AI2 DI8 DO4 DI2-AC")
   draft.edit_rail(0, "xxxxx.", 300)
   draft.name_signal(at(0, 0), 0, "xxxxx.")
-  var driver = Driver(installed_plan("").with_draft(draft), (59, 24))
+  var driver = Driver(uninstalled_plan(draft), (59, 24))
   expect driver.press("r" + right).contains("IW0   xxxxx.")
 }
 
@@ -468,7 +467,7 @@ test "Right moves a sheet just while a line is cut off, on any screen" (
   text = List.filled_by(name / 8, index => "{piece}{index}").join("") + "."
   draft.edit_rail(0, text, 300)
   draft.name_signal(at(0, 0), 0, text)
-  var driver = Driver(installed_plan("").with_draft(draft))
+  var driver = Driver(uninstalled_plan(draft))
   _ = driver.press(if is_parts { "p" } else { "r" })
   for size in sizes {
     driver.session.resize(size)
@@ -513,9 +512,7 @@ test "the panel lists as many modules as it has rows for" {
 
 // Returns the first screen of an installed plan, after DI8's kind and channels have been edited.
 fn screen_after_revision(rails: Str, revised: Str) -> Text {
-  saved = plan_file.encode(installed_plan(rails))
-  var driver =
-    Driver(plan_file.decode(saved, Catalog.read(catalog.made_up_csv.replace("DI,8", revised))))
+  var driver = Driver(reopened(installed_plan(rails), "DI,8", revised))
   driver.press("")
 }
 
@@ -645,7 +642,7 @@ test "on 80 columns or more, the list has any code of up to 30 whole, with its f
   _ = driver.press("a" + end)
   for columns in [80, wide] {
     driver.session.resize((columns, 24))
-    shown = driver.press("").words().list().join(" ")
+    shown = squeezed(driver.press(""))
     (_, some(row)) = shown.cut_text("│ {code} ") else panic("the code is cut: {shown}")
     ending = " {short(width)} mm {voltage.label()} {amps(draw)} A"
     expect row.contains(ending)
