@@ -1,45 +1,21 @@
 // These tests run the real main on a simulated machine.
 import sim
-import extra/tui
 import server/scenarios {
-  CommandResult, HostProcess, becomes_true, power_loss, read_file, set_disk_fault, run_command,
-  start_command, write_file,
+  CommandResult, HostProcess, becomes_true, power_loss, read_file, run_command, set_disk_fault,
+  write_file,
 }
-import ./catalog { Catalog }
 import ./addressing { SignalId, label_or }
+import ./catalog
+import ./feature_tests/support/machine {
+  Place, changed_rows, decoded, map_rows, on_machine, open, open_with_two_modules, press, printed,
+  printed_sheets, quit, refused, sample_sheets, saved_plan, saved_tags, saved_text, screen,
+  shows_conflict, shows_row, warnings, written_sheets,
+}
 import ./feature_tests/support/typing {
-  add_di16, alt, backspace, clear_field, ctrl_c, down, end, end_of_field, escape, home, left, right,
-  start_keys, the_move, up,
+  add_di16, alt, backspace, clear_field, ctrl_c, delete, down, end, end_of_field, escape, home,
+  left, right, start_keys, the_move, up,
 }
-import ./helpers { first_release_file, installed_plan, squeezed, starts_of, tags, uninstalled_plan }
-import ./plan { Plan }
-
-fn screen(app: HostProcess, columns: Int = 80) -> Text {
-  var pane = tui.Pane.new(columns, 24, 0)
-  _ = pane.push(app.terminal_output().bytes)
-  pane.frame(0).text()
-}
-
-// Types the keys, and waits for the screen to show the text.
-fn press(app: HostProcess, keys: Str, expected: Str) {
-  app.type_text(keys)
-  expect becomes_true(1s, () => screen(app).contains(expected))
-}
-
-fn open(arguments: Str) -> HostProcess {
-  app = start_command(arguments, has_terminal: true)
-  expect becomes_true(1s, () => screen(app).contains("quit"))
-  app
-}
-
-fn quit(app: HostProcess) {
-  app.type_text("q")
-  expect app.wait_for_exit(1s) == 0
-}
-
-fn refused(message: Str) -> CommandResult {
-  CommandResult { exit_code: 1, stderr: "railplan: {message}\n" }
-}
+import ./helpers { first_release_file, installed_plan, squeezed, starts_of, uninstalled_plan }
 
 const own_catalog = """
   code,description,kind,channels,width_mm,voltage,current_ma
@@ -48,14 +24,14 @@ const own_catalog = """
   """
 
 test "a new folder gets the made-up catalog" with scenarios {
-  scenarios.run(main, autostart: false, () => {
+  on_machine(() => {
     quit(open("mill"))
     expect read_file("mill/catalog.csv") == catalog.made_up_csv
   })
 }
 
 test "her own catalog is used, and left as it is" with scenarios {
-  scenarios.run(main, autostart: false, () => {
+  on_machine(() => {
     write_file("mill/catalog.csv", own_catalog)
     app = open("mill")
     press(app, "a\ra\r", "M2 X9 Nine inputs")
@@ -66,7 +42,7 @@ test "her own catalog is used, and left as it is" with scenarios {
 }
 
 test "a plan whose catalog has gone isn't given the made-up one's figures" with scenarios {
-  scenarios.run(main, autostart: false, () => {
+  on_machine(() => {
     // Her DI4 draws so much that each needs a feed to itself.
     write_file("mill/catalog.csv", catalog.made_up_csv.replace("24VDC,120", "24VDC,9000"))
     app = open("mill")
@@ -81,7 +57,7 @@ test "a plan whose catalog has gone isn't given the made-up one's figures" with 
 }
 
 test "a sheet is printed with no terminal" with scenarios {
-  scenarios.run(main, autostart: false, () => {
+  on_machine(() => {
     expect run_command("mill --print parts") == refused("there's no plan in mill")
     saved = installed_plan("DI8 DO4")
     write_file("mill/catalog.csv", catalog.made_up_csv)
@@ -94,7 +70,7 @@ test "a sheet is printed with no terminal" with scenarios {
 }
 
 test "a plan or a catalog that can't be read is left alone" with scenarios {
-  scenarios.run(main, autostart: false, () => {
+  on_machine(() => {
     file = each("mill/plan.json", "mill/catalog.csv")
     write_file("mill/catalog.csv", catalog.made_up_csv)
     write_file(file, "shopping list")
@@ -105,7 +81,7 @@ test "a plan or a catalog that can't be read is left alone" with scenarios {
 }
 
 test "a second editor is kept out until the first has quit" with scenarios {
-  scenarios.run(main, autostart: false, () => {
+  on_machine(() => {
     first = open("mill")
     expect run_command("mill") == refused(`"mill" is open in another planner`)
     quit(first)
@@ -114,7 +90,7 @@ test "a second editor is kept out until the first has quit" with scenarios {
 }
 
 test "Ctrl-C isn't a success" with scenarios {
-  scenarios.run(main, autostart: false, () => {
+  on_machine(() => {
     app = open("mill")
     app.type_text(ctrl_c)
     expect app.wait_for_exit(1s) == 130
@@ -122,7 +98,7 @@ test "Ctrl-C isn't a success" with scenarios {
 }
 
 test "the terminal is put back after a quit or SIGTERM" with scenarios {
-  scenarios.run(main, autostart: false, () => {
+  on_machine(() => {
     app = open("mill")
     if each(true, false) { app.type_text("q") } else { app.signal(:term) }
     expect app.wait_for_exit(1s) is not none
@@ -131,31 +107,14 @@ test "the terminal is put back after a quit or SIGTERM" with scenarios {
 }
 
 test "it says so if there's no terminal" with scenarios {
-  scenarios.run(main, autostart: false, () => {
+  on_machine(() => {
     outcome = run_command("mill")
     expect outcome.exit_code == 1 and outcome.stderr.contains("can't use the terminal")
   })
 }
 
-fn saved_text() -> Text {
-  read_file("mill/plan.json") else panic("there's no plan.json")
-}
-
-fn decoded(plan_text: Str) -> Plan { plan_file.decode(plan_text, Catalog.made_up()) }
-
-fn saved_plan() -> Plan { decoded(saved_text()) }
-
-// Returns the order of the modules in the saved draft.
-fn saved_tags() -> Text { tags(saved_plan().draft.layout.value) }
-
-fn open_with_two_modules() -> HostProcess {
-  app = open("mill")
-  press(app, "a\ra\r", "M2 DI4")
-  app
-}
-
 test "a move is saved once the module is put down, however the program ends" with scenarios {
-  scenarios.run(main, autostart: false, () => {
+  on_machine(() => {
     app = open_with_two_modules()
     press(app, " h", "Carrying")
     is_put_down = each(true, false)
@@ -168,7 +127,7 @@ test "a move is saved once the module is put down, however the program ends" wit
 }
 
 test "what the screen has shown survives a power cut" with scenarios {
-  scenarios.run(main, autostart: false, () => {
+  on_machine(() => {
     press(open_with_two_modules(), "xua\r", "M3 DI4")
     power_loss()
     expect saved_tags() == "M1 M2 M3"
@@ -176,7 +135,7 @@ test "what the screen has shown survives a power cut" with scenarios {
 }
 
 test "a save that fails is reported, and tried again" with scenarios {
-  scenarios.run(main, autostart: false, () => {
+  on_machine(() => {
     app = open_with_two_modules()
     set_disk_fault(:full)
     press(app, "x", "Not saved")
@@ -189,7 +148,7 @@ test "a save that fails is reported, and tried again" with scenarios {
 }
 
 test "a plan that can't be saved is printed at the end" with scenarios {
-  scenarios.run(main, autostart: false, () => {
+  on_machine(() => {
     app = open_with_two_modules()
     set_disk_fault(:full)
     app.type_text("a\rq")
@@ -199,7 +158,7 @@ test "a plan that can't be saved is printed at the end" with scenarios {
 }
 
 test "a save that's tried again leaves out a module that's being carried" with scenarios {
-  scenarios.run(main, autostart: false, () => {
+  on_machine(() => {
     app = open_with_two_modules()
     set_disk_fault(:full)
     press(app, "a\r", "Not saved")
@@ -214,7 +173,7 @@ test "a save that's tried again leaves out a module that's being carried" with s
 }
 
 test "a change that's waiting to be saved is saved if the terminal goes away" with scenarios {
-  scenarios.run(main, autostart: false, () => {
+  on_machine(() => {
     app = open_with_two_modules()
     set_disk_fault(:full)
     press(app, "x", "Not saved")
@@ -229,7 +188,7 @@ test "a change that's waiting to be saved is saved if the terminal goes away" wi
 }
 
 test "a plan that has been saved isn't saved again" with scenarios {
-  scenarios.run(main, autostart: false, () => {
+  on_machine(() => {
     app = open_with_two_modules()
     set_disk_fault(:full, optional: true)
     scenarios.wait(5s)
@@ -239,7 +198,7 @@ test "a plan that has been saved isn't saved again" with scenarios {
 }
 
 test "the file is the old plan or the new one, wherever a save breaks off" with scenarios {
-  scenarios.run(main, autostart: false, () => {
+  on_machine(() => {
     app = open_with_two_modules()
     set_disk_fault(:error_after(each(0..6)), optional: true)
     app.type_text("x")
@@ -252,7 +211,7 @@ test "the file is the old plan or the new one, wherever a save breaks off" with 
 
 test "a plan that another program saved while the editor was open isn't overwritten"
     with scenarios {
-  scenarios.run(main, autostart: false, () => {
+  on_machine(() => {
     app = open_with_two_modules()
     earlier = read_file("mill/plan.json") else panic("it has been saved")
     press(app, "x", "▼M1")
@@ -279,7 +238,7 @@ type Turns = List<Turn> where it.size <= 8
 test "every change is saved, unless that would lose another program's" (turns: Turns)
     with scenarios {
   set_time_limit(120s)
-  scenarios.run(main, autostart: false, () => {
+  on_machine(() => {
     app = open_with_two_modules()
     var theirs: Text? = none, ours = "M1 M2", count = 2, is_carrying = false
     for index, turn in turns + [Turn { happening: :add_module, fails_after: none }] {
@@ -318,7 +277,7 @@ test "every change is saved, unless that would lose another program's" (turns: T
 }
 
 test "w writes the sheets, which compare with what was installed in an earlier run" with scenarios {
-  scenarios.run(main, autostart: false, () => {
+  on_machine(() => {
     first = open_with_two_modules()
     press(first, "Iy", "addresses as installed")
     quit(first)
@@ -363,7 +322,7 @@ fn expect_parts_preview(app: HostProcess, rows: Str) {
 }
 
 test "what was installed before keeps its feeds until it's marked again" with scenarios {
-  scenarios.run(main, autostart: false, () => {
+  on_machine(() => {
     app = open_old_installation()
     expect_parts_preview(app, old_feed_rows)
     before = read_file("mill/plan.json")
@@ -385,10 +344,8 @@ test "what was installed before keeps its feeds until it's marked again" with sc
 const corrected_catalog: Text = catalog.made_up_csv.replace("24VDC,240", "24VDC,3240")
 const reopen_notice = "catalog.csv has changed, so the folder has to be opened again."
 
-fn written_sheets() -> List<Text?> { Sheet.all.map(sheet => read_file("mill/{sheet.name}.txt")) }
-
 test "nothing is written or marked from a catalog that has since been corrected" with scenarios {
-  scenarios.run(main, autostart: false, () => {
+  on_machine(() => {
     app = open("mill --example")
     press(app, "w", "Wrote")
     before = written_sheets()
@@ -414,7 +371,7 @@ test "nothing is written or marked from a catalog that has since been corrected"
 }
 
 test "no sheet is written while the catalog is away" with scenarios {
-  scenarios.run(main, autostart: false, () => {
+  on_machine(() => {
     app = open("mill --example")
     scenarios.remove_file("mill/catalog.csv")
     app.type_text(each("w", "pw", "rw", "mw"))
@@ -460,7 +417,7 @@ test "w and I work just when the catalog has the text that was opened" (
   rounds: Rounds,
 ) with scenarios {
   set_time_limit(120s)
-  scenarios.run(main, autostart: false, () => {
+  on_machine(() => {
     if not is_new { quit(open_with_two_modules()) }
     app = open("mill")
     var count = if is_new { 0 } else { 2 }, installed = 0, sheets = written_sheets()
@@ -494,7 +451,7 @@ test "w and I work just when the catalog has the text that was opened" (
 }
 
 test "the example only goes in a folder that has no project" with scenarios {
-  scenarios.run(main, autostart: false, () => {
+  on_machine(() => {
     app = open("mill --example")
     press(app, "x", "removed")
     quit(app)
@@ -506,7 +463,7 @@ test "the example only goes in a folder that has no project" with scenarios {
 }
 
 test "a plan alone or a catalog alone keeps the example out" with scenarios {
-  scenarios.run(main, autostart: false, () => {
+  on_machine(() => {
     (file, text, other) = each(
       ("mill/plan.json", plan_file.encode(installed_plan("DI8")), "mill/catalog.csv"),
       ("mill/catalog.csv", own_catalog, "mill/plan.json"),
@@ -518,31 +475,12 @@ test "a plan alone or a catalog alone keeps the example out" with scenarios {
 }
 
 test "a plan that isn't text isn't taken for a missing one" with scenarios {
-  scenarios.run(main, autostart: false, () => {
+  on_machine(() => {
     damaged: List<u8> = [0xff, 0xfe]
     write_file("mill/plan.json", damaged)
     outcome = run_command("mill", has_terminal: true)
     expect outcome.exit_code == 1 and scenarios.read_file_bytes("mill/plan.json") == damaged
   })
-}
-
-// Returns a sheet's lines that aren't blank, with one space between their words.
-fn printed(sheet: Sheet) -> List<Text> {
-  lines = run_command("mill --print {sheet.name}").stdout.lines()
-  lines.filter(line => not line.is_empty()).map(line => squeezed(line))
-}
-
-fn map_rows() -> List<Text> {
-  printed(:addresses)[1..]
-    .filter(line => not line.starts_with("Rail Start") and not line.starts_with("WARNING"))
-}
-
-fn warnings(sheet: Sheet) -> List<Text> {
-  printed(sheet).filter(line => line.starts_with("WARNING"))
-}
-
-fn changed_rows() -> List<Text> {
-  printed(:readdressing).filter(line => line.get(1) is some('0'..='9'))
 }
 
 fn first_addresses(modules: [Int]) -> Text {
@@ -551,7 +489,7 @@ fn first_addresses(modules: [Int]) -> Text {
 }
 
 test "the sample's map is printed, and written with the other sheets" with scenarios {
-  scenarios.run(main, autostart: false, () => {
+  on_machine(() => {
     app = open("mill --example")
     expect printed(:addresses) == [
       "ADDRESS MAP",
@@ -584,7 +522,7 @@ fn open_with_room() -> HostProcess {
 const add_di8: Text = "a{up}\r"
 
 test "a module that's added where there's room readdresses nothing" with scenarios {
-  scenarios.run(main, autostart: false, () => {
+  on_machine(() => {
     app = open_with_room()
     press(app, add_di16, "16 new")
     rows = changed_rows()
@@ -606,7 +544,7 @@ const overfilled: Text = "WARNING: Main cabinet is overfilled by 2.5 mm."
 const pushed: Text = "WARNING: The inputs of Filler are pushed from I4.0 to I4.2."
 
 test "a rail that outgrows its room pushes the next, until it's put right" with scenarios {
-  scenarios.run(main, autostart: false, () => {
+  on_machine(() => {
     app = open_with_room()
     press(app, add_di16, "16 new")
     before = Sheet.all.map(sheet => printed(sheet))
@@ -622,7 +560,7 @@ test "a rail that outgrows its room pushes the next, until it's put right" with 
 }
 
 test "F ends a push without changing an address, and u brings it back" with scenarios {
-  scenarios.run(main, autostart: false, () => {
+  on_machine(() => {
     app = open_with_room()
     press(app, add_di16 + add_di8, "8 readdressed, 24 new")
     (before, rows) = (saved_plan(), changed_rows())
@@ -638,7 +576,7 @@ test "F ends a push without changing an address, and u brings it back" with scen
 }
 
 test "once starts are fixed, moving a rail readdresses nothing" with scenarios {
-  scenarios.run(main, autostart: false, () => {
+  on_machine(() => {
     app = open("mill --example")
     press(app, "]", "44 readdressed")
     press(app, "uF]", "addresses as installed")
@@ -657,7 +595,7 @@ fn open_lettered(rails: Str) -> HostProcess {
 }
 
 test "blocks go in order of their starts, and of equal starts the upper one first" with scenarios {
-  scenarios.run(main, autostart: false, () => {
+  on_machine(() => {
     app = open_lettered("DI4 | DI4 | DI8")
     press(app, start_keys("10") + "jj" + start_keys("2"), "from I2.0")
     expect map_rows() == ["C 2.0 I2.0 I2.7 56", "A 10.0 I10.0 I10.3 0", "B - I10.4 I10.7 -"]
@@ -672,7 +610,7 @@ test "blocks go in order of their starts, and of equal starts the upper one firs
 }
 
 test "a block that still begins at its own word isn't pushed, nor is an empty one" with scenarios {
-  scenarios.run(main, autostart: false, () => {
+  on_machine(() => {
     app = open_lettered("DI4 | AI2 | ")
     press(app, "jj" + start_keys("0") + "k" + start_keys("0.2"), "from I0.2")
     expect map_rows() == ["A - I0.0 I0.3 12", "B 0.2 IW2 IW4 -"]
@@ -685,7 +623,7 @@ test "a block that still begins at its own word isn't pushed, nor is an empty on
 
 test "an edit of the catalog can push a block, and what's installed keeps its starts"
     with scenarios {
-  scenarios.run(main, autostart: false, () => {
+  on_machine(() => {
     quit(open_with_room())
     write_file("mill/catalog.csv", catalog.made_up_csv.replace("DI,8,", "DI,32,"))
     app = open("mill")
@@ -699,14 +637,6 @@ test "an edit of the catalog can push a block, and what's installed keeps its st
 
 const revert_question = "Go back to the installed version?"
 
-fn printed_sheets() -> List<Text> {
-  Sheet.all.map(sheet => run_command("mill --print {sheet.name}").stdout)
-}
-
-fn sample_sheets() -> List<Text> {
-  Sheet.all.map(sheet => sheet.render(example.bottling_line()))
-}
-
 // Types R and then the answer, and waits for the question to go.
 fn answer_revert(app: HostProcess, answer: Str) {
   press(app, "R", revert_question)
@@ -714,7 +644,7 @@ fn answer_revert(app: HostProcess, answer: Str) {
 }
 
 test "R takes back a move from an earlier run, and Esc doesn't" with scenarios {
-  scenarios.run(main, autostart: false, () => {
+  on_machine(() => {
     first = open("mill --example")
     press(first, the_move, "18 readdressed")
     quit(first)
@@ -735,7 +665,7 @@ test "R takes back a move from an earlier run, and Esc doesn't" with scenarios {
 }
 
 test "R brings back a removed module and drops a new one, in one step" with scenarios {
-  scenarios.run(main, autostart: false, () => {
+  on_machine(() => {
     app = open("mill --example")
     press(app, "jllx" + add_di16, "8 readdressed, 16 new, 2 removed")
     (edited, edited_sheets) = (saved_plan(), printed_sheets())
@@ -756,7 +686,7 @@ test "R brings back a removed module and drops a new one, in one step" with scen
 }
 
 test "R puts back the rails' order, names, lengths and starts" with scenarios {
-  scenarios.run(main, autostart: false, () => {
+  on_machine(() => {
     app = open("mill --example")
     press(app, "je{clear_field}Capper\t{clear_field}100\t1\r[n\r", "Rail 3  ")
     expect screen(app).contains("44 readdressed")
@@ -768,7 +698,7 @@ test "R puts back the rails' order, names, lengths and starts" with scenarios {
 
 test "a module that stays keeps its names, and one that comes back has its marked ones"
     with scenarios {
-  scenarios.run(main, autostart: false, () => {
+  on_machine(() => {
     app = open("mill --example")
     press(
       app,
@@ -790,7 +720,7 @@ test "a module that stays keeps its names, and one that comes back has its marke
 }
 
 test "R takes back an F, so an installed push returns" with scenarios {
-  scenarios.run(main, autostart: false, () => {
+  on_machine(() => {
     app = open("mill --example")
     press(app, "j" + start_keys("1") + "IyF", "starts are fixed")
     expect warnings(:parts).is_empty() and changed_rows().is_empty()
@@ -804,7 +734,7 @@ test "R takes back an F, so an installed push returns" with scenarios {
 }
 
 test "R leaves a draft that's already as installed, with its names and its history" with scenarios {
-  scenarios.run(main, autostart: false, () => {
+  on_machine(() => {
     app = open("mill --example")
     press(app, "jll\r{clear_field}Level\r\rxuR", "The draft is already as installed.")
     expect not screen(app).contains(revert_question) and screen(app).contains("▼M8")
@@ -817,7 +747,7 @@ test "R leaves a draft that's already as installed, with its names and its histo
 }
 
 test "R says so if nothing is installed yet" with scenarios {
-  scenarios.run(main, autostart: false, () => {
+  on_machine(() => {
     app = open("mill")
     press(app, "a\rR", "Can't go back: nothing is installed yet.")
     expect saved_tags() == "M1"
@@ -827,7 +757,7 @@ test "R says so if nothing is installed yet" with scenarios {
 }
 
 test "R doesn't end a carry" with scenarios {
-  scenarios.run(main, autostart: false, () => {
+  on_machine(() => {
     app = open("mill --example")
     press(app, " {down}", "readdressed")
     before = screen(app)
@@ -835,14 +765,6 @@ test "R doesn't end a carry" with scenarios {
     scenarios.wait(1s)
     expect screen(app) == before and before.contains("Carrying M1")
   })
-}
-
-fn shows_row(app: HostProcess, texts: [Str]) -> Bool {
-  screen(app).lines().any(line => texts.all(text => line.contains(text)))
-}
-
-fn shows_conflict(app: HostProcess) -> Bool {
-  shows_row(app, ["Not saved", "plan.json", "changed by another program"])
 }
 
 // Returns the plan that was printed after the screen closed.
@@ -857,7 +779,7 @@ fn quit_silently(app: HostProcess) {
 }
 
 test "a plan that's replaced after my last edit is printed, however soon I quit" with scenarios {
-  scenarios.run(main, autostart: false, () => {
+  on_machine(() => {
     app = open("mill --example")
     older = saved_text()
     press(app, the_move, "18 readdressed")
@@ -872,7 +794,7 @@ test "a plan that's replaced after my last edit is printed, however soon I quit"
 }
 
 test "my plan is saved again once the other program's is moved away" with scenarios {
-  scenarios.run(main, autostart: false, () => {
+  on_machine(() => {
     app = open("mill --example")
     older = saved_text()
     press(app, the_move, "18 readdressed")
@@ -889,7 +811,7 @@ test "my plan is saved again once the other program's is moved away" with scenar
 }
 
 test "a plan that I haven't edited is put back if it's deleted just before I quit" with scenarios {
-  scenarios.run(main, autostart: false, () => {
+  on_machine(() => {
     app = open("mill --example")
     scenarios.remove_file("mill/plan.json")
     quit_silently(app)
@@ -898,7 +820,7 @@ test "a plan that I haven't edited is put back if it's deleted just before I qui
 }
 
 test "the warning comes without an edit, and goes when the file has my text back" with scenarios {
-  scenarios.run(main, autostart: false, () => {
+  on_machine(() => {
     app = open("mill --example")
     mine = saved_text()
     write_file("mill/plan.json", mine + "\n")
@@ -942,7 +864,7 @@ test "whatever is done to plan.json, my plan ends up there or printed, and their
   exit: Exit,
 ) with scenarios {
   set_time_limit(120s)
-  scenarios.run(main, autostart: false, () => {
+  on_machine(() => {
     path: Text = "mill/plan.json"
     if not is_new { quit(open_with_two_modules()) }
     app = open("mill")
@@ -986,7 +908,7 @@ test "whatever is done to plan.json, my plan ends up there or printed, and their
 }
 
 test "a plan that I haven't edited keeps its own spacing, even when it's put back" with scenarios {
-  scenarios.run(main, autostart: false, () => {
+  on_machine(() => {
     quit(open("mill --example"))
     mine = saved_text() + "\n"
     write_file("mill/plan.json", mine)
@@ -999,7 +921,7 @@ test "a plan that I haven't edited keeps its own spacing, even when it's put bac
 }
 
 test "checking on a plan that's in place writes nothing, and leaves a notice up" with scenarios {
-  scenarios.run(main, autostart: false, () => {
+  on_machine(() => {
     app = open_with_two_modules()
     press(app, "U", "nothing to redo")
     changes = scenarios.main_host().edit_disk(disk => disk.changes_tried)
@@ -1011,7 +933,7 @@ test "checking on a plan that's in place writes nothing, and leaves a notice up"
 }
 
 test "my last save is still mine if it comes back after a save that failed" with scenarios {
-  scenarios.run(main, autostart: false, () => {
+  on_machine(() => {
     app = open_with_two_modules()
     mine = saved_text()
     scenarios.remove_file("mill/plan.json")
@@ -1025,7 +947,7 @@ test "my last save is still mine if it comes back after a save that failed" with
 }
 
 test "a file that my plan comes to match counts as saved, but is still left alone" with scenarios {
-  scenarios.run(main, autostart: false, () => {
+  on_machine(() => {
     app = open("mill --example")
     older = saved_text()
     press(app, the_move, "18 readdressed")
@@ -1038,7 +960,7 @@ test "a file that my plan comes to match counts as saved, but is still left alon
 }
 
 test "a file that arrives while mine is being put back isn't overwritten" with scenarios {
-  scenarios.run(main, autostart: false, () => {
+  on_machine(() => {
     app = open("mill --example")
     scenarios.remove_file("mill/plan.json")
     operation = each(1..=30)
@@ -1056,7 +978,7 @@ test "a file that arrives while mine is being put back isn't overwritten" with s
 }
 
 test "Alt-Backspace doesn't turn the rest of a signal's name into commands" with scenarios {
-  scenarios.run(main, autostart: false, () => {
+  on_machine(() => {
     name = each("Infeed ready", "Relay", "Box")
     app = open("mill --example")
     press(app, the_move + "\r", "Signals of M1")
@@ -1069,7 +991,7 @@ test "Alt-Backspace doesn't turn the rest of a signal's name into commands" with
 
 test "Alt with a letter doesn't close the rail form or the list, or remove a module"
     with scenarios {
-  scenarios.run(main, autostart: false, () => {
+  on_machine(() => {
     app = open("mill --example")
     for (keys, shown) in [
       ("e{alt("b")}Box", "Edit rail"),
@@ -1087,7 +1009,7 @@ test "Alt with a letter doesn't close the rail form or the list, or remove a mod
 }
 
 test "Alt-Esc doesn't close a field either" with scenarios {
-  scenarios.run(main, autostart: false, () => {
+  on_machine(() => {
     app = open("mill --example")
     app.type_text("\r" + alt(escape))
     scenarios.wait(1s)
@@ -1108,24 +1030,10 @@ fn alt_keys() -> List<Text> {
 const word_keys: List<Text> =
   "b f d {backspace} {right} {left} [1;3C [1;3D".words().map(key => escape + key)
 
-// Each has a selection that could move either way, if it has one at all.
-table Place   | keys: Str | shown: Str        | is_field: Bool {
-  lanes       | "lU"      | "nothing to redo" | false
-  carrying    | "l "      | "Carrying"        | false
-  preview     | "p"       | "PARTS LIST"      | false
-  part_list   | "a{down}" | "Add a module"    | false
-  install     | "I"       | "y mark it"       | false
-  revert      | "R"       | "y go back"       | false
-  help        | "?"       | "Esc close"       | false
-  signal_name | "\r\r"    | "Signals of"      | true
-  new_rail    | "n"       | "New rail"        | true
-  rail_length | "e\t"     | "Edit rail"       | true
-}
-
 test "no key does anything with Alt, anywhere, but move or delete by a word in a field"
     with scenarios {
   set_time_limit(120s)
-  scenarios.run(main, autostart: false, () => {
+  on_machine(() => {
     place = each(Place.all)
     app = open("mill --example")
     press(app, the_move + place.keys, place.shown)
@@ -1153,7 +1061,7 @@ const real_parts = """
   """
 
 test "the list tells apart real parts whose codes only differ at the end" with scenarios {
-  scenarios.run(main, autostart: false, () => {
+  on_machine(() => {
     quit(open("mill --example"))
     write_file("mill/catalog.csv", catalog.made_up_csv + real_parts)
     app = open("mill")
@@ -1176,7 +1084,7 @@ fn put_folder(path: Str) {
 }
 
 test "a long folder name doesn't hide why a write failed" with scenarios {
-  scenarios.run(main, autostart: false, () => {
+  on_machine(() => {
     folder = "Projects/Acme-Bottling/2027/line-4-filler-and-capper/controller"
     app = open("{folder} --example")
     put_folder("{folder}/parts.txt")
@@ -1197,7 +1105,7 @@ test "whatever the path, the screen names the file and the reason, and the exit 
   blocked: Sheet?,
 ) with scenarios {
   set_time_limit(120s)
-  scenarios.run(main, autostart: false, () => {
+  on_machine(() => {
     folder = "plant/".repeat(depth / 8) + "mill"
     app = open("{folder} --example")
     if blocked is some(sheet) {
@@ -1218,7 +1126,7 @@ test "whatever the path, the screen names the file and the reason, and the exit 
 
 test "the warning shows whatever is open, and leaves it open" with scenarios {
   set_time_limit(120s)
-  scenarios.run(main, autostart: false, () => {
+  on_machine(() => {
     place = each(Place.all)
     app = open("mill --example")
     press(app, add_di16 + place.keys, place.shown)
@@ -1231,7 +1139,7 @@ test "the warning shows whatever is open, and leaves it open" with scenarios {
 }
 
 test "Ctrl-C keeps the names whose rows were left, and drops the one being typed" with scenarios {
-  scenarios.run(main, autostart: false, () => {
+  on_machine(() => {
     app = open("mill --example")
     press(app, "\r button\r button", "Stop button")
     app.type_text(ctrl_c)
@@ -1244,7 +1152,7 @@ test "Ctrl-C keeps the names whose rows were left, and drops the one being typed
 }
 
 test "a mark that was undone can be redone, though the catalog has changed" with scenarios {
-  scenarios.run(main, autostart: false, () => {
+  on_machine(() => {
     app = open("mill --example")
     press(app, the_move + "Iyu", "18 readdressed")
     write_file("mill/catalog.csv", catalog.made_up_csv + "\n")
@@ -1257,7 +1165,7 @@ test "a mark that was undone can be redone, though the catalog has changed" with
 }
 
 test "a plan with two rails of one name opens, but the form won't keep that name" with scenarios {
-  scenarios.run(main, autostart: false, () => {
+  on_machine(() => {
     quit(open("mill --example"))
 
     // The draft comes first in the file.
@@ -1274,7 +1182,7 @@ test "a plan with two rails of one name opens, but the form won't keep that name
 }
 
 test "a plan with no rails is refused, and left alone" with scenarios {
-  scenarios.run(main, autostart: false, () => {
+  on_machine(() => {
     quit(open("mill --example"))
     (_, some(installed)) = saved_text().cut_text(`"installed":`) else panic("it has that field")
     edited = `{"rails": [], "installed":` + installed
@@ -1287,7 +1195,7 @@ test "a plan with no rails is refused, and left alone" with scenarios {
 }
 
 test "a channel that leaves the catalog has its name again when it comes back" with scenarios {
-  scenarios.run(main, autostart: false, () => {
+  on_machine(() => {
     quit(open("mill --example"))
     write_file("mill/catalog.csv", catalog.made_up_csv.replace("DI,8,", "DI,2,"))
     app = open("mill")
