@@ -2,45 +2,19 @@
 import extra/tui
 import ./catalog { Catalog }
 import ./example
+import ./feature_tests/support/driver { Driver, shows_lines }
 import ./feature_tests/support/typing {
   alt, backspace, clear_field, delete, down, end, escape, home, left, page_down, right, start_keys,
   up,
 }
-import ./helpers { at, installed_plan, reopened, squeezed, starts_of, tags, uninstalled_plan }
+import ./helpers { at, installed_plan, reopened, squeezed, starts_of, uninstalled_plan }
 import ./plan { Plan }
 import ./plan_file
 import ./starts { Starts }
 import ./units { Milliamps, Millimeters, Voltage }
 
-type Driver { app: App, session: ui.Session }
-
-fn Driver.new(plan: Plan, size: (Int, Int) = (80, 24)) -> Driver {
-  Driver { app: App { title: "mill", editor: Editor(plan) }, session: ui.Session.new(size) }
-}
-
-// Returns the text on the screen after these keys are typed.
-fn Driver.press(edit self, keys: Str) -> Text {
-  @session.send_keys(keys)
-  frame = @session.render((edit provider) => with ui.View = edit provider {
-    show(edit @app)
-
-    // This stands in for main, in a folder whose catalog hasn't changed.
-    if @app.request.take() is :mark_installed { @app.editor.mark_installed() }
-  })
-
-  frame.text()
-}
-
-fn Driver.tags(self) -> Text { tags(@app.editor.plan.draft.layout.value) }
-
-fn open(rails: Str) -> Driver { Driver(installed_plan(rails)) }
-
-fn shows_lines(screen: Str, lines: Str) -> Bool {
-  screen.lines().map(line => line.trim_end()).join("\n").contains(lines)
-}
-
 test "a lane boxes each feed with the modules that it supplies" {
-  var driver = open("DI8 DO4 DI2-AC | ")
+  var driver = Driver.installed("DI8 DO4 DI2-AC | ")
   screen = driver.press(right)
   expect shows_lines(screen, """
      R1  ███░░░░░░░░░ 72 of 300 mm · 2 feeds
@@ -55,7 +29,7 @@ test "a lane boxes each feed with the modules that it supplies" {
 }
 
 test "the cursor stays on a module, or on an empty rail" {
-  var driver = open("DI8 DO4 AI2 | DI4 DI4 | ")
+  var driver = Driver.installed("DI8 DO4 AI2 | DI4 DI4 | ")
   for (keys, cursor) in [
     ("hk", at(0, 0)),
     ("llll", at(0, 2)),
@@ -71,7 +45,7 @@ test "the cursor stays on a module, or on an empty rail" {
 }
 
 test "the lanes scroll to the cursor" {
-  var driver = open("DI4 | DI4 | DI4 | DI4 | " + "DI8 ".repeat(30))
+  var driver = Driver.installed("DI4 | DI4 | DI4 | DI4 | " + "DI8 ".repeat(30))
   expect not driver.press("").contains("R5") and driver.press("").contains("↓ 3 more")
   expect driver.press("").contains("1 rail overfilled")
   first = driver.press("jjjj")
@@ -87,7 +61,7 @@ test "a screen of any size can be drawn" (columns: u8, rows: u8) {
 }
 
 test "feeds and addresses follow a module as it's carried" {
-  var driver = open("DI8 DI4 | DI2-AC")
+  var driver = Driver.installed("DI8 DI4 | DI2-AC")
   screen = driver.press("l j")
   expect shows_lines(screen, """
      ╭─FEED──┬─M3────╮╭─FEED──┬◆M2────╮
@@ -100,7 +74,7 @@ test "feeds and addresses follow a module as it's carried" {
 
 // Returns the order of three modules after each group of keys has been typed.
 fn order_after(groups: [Str]) -> Text {
-  var driver = open("DI8 DO4 | AI2 | ")
+  var driver = Driver.installed("DI8 DO4 | AI2 | ")
   for keys in groups { _ = driver.press(keys) }
   driver.tags()
 }
@@ -119,13 +93,13 @@ test order_after {
 }
 
 test "a notice lasts until the next key" {
-  var driver = open("DI8")
+  var driver = Driver.installed("DI8")
   expect driver.press("u").contains("nothing to undo")
   expect not driver.press("l").contains("nothing to undo")
 }
 
 test "a module from the catalog goes to the right of the cursor" {
-  var driver = open("DI8 DO4 | ")
+  var driver = Driver.installed("DI8 DO4 | ")
   expect driver.press("a").contains("2 mains relay outputs")
   expect squeezed(driver.press("")).contains("relay outputs 24 mm 230VAC 2 A")
   screen = driver.press(down + "\r")
@@ -136,7 +110,7 @@ test "a module from the catalog goes to the right of the cursor" {
 }
 
 test "a removed module's feed goes with it, and undo brings both back" {
-  var driver = open("DI8 DI2-AC")
+  var driver = Driver.installed("DI8 DI2-AC")
   screen = driver.press("l" + each("x", delete))
   expect screen.contains("▼M1") and screen.contains("2 removed") and not screen.contains("F230-6")
   expect driver.press("xx").contains("Empty.")
@@ -151,12 +125,12 @@ test "it says so when there's no number left for a module" {
 }
 
 test "the lanes are drawn before any key is pressed" {
-  var driver = open("DI8")
+  var driver = Driver.installed("DI8")
   expect driver.press("").contains("▼M1")
 }
 
 test "a rail can be added, renamed and resized" {
-  var driver = open("DI8 | DO4")
+  var driver = Driver.installed("DI8 | DO4")
   expect driver.press("n\r").contains("Rail 3  ░░░░░░░░░░░░ 0 of 300 mm")
   expect driver.tags() == "M1 |  | M2"
   screen = driver.press("ke{clear_field}Door q\t{clear_field}20.5\r")
@@ -171,15 +145,13 @@ test "a rail needs a name of its own and a length in range" {
     ("\t{clear_field}1.25\r", "0.1 to 100000"),
     ("\t99999999999999999999\r", "0.1 to 100000"),
   )
-  var driver = open("DI8 | DO4")
+  var driver = Driver.installed("DI8 | DO4")
   expect driver.press(each("n", "e") + keys).contains(problem)
   expect not driver.press(escape).contains(problem) and driver.app.editor.revision == 0
 }
 
-fn Driver.starts(self) -> List<Starts> { @app.editor.rails().map(rail => rail.starts) }
-
 test "the form sets a rail's starts, shows them again, and blanks them" {
-  var driver = open("DI8 DO4")
+  var driver = Driver.installed("DI8 DO4")
   expect driver.press(start_keys(" 1.2 ", "32")).contains("│I1.2   │Q32.0  │")
   form = squeezed(driver.press("e"))
   expect form.contains("Inputs from 1.2") and form.contains("Outputs from 32.0")
@@ -191,7 +163,7 @@ test "the form sets a rail's starts, shows them again, and blanks them" {
 }
 
 test "a new rail's starts are blank unless they're typed, and starts move with their rail" {
-  var driver = open("DI8")
+  var driver = Driver.installed("DI8")
   _ = driver.press(start_keys("1", "2") + "n\rn\t\t3\t4\r[")
   expect driver.starts() == [starts_of("1", "2"), starts_of("3", "4"), starts_of("")]
 }
@@ -199,7 +171,7 @@ test "a new rail's starts are blank unless they're typed, and starts move with t
 test "the form refuses any other start, and says why" {
   text = each("1.8", "1.", "-1", "10000", "x")
   (tabs, field) = each(("\t\t", "Inputs from"), ("\t\t\t", "Outputs from"))
-  var driver = open("DI4")
+  var driver = Driver.installed("DI4")
   screen = driver.press("{each("n", "e")}Renamed{tabs}{text}\r")
   expect screen.contains("{field} must be blank") and screen.contains("32 or 1.2.")
   _ = driver.press(escape)
@@ -207,12 +179,12 @@ test "the form refuses any other start, and says why" {
 }
 
 test "a module takes its addresses from a rail's start as it's carried" {
-  var driver = open("DI8 DI4 | ")
+  var driver = Driver.installed("DI8 DI4 | ")
   expect driver.press("j{start_keys("20")}k j").contains("I0.0..I0.7 → I20.0..I20.7")
 }
 
 test "a push shows in its rail's heading, the title bar and the question, until it's undone" {
-  var driver = open("DI8 DO4 | DI4 DO4")
+  var driver = Driver.installed("DI8 DO4 | DI4 DO4")
   var screen = driver.press("j" + start_keys("1", "11"))
   expect shows_lines(screen, " R2  ██░░░░░░░░░░ 36 of 300 mm · 1 feed · from I1.0, Q11.0\n")
   expect not driver.press("I").contains("pushed")
@@ -229,7 +201,7 @@ test "a push shows in its rail's heading, the title bar and the question, until 
 }
 
 test "a push comes and goes while a module is carried" {
-  var driver = open("DI4 | DI8")
+  var driver = Driver.installed("DI4 | DI8")
   expect not driver.press("j{start_keys("0.4")} ").contains("pushed")
   expect driver.press("k").contains("│I1.0   │") and not driver.press("").contains("pushed")
   _ = driver.press(" ja\rk ")
@@ -257,7 +229,7 @@ test "a crowded heading still has its starts, its pushes and its overhang" {
 }
 
 test "F fixes each rail at its first addresses, and leaves a start that has no signals" {
-  var driver = open("DI4 | AI2 | | DO4")
+  var driver = Driver.installed("DI4 | AI2 | | DO4")
   _ = driver.press("j{start_keys("0.2", "7")}j{start_keys("30")}")
   before = driver.starts()
   expect driver.press("FF").contains("starts are fixed")
@@ -269,7 +241,7 @@ test "F fixes each rail at its first addresses, and leaves a start that has no s
 
 test "F changes nothing if a start would pass 9999.7, and says why" {
   (start, fits) = each(("9999.3", true), ("9999.4", false))
-  var driver = open("DI4 DO4 | DI4")
+  var driver = Driver.installed("DI4 DO4 | DI4")
   expect driver.press(start_keys(start) + "F").contains("past 9999.7") != fits
   expect driver.starts()
     == if fits {
@@ -282,7 +254,7 @@ test "F changes nothing if a start would pass 9999.7, and says why" {
 }
 
 test "a lane has room for the longest addresses, new and installed" {
-  var driver = open("DI4 AI2")
+  var driver = Driver.installed("DI4 AI2")
   screen = driver.press(start_keys("9995.4") + "Iy" + start_keys("9993"))
   expect shows_lines(screen, """
      │24VDC  │I9993.0│IW9994 │
@@ -308,45 +280,45 @@ test "a lane shows an address whole or not at all, however it's scrolled" {
 }
 
 test "a new rail can't have the name of the one that it's added below" {
-  var driver = open("DI8")
+  var driver = Driver.installed("DI8")
   expect driver.press("n{clear_field}R1\r").contains("Another rail") and driver.tags() == "M1"
 }
 
 test "a rail's name is taken however its accents are typed" {
   (first, second) = each(("T\u{fc}r", "Tu\u{308}r"), ("Tu\u{308}r", "T\u{fc}r"))
-  var driver = open("DI8 | DO4")
+  var driver = Driver.installed("DI8 | DO4")
   _ = driver.press("e{clear_field}{first}\rj")
   expect driver.press("{each("n", "e")}{clear_field}{second}\r").contains("Another rail")
 }
 
 test "the title bar counts the overfilled rails" {
-  var driver = open("DI8 | DI8 | DI8")
+  var driver = Driver.installed("DI8 | DI8 | DI8")
   shorten = "e\t{clear_field}20\r"
   expect driver.press("{shorten}jj{shorten}").contains("2 rails overfilled")
 }
 
 test "the order of the rails decides their addresses" {
-  var driver = open("DI8 | DI4")
+  var driver = Driver.installed("DI8 | DI4")
   expect driver.press("[]]").contains("12 readdressed") and driver.tags() == "M2 | M1"
   expect driver.press("[").contains("addresses as installed")
 }
 
 test "only an empty rail can be removed, and never the last" {
-  var driver = open("DI8 | ")
+  var driver = Driver.installed("DI8 | ")
   expect driver.press("X").contains("Only an empty rail")
   expect driver.press("jX").contains("▼M1") and driver.tags() == "M1"
   expect driver.press("xX").contains("at least one rail")
 }
 
 test "a module's signals are listed beside their installed addresses" {
-  var driver = open("DI2-AC AI2")
+  var driver = Driver.installed("DI2-AC AI2")
   screen = driver.press(" l \r")
   expect screen.contains("Signals of M1 DI2-AC")
   expect screen.contains("│ 2       I4.1       I0.1 ")
 }
 
 test "names are typed straight down, and kept however a row is left" {
-  var driver = open("DI4")
+  var driver = Driver.installed("DI4")
   _ = driver.press("\rStart\r Stop {down}{down}Jam{up}Gate{escape}")
   module = driver.app.editor.rails()[0].modules[0]
   expect [0, 1, 2, 3].map(channel => module.signal_name(channel))
@@ -359,7 +331,7 @@ test "names are typed straight down, and kept however a row is left" {
 }
 
 test "marking a layout as installed asks first, and can be undone" {
-  var driver = open("DI8 DI4")
+  var driver = Driver.installed("DI8 DI4")
   _ = driver.press(" l I{escape}")
   expect driver.press("y").contains("12 readdressed")
   expect driver.press("Iy").contains("addresses as installed")
@@ -368,7 +340,7 @@ test "marking a layout as installed asks first, and can be undone" {
 }
 
 test "the question warns of an overfilled rail" {
-  var driver = open("DI8 DI4")
+  var driver = Driver.installed("DI8 DI4")
   expect not driver.press("I").contains("overfilled")
   _ = driver.press(escape)
   expect driver.press("e\t{clear_field}30\rI").contains("A rail is overfilled")
@@ -377,7 +349,7 @@ test "the question warns of an overfilled rail" {
 const revert_question = "Go back to the installed version?"
 
 test "R asks first, and no other key edits the plan until it's answered" {
-  var driver = open("DI8 | DI4 DO4")
+  var driver = Driver.installed("DI8 | DI4 DO4")
   expect driver.press("jxR").contains(revert_question)
   expect driver.press("xu\rR").contains(revert_question) and driver.tags() == "M1 | M3"
   _ = driver.press(escape)
@@ -387,7 +359,7 @@ test "R asks first, and no other key edits the plan until it's answered" {
 }
 
 test "R does nothing during a carry or in a preview" {
-  var driver = open("DI8 DI4 | DO4")
+  var driver = Driver.installed("DI8 DI4 | DO4")
   before = driver.press("x" + each(" j", "p", "r", "m"))
   expect driver.press("R") == before and driver.press("y") == before
 }
@@ -411,7 +383,7 @@ test "the sheets can be read on the screen, and no key edits the plan there" {
 }
 
 test "m shows the address map, from the lanes or from another sheet" {
-  var driver = open("DI8")
+  var driver = Driver.installed("DI8")
   expect driver.press("").contains("m map")
   expect driver.press(each("m", "pm", "rm")).contains("R1        -  I0.0   I0.7     -")
   expect driver.press("").contains("w write all to files")
@@ -488,7 +460,7 @@ test "Right moves a sheet just while a line is cut off, on any screen" (
 }
 
 test "the panel shows how each module's addresses have shifted" {
-  var driver = open("DI8 DO4 AI2")
+  var driver = Driver.installed("DI8 DO4 AI2")
   expect driver.press("").contains("Every address is as installed.")
   screen = driver.press(" ll hhxa\r")
   expect screen.contains("M3 AI2                 IW2..IW4 → IW0..IW2         R1, slot 1")
@@ -499,13 +471,13 @@ test "the panel shows how each module's addresses have shifted" {
 }
 
 test "the panel says when it has no room for every change" {
-  var driver = open("DI4 ".repeat(20))
+  var driver = Driver.installed("DI4 ".repeat(20))
   expect driver.press("x").contains("… and more")
 }
 
 test "the panel lists as many modules as it has rows for" {
   (count, fits) = each((13, true), (14, false))
-  var driver = open("DI4 ".repeat(count))
+  var driver = Driver.installed("DI4 ".repeat(count))
   screen = driver.press("x")
   expect screen.contains("→ removed") == fits and screen.contains("and more") != fits
 }
@@ -545,7 +517,7 @@ test "no module is marked as new until something is installed" {
 }
 
 test "the help covers starts, F, R and the map, and fits the screen" {
-  var driver = open("DI8")
+  var driver = Driver.installed("DI8")
   help = driver.press("?")
   expect help.contains("R          Go back")
     and help.contains("after them.")
@@ -554,7 +526,7 @@ test "the help covers starts, F, R and the map, and fits the screen" {
 }
 
 test "? lists the keys" {
-  var driver = open("DI8")
+  var driver = Driver.installed("DI8")
   expect driver.press("").contains("? keys  q quit")
   expect driver.press("?").contains("Undo, redo")
     and not driver.press(escape).contains("Undo, redo")
@@ -584,7 +556,7 @@ test "after any keys, the plan reads back and undo restores it all" (choices: Ch
 }
 
 test "a new rail is offered a name that's free" {
-  var driver = open("DI8")
+  var driver = Driver.installed("DI8")
   expect driver.press("e{clear_field}Rail 2\rn\r").contains("Rail 3")
 }
 
@@ -599,7 +571,7 @@ test "a module that draws nothing still gets a feed of its voltage" {
 
 // Returns a signal's name after Alt with this key, and then a bar, in the middle of "Infeed".
 fn name_after_alt(key: Str) -> Text {
-  var driver = open("DI8")
+  var driver = Driver.installed("DI8")
   _ = driver.press("\rMain Infeed ready{left.repeat(9)}{alt(key)}|")
   driver.app.signal_form.name
 }
