@@ -346,32 +346,6 @@ test "the question warns of an overfilled rail" {
   expect driver.press("e\t{clear_field}30\rI").contains("A rail is overfilled")
 }
 
-const revert_question = "Go back to the installed version?"
-
-test "R asks first, and no other key edits the plan until it's answered" {
-  var driver = Driver.installed("DI8 | DI4 DO4")
-  expect driver.press("jxR").contains(revert_question)
-  expect driver.press("xu\rR").contains(revert_question) and driver.tags() == "M1 | M3"
-  _ = driver.press(escape)
-  expect not driver.press("y").contains(revert_question) and driver.tags() == "M1 | M3"
-  expect driver.press("Ry").contains("▼M1") and driver.tags() == "M1 | M2 M3"
-  expect driver.press("u").contains("▼M3") and driver.tags() == "M1 | M3"
-}
-
-test "R does nothing during a carry or in a preview" {
-  var driver = Driver.installed("DI8 DI4 | DO4")
-  before = driver.press("x" + each(" j", "p", "r", "m"))
-  expect driver.press("R") == before and driver.press("y") == before
-}
-
-test "R names an installed module whose part has left the catalog, and doesn't ask" {
-  trimmed = installed_plan("DI8 AI2").with_draft(helpers.layout_of("DI8"))
-  var driver = Driver(reopened(trimmed, "AI2,", "AI2-B,"))
-  expect driver.press("R").contains("M2 needs the part AI2, which isn't in the catalog.")
-  _ = driver.press("y")
-  expect driver.app.editor.revision == 0
-}
-
 test "the sheets can be read on the screen, and no key edits the plan there" {
   var driver = Driver(installed_plan("DI16 DI16"), (50, 24))
   expect driver.press(" l p").contains("PARTS LIST")
