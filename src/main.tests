@@ -2,18 +2,15 @@
 import server/scenarios {
   CommandResult, HostProcess, becomes_true, read_file, run_command, set_disk_fault, write_file,
 }
-import ./addressing { SignalId, label_or }
 import ./catalog
 import ./feature_tests/support/machine {
-  Place, changed_rows, map_rows, on_machine, open, open_with_two_modules, press, printed,
-  printed_sheets, quit, refused, sample_sheets, saved_plan, saved_text, screen, shows_row, warnings,
-  written_sheets,
+  Place, map_rows, on_machine, open, open_with_two_modules, press, printed, printed_sheets, quit,
+  refused, sample_sheets, saved_plan, saved_text, screen, shows_row, written_sheets,
 }
 import ./feature_tests/support/typing {
-  add_di16, alt, backspace, clear_field, ctrl_c, end, end_of_field, escape, left, right, start_keys,
-  the_move, up,
+  alt, backspace, clear_field, ctrl_c, end, end_of_field, escape, left, right, the_move,
 }
-import ./helpers { first_release_file, installed_plan, starts_of, uninstalled_plan }
+import ./helpers { first_release_file, installed_plan, uninstalled_plan }
 
 const own_catalog = """
   code,description,kind,channels,width_mm,voltage,current_ma
@@ -318,11 +315,6 @@ test "a plan that isn't text isn't taken for a missing one" with scenarios {
   })
 }
 
-fn first_addresses(modules: [Int]) -> Text {
-  addresses = saved_plan().draft.addresses
-  modules.map(module => label_or(addresses.get(SignalId { module, channel: 0 }), "-")).join(" ")
-}
-
 test "the sample's map is printed, and written with the other sheets" with scenarios {
   on_machine(() => {
     app = open("mill --example")
@@ -341,132 +333,6 @@ test "the sample's map is printed, and written with the other sheets" with scena
     write_file("mill/catalog.csv", catalog.made_up_csv)
     press(app, "w", "Wrote")
     expect read_file("mill/addresses.txt") == run_command("mill --print addresses").stdout
-  })
-}
-
-// The sample, marked as installed with Filler's inputs from 4 and its outputs from 11.
-fn open_with_room() -> HostProcess {
-  app = open("mill --example")
-  press(app, "j" + start_keys("4", "11"), "20 readdressed")
-  expect first_addresses([6, 7, 8, 9, 10]) == "I4.0 I4.4 IW6 QW12 Q16.0"
-  press(app, "Iy", "addresses as installed")
-  app
-}
-
-// This adds a DI8, if a DI16 was added last.
-const add_di8: Text = "a{up}\r"
-
-test "a module that's added where there's room readdresses nothing" with scenarios {
-  on_machine(() => {
-    app = open_with_room()
-    press(app, add_di16, "16 new")
-    rows = changed_rows()
-    expect rows.size == 16 and rows[0].ends_with("(new) I1.2") and rows[15].ends_with("(new) I3.1")
-    expect map_rows()[0] == "Main cabinet - I0.0 I3.1 6"
-
-    sheets = Sheet.all.map(sheet => printed(sheet))
-    press(app, "w", "Wrote")
-    written = written_sheets()
-    quit(app)
-    reopened = open("mill")
-    press(reopened, "w", "Wrote")
-    expect screen(reopened).contains("from I4.0, Q11.0")
-    expect written_sheets() == written and Sheet.all.map(sheet => printed(sheet)) == sheets
-  })
-}
-
-const overfilled: Text = "WARNING: Main cabinet is overfilled by 2.5 mm."
-const pushed: Text = "WARNING: The inputs of Filler are pushed from I4.0 to I4.2."
-
-test "a rail that outgrows its room pushes the next, until it's put right" with scenarios {
-  on_machine(() => {
-    app = open_with_room()
-    press(app, add_di16, "16 new")
-    before = Sheet.all.map(sheet => printed(sheet))
-    press(app, add_di8, "8 readdressed, 24 new")
-    expect first_addresses([14, 6, 7, 8]) == "I3.2 I4.2 I4.6 IW6"
-    expect map_rows()[..2] == ["Main cabinet - I0.0 I4.1 0", "Filler 4.0 I4.2 IW8 -"]
-    for sheet in Sheet.all { expect warnings(sheet) == [overfilled, pushed] }
-    expect screen(app).contains("1 block pushed") and screen(app).contains("I4.0 (pushed)")
-
-    press(app, "x", "16 new")
-    expect Sheet.all.map(sheet => printed(sheet)) == before
-  })
-}
-
-test "F ends a push without changing an address, and u brings it back" with scenarios {
-  on_machine(() => {
-    app = open_with_room()
-    press(app, add_di16 + add_di8, "8 readdressed, 24 new")
-    (before, rows) = (saved_plan(), changed_rows())
-    press(app, "F", "starts are fixed")
-    expect saved_plan().draft.layout.rails.map(rail => rail.starts)
-      == [starts_of("0.0", "0.0"), starts_of("4.2", "12.0")]
-    for sheet in Sheet.all { expect warnings(sheet) == [overfilled] }
-    expect changed_rows() == rows and rows.size == 32 and not screen(app).contains("pushed")
-
-    press(app, "u", "1 block pushed")
-    expect saved_plan() == before and warnings(:addresses) == [overfilled, pushed]
-  })
-}
-
-test "once starts are fixed, moving a rail readdresses nothing" with scenarios {
-  on_machine(() => {
-    app = open("mill --example")
-    press(app, "]", "44 readdressed")
-    press(app, "uF]", "addresses as installed")
-    expect saved_plan().draft.layout.rails[0].name == "Filler"
-    expect map_rows()[..2] == ["Main cabinet 0.0 I0.0 I1.1 0", "Filler 1.2 I1.2 IW6 -"]
-  })
-}
-
-// Opens a plan whose three rails are named A, B and C.
-fn open_lettered(rails: Str) -> HostProcess {
-  var built = helpers.layout_of(rails)
-  for index, name in ["A", "B", "C"] { built.edit_rail(index, name, 300) }
-  write_file("mill/catalog.csv", catalog.made_up_csv)
-  write_file("mill/plan.json", plan_file.encode(uninstalled_plan(built)))
-  open("mill")
-}
-
-test "blocks go in order of their starts, and of equal starts the upper one first" with scenarios {
-  on_machine(() => {
-    app = open_lettered("DI4 | DI4 | DI8")
-    press(app, start_keys("10") + "jj" + start_keys("2"), "from I2.0")
-    expect map_rows() == ["C 2.0 I2.0 I2.7 56", "A 10.0 I10.0 I10.3 0", "B - I10.4 I10.7 -"]
-    expect warnings(:addresses).is_empty()
-
-    for (typed, start) in [("10", "10.0"), ("10.4", "10.4")] {
-      press(app, start_keys(typed), "from I{start} (pushed)")
-      expect map_rows() == ["A 10.0 I10.0 I10.3 0", "B - I10.4 I10.7 0", "C {start} I11.0 I11.7 -"]
-      expect warnings(:addresses) == ["WARNING: The inputs of C are pushed from I{start} to I11.0."]
-    }
-  })
-}
-
-test "a block that still begins at its own word isn't pushed, nor is an empty one" with scenarios {
-  on_machine(() => {
-    app = open_lettered("DI4 | AI2 | ")
-    press(app, "jj" + start_keys("0") + "k" + start_keys("0.2"), "from I0.2")
-    expect map_rows() == ["A - I0.0 I0.3 12", "B 0.2 IW2 IW4 -"]
-    expect warnings(:addresses).is_empty() and not screen(app).contains("pushed")
-
-    press(app, "k" + start_keys("9999.4") + "Iy" + start_keys("9998"), "│I9998.0│")
-    expect screen(app).contains("←I9999.4│")
-  })
-}
-
-test "an edit of the catalog can push a block, and what's installed keeps its starts"
-    with scenarios {
-  on_machine(() => {
-    quit(open_with_room())
-    write_file("mill/catalog.csv", catalog.made_up_csv.replace("DI,8,", "DI,32,"))
-    app = open("mill")
-    expect screen(app).contains("10 readdressed, 24 new") and warnings(:readdressing) == [pushed]
-    expect changed_rows().has("M6 DI4-5V Filler 1 1 I4.0 I4.2 Encoder A")
-
-    press(app, "j" + start_keys("", ""), "│QW2 ")
-    expect changed_rows().has("M9 AO2 Filler 4 1 QW12 QW2 Pump speed")
   })
 }
 

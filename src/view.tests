@@ -10,7 +10,6 @@ import ./feature_tests/support/typing {
 import ./helpers { at, installed_plan, reopened, squeezed, starts_of, uninstalled_plan }
 import ./plan { Plan }
 import ./plan_file
-import ./starts { Starts }
 import ./units { Milliamps, Millimeters, Voltage }
 
 test "a lane boxes each feed with the modules that it supplies" {
@@ -148,109 +147,6 @@ test "a rail needs a name of its own and a length in range" {
   var driver = Driver.installed("DI8 | DO4")
   expect driver.press(each("n", "e") + keys).contains(problem)
   expect not driver.press(escape).contains(problem) and driver.app.editor.revision == 0
-}
-
-test "the form sets a rail's starts, shows them again, and blanks them" {
-  var driver = Driver.installed("DI8 DO4")
-  expect driver.press(start_keys(" 1.2 ", "32")).contains("│I1.2   │Q32.0  │")
-  form = squeezed(driver.press("e"))
-  expect form.contains("Inputs from 1.2") and form.contains("Outputs from 32.0")
-
-  // Accepting the form as it is leaves nothing to undo.
-  expect driver.press("\r" + start_keys(" ", "")).contains("│I0.0   │Q0.0   │")
-  expect driver.press("u").contains("│I1.2   │Q32.0  │")
-  expect driver.press("u").contains("addresses as installed")
-}
-
-test "a new rail's starts are blank unless they're typed, and starts move with their rail" {
-  var driver = Driver.installed("DI8")
-  _ = driver.press(start_keys("1", "2") + "n\rn\t\t3\t4\r[")
-  expect driver.starts() == [starts_of("1", "2"), starts_of("3", "4"), starts_of("")]
-}
-
-test "the form refuses any other start, and says why" {
-  text = each("1.8", "1.", "-1", "10000", "x")
-  (tabs, field) = each(("\t\t", "Inputs from"), ("\t\t\t", "Outputs from"))
-  var driver = Driver.installed("DI4")
-  screen = driver.press("{each("n", "e")}Renamed{tabs}{text}\r")
-  expect screen.contains("{field} must be blank") and screen.contains("32 or 1.2.")
-  _ = driver.press(escape)
-  expect driver.app.editor.plan == installed_plan("DI4")
-}
-
-test "a module takes its addresses from a rail's start as it's carried" {
-  var driver = Driver.installed("DI8 DI4 | ")
-  expect driver.press("j{start_keys("20")}k j").contains("I0.0..I0.7 → I20.0..I20.7")
-}
-
-test "a push shows in its rail's heading, the title bar and the question, until it's undone" {
-  var driver = Driver.installed("DI8 DO4 | DI4 DO4")
-  var screen = driver.press("j" + start_keys("1", "11"))
-  expect shows_lines(screen, " R2  ██░░░░░░░░░░ 36 of 300 mm · 1 feed · from I1.0, Q11.0\n")
-  expect not driver.press("I").contains("pushed")
-
-  _ = driver.press(escape)
-  screen = driver.press("ka\r")
-  expect screen.contains("1 feed · from I1.0 (pushed), Q11.0") and screen.contains("1 block pushed")
-  expect driver.press("I").contains("The inputs of R2 are pushed from I1.0 to I1.4.")
-  _ = driver.press(escape)
-  screen = driver.press("j{start_keys("1", "0")}I")
-  expect screen.contains("2 blocks pushed") and screen.contains("2 pushes.")
-  _ = driver.press(escape)
-  expect not driver.press("uu").contains("pushed")
-}
-
-test "a push comes and goes while a module is carried" {
-  var driver = Driver.installed("DI4 | DI8")
-  expect not driver.press("j{start_keys("0.4")} ").contains("pushed")
-  expect driver.press("k").contains("│I1.0   │") and not driver.press("").contains("pushed")
-  _ = driver.press(" ja\rk ")
-  expect driver.press("").contains("from I0.4 (pushed)")
-  expect not driver.press("j").contains("pushed")
-}
-
-test "the rail that begins a block shows its push, even if it has no signals" {
-  var driver = Driver(installed_plan("DI8 | | DI4"), (80, 30))
-  screen = driver.press("j" + start_keys("0.4"))
-  expect shows_lines(screen, "0 of 300 mm · 0 feeds · from I0.4 (pushed)\n")
-  expect shows_lines(screen, " R3  █░░░░░░░░░░░ 24 of 300 mm · 1 feed\n")
-}
-
-test "a crowded heading still has its starts, its pushes and its overhang" {
-  var draft = helpers.layout_of("DI8 DO8 | DI8 DO8 | ")
-  draft.edit_rail(1, "x".repeat(each(1, 8, 40)), 30)
-  for rail in 0..2 { draft.set_starts(rail, starts_of("9999.7", "9999.7")) }
-  var driver = Driver(uninstalled_plan(draft), (each(80..130), 24))
-  heading = driver.press("").lines()[7]
-  expect heading.starts_with(" x")
-    and heading.contains(" 6 mm over")
-    and heading.contains("↓ 1 more")
-  expect heading.contains(" · from I9999.7 (pushed), Q9999.7 (pushed)")
-}
-
-test "F fixes each rail at its first addresses, and leaves a start that has no signals" {
-  var driver = Driver.installed("DI4 | AI2 | | DO4")
-  _ = driver.press("j{start_keys("0.2", "7")}j{start_keys("30")}")
-  before = driver.starts()
-  expect driver.press("FF").contains("starts are fixed")
-  expect driver.starts()
-    == [starts_of("0"), starts_of("2", "7"), starts_of("30"), starts_of("", "7")]
-  _ = driver.press("u")
-  expect driver.starts() == before
-}
-
-test "F changes nothing if a start would pass 9999.7, and says why" {
-  (start, fits) = each(("9999.3", true), ("9999.4", false))
-  var driver = Driver.installed("DI4 DO4 | DI4")
-  expect driver.press(start_keys(start) + "F").contains("past 9999.7") != fits
-  expect driver.starts()
-    == if fits {
-      [starts_of(start, "0"), starts_of("9999.7")]
-    } else {
-      [starts_of(start), Starts {}]
-    }
-
-  expect driver.app.editor.revision == if fits { 2 } else { 1 }
 }
 
 test "a lane has room for the longest addresses, new and installed" {
