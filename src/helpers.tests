@@ -5,6 +5,13 @@ import ./plan { Plan }
 import ./plan_file
 import ./starts { Start, Starts }
 
+// This has none of the made-up catalog's parts.
+pub const own_catalog = """
+  code,description,kind,channels,width_mm,voltage,current_ma
+  X9,Nine inputs,DI,9,8,48VDC,100
+  P48,Supply,feed,,10,48VDC,150
+  """
+
 // "DI8 DO4 | AI2" gives two rails of 300 mm, named R1 and R2, with modules M1 to M3.
 pub fn layout_of(rails: Str, parts: Catalog = Catalog.made_up()) -> Layout {
   var built = Layout.new(parts)

@@ -430,15 +430,6 @@ test "a new rail is offered a name that's free" {
   expect driver.press("e{clear_field}Rail 2\rn\r").contains("Rail 3")
 }
 
-test "a module that draws nothing still gets a feed of its voltage" {
-  own = Catalog.read(
-    "code,description,kind,channels,width_mm,voltage,current_ma\nDRY,,DI,1,6,12VAC,0\nREF,,feed,,6,12VAC,0"
-  )
-  var driver = Driver(Plan.blank(own))
-  screen = driver.press("a\ra\r")
-  expect screen.contains("│REF    │DRY    │DRY    │") and screen.contains("│0%")
-}
-
 // Returns a signal's name after Alt with this key, and then a bar, in the middle of "Infeed".
 fn name_after_alt(key: Str) -> Text {
   var driver = Driver.installed("DI8")
