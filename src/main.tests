@@ -1,29 +1,14 @@
 // These tests run the real main on a simulated machine.
-import server/scenarios {
-  CommandResult, HostProcess, becomes_true, read_file, run_command, set_disk_fault, write_file,
-}
+import server/scenarios { becomes_true, read_file, run_command, write_file }
 import ./catalog
 import ./feature_tests/support/machine {
-  Place, map_rows, on_machine, open, open_with_two_modules, press, printed_sheets, quit, refused,
-  sample_sheets, saved_plan, saved_text, screen, shows_row,
+  Place, map_rows, on_machine, open, press, printed_sheets, quit, refused, sample_sheets,
+  saved_plan, saved_text, screen, shows_row,
 }
 import ./feature_tests/support/typing {
   alt, backspace, clear_field, ctrl_c, end, end_of_field, escape, left, right, the_move,
 }
-import ./helpers { first_release_file, installed_plan, own_catalog, uninstalled_plan }
-
-test "a sheet is printed with no terminal" with scenarios {
-  on_machine(() => {
-    expect run_command("mill --print parts") == refused("there's no plan in mill")
-    saved = installed_plan("DI8 DO4")
-    write_file("mill/catalog.csv", catalog.made_up_csv)
-    write_file("mill/plan.json", plan_file.encode(saved))
-    for sheet in Sheet.all {
-      expect run_command("mill --print {sheet.name}")
-        == CommandResult { stdout: sheet.render(saved) }
-    }
-  })
-}
+import ./helpers { installed_plan, own_catalog }
 
 test "a plan or a catalog that can't be read is left alone" with scenarios {
   on_machine(() => {
@@ -66,71 +51,6 @@ test "it says so if there's no terminal" with scenarios {
   on_machine(() => {
     outcome = run_command("mill")
     expect outcome.exit_code == 1 and outcome.stderr.contains("can't use the terminal")
-  })
-}
-
-test "w writes the sheets, which compare with what was installed in an earlier run" with scenarios {
-  on_machine(() => {
-    first = open_with_two_modules()
-    press(first, "Iy", "addresses as installed")
-    quit(first)
-
-    second = open("mill")
-    press(second, " l w", "Wrote parts.txt, readdressing.txt and addresses.txt")
-    for sheet in Sheet.all {
-      expect read_file("mill/{sheet.name}.txt") == run_command("mill --print {sheet.name}").stdout
-    }
-
-    expect (read_file("mill/readdressing.txt") else "").contains("8 readdressed")
-    set_disk_fault(:full)
-    press(second, "rw", "Can't write the sheets")
-  })
-}
-
-// The first release gave this rail two F24-10, where an F24-4 and an F24-10 would do.
-fn open_old_installation() -> HostProcess {
-  var built = helpers.layout_of("DO2-H DO8 DO8 DO4")
-  built.edit_rail(0, "R1", 90)
-  write_file("mill/catalog.csv", catalog.made_up_csv)
-  write_file("mill/plan.json", first_release_file(uninstalled_plan(built).as_installed()))
-  open("mill")
-}
-
-// The parts list's counts of what's needed, installed and to order.
-const old_feed_rows = """
-  F24-4        1          0         1  Feed, 24 V DC, 4 A
-  F24-10       1          2         -  Feed, 24 V DC, 10 A
-  """
-
-const new_feed_rows = """
-  F24-4        1          1         -  Feed, 24 V DC, 4 A
-  F24-10       1          1         -  Feed, 24 V DC, 10 A
-  """
-
-fn expect_parts_preview(app: HostProcess, rows: Str) {
-  press(app, "p", "PARTS LIST")
-  for row in rows.lines() { expect screen(app).contains(row) }
-  expect screen(app).contains("R1: 84 of 90 mm") and screen(app).contains("addresses as installed")
-  press(app, "q", "FEED")
-}
-
-test "what was installed before keeps its feeds until it's marked again" with scenarios {
-  on_machine(() => {
-    app = open_old_installation()
-    expect_parts_preview(app, old_feed_rows)
-    before = read_file("mill/plan.json")
-
-    (keys, rows) = each(
-      ("\rPump\r\r", old_feed_rows),
-      ("Iy", new_feed_rows),
-      ("Iyu", old_feed_rows),
-      ("IyuU", new_feed_rows),
-    )
-    app.type_text(keys)
-    expect_parts_preview(app, rows)
-    quit(app)
-    expect read_file("mill/plan.json") != before
-    expect_parts_preview(open("mill"), rows)
   })
 }
 

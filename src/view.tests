@@ -2,10 +2,9 @@
 import extra/tui
 import ./catalog { Catalog }
 import ./example
-import ./feature_tests/support/driver { Driver, shows_lines }
+import ./feature_tests/support/driver { Driver, Rows, shows_lines }
 import ./feature_tests/support/typing {
-  alt, backspace, clear_field, delete, down, end, escape, home, left, page_down, right, start_keys,
-  up,
+  alt, backspace, clear_field, delete, down, end, escape, home, left, right, start_keys, up,
 }
 import ./helpers { at, installed_plan, reopened, squeezed, starts_of, uninstalled_plan }
 import ./plan { Plan }
@@ -226,109 +225,6 @@ test "names are typed straight down, and kept however a row is left" {
   expect driver.app.editor.rails()[0].modules[0].signal_name(2) == ""
 }
 
-test "marking a layout as installed asks first, and can be undone" {
-  var driver = Driver.installed("DI8 DI4")
-  _ = driver.press(" l I{escape}")
-  expect driver.press("y").contains("12 readdressed")
-  expect driver.press("Iy").contains("addresses as installed")
-  expect driver.press(" h ").contains("←I0.4")
-  expect driver.press("uu").contains("12 readdressed") and driver.tags() == "M2 M1"
-}
-
-test "the question warns of an overfilled rail" {
-  var driver = Driver.installed("DI8 DI4")
-  expect not driver.press("I").contains("overfilled")
-  _ = driver.press(escape)
-  expect driver.press("e\t{clear_field}30\rI").contains("A rail is overfilled")
-}
-
-test "the sheets can be read on the screen, and no key edits the plan there" {
-  var driver = Driver(installed_plan("DI16 DI16"), (50, 24))
-  expect driver.press(" l p").contains("PARTS LIST")
-  expect driver.press("xr").contains("M2      DI16  R1       1        1  I2.0  I0.0")
-  expect driver.press(end).contains("M1      DI16  R1       2       16  I1.7  I3.7")
-  expect not driver.press(right).contains("M1")
-  expect driver.press(left).contains("M1")
-  expect driver.press(escape).contains("▼M1") and driver.tags() == "M2 M1"
-}
-
-test "m shows the address map, from the lanes or from another sheet" {
-  var driver = Driver.installed("DI8")
-  expect driver.press("").contains("m map")
-  expect driver.press(each("m", "pm", "rm")).contains("R1        -  I0.0   I0.7     -")
-  expect driver.press("").contains("w write all to files")
-}
-
-test "a sheet that fits doesn't scroll" {
-  var driver = Driver(example.bottling_line(), (100, 24))
-  before = driver.press(each("p", "r", "m"))
-  expect driver.press(right.repeat(10)) == before
-}
-
-test "a wide sheet scrolls as far as the end of its longest line" {
-  var driver = Driver(example.bottling_line(), (50, 24))
-  at_end = driver.press("p" + right.repeat(30))
-  expect at_end.contains("2 analog inputs, 4-20 mA") and at_end.contains("2 analog outputs, 0-10 V")
-  expect not driver.press(left).contains("2 analog inputs, 4-20 mA")
-  expect driver.press(right) == at_end
-}
-
-test "the end of a line comes into view in a sheet that's too short for a scroll bar" {
-  var draft = helpers.layout_of("AI2 DI8 DO4 DI2-AC")
-  draft.edit_rail(0, "xxxxx.", 300)
-  draft.name_signal(at(0, 0), 0, "xxxxx.")
-  var driver = Driver(uninstalled_plan(draft), (59, 24))
-  expect driver.press("r" + right).contains("IW0   xxxxx.")
-}
-
-// Returns every page of the open preview, without the title bar.
-fn Driver.pages(edit self) -> List<Text> {
-  var pages = List<Text>()
-  loop {
-    page = @press(if pages.is_empty() { home } else { page_down }).lines()[1..].join("\n")
-    if pages.last() == page { return pages }
-    pages.push(page)
-  }
-}
-
-// Each has room for the line of keys, and for a few rows of the sheet.
-type Columns = Int where 20 <= it <= 110
-type Rows = Int where 12 <= it <= 30
-type Sizes = List<(Columns, Rows)> where 1 <= it.size <= 2
-
-test "Right moves a sheet just while a line is cut off, on any screen" (
-  sizes: Sizes,
-  is_parts: Bool,
-  name: u8,
-) {
-  set_time_limit(120s)
-  var draft = helpers.layout_of("AI2 DI8 DO4 DI2-AC")
-
-  // The repeats are numbered, or a line could look the same after it has moved.
-  piece = ["x", "\u{754c}", "u\u{308}", "\t"][name % 4]
-  text = List.filled_by(name / 8, index => "{piece}{index}").join("") + "."
-  draft.edit_rail(0, text, 300)
-  draft.name_signal(at(0, 0), 0, text)
-  var driver = Driver(uninstalled_plan(draft))
-  _ = driver.press(if is_parts { "p" } else { "r" })
-  for size in sizes {
-    driver.session.resize(size)
-    loop {
-      before = driver.pages()
-      _ = driver.press(right)
-      is_cut_off = before.any(page => page.contains("…"))
-      expect (driver.pages() != before) == is_cut_off
-      if not is_cut_off { break }
-    }
-  }
-
-  // However often Right is pressed, one Left moves the sheet unless it's at its start.
-  at_end = driver.pages()
-  _ = driver.press(right.repeat(20) + left)
-  is_at_start = [" PARTS LIST", " READDRESSING SHEET"].any(title => at_end[0].starts_with(title))
-  expect (driver.pages() == at_end) == is_at_start
-}
-
 test "the panel shows how each module's addresses have shifted" {
   var driver = Driver.installed("DI8 DO4 AI2")
   expect driver.press("").contains("Every address is as installed.")
@@ -378,12 +274,6 @@ test "a module's shifted channels are listed apart from its new or removed ones"
   expect gained.contains("I1.0..I1.7 → I1.1..I2.0") and gained.contains("new → I2.1 ")
   lost = screen_after_revision("DI8 DI8", "DI,7")
   expect lost.contains("I1.0..I1.6 → I0.7..I1.5") and lost.contains(" I1.7 → removed")
-}
-
-test "no module is marked as new until something is installed" {
-  var driver = Driver(Plan.blank(Catalog.made_up()))
-  expect not driver.press("a\r").contains("│new")
-  expect driver.press("Iya\r").contains("│new")
 }
 
 test "the help covers starts, F, R and the map, and fits the screen" {

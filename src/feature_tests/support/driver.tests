@@ -36,3 +36,6 @@ pub fn Driver.starts(self) -> List<Starts> { @app.editor.rails().map(rail => rai
 pub fn shows_lines(screen: Str, lines: Str) -> Bool {
   screen.lines().map(line => line.trim_end()).join("\n").contains(lines)
 }
+
+// A screen's height, with room for a few rows of a sheet.
+pub type Rows = Int where 12 <= it <= 30
