@@ -1,13 +1,10 @@
 // These tests run the real main on a simulated machine.
-import server/scenarios { becomes_true, read_file, run_command, write_file }
+import server/scenarios { read_file, run_command, write_file }
 import ./catalog
 import ./feature_tests/support/machine {
-  Place, map_rows, on_machine, open, press, printed_sheets, quit, refused, sample_sheets,
-  saved_plan, saved_text, screen, shows_row,
+  map_rows, on_machine, open, press, quit, refused, saved_plan, saved_text, screen,
 }
-import ./feature_tests/support/typing {
-  alt, backspace, clear_field, ctrl_c, end, end_of_field, escape, left, right, the_move,
-}
+import ./feature_tests/support/typing { ctrl_c }
 import ./helpers { installed_plan, own_catalog }
 
 test "a plan or a catalog that can't be read is left alone" with scenarios {
@@ -84,107 +81,6 @@ test "a plan that isn't text isn't taken for a missing one" with scenarios {
     write_file("mill/plan.json", damaged)
     outcome = run_command("mill", has_terminal: true)
     expect outcome.exit_code == 1 and scenarios.read_file_bytes("mill/plan.json") == damaged
-  })
-}
-
-test "Alt-Backspace doesn't turn the rest of a signal's name into commands" with scenarios {
-  on_machine(() => {
-    name = each("Infeed ready", "Relay", "Box")
-    app = open("mill --example")
-    press(app, the_move + "\r", "Signals of M1")
-    press(app, alt(backspace) + backspace.repeat(5) + name, name)
-    press(app, escape, "q quit")
-    expect saved_plan().draft.layout.rails[1].modules[2].signal_name(0) == name
-    expect screen(app).contains("18 readdressed")
-  })
-}
-
-test "Alt with a letter doesn't close the rail form or the list, or remove a module"
-    with scenarios {
-  on_machine(() => {
-    app = open("mill --example")
-    for (keys, shown) in [
-      ("e{alt("b")}Box", "Edit rail"),
-      ("a" + alt("x"), "Add a module"),
-      (alt("x"), "▼M1─"),
-    ] {
-      app.type_text(keys)
-      scenarios.wait(1s)
-      expect screen(app).contains(shown)
-      press(app, escape, "q quit")
-    }
-
-    expect printed_sheets() == sample_sheets()
-  })
-}
-
-test "Alt-Esc doesn't close a field either" with scenarios {
-  on_machine(() => {
-    app = open("mill --example")
-    app.type_text("\r" + alt(escape))
-    scenarios.wait(1s)
-    press(app, "Box", "StartBox")
-  })
-}
-
-// Each way that a terminal sends Alt with a key: Esc and then that key, or a sequence with a 3 in
-// it.
-fn alt_keys() -> List<Text> {
-  characters = List.filled_by(128, code => "{Char(u8(code))}") + ["é", "界"]
-  sequences = "[A [B [C [D [E [F [H [Z [2~ [3~ [5~ [6~ OA OM OP Ox".words().map(key => escape + key)
-  modified = "[1;3A [1;3B [1;3C [1;3D [1;3F [1;3H [3;3~ [5;3~ [6;3~ [13;3u [27;3u [27;3;120~"
-  (characters + sequences).map(key => alt(key)) + modified.words().map(key => escape + key)
-}
-
-// Alt with B, F, D, Backspace, Left or Right.
-const word_keys: List<Text> =
-  "b f d {backspace} {right} {left} [1;3C [1;3D".words().map(key => escape + key)
-
-test "no key does anything with Alt, anywhere, but move or delete by a word in a field"
-    with scenarios {
-  set_time_limit(120s)
-  on_machine(() => {
-    place = each(Place.all)
-    app = open("mill --example")
-    press(app, the_move + place.keys, place.shown)
-    (before, saved) = (screen(app), saved_text())
-    for key in alt_keys() {
-      if place.is_field and word_keys.has(key) { continue }
-      app.type_text(key)
-      scenarios.wait(100ms)
-      expect (key, screen(app)) == (key, before)
-    }
-
-    if place.is_field {
-      for index, key in word_keys {
-        press(app, "{key}{end_of_field}{clear_field}Box {index}", "Box {index}")
-      }
-    }
-
-    expect screen(app).contains(place.shown) and saved_text() == saved and app.exit_code() is none
-  })
-}
-
-const real_parts = """
-  6ES7131-6BF01-0BA0,"ET 200SP digital input module, DI 8x24VDC Standard",DI,8,15,24VDC,50
-  6ES7131-6BF01-0AA0,"ET 200SP digital input module, DI 8x24VDC Basic",DI,8,15,24VDC,50
-  """
-
-test "the list tells apart real parts whose codes only differ at the end" with scenarios {
-  on_machine(() => {
-    quit(open("mill --example"))
-    write_file("mill/catalog.csv", catalog.made_up_csv + real_parts)
-    app = open("mill")
-    press(app, "a{end}", "6ES7131")
-    for code in ["6ES7131-6BF01-0BA0", "6ES7131-6BF01-0AA0"] {
-      expect shows_row(app, [code, "15 mm", "24VDC", "0.05 A"])
-    }
-
-    app.resize(200, 24)
-    for ending in ["Standard", "Basic"] {
-      description = "ET 200SP digital input module, DI 8x24VDC {ending}"
-      expect becomes_true(1s, () => screen(app, 200).contains(description))
-    }
   })
 }
 

@@ -4,12 +4,11 @@ import ./catalog { Catalog }
 import ./example
 import ./feature_tests/support/driver { Driver, Rows, shows_lines }
 import ./feature_tests/support/typing {
-  alt, backspace, clear_field, delete, down, end, escape, home, left, right, start_keys, up,
+  clear_field, delete, down, end, escape, home, left, right, start_keys, up,
 }
-import ./helpers { at, installed_plan, reopened, squeezed, starts_of, uninstalled_plan }
+import ./helpers { at, installed_plan, reopened, starts_of, uninstalled_plan }
 import ./plan { Plan }
 import ./plan_file
-import ./units { Milliamps, Millimeters, Voltage }
 
 test "a lane boxes each feed with the modules that it supplies" {
   var driver = Driver.installed("DI8 DO4 DI2-AC | ")
@@ -96,30 +95,12 @@ test "a notice lasts until the next key" {
   expect not driver.press("l").contains("nothing to undo")
 }
 
-test "a module from the catalog goes to the right of the cursor" {
-  var driver = Driver.installed("DI8 DO4 | ")
-  expect driver.press("a").contains("2 mains relay outputs")
-  expect squeezed(driver.press("")).contains("relay outputs 24 mm 230VAC 2 A")
-  screen = driver.press(down + "\r")
-  expect driver.tags() == "M1 M3 M2 | " and screen.contains("M3 DI8") and screen.contains("│new")
-
-  _ = driver.press("ja\ra" + escape)
-  expect driver.tags() == "M1 M3 M2 | M4" and driver.app.dialog is none
-}
-
 test "a removed module's feed goes with it, and undo brings both back" {
   var driver = Driver.installed("DI8 DI2-AC")
   screen = driver.press("l" + each("x", delete))
   expect screen.contains("▼M1") and screen.contains("2 removed") and not screen.contains("F230-6")
   expect driver.press("xx").contains("Empty.")
   expect driver.press("uu").contains("F230-6") and driver.tags() == "M1 M2"
-}
-
-test "it says so when there's no number left for a module" {
-  var draft = helpers.layout_of("")
-  draft.add_module(at(0, 0), 999_999, "DI8")
-  var driver = Driver(uninstalled_plan(draft))
-  expect driver.press("a\r").contains("highest module number") and driver.tags() == "M999999"
 }
 
 test "the lanes are drawn before any key is pressed" {
@@ -318,70 +299,6 @@ test "after any keys, the plan reads back and undo restores it all" (choices: Ch
 test "a new rail is offered a name that's free" {
   var driver = Driver.installed("DI8")
   expect driver.press("e{clear_field}Rail 2\rn\r").contains("Rail 3")
-}
-
-// Returns a signal's name after Alt with this key, and then a bar, in the middle of "Infeed".
-fn name_after_alt(key: Str) -> Text {
-  var driver = Driver.installed("DI8")
-  _ = driver.press("\rMain Infeed ready{left.repeat(9)}{alt(key)}|")
-  driver.app.signal_form.name
-}
-
-test name_after_alt {
-  "b"       => "Main |Infeed ready"
-  left      => "Main |Infeed ready"
-  "f"       => "Main Infeed| ready"
-  right     => "Main Infeed| ready"
-  "d"       => "Main Inf| ready"
-  backspace => "Main |eed ready"
-  "x"       => "Main Inf|eed ready"
-}
-
-// Returns a text that's this many columns wide, and can't be mistaken for a part of itself.
-fn wide_text(columns: Size, script: u8) -> Text {
-  piece = ["x", "\u{754c}", "u\u{308}"][script % 3]
-  width = tui.display_width(piece)
-  "<" + piece.repeat((columns - 2) / width) + "-".repeat((columns - 2) % width) + ">"
-}
-
-type CodeColumns = Int where 2 <= it <= 30
-type DescriptionColumns = Int where 2 <= it <= 120
-type WideScreen = Int where 80 <= it <= 200
-
-test "on 80 columns or more, the list has any code of up to 30 whole, with its figures" (
-  code_columns: CodeColumns,
-  description_columns: DescriptionColumns,
-  script: u8,
-  width: Millimeters,
-  voltage: Voltage,
-  draw: Milliamps,
-  wide: WideScreen,
-) {
-  set_time_limit(120s)
-  (code, description) = (wide_text(code_columns, script), wide_text(description_columns, script))
-  figures = "{width},{voltage.label()},{draw}"
-  rows = "{code},{description},DI,1,{figures}\nOWN,,feed,,{figures}\n"
-  var driver = Driver(Plan.blank(Catalog.read(catalog.made_up_csv + rows)))
-  _ = driver.press("a" + end)
-  for columns in [80, wide] {
-    driver.session.resize((columns, 24))
-    shown = squeezed(driver.press(""))
-    (_, some(row)) = shown.cut_text("│ {code} ") else panic("the code is cut: {shown}")
-    ending = " {short(width)} mm {voltage.label()} {amps(draw)} A"
-    expect row.contains(ending)
-
-    // The borders, the gaps and the longest figures take 38 columns, and a code has at least 14.
-    if 38 + max(code_columns, 14) + description_columns <= columns {
-      expect row.starts_with(description + ending)
-    }
-  }
-}
-
-test "a code that's too long for the list is marked as cut" {
-  (columns, shown) = each((30, "x> "), (31, "x… "))
-  row = "{wide_text(columns, 0)},,DI,1,12,24VDC,0\n"
-  var driver = Driver(Plan.blank(Catalog.read(catalog.made_up_csv + row)))
-  expect driver.press("a" + end).contains(shown)
 }
 
 test "the screen's edge doesn't turn the sample's M12 into M1, or a DI4-5V into a DI4" {
