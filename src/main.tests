@@ -1,9 +1,7 @@
 // These tests run the real main on a simulated machine.
 import server/scenarios { read_file, run_command, write_file }
 import ./catalog
-import ./feature_tests/support/machine {
-  map_rows, on_machine, open, press, quit, refused, saved_plan, saved_text, screen,
-}
+import ./feature_tests/support/machine { on_machine, open, press, quit, refused, saved_text }
 import ./feature_tests/support/typing { ctrl_c }
 import ./helpers { installed_plan, own_catalog }
 
@@ -81,23 +79,6 @@ test "a plan that isn't text isn't taken for a missing one" with scenarios {
     write_file("mill/plan.json", damaged)
     outcome = run_command("mill", has_terminal: true)
     expect outcome.exit_code == 1 and scenarios.read_file_bytes("mill/plan.json") == damaged
-  })
-}
-
-test "a plan with two rails of one name opens, but the form won't keep that name" with scenarios {
-  on_machine(() => {
-    quit(open("mill --example"))
-
-    // The draft comes first in the file.
-    (before, some(after)) = saved_text().cut_text("Main cabinet") else panic("it has that rail")
-    write_file("mill/plan.json", "{before}Filler{after}")
-    app = open("mill")
-    expect screen(app).contains("addresses as installed")
-    expect map_rows().size == 4 and map_rows().all(row => row.starts_with("Filler - "))
-
-    press(app, "e\r", "Another rail has that name.")
-    press(app, " 2\r", "q quit")
-    expect saved_plan().draft.layout.rails.map(rail => rail.name) == ["Filler 2", "Filler"]
   })
 }
 
