@@ -1,4 +1,4 @@
-// These tests run the real main on a simulated machine.
+// Opening a folder, and leaving the terminal. feature_tests/ has a file for each other subject.
 import server/scenarios { read_file, run_command, write_file }
 import ./catalog
 import ./feature_tests/support/machine { on_machine, open, press, quit, refused, saved_text }
@@ -16,36 +16,34 @@ test "a plan or a catalog that can't be read is left alone" with scenarios {
   })
 }
 
+test "a plan that isn't text isn't taken for a missing one" with scenarios {
+  on_machine(() => {
+    damaged: List<u8> = [0xff, 0xfe]
+    write_file("mill/plan.json", damaged)
+    outcome = run_command("mill", has_terminal: true)
+    expect outcome.exit_code == 1 and scenarios.read_file_bytes("mill/plan.json") == damaged
+  })
+}
+
+test "a plan with no rails is refused, and left alone" with scenarios {
+  on_machine(() => {
+    quit(open("mill --example"))
+    (_, some(installed)) = saved_text().cut_text(`"installed":`) else panic("it has that field")
+    edited = `{"rails": [], "installed":` + installed
+    write_file("mill/plan.json", edited)
+
+    outcome = run_command(each("mill", "mill --print parts"))
+    expect outcome.exit_code == 1 and saved_text() == edited
+    expect outcome.stderr.contains("plan.json") and outcome.stderr.contains("a plan needs a rail")
+  })
+}
+
 test "a second editor is kept out until the first has quit" with scenarios {
   on_machine(() => {
     first = open("mill")
     expect run_command("mill") == refused(`"mill" is open in another planner`)
     quit(first)
     quit(open("mill"))
-  })
-}
-
-test "Ctrl-C isn't a success" with scenarios {
-  on_machine(() => {
-    app = open("mill")
-    app.type_text(ctrl_c)
-    expect app.wait_for_exit(1s) == 130
-  })
-}
-
-test "the terminal is put back after a quit or SIGTERM" with scenarios {
-  on_machine(() => {
-    app = open("mill")
-    if each(true, false) { app.type_text("q") } else { app.signal(:term) }
-    expect app.wait_for_exit(1s) is not none
-    expect app.terminal_output().contains("\x1b[?1049l")  // This leaves the alternate screen.
-  })
-}
-
-test "it says so if there's no terminal" with scenarios {
-  on_machine(() => {
-    outcome = run_command("mill")
-    expect outcome.exit_code == 1 and outcome.stderr.contains("can't use the terminal")
   })
 }
 
@@ -73,24 +71,26 @@ test "a plan alone or a catalog alone keeps the example out" with scenarios {
   })
 }
 
-test "a plan that isn't text isn't taken for a missing one" with scenarios {
+test "it says so if there's no terminal" with scenarios {
   on_machine(() => {
-    damaged: List<u8> = [0xff, 0xfe]
-    write_file("mill/plan.json", damaged)
-    outcome = run_command("mill", has_terminal: true)
-    expect outcome.exit_code == 1 and scenarios.read_file_bytes("mill/plan.json") == damaged
+    outcome = run_command("mill")
+    expect outcome.exit_code == 1 and outcome.stderr.contains("can't use the terminal")
   })
 }
 
-test "a plan with no rails is refused, and left alone" with scenarios {
+test "Ctrl-C isn't a success" with scenarios {
   on_machine(() => {
-    quit(open("mill --example"))
-    (_, some(installed)) = saved_text().cut_text(`"installed":`) else panic("it has that field")
-    edited = `{"rails": [], "installed":` + installed
-    write_file("mill/plan.json", edited)
+    app = open("mill")
+    app.type_text(ctrl_c)
+    expect app.wait_for_exit(1s) == 130
+  })
+}
 
-    outcome = run_command(each("mill", "mill --print parts"))
-    expect outcome.exit_code == 1 and saved_text() == edited
-    expect outcome.stderr.contains("plan.json") and outcome.stderr.contains("a plan needs a rail")
+test "the terminal is put back after a quit or SIGTERM" with scenarios {
+  on_machine(() => {
+    app = open("mill")
+    if each(true, false) { app.type_text("q") } else { app.signal(:term) }
+    expect app.wait_for_exit(1s) is not none
+    expect app.terminal_output().contains("\x1b[?1049l")  // This leaves the alternate screen.
   })
 }

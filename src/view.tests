@@ -1,8 +1,14 @@
-// A Session runs the view with no terminal.
+// What the main screen shows: the lanes, the title bar, notices, the panel and the help.
+// feature_tests/ has a file for each other subject.
 import ./example
 import ./feature_tests/support/driver { Driver, shows_lines }
 import ./feature_tests/support/typing { clear_field, down, end, escape, right }
 import ./helpers { installed_plan, reopened }
+
+test "the lanes are drawn before any key is pressed" {
+  var driver = Driver.installed("DI8")
+  expect driver.press("").contains("▼M1")
+}
 
 test "a lane boxes each feed with the modules that it supplies" {
   var driver = Driver.installed("DI8 DO4 DI2-AC | ")
@@ -30,26 +36,33 @@ test "the lanes scroll to the cursor" {
   expect last.contains("▼M34") and last.contains("‹") and not last.contains("›")
 }
 
+test "a screen with room for one lane shows the cursor's, and counts the others" {
+  var driver = Driver(example.bottling_line(), (80, 14))
+  for (keys, name, width, hidden) in [
+    ("", "Main cabinet", "120 of 160 mm", "↓ 1 more"),
+    (down, "Filler", "132 of 160 mm", "↑ 1 more"),
+    ("n\r", "Rail 3", " 0 of 160 mm", "↑ 2 more"),
+  ] {
+    headings = driver.press(keys).lines().filter(line => line.contains(" of 160 mm"))
+    expect headings.size == 1 and [name, width, hidden].all(text => headings[0].contains(text))
+  }
+}
+
 test "a screen of any size can be drawn" (columns: u8, rows: u8) {
   var driver = Driver(installed_plan("DI8 DO2-AC AI2 | "), (Int(columns), Int(rows)))
   _ = driver.press(end)
-}
-
-test "a notice lasts until the next key" {
-  var driver = Driver.installed("DI8")
-  expect driver.press("u").contains("nothing to undo")
-  expect not driver.press("l").contains("nothing to undo")
-}
-
-test "the lanes are drawn before any key is pressed" {
-  var driver = Driver.installed("DI8")
-  expect driver.press("").contains("▼M1")
 }
 
 test "the title bar counts the overfilled rails" {
   var driver = Driver.installed("DI8 | DI8 | DI8")
   shorten = "e\t{clear_field}20\r"
   expect driver.press("{shorten}jj{shorten}").contains("2 rails overfilled")
+}
+
+test "a notice lasts until the next key" {
+  var driver = Driver.installed("DI8")
+  expect driver.press("u").contains("nothing to undo")
+  expect not driver.press("l").contains("nothing to undo")
 }
 
 test "the panel shows how each module's addresses have shifted" {
@@ -103,15 +116,6 @@ test "a module's shifted channels are listed apart from its new or removed ones"
   expect lost.contains("I1.0..I1.6 → I0.7..I1.5") and lost.contains(" I1.7 → removed")
 }
 
-test "the help covers starts, F, R and the map, and fits the screen" {
-  var driver = Driver.installed("DI8")
-  help = driver.press("?")
-  expect help.contains("R          Go back")
-    and help.contains("after them.")
-    and not help.contains("…")
-  expect help.contains(each("Keys", "F          Fix", "the address map", "pushed", "Esc close"))
-}
-
 test "? lists the keys" {
   var driver = Driver.installed("DI8")
   expect driver.press("").contains("? keys  q quit")
@@ -119,14 +123,11 @@ test "? lists the keys" {
     and not driver.press(escape).contains("Undo, redo")
 }
 
-test "a screen with room for one lane shows the cursor's, and counts the others" {
-  var driver = Driver(example.bottling_line(), (80, 14))
-  for (keys, name, width, hidden) in [
-    ("", "Main cabinet", "120 of 160 mm", "↓ 1 more"),
-    (down, "Filler", "132 of 160 mm", "↑ 1 more"),
-    ("n\r", "Rail 3", " 0 of 160 mm", "↑ 2 more"),
-  ] {
-    headings = driver.press(keys).lines().filter(line => line.contains(" of 160 mm"))
-    expect headings.size == 1 and [name, width, hidden].all(text => headings[0].contains(text))
-  }
+test "the help covers starts, F, R and the map, and fits the screen" {
+  var driver = Driver.installed("DI8")
+  help = driver.press("?")
+  expect help.contains("R          Go back")
+    and help.contains("after them.")
+    and not help.contains("…")
+  expect help.contains(each("Keys", "F          Fix", "the address map", "pushed", "Esc close"))
 }
