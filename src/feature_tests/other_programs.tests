@@ -1,13 +1,13 @@
 // Another program replaces or deletes plan.json while the editor is open.
 import sim
 import server/scenarios { HostProcess, becomes_true, read_file, set_disk_fault, write_file }
-import ../helpers { installed_plan }
+import ../helpers { installed_plan, tags }
 import ../plan_file
 import ./support/machine {
   Place, decoded, on_machine, open, open_with_two_modules, press, printed, printed_sheets, quit,
   sample_sheets, saved_tags, saved_text, screen, shows_conflict,
 }
-import ./support/typing { add_di16, ctrl_c, delete, end, escape, the_move }
+import ./support/typing { add_di16, ctrl_c, end, escape, the_move }
 
 // Returns the plan that was printed after the screen closed.
 fn printed_plan(app: HostProcess) -> Text? {
@@ -24,7 +24,7 @@ test "a plan that another program saved while the editor was open isn't overwrit
     with scenarios {
   on_machine(() => {
     app = open_with_two_modules()
-    earlier = read_file("mill/plan.json") else panic("it has been saved")
+    earlier = saved_text()
     press(app, "x", "▼M1")
     theirs = each(plan_file.encode(installed_plan("DO8 | AI2")), earlier)
     write_file("mill/plan.json", theirs)
@@ -176,59 +176,113 @@ test "a file that my plan comes to match counts as saved, but is still left alon
   })
 }
 
-// What can happen while the editor is open. Another program does the overwriting and deleting.
-type Happening = add_module | carry | overwrite | delete
+// What another program can write in place of my text. `tweaked` has the same size as mine.
+type TheirFile = other_plan | tweaked | note(version: u8) | empty | not_text
 
-// Each happening is followed by a pause, from which on the disk works or fails after some syncs.
-data Turn { happening: Happening, fails_after: u8? }
-type Turns = List<Turn> where it.size <= 8
+fn TheirFile.bytes(self, mine: Str) -> List<u8> {
+  match self {
+    :other_plan => plan_file.encode(installed_plan("DO8 | AI2")).into_bytes()
+    :tweaked => mine.replace("Rail 1", "Rail 2").into_bytes()
+    :note(version) => "version {version}".into_bytes()
+    :empty => List<u8>()
+    :not_text => List.filled(2, u8(0xff))
+  }
+}
 
-test "every change is saved, unless that would lose another program's" (turns: Turns)
+// The first two are mine, and another program does the rest to plan.json.
+type Event = add_module | carry | overwrite(TheirFile) | remove_file | put_mine_back
+
+// An open editor, and what should be true of it. Its plan has M1 to M`count`, in order.
+type Sitting {
+  app: HostProcess,
+  count: Size,
+  is_carrying: Bool = false,
+  is_disk_failing: Bool = false,
+  // The text that I last saved, if that's known.
+  mine: Text? = none,
+  // What the other program has left in plan.json, if it's anything of its own.
+  theirs: List<u8>? = none,
+}
+
+fn Sitting.run(edit self, event: Event) {
+  if @is_disk_failing {
+    @mine = none
+  } else if @theirs is none and read_file("mill/plan.json") is some(text) {
+    @mine = text
+  }
+
+  match event {
+    :add_module => {
+      @end_carry()
+      @count += 1
+      press(@app, "{end}a\r", "M{@count} DI4")
+    }
+    :carry => if @count > 0 and not replace(edit @is_carrying, true) {
+      press(@app, "{end} h", "Carrying")
+    }
+    :overwrite(file) => {
+      bytes = file.bytes(@mine else "")
+      write_file("mill/plan.json", bytes)
+      @theirs = bytes
+    }
+    :put_mine_back if @mine is some(text) => {
+      write_file("mill/plan.json", text)
+      @theirs = none
+    }
+    :remove_file | :put_mine_back => {
+      scenarios.remove_file("mill/plan.json")
+      @theirs = none
+    }
+  }
+}
+
+fn Sitting.end_carry(edit self) {
+  if replace(edit @is_carrying, false) { press(@app, escape, "M{@count} DI4") }
+}
+
+fn Sitting.expect_my_plan(self, text: Text?) {
+  draft = decoded(text else panic("my plan isn't there")).draft
+  expect tags(draft.layout.value) == List.filled_by(@count, index => "M{index + 1}").join(" ")
+}
+
+fn Sitting.expect_file(self) {
+  if @theirs is not none {
+    expect scenarios.read_file_bytes("mill/plan.json") == @theirs
+  } else if @count == 0 {
+    expect scenarios.read_file_bytes("mill/plan.json") is none
+  } else {
+    @expect_my_plan(read_file("mill/plan.json"))
+  }
+}
+
+fn Sitting.expect_warning_just_for_theirs(self) {
+  expect if @theirs is none { not screen(@app).contains("Not saved") } else { shows_conflict(@app) }
+}
+
+// After each event, the disk works, or it fails after some syncs.
+type EventsWithFaults = List<(Event, u8?)> where it.size <= 8
+
+test "every change is saved, unless that would lose another program's" (events: EventsWithFaults)
     with scenarios {
   set_time_limit(120s)
   on_machine(() => {
-    app = open_with_two_modules()
-    var theirs: Text? = none, ours = "M1 M2", count = 2, is_carrying = false
-    for index, turn in turns + [Turn { happening: :add_module, fails_after: none }] {
-      match turn.happening {
-        :add_module => {
-          if replace(edit is_carrying, false) { press(app, escape, "M{count} DI4") }
-          count += 1
-          ours.add(" M{count}")
-          press(app, "a\r", "M{count} DI4")
-        }
-        :carry => if not replace(edit is_carrying, true) { press(app, " h", "Carrying") }
-        :overwrite => {
-          theirs = "version {index}"
-          write_file("mill/plan.json", "version {index}")
-        }
-        :delete => {
-          theirs = none
-          scenarios.remove_file("mill/plan.json")
-        }
-      }
-
-      set_disk_fault(
-        if turn.fails_after is some(n) { :error_after(n % 2) } else { :ok },
-        optional: true,
-      )
+    var sitting = Sitting { app: open_with_two_modules(), count: 2 }
+    for (event, fails_after) in events + [(:add_module, none)] {
+      sitting.run(event)
+      sitting.is_disk_failing = fails_after is not none
+      set_disk_fault(if fails_after is some(n) { :error_after(n % 2) } else { :ok }, optional: true)
       scenarios.wait(3s)
-      if theirs is not none {
-        expect read_file("mill/plan.json") == theirs
-      } else if turn.fails_after is none {
-        expect saved_tags() == ours
-      }
+
+      // A failing disk may hold up my plan, but is no excuse for touching theirs.
+      if sitting.theirs is not none or not sitting.is_disk_failing { sitting.expect_file() }
     }
 
-    expect screen(app).contains("Not saved") == (theirs is not none)
+    sitting.expect_warning_just_for_theirs()
   })
 }
 
-// The edit is mine, and the rest are done to plan.json by another program. `tweak` keeps its size.
-type Act = add_module | replace | tweak | empty | spoil | delete | put_mine_back
-
-data Beat { act: Act, is_followed_by_pause: Bool }
-type Beats = List<Beat> where it.size <= 6
+// After each event, the editor may be given time to notice it.
+type EventsWithPauses = List<(Event, Bool)> where it.size <= 8
 
 table Exit | keys: Str | code: Int {
   by_q     | "q"       | 0
@@ -236,66 +290,32 @@ table Exit | keys: Str | code: Int {
   sigterm  | ""        | 143
 }
 
-// What the other program writes in place of my text, if it's anything of its own.
-fn Act.their_bytes(self, mine: Str) -> List<u8>? {
-  match self {
-    :replace => plan_file.encode(installed_plan("DO8 | AI2")).into_bytes()
-    :tweak => mine.replace("Rail 1", "Rail 2").into_bytes()
-    :empty => List<u8>()
-    :spoil => List.filled(2, u8(0xff))
-    :add_module | :delete | :put_mine_back => none
-  }
-}
-
-fn module_count(plan_text: Text?) -> Int? {
-  decoded(try plan_text).draft.layout.rails[0].modules.size
-}
-
 test "whatever is done to plan.json, my plan ends up there or printed, and theirs is kept" (
   is_new: Bool,
-  beats: Beats,
+  events: EventsWithPauses,
   exit: Exit,
 ) with scenarios {
   set_time_limit(120s)
   on_machine(() => {
-    path: Text = "mill/plan.json"
     if not is_new { quit(open_with_two_modules()) }
-    app = open("mill")
-    var count = if is_new { 0 } else { 2 }, mine: Text? = none, theirs: List<u8>? = none
-    for beat in beats {
-      if theirs is none and read_file(path) is some(text) { mine = text }
-      if beat.act is :add_module {
-        count += 1
-        press(app, "{end}a\r", "M{count} DI4")
-      } else {
-        theirs = beat.act.their_bytes(mine else "")
-        if theirs is some(bytes) {
-          write_file(path, bytes)
-        } else if beat.act is :put_mine_back and mine is some(text) {
-          write_file(path, text)
-        } else {
-          scenarios.remove_file(path)
-        }
-      }
-
-      if not beat.is_followed_by_pause { continue }
+    var sitting = Sitting { app: open("mill"), count: if is_new { 0 } else { 2 } }
+    for (event, is_followed_by_pause) in events {
+      sitting.run(event)
+      if not is_followed_by_pause { continue }
       scenarios.wait(5s)
-      if theirs is not none {
-        expect shows_conflict(app) and scenarios.read_file_bytes(path) == theirs
-      } else {
-        expect not screen(app).contains("Not saved")
-        expect module_count(read_file(path)) == if count == 0 { none } else { some(count) }
-      }
+      sitting.expect_warning_just_for_theirs()
+      sitting.expect_file()
     }
 
-    if exit is :sigterm { app.signal(:term) } else { app.type_text(exit.keys) }
-    code = app.wait_for_exit(10s)
-    if theirs is not none {
+    if exit is :by_q { sitting.end_carry() }
+    if exit is :sigterm { sitting.app.signal(:term) } else { sitting.app.type_text(exit.keys) }
+    code = sitting.app.wait_for_exit(10s)
+    sitting.expect_file()
+    if sitting.theirs is not none {
       expect code == if exit is :sigterm { exit.code } else { 1 }
-      expect module_count(printed_plan(app)) == count and scenarios.read_file_bytes(path) == theirs
+      sitting.expect_my_plan(printed_plan(sitting.app))
     } else {
-      expect code == exit.code and printed_plan(app) is none
-      expect module_count(read_file(path)) == if count == 0 { none } else { some(count) }
+      expect code == exit.code and printed_plan(sitting.app) is none
     }
   })
 }
