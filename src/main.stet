@@ -117,7 +117,7 @@ fn run_on_screen(folder: Path, edit state: State) -> ui.Ending {
       })
     }
   }) catch e {
-    fail Failure { message: "can't use the terminal: {e}" }
+    fail Failure("can't use the terminal: {e}")
   }
 
   // If a signal stopped the program, it exits by that signal once main has returned.
@@ -132,7 +132,7 @@ fn save_at_exit(folder: Path, edit state: State) {
 
   save(folder, edit state) catch e {
     Console.print(plan_file.encode(state.app.editor.settled_plan()))
-    fail Failure { message: "can't save the plan, so it's printed above: {e.message}" }
+    fail Failure("can't save the plan, so it's printed above: {e}")
   }
 }
 
@@ -171,8 +171,8 @@ fn run_editor(folder: Path, wants_example: Bool) -> u8 {
 fn print_sheet(folder: Path, sheet: Sheet) -> u8 {
   claim never uses files except [io.read_text]
 
-  saved = project.load_plan(folder) else fail Failure { message: "there's no plan in {folder}" }
-  io.write_stdout(sheet.render(saved.plan)) catch e { fail Failure { message: "{e}" } }
+  saved = project.load_plan(folder) else fail Failure("there's no plan in {folder}")
+  io.write_stdout(sheet.render(saved.plan))
   0
 }
 
@@ -186,6 +186,6 @@ fn main() -> u8 {
       run_editor(folder, options.example)
     }
   } catch failure {
-    io.report(1, "railplan: {failure.message}")
+    io.report(1, "railplan: {failure}")
   }
 }

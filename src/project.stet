@@ -7,10 +7,15 @@ import ./plan { Plan }
 import ./plan_file
 import ./sheets { Sheet }
 
-pub data Failure { message: LogLine }
+// `message` is printed at exit, and has a file's whole path. `brief` is for the screen. A file
+// error that needs no other words is passed up as the io.Error that it is.
+pub data Failure { message: LogLine, brief: Text }
 
-// `message` has the file's whole path. `brief` has just its name, and fits on the screen.
-pub data WriteFailure { message: LogLine, brief: Text }
+pub Failure is Shown {
+  fn text(self) -> LogLine { @message }
+}
+
+pub fn Failure.new(message: LogLine) -> Failure { Failure { message, brief: "{message}" } }
 
 // The editor's own texts of plan.json. It may replace `saved` or `attempted`, and no other.
 pub type OwnTexts {
@@ -33,16 +38,13 @@ pub fn catalog_path(folder: Path) -> Path { "{folder}/catalog.csv" }
 fn plan_path(folder: Path) -> Path { "{folder}/plan.json" }
 
 fn invalid(path: Path, message: Str) -> Failure {
-  Failure { message: "{path}: {system.unquoted_line(printf.replace_control_chars(message))}" }
+  Failure("{path}: {system.unquoted_line(printf.replace_control_chars(message))}")
 }
 
 fn read_if_present(path: Path) -> Text? {
   claim if succeeds and result is none { io.read_text failed io.Error { reason: :missing, .. } }
 
-  io.read_text(path) catch e {
-    if e.reason is :missing { return none }
-    fail Failure { message: "{e}" }
-  }
+  io.read_text(path) catch io.Error { reason: :missing, .. } { none }
 }
 
 fn load_catalog(folder: Path) -> LoadedCatalog {
@@ -52,7 +54,7 @@ fn load_catalog(folder: Path) -> LoadedCatalog {
 
   path = catalog_path(folder)
   text = read_if_present(path)
-    else fail Failure { message: "{path} is missing, and a plan can't be opened without it" }
+    else fail Failure("{path} is missing, and a plan can't be opened without it")
   parts = Catalog.read(text) catch e { fail invalid(path, e.message) }
   LoadedCatalog { parts, text: Frozen.of(text) }
 }
@@ -92,20 +94,14 @@ pub fn reserve(folder: Path) -> io.Lock {
   {
     io.make_folders(folder)
     io.lock("{folder}/", 0s)
-  } catch e {
-    if e.reason is :busy {
-      fail Failure { message: "{folder} is open in another planner" }
-    }
-
-    fail Failure { message: "{e}" }
+  } catch io.Error { reason: :busy, .. } {
+    fail Failure("{folder} is open in another planner")
   }
 }
 
 // Gives the user the made-up catalog to edit, unless she has her own.
 fn offer_catalog(folder: Path) {
-  io.save_new(catalog_path(folder), catalog.made_up_csv) catch e {
-    if e.reason is not :exists { fail Failure { message: "{e}" } }
-  }
+  io.save_new(catalog_path(folder), catalog.made_up_csv) catch io.Error { reason: :exists, .. } {}
 }
 
 // Returns the first plan of a folder that has none, without saving it.
@@ -117,13 +113,10 @@ pub fn start_blank(folder: Path) -> Opened {
 
 // Saves the made-up catalog and a plan that uses it, in a folder that has no project yet.
 pub fn start_with(folder: Path, plan: Plan) {
-  has_project = (io.exists(plan_path(folder)) or io.exists(catalog_path(folder))) catch e {
-    fail Failure { message: "{e}" }
-  }
-
-  if has_project { fail Failure { message: "{folder} already has a project" } }
+  has_project = io.exists(plan_path(folder)) or io.exists(catalog_path(folder))
+  if has_project { fail Failure("{folder} already has a project") }
   offer_catalog(folder)
-  io.save_new(plan_path(folder), plan_file.encode(plan)) catch e { fail Failure { message: "{e}" } }
+  io.save_new(plan_path(folder), plan_file.encode(plan))
 }
 
 // Makes sure that plan.json has the wanted text, and writes nothing if it's safely there already.
@@ -134,7 +127,7 @@ pub fn save_plan(folder: Path, edit own: OwnTexts) {
   }
 
   path = plan_path(folder)
-  conflict = WriteFailure {
+  conflict = Failure {
     message: "{path} was changed by another program",
     brief: "plan.json was changed by another program",
   }
@@ -183,7 +176,7 @@ pub fn write_sheets(folder: Path, plan: Plan) {
   }
 }
 
-fn write_failure(name: Str, error: io.Error) -> WriteFailure {
+fn write_failure(name: Str, error: io.Error) -> Failure {
   // The library's words for these three are too long for 80 columns.
   reason: Text = match error.reason {
     :not_file => "it's a pipe, a socket or a device"
@@ -192,7 +185,7 @@ fn write_failure(name: Str, error: io.Error) -> WriteFailure {
     else => "{error.reason}"
   }
 
-  WriteFailure { message: "{error}", brief: "{name}: {reason}" }
+  Failure { message: "{error}", brief: "{name}: {reason}" }
 }
 
 test "every reason fits on 80 columns, after any sheet's name" {
