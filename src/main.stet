@@ -10,8 +10,9 @@ import ./app { App }
 import ./editor { Editor }
 import ./example
 import ./keyboard { AltFilter }
+import ./own_texts { OwnTexts }
 import ./plan_file
-import ./project { Failure, OwnTexts }
+import ./project { Failure }
 import ./sheets { Sheet }
 import ./view
 
@@ -56,7 +57,7 @@ fn save(folder: Path, edit state: State) {
   claim if succeeds { project.save_plan returned _ }
 
   if state.has_new_edit() {
-    state.own.want(state.app.editor.settled_plan())
+    state.own.want(plan_file.encode(state.app.editor.settled_plan()))
     state.revision = state.app.editor.revision
   }
 

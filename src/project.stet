@@ -3,6 +3,7 @@ import io
 import printf
 import system
 import ./catalog { Catalog }
+import ./own_texts { OwnTexts }
 import ./plan { Plan }
 import ./plan_file
 import ./sheets { Sheet }
@@ -16,18 +17,6 @@ pub Failure is Shown {
 }
 
 pub fn Failure.new(message: LogLine) -> Failure { Failure { message, brief: "{message}" } }
-
-// The editor's own texts of plan.json. It may replace `saved` or `attempted`, and no other.
-pub type OwnTexts {
-  // What the file should hold. A new folder has none until its first edit.
-  pub readonly wanted: Frozen<Text>? = none,
-  // What was loaded, or last saved.
-  saved: Frozen<Text>? = none,
-  // The text of a save that failed, and may have replaced the file all the same.
-  attempted: Frozen<Text>? = none,
-}
-
-pub fn OwnTexts.want(edit self, plan: Plan) { @wanted = Frozen.of(plan_file.encode(plan)) }
 
 // `catalog_text` is what catalog.csv held when the plan's draft was worked out from it.
 pub data Opened { plan: Plan, own: OwnTexts, catalog_text: Frozen<Text> }
@@ -83,8 +72,7 @@ pub fn load_plan(folder: Path) -> Opened? {
   text = try read_if_present(plan_path(folder))
   loaded = load_catalog(folder)
   plan = plan_file.decode(text, loaded.parts) catch e { fail invalid(plan_path(folder), e.message) }
-  saved = Frozen.of(text)
-  Opened { plan, own: OwnTexts { wanted: saved, saved }, catalog_text: loaded.text }
+  Opened { plan, own: OwnTexts(Frozen.of(text)), catalog_text: loaded.text }
 }
 
 // Makes the folder if it's new, and keeps other editors out of it until the lock is dropped.
@@ -108,7 +96,7 @@ fn offer_catalog(folder: Path) {
 pub fn start_blank(folder: Path) -> Opened {
   offer_catalog(folder)
   loaded = load_catalog(folder)
-  Opened { plan: Plan.blank(loaded.parts), own: OwnTexts {}, catalog_text: loaded.text }
+  Opened { plan: Plan.blank(loaded.parts), own: OwnTexts(none), catalog_text: loaded.text }
 }
 
 // Saves the made-up catalog and a plan that uses it, in a folder that has no project yet.
@@ -127,39 +115,42 @@ pub fn save_plan(folder: Path, edit own: OwnTexts) {
   }
 
   path = plan_path(folder)
-  conflict = Failure {
+  {
+    if io.exists(path) { replace_file(path, edit own) } else { create_file(path, edit own) }
+  } catch io.Error(e) {
+    fail if e.reason is :exists { conflict(path) } else { write_failure("plan.json", e) }
+  }
+}
+
+// Whoever removed the file may be about to write theirs, which an update could replace.
+fn create_file(path: Path, edit own: OwnTexts) {
+  text = copy own.wanted else return
+  own.begin_save()
+  io.save_new(path, text.bytes, wait: 0s)
+  own.finish_save()
+}
+
+fn replace_file(path: Path, edit own: OwnTexts) {
+  // Until a new folder's first edit, any file there is another program's.
+  text = copy own.wanted else fail conflict(path)
+
+  // After a failed save, the file may read right and yet not survive a power cut.
+  if not own.has_unfinished_save() and holds(path, text.value) { return }
+
+  io.update(path, wait: 0s, found => {
+    if found is some(bytes) and not own.recognize(bytes) { fail conflict(path) }
+    own.begin_save()
+    copy text.bytes
+  })
+
+  own.finish_save()
+}
+
+fn conflict(path: Path) -> Failure {
+  Failure {
     message: "{path} was changed by another program",
     brief: "plan.json was changed by another program",
   }
-
-  {
-    is_present = io.exists(path)
-    text = copy own.wanted else {
-      if is_present { fail conflict }
-      return
-    }
-
-    if is_present {
-      if own.attempted is none and holds(path, text.value) { return }
-      io.update(path, wait: 0s, found => {
-        if found is some(bytes) {
-          if own.attempted?.bytes == bytes { own.saved = own.attempted }
-          if own.saved?.bytes != bytes { fail conflict }
-        }
-
-        own.attempted = text
-        copy text.bytes
-      })
-    } else {
-      // Whoever removed the file may be about to write theirs, which an update could replace.
-      own.attempted = text
-      io.save_new(path, text.bytes, wait: 0s)
-    }
-  } catch io.Error(e) {
-    fail if e.reason is :exists { conflict } else { write_failure("plan.json", e) }
-  }
-
-  own.saved = own.attempted.take()
 }
 
 fn holds(path: Path, text: Str) -> Bool {
