@@ -93,6 +93,7 @@ fn serve_request(folder: Path, catalog_text: Str, edit app: App) {
   match request {
     :write_sheets => write_sheets(folder, edit app)
     :mark_installed => app.editor.mark_installed()
+    // This only asks for the check above, so that `I` warns of a change before it's answered.
     :check_before_marking => {}
   }
 }
@@ -103,7 +104,9 @@ fn write_sheets(folder: Path, edit app: App) {
     return
   }
 
-  app.notice = "Wrote parts.txt, readdressing.txt and addresses.txt in {app.title}"
+  names = Sheet.all.map(sheet => project.file_name(sheet))
+  last = names.size - 1
+  app.notice = "Wrote {names[..last].join(", ")} and {names[last]} in {app.title}"
 }
 
 // Takes over the terminal, runs the view until it ends, and then puts the terminal back.

@@ -160,9 +160,11 @@ fn holds(path: Path, text: Str) -> Bool {
   (io.stat(path)?.kind == :file and io.read_text(path) == text) catch _ { false }
 }
 
+pub fn file_name(sheet: Sheet) -> Text { "{sheet.name}.txt" }
+
 pub fn write_sheets(folder: Path, plan: Plan) {
   for sheet in Sheet.all {
-    name = "{sheet.name}.txt"
+    name = file_name(sheet)
     io.save("{folder}/{name}", sheet.render(plan)) catch e { fail write_failure(name, e) }
   }
 }
@@ -181,6 +183,6 @@ fn write_failure(name: Str, error: io.Error) -> Failure {
 
 test "every reason fits on 80 columns, after any sheet's name" {
   error = io.Error { path: "mill", reason: each(system.FsError.all) }
-  brief = write_failure("{each(Sheet.all).name}.txt", error).brief
+  brief = write_failure(file_name(each(Sheet.all)), error).brief
   expect " Can't write the sheets: {brief}".size <= 80
 }
