@@ -4,10 +4,10 @@ import extra/tui { Run, Style }
 import ./addressing { SignalId, label_or }
 import ./app { App }
 import ./catalog { Part }
-import ./lanes
 import ./layout { Module }
 import ./plan { Plan }
 import ./pushes
+import ./styles
 import ./units { amps, short }
 
 table PartColumn | title: Str    | least_width: Size | align: ui.Align {
@@ -73,7 +73,7 @@ fn text_rows(text: Str, width: Size) -> Size {
   if text.is_empty() { 1 } else { tui.wrap([Run { text }], max(width - 4, 1)).size }
 }
 
-fn hint(keys: Str) { ui.label(keys, style: lanes.muted_style) }
+fn hint(keys: Str) { ui.label(keys, style: styles.muted) }
 
 // Ends a dialog with its line of help, and lets Esc close it.
 fn footer(edit app: App, keys: Str) {
@@ -169,11 +169,7 @@ fn signals(edit app: App) {
 
 fn signal_cell(plan: Plan, module: Module, channel: Size, column: Size) {
   signal = SignalId { module: module.id, channel }
-  style = if plan.has_installed() and plan.changes.has(signal) {
-    lanes.shifted_style
-  } else {
-    Style {}
-  }
+  style = if plan.has_installed() and plan.changes.has(signal) { styles.shifted } else { Style {} }
 
   match column {
     0 => ui.label("{channel + 1}")
@@ -190,7 +186,7 @@ fn rail_form(edit app: App, title: Str, columns: Size) {
     if field("Length, mm", edit app.rail_form.length) { app.submit_rail_form() }
     if field("Inputs from", edit app.rail_form.inputs_from) { app.submit_rail_form() }
     if field("Outputs from", edit app.rail_form.outputs_from) { app.submit_rail_form() }
-    ui.text(app.rail_form.problem, style: lanes.alarm_style)
+    ui.text(app.rail_form.problem, style: styles.alarm)
     footer(edit app, "Tab next field  Enter accept  Esc cancel")
   })
 }
@@ -199,7 +195,7 @@ fn rail_form(edit app: App, title: Str, columns: Size) {
 fn field(title: Str, edit value: Text) -> Bool {
   var is_submitted = false
   ui.row(() => {
-    ui.label(title, style: lanes.muted_style, width: :fixed(14))
+    ui.label(title, style: styles.muted, width: :fixed(14))
     is_submitted = ui.text_input(title, edit value)
   })
 
@@ -213,7 +209,7 @@ fn confirm_install(edit app: App, columns: Size) {
   rows = text_rows(explanation, width) + warnings.sum(text => text_rows(text, width) + 1) + 2
   boxed("install", "Mark this layout as installed?", width, rows, gap: 1, () => {
     ui.text(explanation)
-    for warning in warnings { ui.text(warning, style: lanes.alarm_style) }
+    for warning in warnings { ui.text(warning, style: styles.alarm) }
     if ui.is_pressed(:char('y')) {
       app.request = :mark_installed
       app.dialog = none

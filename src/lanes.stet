@@ -13,6 +13,7 @@ import ./layout { Module, Position }
 import ./plan { Plan, Survey }
 import ./power { Group }
 import ./pushes
+import ./styles
 import ./units { Voltage, short }
 
 const box_rows = 5
@@ -23,11 +24,6 @@ const cell_columns = 8
 const gauge_columns = 12
 const name_columns = 24
 const voltage_colors: [Color; 3] = [:cyan, :magenta, :blue]
-
-pub const shifted_style = Style { color: :yellow, bold: true }
-pub const added_style = Style { color: :green, bold: true }
-pub const alarm_style = Style { color: :red, bold: true }
-pub const muted_style = Style { dim: true }
 
 table Mark | symbol: Str {
   plain    | "─"
@@ -57,7 +53,7 @@ pub fn draw(edit frame: Frame, editor: Editor) {
     hidden = below else above else ""
     room = frame.columns - tui.display_width(hidden)
     frame.put_row(0, top, heading(editor, rail, room))
-    frame.put(room, top, hidden, muted_style)
+    frame.put(room, top, hidden, styles.muted)
 
     var boxes = Frame.new((frame.columns, box_rows))
     draw_lane(edit boxes, editor, rail)
@@ -75,24 +71,22 @@ fn heading(editor: Editor, index: Size, room: Int) -> List<Run> {
   fitting = editor.plan.draft.fittings[index]
   overhang = editor.plan.draft.overhang(index)
   filled = min((fitting.width.units * gauge_columns).ceil_div(rail.length.units), gauge_columns)
-  style = if overhang is none { Style {} } else { alarm_style }
+  style = if overhang is none { Style {} } else { styles.alarm }
   gauge = Run { text: " " + "█".repeat(filled) + "░".repeat(gauge_columns - filled), style }
   excess = if overhang is some(length) { ", {short(length)} mm over" } else { "" }
   width = Run { text: " {short(fitting.width)} of {short(rail.length)} mm{excess}", style }
-  feeds = Run { text: " · {fitting.groups.size.with_noun("feed", "feeds")}", style: muted_style }
+  feeds = Run { text: " · {fitting.groups.size.with_noun("feed", "feeds")}", style: styles.muted }
   starts = start_notes(editor.plan.draft.value, index)
 
   name = name_label(editor, index, name_columns)
   for details in [[name, gauge, width, feeds] + starts, [name, width, feeds] + starts] {
-    if starts.is_empty() or columns_of(details) <= room { return details }
+    if starts.is_empty() or styles.columns_of(details) <= room { return details }
   }
 
   essentials = [Run { text: excess.trim_prefix(","), style }] + starts
-  [name_label(editor, index, (room - columns_of(essentials) - 2).clamp(1, name_columns))]
+  [name_label(editor, index, (room - styles.columns_of(essentials) - 2).clamp(1, name_columns))]
     + essentials
 }
-
-pub fn columns_of(runs: [Run]) -> Int { runs.sum(run => tui.display_width(run.text)) }
 
 fn name_label(editor: Editor, index: Size, columns: Size) -> Run {
   Run {
@@ -111,7 +105,7 @@ fn start_notes(survey: Survey, rail: Size) -> List<Run> {
     })
 
     if pushes.of_rail(survey, rail, is_output) is not none {
-      notes.push(Run { text: " (pushed)", style: alarm_style })
+      notes.push(Run { text: " (pushed)", style: styles.alarm })
     }
   }
 
@@ -124,7 +118,7 @@ fn feed_column(index: Int, group: Group) -> Int { (group.start + index) * cell_c
 fn draw_lane(edit frame: Frame, editor: Editor, rail: Size) {
   groups = editor.plan.draft.fittings[rail].groups
   last = groups.last()
-    else return frame.put(2, box_rows / 2, "Empty. Press a to add a module.", muted_style)
+    else return frame.put(2, box_rows / 2, "Empty. Press a to add a module.", styles.muted)
 
   // Every lane scrolls to the cursor's slot, so that a module can be seen before it's reached.
   slot = min(editor.cursor.slot, last.end - 1)
@@ -262,14 +256,14 @@ fn module_cell(plan: Plan, module: Module) -> Cell {
 fn change_note(plan: Plan, module: Module) -> Line {
   if not plan.has_installed() { return Line { text: "" } }
   if plan.changes.get(SignalId { module: module.id, channel: 0 }) is some(change) {
-    was = change.was else return Line { text: "new", style: added_style }
-    return Line { text: "←{was.label()}", style: shifted_style, kind: :address }
+    was = change.was else return Line { text: "new", style: styles.added }
+    return Line { text: "←{was.label()}", style: styles.shifted, kind: :address }
   }
 
   last = module.part.channels - 1
   is_resized =
     [last, last + 1].any(channel => plan.changes.has(SignalId { module: module.id, channel }))
-  if is_resized { Line { text: "resized", style: shifted_style } } else { Line { text: "" } }
+  if is_resized { Line { text: "resized", style: styles.shifted } } else { Line { text: "" } }
 }
 
 fn voltage_color(parts: Catalog, voltage: Voltage) -> Color {

@@ -1,9 +1,9 @@
 // The panel below the lanes, which sums up the readdressing sheet with a line for each module.
 import extra/tui { Frame, Run, Style }
 import ./addressing { Address, Change, Changes }
-import ./lanes
 import ./layout { ModuleId }
 import ./plan { Plan }
+import ./styles
 
 // A module's neighboring signals, which have all shifted, all been added or all been removed.
 data Shift { module: ModuleId, first: Change, last: Change }
@@ -36,23 +36,23 @@ pub fn draw(edit frame: Frame, plan: Plan) {
       0,
       0,
       "Press I to mark this layout as installed. Moves are then compared with it.",
-      lanes.muted_style,
+      styles.muted,
     )
   }
 
   if plan.changes.is_empty() {
-    return frame.put(0, 0, "Every address is as installed.", lanes.muted_style)
+    return frame.put(0, 0, "Every address is as installed.", styles.muted)
   }
 
   shifts = first_shifts(plan.changes.value, frame.rows + 1)
   for row, shift in shifts {
     if shifts.size > frame.rows and row == frame.rows - 1 {
-      return frame.put(0, row, "… and more. Press r for the whole sheet.", lanes.muted_style)
+      return frame.put(0, row, "… and more. Press r for the whole sheet.", styles.muted)
     }
 
     runs = describe(plan, shift)
     frame.put_row(0, row, runs)
-    if lanes.columns_of(runs) > frame.columns { frame.put(frame.columns - 1, row, "…", Style {}) }
+    if styles.columns_of(runs) > frame.columns { frame.put(frame.columns - 1, row, "…", Style {}) }
   }
 }
 
@@ -61,12 +61,12 @@ fn describe(plan: Plan, shift: Shift) -> List<Run> {
   module = rail.modules[slot]
   was = span(shift.first.was, shift.last.was) else "new"
   now = span(shift.first.now, shift.last.now) else "removed"
-  style = if shift.first.was is none { lanes.added_style } else { lanes.shifted_style }
+  style = if shift.first.was is none { styles.added } else { styles.shifted }
   [
     Run { text: "{module.tag()} {module.part.code} ".pad_end(16), style: Style { bold: true } },
     Run { text: "{was.pad_start(15)} → " },
     Run { text: "{now} ".pad_end(17), style },
-    Run { text: "{rail.name}, slot {slot + 1}", style: lanes.muted_style },
+    Run { text: "{rail.name}, slot {slot + 1}", style: styles.muted },
   ]
 }
 

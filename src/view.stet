@@ -7,6 +7,7 @@ import ./editor { Direction, Editor }
 import ./lanes
 import ./pushes
 import ./shifts
+import ./styles
 import ./units { amps, short }
 
 const min_panel_rows = 5
@@ -62,7 +63,7 @@ fn show_lanes(edit app: App) {
       "Changed addresses",
       height: :fill,
       padding: (1, 0),
-      border_style: lanes.muted_style,
+      border_style: styles.muted,
       () => {
         ui.canvas((edit frame) => shifts.draw(edit frame, app.editor.plan))
       },
@@ -83,7 +84,7 @@ fn show_lanes(edit app: App) {
 fn show_preview(edit app: App) {
   edit preview = app.preview else return
   ui.with_size((columns, _) => show_sheet(edit preview, columns))
-  ui.label(" {app.notice}", style: lanes.shifted_style)
+  ui.label(" {app.notice}", style: styles.shifted)
 
   if ui.is_pressed(:escape, help: "back") or ui.is_pressed(:char('q')) { app.preview = none }
   sheet_keys(edit app)
@@ -114,12 +115,12 @@ fn title_bar(app: App) {
     ui.label("Rail Planner · {app.title}", style: Style { bold: true }, width: :fill)
     overfilled = app.editor.plan.draft.overfilled_count()
     if overfilled > 0 {
-      ui.label("{overfilled.with_noun("rail", "rails")} overfilled", style: lanes.alarm_style)
+      ui.label("{overfilled.with_noun("rail", "rails")} overfilled", style: styles.alarm)
     }
 
     pushed = pushes.all(app.editor.plan.draft.value).size
     if pushed > 0 {
-      ui.label("{pushed.with_noun("block", "blocks")} pushed", style: lanes.alarm_style)
+      ui.label("{pushed.with_noun("block", "blocks")} pushed", style: styles.alarm)
     }
 
     ui.label(app.editor.plan.summary())
@@ -128,16 +129,16 @@ fn title_bar(app: App) {
 
 fn save_warning(app: App) {
   problem = app.save_problem else return
-  ui.label(" Not saved: {problem}", style: lanes.alarm_style)
+  ui.label(" Not saved: {problem}", style: styles.alarm)
 }
 
 fn status_line(app: App) {
-  if not app.notice.is_empty() { return ui.label(" {app.notice}", style: lanes.shifted_style) }
+  if not app.notice.is_empty() { return ui.label(" {app.notice}", style: styles.shifted) }
   module = app.editor.selected() else return ui.label("")
   if app.editor.is_carrying() {
     return ui.label(
       " Carrying {module.tag()}. The arrows move it along and among the rails.",
-      style: lanes.shifted_style,
+      style: styles.shifted,
     )
   }
 
