@@ -21,6 +21,7 @@ pub const lane_rows = box_rows + 1
 
 // A cell's columns include its left border.
 const cell_columns = 8
+const inner_columns = cell_columns - 1
 const gauge_columns = 12
 const name_columns = 24
 const voltage_colors: [Color; 3] = [:cyan, :magenta, :blue]
@@ -33,7 +34,7 @@ table Mark | symbol: Str {
 
 data Cell { title: Text, lines: List<Line>, mark: Mark = :plain }
 
-type LineKind = code | address | note
+type LineKind = code | address | installed_address | note
 
 data Line { text: Text, style: Style = Style {}, kind: LineKind = :note }
 
@@ -73,8 +74,9 @@ fn heading(editor: Editor, index: Size, room: Int) -> List<Run> {
   filled = min((fitting.width.units * gauge_columns).ceil_div(rail.length.units), gauge_columns)
   style = if overhang is none { Style {} } else { styles.alarm }
   gauge = Run { text: " " + "█".repeat(filled) + "░".repeat(gauge_columns - filled), style }
-  excess = if overhang is some(length) { ", {short(length)} mm over" } else { "" }
-  width = Run { text: " {short(fitting.width)} of {short(rail.length)} mm{excess}", style }
+  used = " {short(fitting.width)} of {short(rail.length)} mm"
+  excess = if overhang is some(length) { " {short(length)} mm over" } else { "" }
+  width = Run { text: if overhang is none { used } else { "{used},{excess}" }, style }
   feeds = Run { text: " · {fitting.groups.size.with_noun("feed", "feeds")}", style: styles.muted }
   starts = start_notes(editor.plan.draft.value, index)
 
@@ -83,7 +85,7 @@ fn heading(editor: Editor, index: Size, room: Int) -> List<Run> {
     if starts.is_empty() or styles.columns_of(details) <= room { return details }
   }
 
-  essentials = [Run { text: excess.trim_prefix(","), style }] + starts
+  essentials = [Run { text: excess, style }] + starts
   [name_label(editor, index, (room - styles.columns_of(essentials) - 2).clamp(1, name_columns))]
     + essentials
 }
@@ -181,27 +183,34 @@ fn draw_border(edit frame: Frame, column: Int, top: Str, bottom: Str, style: Sty
 }
 
 fn draw_cell(edit frame: Frame, column: Int, cell: Cell, border: Style) {
-  inner = cell_columns - 1
   is_selected = cell.mark is not :plain
-  frame.put(column + 1, 0, "─".repeat(inner), border)
-  frame.put(column + 1, box_rows - 1, "━".repeat(inner), border)
+  frame.put(column + 1, 0, "─".repeat(inner_columns), border)
+  frame.put(column + 1, box_rows - 1, "━".repeat(inner_columns), border)
   frame.put(
     column + 1,
     0,
     cell.mark.symbol,
     if is_selected { Style { bold: true } } else { border },
   )
-  title = tui.truncate(cell.title, inner - 1)
+  title = tui.truncate(cell.title, inner_columns - 1)
   put_whole(edit frame, column + 2, 0, title, Style { bold: is_selected })
   for row, line in cell.lines {
-    style = Style { ..line.style, reverse: is_selected }
-    frame.put(column + 1, row + 1, " ".repeat(inner), style)
-    text = tui.truncate(line.text, inner)
-    match line.kind {
-      :code => put_whole(edit frame, column + 1, row + 1, text, style)
-      :address => put_address(edit frame, column, row + 1, line.text, style)
-      :note => frame.put(column + 1, row + 1, text, style)
-    }
+    draw_line(edit frame, column, row + 1, line, Style { ..line.style, reverse: is_selected })
+  }
+}
+
+// `column` is that of the cell's left border.
+fn draw_line(edit frame: Frame, column: Int, row: Int, line: Line, style: Style) {
+  frame.put(column + 1, row, " ".repeat(inner_columns), style)
+
+  // The arrow of "←I9999.4" goes on the border to make room.
+  covers_border = line.kind is :installed_address and tui.display_width(line.text) > inner_columns
+  indent = if covers_border { 0 } else { 1 }
+  text = tui.truncate(line.text, cell_columns - indent)
+  if line.kind is :note {
+    frame.put(column + indent, row, text, style)
+  } else {
+    put_whole(edit frame, column + indent, row, text, style)
   }
 }
 
@@ -211,17 +220,6 @@ fn put_whole(edit frame: Frame, column: Int, row: Int, text: Str, style: Style) 
   if 0 < column and column + tui.display_width(text) < frame.columns {
     frame.put(column, row, text, style)
   }
-}
-
-// The arrow of "←I9999.4" goes on the cell's border to make room.
-fn put_address(edit frame: Frame, column: Int, row: Int, address: Str, style: Style) {
-  indent = if address.starts_with("←") and tui.display_width(address) >= cell_columns {
-    0
-  } else {
-    1
-  }
-
-  put_whole(edit frame, column + indent, row, tui.truncate(address, cell_columns - indent), style)
 }
 
 fn feed_cell(group: Group, style: Style) -> Cell {
@@ -257,7 +255,7 @@ fn change_note(plan: Plan, module: Module) -> Line {
   if not plan.has_installed() { return Line { text: "" } }
   if plan.changes.get(SignalId { module: module.id, channel: 0 }) is some(change) {
     was = change.was else return Line { text: "new", style: styles.added }
-    return Line { text: "←{was.label()}", style: styles.shifted, kind: :address }
+    return Line { text: "←{was.label()}", style: styles.shifted, kind: :installed_address }
   }
 
   last = module.part.channels - 1
