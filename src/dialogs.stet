@@ -24,12 +24,12 @@ const max_code_width = 30
 // What the list of parts takes besides its cells: borders, padding, gaps and a scroll bar.
 const part_list_margins = 9
 
-const signal_columns = [
-  ui.TableColumn { title: "Channel", width: :fixed(7) },
-  ui.TableColumn { title: "Address", width: :fixed(10) },
-  ui.TableColumn { title: "Installed", width: :fixed(10) },
-  ui.TableColumn { title: "Signal" },
-]
+table SignalColumn | title: Str  | width: ui.Length {
+  channel          | "Channel"   | :fixed(7)
+  address          | "Address"   | :fixed(10)
+  installed        | "Installed" | :fixed(10)
+  signal           | "Signal"    | :fill
+}
 
 const key_guide: List<(Text, Text)> = [
   ("←↓↑→ hjkl", "Select a module. Home and End go to a rail's ends"),
@@ -146,12 +146,12 @@ fn signals(edit app: App) {
     was = app.signal_form.channel
     var channel = ui.table_list(
       "channels",
-      signal_columns,
+      SignalColumn.all.map(column => ui.TableColumn { title: column.title, width: column.width }),
       module.part.channels,
       was,
       takes_focus: false,
       height: :at_most(list_rows),
-      (row, column) => signal_cell(app.editor.plan, module, row, column),
+      (row, index) => signal_cell(app.editor.plan, module, row, SignalColumn.all[index]),
     )
     ui.separator()
     if field("Name", edit app.signal_form.name) { channel += 1 }
@@ -167,15 +167,15 @@ fn signals(edit app: App) {
   })
 }
 
-fn signal_cell(plan: Plan, module: Module, channel: Size, column: Size) {
+fn signal_cell(plan: Plan, module: Module, channel: Size, column: SignalColumn) {
   signal = SignalId { module: module.id, channel }
   style = if plan.has_installed() and plan.changes.has(signal) { styles.shifted } else { Style {} }
 
   match column {
-    0 => ui.label("{channel + 1}")
-    1 => ui.label(label_or(plan.draft.addresses.get(signal), "-"), style: style)
-    2 => ui.label(label_or(plan.installed.addresses.get(signal), "-"))
-    else => ui.label(module.signal_name(channel))
+    :channel => ui.label("{channel + 1}")
+    :address => ui.label(label_or(plan.draft.addresses.get(signal), "-"), style: style)
+    :installed => ui.label(label_or(plan.installed.addresses.get(signal), "-"))
+    :signal => ui.label(module.signal_name(channel))
   }
 }
 
