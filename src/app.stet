@@ -66,6 +66,13 @@ pub fn App.keep_signal_name(edit self) {
   @editor.name_signal(@signal_form.channel, unicode.trim(@signal_form.name))
 }
 
+// Goes on to the next signal, or closes the list after the last.
+pub fn App.submit_signal_name(edit self) {
+  @keep_signal_name()
+  next = @signal_form.channel + 1
+  if @editor.selected()?.part.channels == next { @dialog = none } else { @open_signal(next) }
+}
+
 pub fn App.ask_to_revert(edit self) {
   if reverting.refusal(@editor.plan) is some(refusal) {
     @notice = refusal.message()

@@ -1,6 +1,6 @@
 // The boxes that open over the lanes.
 import extra/term_ui as ui
-import extra/tui { Run, Style }
+import extra/tui { Key, Run, Style }
 import ./addressing { SignalId, label_or }
 import ./app { App }
 import ./catalog { Part }
@@ -9,6 +9,11 @@ import ./plan { Plan }
 import ./pushes
 import ./styles
 import ./units { amps, short }
+
+// What term_ui puts around a dialog's contents, and above a list's.
+const border_rows = 2
+const border_and_padding_columns = 4
+const header_rows = 1
 
 table PartColumn | title: Str    | least_width: Size | align: ui.Align {
   code           | "Part"        | 14                | :left
@@ -30,6 +35,10 @@ table SignalColumn | title: Str  | width: ui.Length {
   installed        | "Installed" | :fixed(10)
   signal           | "Signal"    | :fill
 }
+
+// A longer list scrolls.
+const max_part_rows = 15
+const max_signal_rows = 16
 
 const key_guide: List<(Text, Text)> = [
   ("←↓↑→ hjkl", "Select a module. Home and End go to a rail's ends"),
@@ -61,24 +70,94 @@ pub fn show(edit app: App, columns: Size) {
   }
 }
 
-// A dialog's sides would cut numbers and codes short, so the rows beside it are cleared. That comes
-// before it's laid out, so the caller says how many rows its children take.
-fn boxed(name: Str, title: Str, width: Size, rows: Size, gap: Size = 0, children: fn()) {
-  ui.overlay(:center, width: :fill, height: :fixed(rows + 2), () => {})
-  ui.dialog(name, title, width: :fixed(width), gap: gap, children)
+// A box's items go from top to bottom. Esc closes it, and so does any `accept_key`.
+data DialogBox {
+  name: Text,
+  title: Text,
+  width: Size,
+  gap: Size = 0,
+  items: List<Item>,
+  accept_key: Key? = none,
 }
 
-// How many rows a paragraph takes, inside the borders and padding of a dialog of this width.
-fn text_rows(text: Str, width: Size) -> Size {
-  if text.is_empty() { 1 } else { tui.wrap([Run { text }], max(width - 4, 1)).size }
+type Item =
+  | paragraph(Text)
+  | warning(Text)
+  | hint(Text)
+  | separator
+  | field(Field)
+  | part_list(count: Size)
+  | signal_list(Module)
+  | key_list
+
+table Field    | title: Str {
+  signal_name  | "Name"
+  rail_name    | "Name"
+  length       | "Length, mm"
+  inputs_from  | "Inputs from"
+  outputs_from | "Outputs from"
 }
 
-fn hint(keys: Str) { ui.label(keys, style: styles.muted) }
+type Outcome = still_open | accepted | escaped
 
-// Ends a dialog with its line of help, and lets Esc close it.
-fn footer(edit app: App, keys: Str) {
-  hint(keys)
-  if ui.is_pressed(:escape) { app.dialog = none }
+fn DialogBox.show(self, edit app: App) -> Outcome {
+  // A box's sides would cut numbers and codes short, so the rows beside it are cleared. term_ui
+  // only reports a dialog's height a frame later, so it's worked out from the items.
+  heights = @items.map(item => item.rows(max(@width - border_and_padding_columns, 1)))
+  rows = heights.sum() + @gap * (@items.size - 1) + border_rows
+  ui.overlay(:center, width: :fill, height: :fixed(rows), () => {})
+
+  var outcome = Outcome.still_open
+  ui.dialog(@name, @title, width: :fixed(@width), gap: @gap, () => {
+    for index, item in @items { item.show(edit app, heights[index]) }
+    if @accept_key is some(key) and ui.is_pressed(key) { outcome = :accepted }
+    if ui.is_pressed(:escape) { outcome = :escaped }
+  })
+
+  if outcome is not :still_open { app.dialog = none }
+  outcome
+}
+
+fn Item.rows(self, columns: Size) -> Size {
+  match self {
+    :paragraph(text) | :warning(text) => {
+      if text.is_empty() { 1 } else { tui.wrap([Run { text }], columns).size }
+    }
+    :hint(_) | :separator | :field(_) => 1
+    :part_list(count) => header_rows + min(count, max_part_rows)
+    :signal_list(module) => header_rows + min(module.part.channels, max_signal_rows)
+    :key_list => key_guide.size
+  }
+}
+
+fn Item.show(self, edit app: App, rows: Size) {
+  match self {
+    :paragraph(text) => ui.text(text)
+    :warning(text) => ui.text(text, style: styles.alarm)
+    :hint(keys) => ui.label(keys, style: styles.muted)
+    :separator => ui.separator()
+    :field(field) => field.show(edit app)
+    :part_list(_) => part_list(edit app, rows)
+    :signal_list(module) => signal_list(edit app, module, rows)
+    :key_list => key_list()
+  }
+}
+
+fn Field.show(self, edit app: App) {
+  ui.row(() => {
+    edit value = match self {
+      :signal_name => app.signal_form.name
+      :rail_name => app.rail_form.name
+      :length => app.rail_form.length
+      :inputs_from => app.rail_form.inputs_from
+      :outputs_from => app.rail_form.outputs_from
+    }
+
+    ui.label(@title, style: styles.muted, width: :fixed(14))
+    if ui.text_input(@title, edit value) {
+      if self is :signal_name { app.submit_signal_name() } else { app.submit_rail_form() }
+    }
+  })
 }
 
 // The columns are measured here, since a large catalog would take too long at every key.
@@ -96,8 +175,25 @@ pub fn open_add_module(edit app: App) {
   app.dialog = :add_module
 }
 
-// If the screen is narrower than the list, the descriptions give way.
 fn add_module(edit app: App) {
+  box = DialogBox {
+    name: "add",
+    title: "Add a module",
+    width: app.part_widths.sum() + part_list_margins,
+    items: [
+      :part_list(app.editor.plan.draft.layout.catalog.parts.size),
+      :hint("↑↓ part  Enter add  Esc cancel"),
+    ],
+    accept_key: :enter,
+  }
+
+  if box.show(edit app) is :accepted {
+    app.editor.add_module(app.chosen_part) catch refusal { app.notice = refusal.message }
+  }
+}
+
+// If the screen is narrower than the list, the descriptions give way.
+fn part_list(edit app: App, rows: Size) {
   parts = app.editor.plan.draft.layout.catalog
   columns = PartColumn.all.map(column => ui.TableColumn {
     title: column.title,
@@ -105,26 +201,17 @@ fn add_module(edit app: App) {
     align: column.align,
   })
 
-  list_rows = min(parts.parts.size + 1, 16)
-  boxed("add", "Add a module", app.part_widths.sum() + part_list_margins, list_rows + 1, () => {
-    app.chosen_part = ui.table_list(
-      "parts",
-      columns,
-      parts.parts.size,
-      app.chosen_part,
-      height: :at_most(list_rows),
-      (row, index) => {
-        column = PartColumn.all[index]
-        ui.label(part_cell(parts.parts[row], column), align: column.align)
-      },
-    )
-    if ui.is_pressed(:enter) {
-      app.editor.add_module(app.chosen_part) catch refusal { app.notice = refusal.message }
-      app.dialog = none
-    }
-
-    footer(edit app, "↑↓ part  Enter add  Esc cancel")
-  })
+  app.chosen_part = ui.table_list(
+    "parts",
+    columns,
+    parts.parts.size,
+    app.chosen_part,
+    height: :at_most(rows),
+    (row, index) => {
+      column = PartColumn.all[index]
+      ui.label(part_cell(parts.parts[row], column), align: column.align)
+    },
+  )
 }
 
 fn part_cell(part: Part, column: PartColumn) -> Text {
@@ -141,30 +228,35 @@ fn part_cell(part: Part, column: PartColumn) -> Text {
 // down.
 fn signals(edit app: App) {
   module = copy (app.editor.selected() else panic("signals are only opened on a module"))
-  list_rows = min(module.part.channels + 1, 17)
-  boxed("signals", "Signals of {module.tag()} {module.part.code}", 70, list_rows + 3, () => {
-    was = app.signal_form.channel
-    var channel = ui.table_list(
-      "channels",
-      SignalColumn.all.map(column => ui.TableColumn { title: column.title, width: column.width }),
-      module.part.channels,
-      was,
-      takes_focus: false,
-      height: :at_most(list_rows),
-      (row, index) => signal_cell(app.editor.plan, module, row, SignalColumn.all[index]),
-    )
-    ui.separator()
-    if field("Name", edit app.signal_form.name) { channel += 1 }
-    hint("↑↓ channel  Enter next  Esc done")
+  box = DialogBox {
+    name: "signals",
+    title: "Signals of {module.tag()} {module.part.code}",
+    width: 70,
+    items: [
+      :signal_list(module),
+      :separator,
+      :field(:signal_name),
+      :hint("↑↓ channel  Enter next  Esc done"),
+    ],
+  }
 
-    if ui.is_pressed(:escape) or channel == module.part.channels {
-      app.keep_signal_name()
-      app.dialog = none
-    } else if channel != was {
-      app.keep_signal_name()
-      app.open_signal(channel)
-    }
-  })
+  if box.show(edit app) is :escaped { app.keep_signal_name() }
+}
+
+fn signal_list(edit app: App, module: Module, rows: Size) {
+  channel = ui.table_list(
+    "channels",
+    SignalColumn.all.map(column => ui.TableColumn { title: column.title, width: column.width }),
+    module.part.channels,
+    app.signal_form.channel,
+    takes_focus: false,
+    height: :at_most(rows),
+    (row, index) => signal_cell(app.editor.plan, module, row, SignalColumn.all[index]),
+  )
+  if channel != app.signal_form.channel {
+    app.keep_signal_name()
+    app.open_signal(channel)
+  }
 }
 
 fn signal_cell(plan: Plan, module: Module, channel: Size, column: SignalColumn) {
@@ -180,43 +272,44 @@ fn signal_cell(plan: Plan, module: Module, channel: Size, column: SignalColumn) 
 }
 
 fn rail_form(edit app: App, title: Str, columns: Size) {
-  width = min(columns, 50)
-  boxed("rail", title, width, text_rows(app.rail_form.problem, width) + 5, () => {
-    if field("Name", edit app.rail_form.name) { app.submit_rail_form() }
-    if field("Length, mm", edit app.rail_form.length) { app.submit_rail_form() }
-    if field("Inputs from", edit app.rail_form.inputs_from) { app.submit_rail_form() }
-    if field("Outputs from", edit app.rail_form.outputs_from) { app.submit_rail_form() }
-    ui.text(app.rail_form.problem, style: styles.alarm)
-    footer(edit app, "Tab next field  Enter accept  Esc cancel")
-  })
+  box = DialogBox {
+    name: "rail",
+    title,
+    width: min(columns, 50),
+    items: [
+      :field(:rail_name),
+      :field(:length),
+      :field(:inputs_from),
+      :field(:outputs_from),
+      :warning(app.rail_form.problem),
+      :hint("Tab next field  Enter accept  Esc cancel"),
+    ],
+  }
+
+  _ = box.show(edit app)
 }
 
-// Returns true at Enter.
-fn field(title: Str, edit value: Text) -> Bool {
-  var is_submitted = false
-  ui.row(() => {
-    ui.label(title, style: styles.muted, width: :fixed(14))
-    is_submitted = ui.text_input(title, edit value)
-  })
+// Returns true at y.
+fn confirm(edit app: App, question: Str, columns: Size, take items: List<Item>) -> Bool {
+  box = DialogBox {
+    name: question,
+    title: question,
+    width: min(columns, 60),
+    gap: 1,
+    items,
+    accept_key: :char('y'),
+  }
 
-  is_submitted
+  box.show(edit app) is :accepted
 }
 
 fn confirm_install(edit app: App, columns: Size) {
   explanation = "Addresses will be compared with it from now on. That empties the readdressing sheet, so write the sheets first if you still need them."
-  warnings = install_warnings(app.editor.plan)
-  width = min(columns, 60)
-  rows = text_rows(explanation, width) + warnings.sum(text => text_rows(text, width) + 1) + 2
-  boxed("install", "Mark this layout as installed?", width, rows, gap: 1, () => {
-    ui.text(explanation)
-    for warning in warnings { ui.text(warning, style: styles.alarm) }
-    if ui.is_pressed(:char('y')) {
-      app.request = :mark_installed
-      app.dialog = none
-    }
-
-    footer(edit app, "y mark it  Esc cancel")
-  })
+  warnings = install_warnings(app.editor.plan).map(text => Item.warning(text))
+  items = [Item.paragraph(explanation)] + warnings + [:hint("y mark it  Esc cancel")]
+  if confirm(edit app, "Mark this layout as installed?", columns, items) {
+    app.request = :mark_installed
+  }
 }
 
 fn install_warnings(plan: Plan) -> List<Text> {
@@ -237,32 +330,32 @@ fn install_warnings(plan: Plan) -> List<Text> {
 
 fn confirm_revert(edit app: App, columns: Size) {
   explanation = "The rails and modules go back to how they were marked, and any that you've added since are dropped. Modules that stay keep their signals' names."
-  width = min(columns, 60)
-  rows = text_rows(explanation, width) + 2
-  boxed("revert", "Go back to the installed version?", width, rows, gap: 1, () => {
-    ui.text(explanation)
-    if ui.is_pressed(:char('y')) {
-      app.editor.revert() catch refusal { app.notice = refusal.message() }
-      app.dialog = none
-    }
-
-    footer(edit app, "y go back  Esc cancel")
-  })
+  items: List<Item> = [:paragraph(explanation), :hint("y go back  Esc cancel")]
+  if confirm(edit app, "Go back to the installed version?", columns, items) {
+    app.editor.revert() catch refusal { app.notice = refusal.message() }
+  }
 }
 
 fn help(edit app: App, columns: Size) {
   explanation = "A box holds a feed, with its load, and the modules that it supplies. A module shows its first address, and after ← the installed one. A rail's inputs or outputs begin at its start, such as 32 or 1.2, or else follow the rail above. If earlier addresses run past a start, its block is pushed after them."
-  width = min(columns, 78)
-  boxed("help", "Keys", width, key_guide.size + text_rows(explanation, width) + 3, gap: 1, () => {
-    ui.column(
-      () => for (keys, meaning) in key_guide {
-        ui.row(() => {
-          ui.label(keys, style: Style { bold: true }, width: :fixed(11))
-          ui.label(meaning)
-        })
-      }
-    )
-    ui.text(explanation)
-    footer(edit app, "Esc close")
-  })
+  box = DialogBox {
+    name: "help",
+    title: "Keys",
+    width: min(columns, 78),
+    gap: 1,
+    items: [:key_list, :paragraph(explanation), :hint("Esc close")],
+  }
+
+  _ = box.show(edit app)
+}
+
+fn key_list() {
+  ui.column(
+    () => for (keys, meaning) in key_guide {
+      ui.row(() => {
+        ui.label(keys, style: Style { bold: true }, width: :fixed(11))
+        ui.label(meaning)
+      })
+    }
+  )
 }
