@@ -1,10 +1,11 @@
-// Gives each signal an address, and finds the ones that differ between two versions.
+// Gives each signal an address by the rule in blocks.stet, and finds the ones that differ between
+// two versions.
 part proofs/addresses
 
 import ./blocks { Origins, signal_bits, word_bits }
 import ./catalog { Kind }
 import ./layout { Layout, Module, ModuleId, Position, Rail }
-import ./packing
+import ./no_starts
 
 pub data SignalId { module: ModuleId, channel: Size }
 
@@ -81,15 +82,15 @@ pub spec fn has_no_strays(addresses: Addresses, layout: Layout) -> Bool {
 spec fn starts_at(module: Module, first_bit: Int, addresses: Addresses) -> Bool {
   every channel in 0..module.part.channels {
     addresses.get(SignalId { module: module.id, channel }) is some(address)
-      and address.bit == first_bit + packing.bits(module.part.kind, channel)
+      and address.bit == first_bit + blocks.bits(module.part.kind, channel)
   }
 }
 
-// Each signal is at the bit that its position gave it before rails had starts.
-pub spec fn are_packed(addresses: Addresses, layout: Layout) -> Bool {
+// Each area is packed from 0.0, rail after rail, with no regard to starts.
+pub spec fn are_packed_from_zero(addresses: Addresses, layout: Layout) -> Bool {
   every r, rail in layout.rails {
     every slot, module in rail.modules {
-      starts_at(module, packing.first_bit(layout.rails, r, slot, module.part.kind), addresses)
+      starts_at(module, no_starts.first_bit(layout.rails, r, slot, module.part.kind), addresses)
     }
   }
 }
@@ -98,14 +99,9 @@ pub spec fn are_packed(addresses: Addresses, layout: Layout) -> Bool {
 pub spec fn is_packed_from(rail: Rail, origin: Int, is_output: Bool, addresses: Addresses) -> Bool {
   every slot, module in rail.modules {
     if module.part.kind.is_output == is_output {
-      starts_at(module, first_bit(rail, slot, origin), addresses)
+      starts_at(module, blocks.module_begin(rail, slot, origin), addresses)
     }
   }
-}
-
-spec fn first_bit(rail: Rail, slot: Int, origin: Int) -> Int {
-  kind = rail.modules.get(slot)?.part.kind else return origin
-  packing.aligned(blocks.packed_end(rail.modules, slot, origin, kind.is_output), kind)
 }
 
 // Where a rail's first signal goes settles where all of them go.
@@ -123,7 +119,7 @@ pub proof fn first_settles_the_rest(
 
   prove every slot, module in rail.modules {
     if module.part.kind.is_output == is_output {
-      first_bit(rail, slot, a) == first_bit(rail, slot, b)
+      blocks.module_begin(rail, slot, a) == blocks.module_begin(rail, slot, b)
     }
   } by {
     blocks.same_begin_same_end(rail, slot, a, b, is_output)
@@ -194,7 +190,7 @@ pub fn assign(layout: Layout, origins: Origins) -> Addresses {
   claim are_complete(result, layout)
   claim has_no_strays(result, layout)
   claim are_in_blocks(result, layout, origins)
-  claim if has_no_starts(layout.rails) { are_packed(result, layout) }
+  claim if has_no_starts(layout.rails) { are_packed_from_zero(result, layout) }
 
   var areas = Areas {}
   for r, rail in layout.rails {
@@ -209,7 +205,7 @@ pub fn assign(layout: Layout, origins: Origins) -> Addresses {
   }
 
   proof blocks_are_apart(areas.addresses, layout, origins)
-  proof no_starts_are_as_before(areas.addresses, layout, origins)
+  proof no_starts_pack_from_zero(areas.addresses, layout, origins)
   areas.addresses
 }
 
@@ -222,9 +218,9 @@ spec fn Areas.used(self, is_output: Bool) -> Int {
 
 fn Areas.add_module(edit self, module: Module) {
   spec kind = module.part.kind
-  spec start = packing.aligned((old self).used(kind.is_output), kind)
+  spec start = blocks.aligned((old self).used(kind.is_output), kind)
   claim is_addressed(module, @addresses) and starts_at(module, start, @addresses)
-  claim @used(kind.is_output) == start + packing.bits(kind, module.part.channels)
+  claim @used(kind.is_output) == start + blocks.bits(kind, module.part.channels)
   claim @used(not kind.is_output) == (old self).used(not kind.is_output)
   claim every signal: SignalId {
     is_signal_of(signal, module) or @addresses.get(signal) == (old @addresses).get(signal)
@@ -235,7 +231,7 @@ fn Areas.add_module(edit self, module: Module) {
       == if channel == 0 {
         (old self).used(kind.is_output)
       } else {
-        start + packing.bits(kind, channel)
+        start + blocks.bits(kind, channel)
       }
 
     @add_signal(SignalId { module: module.id, channel }, module.part.kind)

@@ -1,11 +1,21 @@
-// Lays out the input area and the output area by the rails' starts. A rail's origin is the bit that
-// its signals are packed from.
+// Today's addressing rule, which lays out the input area and the output area by the rails' starts.
+// The spec functions state it, and `Origins.new` works out each rail's origin, which is the bit
+// that its signals are packed from.
 //
-// Like packing.stet's, this rule is part of plan.json's format, since a saved plan's installed
-// addresses are worked out by it. So a new rule has to go beside it, for plans that say so.
+// The rule is part of plan.json's format, since a saved plan's installed addresses are worked out
+// by it. So don't change what it means: state a new rule beside it, for plans that say so.
 import ./catalog { Kind }
 import ./layout { Module, Rail }
-import ./packing
+
+// A digital signal takes a bit, and an analog one a word.
+pub spec fn bits(kind: Kind, signals: Int) -> Int {
+  if kind.is_analog { 16 * signals } else { signals }
+}
+
+// A word starts at an even byte, and a bit anywhere.
+pub spec fn aligned(bit: Int, kind: Kind) -> Int {
+  if kind.is_analog { (bit + 15) / 16 * 16 } else { bit }
+}
 
 // A rail without a start is in the block of the rail above. The top one's block starts at 0.0.
 pub spec fn block_start(rails: [Rail], rail: Int, is_output: Bool) -> Int {
@@ -32,18 +42,24 @@ pub spec fn packed_end(modules: [Module], count: Int, origin: Int, is_output: Bo
   part = modules[count - 1].part
   before = packed_end(modules, count - 1, origin, is_output)
   if part.kind.is_output != is_output { return before }
-  packing.aligned(before, part.kind) + packing.bits(part.kind, part.channels)
+  aligned(before, part.kind) + bits(part.kind, part.channels)
 }
 
 pub spec fn rail_end(rail: Rail, origin: Int, is_output: Bool) -> Int {
   packed_end(rail.modules, rail.modules.size, origin, is_output)
 }
 
+// Where the first signal of the module in this slot goes, if the rail is packed from `origin`.
+pub spec fn module_begin(rail: Rail, slot: Int, origin: Int) -> Int {
+  kind = rail.modules.get(slot)?.part.kind else return origin
+  aligned(packed_end(rail.modules, slot, origin, kind.is_output), kind)
+}
+
 // Where the rail's first signal goes, if it's packed from `origin`.
 pub spec fn rail_begin(rail: Rail, origin: Int, is_output: Bool) -> Int {
   slot =
     rail.modules.find_where(module => module.part.kind.is_output == is_output) else return origin
-  packing.aligned(origin, rail.modules[slot].part.kind)
+  aligned(origin, rail.modules[slot].part.kind)
 }
 
 // Rail `a` has signals, and they go before rail `b`'s. A rail that has none takes no room.

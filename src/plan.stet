@@ -3,7 +3,6 @@ import ./addressing { Address, Addresses, Change, Changes, SignalId }
 import ./blocks { Origins }
 import ./catalog { Catalog, Feed }
 import ./layout { Layout, Module, ModuleId, Position, Rail }
-import ./packing
 import ./power { FeedRule, Group }
 import ./units { Tenths }
 
@@ -46,7 +45,7 @@ pub type Survey {
   claim addressing.has_no_strays(@addresses, @layout.value)
   claim addressing.are_in_blocks(@addresses, @layout.value, @origins)
   claim if addressing.has_no_starts(@layout.rails) {
-    addressing.are_packed(@addresses, @layout.value)
+    addressing.are_packed_from_zero(@addresses, @layout.value)
   }
   claim has_every_position(@positions, @layout.rails)
   claim has_only_modules(@positions, @layout.rails)
@@ -116,7 +115,7 @@ pub fn Survey.first_address(self, rail: Size, is_output: Bool) -> Address? {
     first.kind.is_output == is_output
       and first.bit == blocks.rail_begin(row, @origins.of_area(is_output)[rail], is_output)
       and every origin: Size {
-        blocks.rail_begin(row, origin, is_output) == packing.aligned(origin, first.kind)
+        blocks.rail_begin(row, origin, is_output) == blocks.aligned(origin, first.kind)
       }
   }
 

@@ -92,7 +92,7 @@ pub fn decode(bytes: [u8], parts: Catalog) -> Plan {
   }
 
   claim if succeeds and addressing.has_no_starts(result.installed.layout.rails) {
-    addressing.are_packed(result.installed.addresses, result.installed.layout.value)
+    addressing.are_packed_from_zero(result.installed.addresses, result.installed.layout.value)
   }
 
   // What's installed comes from the file alone, whatever the folder's catalog has become.

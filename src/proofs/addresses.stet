@@ -1,4 +1,4 @@
-// Why addresses that are in blocks never overlap, and are the old ones where no rail has a start.
+// Why addresses that are in blocks never overlap, and are packed from 0.0 if no rail has a start.
 part of addressing
 
 // The modules on earlier rails, and those left of this slot, have their addresses.
@@ -17,7 +17,7 @@ spec fn are_done_before(
           is_addressed(module, addresses)
             and starts_at(
               module,
-              first_bit(earlier, s, origins.of_area(module.part.kind.is_output)[r]),
+              blocks.module_begin(earlier, s, origins.of_area(module.part.kind.is_output)[r]),
               addresses,
             )
         }
@@ -87,49 +87,50 @@ proof fn two_are_apart(
   }
 }
 
-proof fn rail_is_packed_as_before(rails: [Rail], rail: Int, slot: Int, is_output: Bool) {
+// The two rules are those of blocks.stet and no_starts.stet.
+proof fn rules_agree_along_rail(rails: [Rail], rail: Int, slot: Int, is_output: Bool) {
   require 0 <= rail < rails.size, 0 <= slot <= rails[rail].modules.size
   decreases slot
 
-  claim packing.used_bits(rails, rail, slot, is_output) == blocks.packed_end(
+  claim no_starts.used_bits(rails, rail, slot, is_output) == blocks.packed_end(
     rails[rail].modules,
     slot,
-    packing.used_bits(rails, rail, 0, is_output),
+    no_starts.used_bits(rails, rail, 0, is_output),
     is_output,
   )
 
-  if slot > 0 { rail_is_packed_as_before(rails, rail, slot - 1, is_output) }
+  if slot > 0 { rules_agree_along_rail(rails, rail, slot - 1, is_output) }
 }
 
-proof fn origin_is_as_before(origins: [Size], rails: [Rail], rail: Int, is_output: Bool) {
+proof fn rules_agree_on_origin(origins: [Size], rails: [Rail], rail: Int, is_output: Bool) {
   require has_no_starts(rails),
     blocks.is_laid_out(origins, rails, is_output),
     0 <= rail < rails.size
   decreases rail
 
-  claim origins[rail] == packing.used_bits(rails, rail, 0, is_output)
+  claim origins[rail] == no_starts.used_bits(rails, rail, 0, is_output)
 
   if rail == 0 { return }
 
   // Both rules begin this rail where the one above ends.
   blocks.continues_the_rail_above(origins, rails, rail, is_output)
-  origin_is_as_before(origins, rails, rail - 1, is_output)
-  rail_is_packed_as_before(rails, rail - 1, rails[rail - 1].modules.size, is_output)
+  rules_agree_on_origin(origins, rails, rail - 1, is_output)
+  rules_agree_along_rail(rails, rail - 1, rails[rail - 1].modules.size, is_output)
 }
 
-proof fn no_starts_are_as_before(addresses: Addresses, layout: Layout, origins: Origins) {
+proof fn no_starts_pack_from_zero(addresses: Addresses, layout: Layout, origins: Origins) {
   require are_in_blocks(addresses, layout, origins)
 
-  claim if has_no_starts(layout.rails) { are_packed(addresses, layout) }
+  claim if has_no_starts(layout.rails) { are_packed_from_zero(addresses, layout) }
 
   if not has_no_starts(layout.rails) { return }
   prove every r, rail in layout.rails {
     every slot, module in rail.modules {
-      starts_at(module, packing.first_bit(layout.rails, r, slot, module.part.kind), addresses)
+      starts_at(module, no_starts.first_bit(layout.rails, r, slot, module.part.kind), addresses)
     }
   } by {
     is_output = module.part.kind.is_output
-    origin_is_as_before(origins.of_area(is_output), layout.rails, r, is_output)
-    rail_is_packed_as_before(layout.rails, r, slot, is_output)
+    rules_agree_on_origin(origins.of_area(is_output), layout.rails, r, is_output)
+    rules_agree_along_rail(layout.rails, r, slot, is_output)
   }
 }
