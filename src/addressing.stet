@@ -2,6 +2,7 @@
 // two versions.
 part proofs/addresses
 
+import ./areas { Area }
 import ./blocks { Origins, signal_bits, word_bits }
 import ./catalog { Kind }
 import ./layout { Layout, Module, ModuleId, Position, Rail }
@@ -28,7 +29,7 @@ spec fn spelling(address: Address) -> [u8] {
 pub fn Address.label(self) -> Text {
   claim result == spelling(self)
 
-  area = if @kind.is_output { "Q" } else { "I" }
+  area = @kind.area.letter
   if @kind.is_analog { "{area}W{@bit / 8}" } else { "{area}{@bit / 8}.{@bit % 8}" }
 }
 
@@ -43,7 +44,7 @@ spec fn end_bit(address: Address) -> Int {
 }
 
 spec fn overlap(a: Address, b: Address) -> Bool {
-  a.kind.is_output == b.kind.is_output and a.bit < end_bit(b) and b.bit < end_bit(a)
+  a.kind.area == b.kind.area and a.bit < end_bit(b) and b.bit < end_bit(a)
 }
 
 pub spec fn are_apart(addresses: Addresses) -> Bool {
@@ -96,41 +97,35 @@ pub spec fn are_packed_from_zero(addresses: Addresses, layout: Layout) -> Bool {
 }
 
 // The rail's signals in one area are packed from this bit, from left to right.
-pub spec fn is_packed_from(rail: Rail, origin: Int, is_output: Bool, addresses: Addresses) -> Bool {
+pub spec fn is_packed_from(rail: Rail, origin: Int, area: Area, addresses: Addresses) -> Bool {
   every slot, module in rail.modules {
-    if module.part.kind.is_output == is_output {
+    if module.part.kind.area == area {
       starts_at(module, blocks.module_begin(rail, slot, origin), addresses)
     }
   }
 }
 
 // Where a rail's first signal goes settles where all of them go.
-pub proof fn first_settles_the_rest(
-  rail: Rail,
-  a: Int,
-  b: Int,
-  is_output: Bool,
-  addresses: Addresses,
-) {
-  require blocks.rail_begin(rail, a, is_output) == blocks.rail_begin(rail, b, is_output)
-  require is_packed_from(rail, a, is_output, addresses)
+pub proof fn first_settles_the_rest(rail: Rail, a: Int, b: Int, area: Area, addresses: Addresses) {
+  require blocks.rail_begin(rail, a, area) == blocks.rail_begin(rail, b, area)
+  require is_packed_from(rail, a, area, addresses)
 
-  claim is_packed_from(rail, b, is_output, addresses)
+  claim is_packed_from(rail, b, area, addresses)
 
   prove every slot, module in rail.modules {
-    if module.part.kind.is_output == is_output {
+    if module.part.kind.area == area {
       blocks.module_begin(rail, slot, a) == blocks.module_begin(rail, slot, b)
     }
   } by {
-    blocks.same_begin_same_end(rail, slot, a, b, is_output)
+    blocks.same_begin_same_end(rail, slot, a, b, area)
   }
 }
 
 // Each signal is at the bit that its position and the rails' starts give it.
 pub spec fn are_in_blocks(addresses: Addresses, layout: Layout, origins: Origins) -> Bool {
   origins.suit(layout.rails) and every r, rail in layout.rails {
-    is_packed_from(rail, origins.inputs[r], false, addresses)
-      and is_packed_from(rail, origins.outputs[r], true, addresses)
+    is_packed_from(rail, origins.inputs[r], :inputs, addresses)
+      and is_packed_from(rail, origins.outputs[r], :outputs, addresses)
   }
 }
 
@@ -145,16 +140,16 @@ pub proof fn addresses_follow_position(
   addresses: Addresses,
   layout: Layout,
   origins: Origins,
-  is_output: Bool,
+  area: Area,
   first: SignalId,
   first_at: Position,
   second: SignalId,
   second_at: Position,
 ) {
   require are_complete(addresses, layout), are_in_blocks(addresses, layout, origins)
-  require is_signal_at(first, first_at, layout, is_output)
-  require is_signal_at(second, second_at, layout, is_output)
-  require blocks.is_earlier(layout.rails, first_at.rail, second_at.rail, is_output)
+  require is_signal_at(first, first_at, layout, area)
+  require is_signal_at(second, second_at, layout, area)
+  require blocks.is_earlier(layout.rails, first_at.rail, second_at.rail, area)
     or (first_at.rail == second_at.rail
       and (first_at.slot, first.channel) < (second_at.slot, second.channel))
 
@@ -162,23 +157,17 @@ pub proof fn addresses_follow_position(
 
   modules = layout.rails[first_at.rail].modules
   more = if first_at.rail == second_at.rail { second_at.slot } else { modules.size }
-  prove blocks.is_placed(origins.of_area(is_output), layout.rails, second_at.rail, is_output)
-  prove layout.rails[first_at.rail].has_signals(is_output)
+  prove blocks.is_placed(origins.of_area(area), layout.rails, second_at.rail, area)
+  prove layout.rails[first_at.rail].has_signals(area)
   if first_at != second_at {
-    rail_only_fills(
-      modules,
-      first_at.slot + 1,
-      more,
-      origins.of_area(is_output)[first_at.rail],
-      is_output,
-    )
+    rail_only_fills(modules, first_at.slot + 1, more, origins.of_area(area)[first_at.rail], area)
   }
 }
 
-spec fn is_signal_at(signal: SignalId, at: Position, layout: Layout, is_output: Bool) -> Bool {
+spec fn is_signal_at(signal: SignalId, at: Position, layout: Layout, area: Area) -> Bool {
   layout.module_at(at) is some(module)
     and is_signal_of(signal, module)
-    and module.part.kind.is_output == is_output
+    and module.part.kind.area == area
 }
 
 // Each rail is packed from its origin. The signals are listed by rail and from left to right,
@@ -197,8 +186,10 @@ pub fn assign(layout: Layout, origins: Origins) -> Addresses {
     (areas.input_bits, areas.output_bits) = (origins.inputs[r], origins.outputs[r])
     for slot, module in rail.modules {
       invariant are_done_before(r, slot, layout.rails, origins, areas.addresses)
-      invariant areas.input_bits == blocks.packed_end(rail.modules, slot, origins.inputs[r], false)
-      invariant areas.output_bits == blocks.packed_end(rail.modules, slot, origins.outputs[r], true)
+      invariant areas.input_bits
+        == blocks.packed_end(rail.modules, slot, origins.inputs[r], :inputs)
+      invariant areas.output_bits
+        == blocks.packed_end(rail.modules, slot, origins.outputs[r], :outputs)
 
       areas.add_module(module)
     }
@@ -212,34 +203,30 @@ pub fn assign(layout: Layout, origins: Origins) -> Addresses {
 // The addresses so far, and where the next module goes in each area.
 type Areas { addresses: Addresses = Map(), input_bits: Size = 0, output_bits: Size = 0 }
 
-spec fn Areas.used(self, is_output: Bool) -> Int {
-  if is_output { @output_bits } else { @input_bits }
+spec fn Areas.used(self, area: Area) -> Int {
+  if area is :outputs { @output_bits } else { @input_bits }
 }
 
 fn Areas.add_module(edit self, module: Module) {
   spec kind = module.part.kind
-  spec start = blocks.aligned((old self).used(kind.is_output), kind)
+  spec start = blocks.aligned((old self).used(kind.area), kind)
   claim is_addressed(module, @addresses) and starts_at(module, start, @addresses)
-  claim @used(kind.is_output) == start + blocks.bits(kind, module.part.channels)
-  claim @used(not kind.is_output) == (old self).used(not kind.is_output)
+  claim @used(kind.area) == start + blocks.bits(kind, module.part.channels)
+  claim every area: Area { area == kind.area or @used(area) == (old self).used(area) }
   claim every signal: SignalId {
     is_signal_of(signal, module) or @addresses.get(signal) == (old @addresses).get(signal)
   }
 
   for channel in 0..module.part.channels {
-    invariant @used(kind.is_output)
-      == if channel == 0 {
-        (old self).used(kind.is_output)
-      } else {
-        start + blocks.bits(kind, channel)
-      }
+    invariant @used(kind.area)
+      == if channel == 0 { (old self).used(kind.area) } else { start + blocks.bits(kind, channel) }
 
     @add_signal(SignalId { module: module.id, channel }, module.part.kind)
   }
 }
 
 fn Areas.add_signal(edit self, signal: SignalId, kind: Kind) {
-  edit used = if kind.is_output { @output_bits } else { @input_bits }
+  edit used = if kind.area is :outputs { @output_bits } else { @input_bits }
   bits = signal_bits(kind)
   bit = used.round_up(bits)
   used = bit + bits

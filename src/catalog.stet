@@ -1,24 +1,25 @@
 // The modules and feeds that a controller can be built from, and the CSV file that lists them.
 import csv
 import json { Json }
+import ./areas { Area }
 import ./units { Milliamps, Millimeters, Voltage }
 
 pub const made_up_csv: Str = embed "catalog.csv"
 
 pub type Channels = Int where 1 <= it <= 1024
 
-pub table Kind   | label: Str | is_output: Bool | is_analog: Bool {
-  digital_input  | "DI"       | false           | false
-  digital_output | "DO"       | true            | false
-  analog_input   | "AI"       | false           | true
-  analog_output  | "AO"       | true            | true
+pub table Kind   | label: Str | area: Area | is_analog: Bool {
+  digital_input  | "DI"       | :inputs    | false
+  digital_output | "DO"       | :outputs   | false
+  analog_input   | "AI"       | :inputs    | true
+  analog_output  | "AO"       | :outputs   | true
 }
 
 // The code and its claims both read these columns, so a slip in one would otherwise keep them all.
 claim every kind: Kind {
-  kind.is_output == (kind is :digital_output | :analog_output)
+  (kind.area == :outputs) == (kind is :digital_output | :analog_output)
     and kind.is_analog == (kind is :analog_input | :analog_output)
-    and kind.is_output == (kind.label is "DO" | "AO")
+    and (kind.area == :outputs) == (kind.label is "DO" | "AO")
     and kind.is_analog == (kind.label is "AI" | "AO")
 }
 

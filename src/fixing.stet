@@ -2,6 +2,7 @@
 part proofs/fixed_starts
 
 import ./addressing { SignalId }
+import ./areas { Area }
 import ./blocks
 import ./layout { Layout, Rail }
 import ./plan { Survey }
@@ -10,17 +11,17 @@ import ./starts { Start, Starts }
 pub data PastHighestStart {}
 
 // The start is at the rail's first signal, or is as it was if the rail has none in this area.
-spec fn is_fixed_start(start: Start?, rail: Rail, origin: Int, is_output: Bool) -> Bool {
-  if not rail.has_signals(is_output) { return start == rail.starts.of_area(is_output) }
-  start is some(own) and 8 * own.byte + own.bit == blocks.rail_begin(rail, origin, is_output)
+spec fn is_fixed_start(start: Start?, rail: Rail, origin: Int, area: Area) -> Bool {
+  if not rail.has_signals(area) { return start == rail.starts.of_area(area) }
+  start is some(own) and 8 * own.byte + own.bit == blocks.rail_begin(rail, origin, area)
 }
 
 // Both of this rail's starts are fixed, and the rest of it is as it was.
 spec fn is_fixed_rail(survey: Survey, index: Int, fixed: Rail) -> Bool {
   rail = survey.layout.rails.get(index) else return false
   identical(fixed, Rail { ..rail, starts: fixed.starts })
-    and is_fixed_start(fixed.starts.inputs, rail, survey.origins.inputs[index], false)
-    and is_fixed_start(fixed.starts.outputs, rail, survey.origins.outputs[index], true)
+    and is_fixed_start(fixed.starts.inputs, rail, survey.origins.inputs[index], :inputs)
+    and is_fixed_start(fixed.starts.outputs, rail, survey.origins.outputs[index], :outputs)
 }
 
 pub spec fn is_fixed(survey: Survey, fixed: [Rail]) -> Bool {
@@ -29,15 +30,15 @@ pub spec fn is_fixed(survey: Survey, fixed: [Rail]) -> Bool {
 }
 
 // The rail's first signal in this area is past 9999.7.
-spec fn is_too_high(survey: Survey, index: Int, is_output: Bool) -> Bool {
+spec fn is_too_high(survey: Survey, index: Int, area: Area) -> Bool {
   rail = survey.layout.rails.get(index) else return false
-  rail.has_signals(is_output)
-    and blocks.rail_begin(rail, survey.origins.of_area(is_output)[index], is_output) > 8 * 9999 + 7
+  rail.has_signals(area)
+    and blocks.rail_begin(rail, survey.origins.of_area(area)[index], area) > 8 * 9999 + 7
 }
 
 pub spec fn can_fix(survey: Survey) -> Bool {
   every rail in 0..survey.layout.rails.size {
-    not is_too_high(survey, rail, false) and not is_too_high(survey, rail, true)
+    not is_too_high(survey, rail, :inputs) and not is_too_high(survey, rail, :outputs)
   }
 }
 
@@ -48,8 +49,8 @@ pub fn fixed_layout(survey: Survey) -> Layout {
   var fixed = copy survey.layout.value
   for rail in 0..survey.layout.rails.size {
     fixed.set_starts(rail, Starts {
-      inputs: fixed_start(survey, rail, false),
-      outputs: fixed_start(survey, rail, true),
+      inputs: fixed_start(survey, rail, :inputs),
+      outputs: fixed_start(survey, rail, :outputs),
     })
   }
 
@@ -57,21 +58,16 @@ pub fn fixed_layout(survey: Survey) -> Layout {
 }
 
 // A rail that has no signals in this area keeps the start that it had.
-fn fixed_start(survey: Survey, rail: Size, is_output: Bool) -> Start? {
+fn fixed_start(survey: Survey, rail: Size, area: Area) -> Start? {
   require rail < survey.layout.rails.size
 
-  claim fails == is_too_high(survey, rail, is_output)
+  claim fails == is_too_high(survey, rail, area)
   claim if succeeds {
-    is_fixed_start(
-      result,
-      survey.layout.rails[rail],
-      survey.origins.of_area(is_output)[rail],
-      is_output,
-    )
+    is_fixed_start(result, survey.layout.rails[rail], survey.origins.of_area(area)[rail], area)
   }
 
-  first = survey.first_address(rail, is_output)
-    else return survey.layout.rails[rail].starts.of_area(is_output)
+  first =
+    survey.first_address(rail, area) else return survey.layout.rails[rail].starts.of_area(area)
   start = Start.at(first.bit) else fail PastHighestStart {}
   start
 }

@@ -7,6 +7,7 @@
 //     ┕━━━━━━━┷━━━━━━━┷━━━━━━━┙
 import extra/tui { Color, Frame, Run, Style }
 import ./addressing { SignalId }
+import ./areas { Area }
 import ./catalog { Catalog }
 import ./editor { Editor }
 import ./layout { Module, Position }
@@ -100,13 +101,13 @@ fn name_label(editor: Editor, index: Size, columns: Size) -> Run {
 // Reads as " · from I4.0 (pushed), Q11.0".
 fn start_notes(survey: Survey, rail: Size) -> List<Run> {
   var notes = List<Run>()
-  for (is_output, area) in [(false, "I"), (true, "Q")] {
-    start = survey.layout.rails[rail].starts.of_area(is_output) else continue
+  for area in Area.all {
+    start = survey.layout.rails[rail].starts.of_area(area) else continue
     notes.push(Run {
-      text: "{if notes.is_empty() { " · from" } else { "," }} {area}{start.label()}",
+      text: "{if notes.is_empty() { " · from" } else { "," }} {area.letter}{start.label()}",
     })
 
-    if pushes.of_rail(survey, rail, is_output) is not none {
+    if pushes.of_rail(survey, rail, area) is not none {
       notes.push(Run { text: " (pushed)", style: styles.alarm })
     }
   }

@@ -1,5 +1,6 @@
 // What the engineer decides: the rails, and the order of the modules on them. Feeds and addresses
 // follow from that, so they aren't stored.
+import ./areas { Area }
 import ./catalog { Catalog, Part }
 import ./power { FeedRule }
 import ./starts { Starts }
@@ -27,8 +28,8 @@ pub data Rail {
   modules: List<Module> = [],
 }
 
-pub fn Rail.has_signals(self, is_output: Bool) -> Bool {
-  @modules.any(module => module.part.kind.is_output == is_output)
+pub fn Rail.has_signals(self, area: Area) -> Bool {
+  @modules.any(module => module.part.kind.area == area)
 }
 
 // Both count from 0, and feeds don't take a slot.

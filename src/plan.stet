@@ -1,5 +1,6 @@
 // A draft layout beside the installed one, with everything that follows from the two.
 import ./addressing { Address, Addresses, Change, Changes, SignalId }
+import ./areas { Area }
 import ./blocks { Origins }
 import ./catalog { Catalog, Feed }
 import ./layout { Layout, Module, ModuleId, Position, Rail }
@@ -106,30 +107,29 @@ pub fn Survey.module(self, id: ModuleId) -> read Module? {
 }
 
 // Returns none if the rail has no signals in that area.
-pub fn Survey.first_address(self, rail: Size, is_output: Bool) -> Address? {
+pub fn Survey.first_address(self, rail: Size, area: Area) -> Address? {
   require rail < @layout.rails.size
 
   spec row = @layout.rails[rail]
-  claim (result is not none) == row.has_signals(is_output)
+  claim (result is not none) == row.has_signals(area)
   claim if result is some(first) {
-    first.kind.is_output == is_output
-      and first.bit == blocks.rail_begin(row, @origins.of_area(is_output)[rail], is_output)
+    first.kind.area == area
+      and first.bit == blocks.rail_begin(row, @origins.of_area(area)[rail], area)
       and every origin: Size {
-        blocks.rail_begin(row, origin, is_output) == blocks.aligned(origin, first.kind)
+        blocks.rail_begin(row, origin, area) == blocks.aligned(origin, first.kind)
       }
   }
 
   modules = @layout.rails[rail].modules
-  slot = try modules.find_where(module => module.part.kind.is_output == is_output)
-  proof blocks.other_area_takes_no_room(modules, slot, @origins.of_area(is_output)[rail], is_output)
+  slot = try modules.find_where(module => module.part.kind.area == area)
+  proof blocks.other_area_takes_no_room(modules, slot, @origins.of_area(area)[rail], area)
   @address(modules[slot], 0)
 }
 
-pub fn Survey.last_address(self, rail: Size, is_output: Bool) -> Address? {
+pub fn Survey.last_address(self, rail: Size, area: Area) -> Address? {
   require rail < @layout.rails.size
 
-  module =
-    try @layout.rails[rail].modules.last_where(module => module.part.kind.is_output == is_output)
+  module = try @layout.rails[rail].modules.last_where(module => module.part.kind.area == area)
   @address(module, module.part.channels - 1)
 }
 

@@ -2,6 +2,7 @@
 import printf
 import unicode
 import ./addressing { Address, Change, SignalId, label_or }
+import ./areas { Area }
 import ./blocks
 import ./layout { Rail }
 import ./plan { Fitting, Plan, Survey }
@@ -138,14 +139,14 @@ fn change_row(plan: Plan, signal: SignalId, change: Change) -> List<Text> {
 
 fn address_map(survey: Survey) -> Text {
   var rows: List<List<Text>> = [["Rail", "Start", "First", "Last", "Free"]]
-  for is_output in [false, true] {
-    spans = rail_spans(survey, is_output)
+  for area in Area.all {
+    spans = rail_spans(survey, area)
     for index, span in spans {
       rail = survey.layout.rails[span.rail]
       end = span.last.bit + blocks.signal_bits(span.last.kind)
       rows.push([
         rail.name,
-        rail.starts.of_area(is_output)?.label() else "-",
+        rail.starts.of_area(area)?.label() else "-",
         span.first.label(),
         span.last.label(),
         if spans.get(index + 1) is some(next) { "{next.first.bit - end}" } else { "-" },
@@ -160,11 +161,11 @@ fn address_map(survey: Survey) -> Text {
 data Span { rail: Size, first: Address, last: Address }
 
 // They're in order of address, and a rail that has no signals in this area is left out.
-fn rail_spans(survey: Survey, is_output: Bool) -> List<Span> {
+fn rail_spans(survey: Survey, area: Area) -> List<Span> {
   var spans = List<Span>()
   for rail in 0..survey.layout.rails.size {
-    first = survey.first_address(rail, is_output) else continue
-    last = survey.last_address(rail, is_output) else panic("it has a first")
+    first = survey.first_address(rail, area) else continue
+    last = survey.last_address(rail, area) else panic("it has a first")
     spans.push(Span { rail, first, last })
   }
 

@@ -1,4 +1,5 @@
 // Where the engineer wants a rail's addresses to begin.
+import ./areas { Area }
 
 pub type StartByte = Int where 0 <= it <= 9999
 pub type StartBit = Int where 0 <= it <= 7
@@ -8,8 +9,8 @@ pub data Start { byte: StartByte, bit: StartBit }
 // A rail that has none continues from the rail above.
 pub data Starts { inputs: Start? = none, outputs: Start? = none }
 
-pub fn Starts.of_area(self, is_output: Bool) -> Start? {
-  if is_output { @outputs } else { @inputs }
+pub fn Starts.of_area(self, area: Area) -> Start? {
+  if area is :outputs { @outputs } else { @inputs }
 }
 
 // How many bits of its area come before it.

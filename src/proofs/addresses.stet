@@ -17,7 +17,7 @@ spec fn are_done_before(
           is_addressed(module, addresses)
             and starts_at(
               module,
-              blocks.module_begin(earlier, s, origins.of_area(module.part.kind.is_output)[r]),
+              blocks.module_begin(earlier, s, origins.of_area(module.part.kind.area)[r]),
               addresses,
             )
         }
@@ -26,14 +26,14 @@ spec fn are_done_before(
 }
 
 // A rail is at least as full at a later slot.
-proof fn rail_only_fills(modules: [Module], count: Int, more: Int, origin: Int, is_output: Bool) {
+proof fn rail_only_fills(modules: [Module], count: Int, more: Int, origin: Int, area: Area) {
   require 0 <= count <= more <= modules.size
   decreases more
 
-  claim blocks.packed_end(modules, count, origin, is_output)
-    <= blocks.packed_end(modules, more, origin, is_output)
+  claim blocks.packed_end(modules, count, origin, area)
+    <= blocks.packed_end(modules, more, origin, area)
 
-  if count < more { rail_only_fills(modules, count, more - 1, origin, is_output) }
+  if count < more { rail_only_fills(modules, count, more - 1, origin, area) }
 }
 
 proof fn blocks_are_apart(addresses: Addresses, layout: Layout, origins: Origins) {
@@ -75,47 +75,41 @@ proof fn two_are_apart(
 
   a = addresses.get(first) else return
   b = addresses.get(second) else return
-  is_output = a.kind.is_output
-  if first == second or b.kind.is_output != is_output { return }
+  area = a.kind.area
+  if first == second or b.kind.area != area { return }
   p = position_of(first, layout) else return
   q = position_of(second, layout) else return
-  if blocks.is_earlier(layout.rails, p.rail, q.rail, is_output)
+  if blocks.is_earlier(layout.rails, p.rail, q.rail, area)
       or (p.rail == q.rail and (p.slot, first.channel) < (q.slot, second.channel)) {
-    addresses_follow_position(addresses, layout, origins, is_output, first, p, second, q)
+    addresses_follow_position(addresses, layout, origins, area, first, p, second, q)
   } else {
-    addresses_follow_position(addresses, layout, origins, is_output, second, q, first, p)
+    addresses_follow_position(addresses, layout, origins, area, second, q, first, p)
   }
 }
 
 // The two rules are those of blocks.stet and no_starts.stet.
-proof fn rules_agree_along_rail(rails: [Rail], rail: Int, slot: Int, is_output: Bool) {
+proof fn rules_agree_along_rail(rails: [Rail], rail: Int, slot: Int, area: Area) {
   require 0 <= rail < rails.size, 0 <= slot <= rails[rail].modules.size
   decreases slot
 
-  claim no_starts.used_bits(rails, rail, slot, is_output) == blocks.packed_end(
-    rails[rail].modules,
-    slot,
-    no_starts.used_bits(rails, rail, 0, is_output),
-    is_output,
-  )
+  claim no_starts.used_bits(rails, rail, slot, area)
+    == blocks.packed_end(rails[rail].modules, slot, no_starts.used_bits(rails, rail, 0, area), area)
 
-  if slot > 0 { rules_agree_along_rail(rails, rail, slot - 1, is_output) }
+  if slot > 0 { rules_agree_along_rail(rails, rail, slot - 1, area) }
 }
 
-proof fn rules_agree_on_origin(origins: [Size], rails: [Rail], rail: Int, is_output: Bool) {
-  require has_no_starts(rails),
-    blocks.is_laid_out(origins, rails, is_output),
-    0 <= rail < rails.size
+proof fn rules_agree_on_origin(origins: [Size], rails: [Rail], rail: Int, area: Area) {
+  require has_no_starts(rails), blocks.is_laid_out(origins, rails, area), 0 <= rail < rails.size
   decreases rail
 
-  claim origins[rail] == no_starts.used_bits(rails, rail, 0, is_output)
+  claim origins[rail] == no_starts.used_bits(rails, rail, 0, area)
 
   if rail == 0 { return }
 
   // Both rules begin this rail where the one above ends.
-  blocks.continues_the_rail_above(origins, rails, rail, is_output)
-  rules_agree_on_origin(origins, rails, rail - 1, is_output)
-  rules_agree_along_rail(rails, rail - 1, rails[rail - 1].modules.size, is_output)
+  blocks.continues_the_rail_above(origins, rails, rail, area)
+  rules_agree_on_origin(origins, rails, rail - 1, area)
+  rules_agree_along_rail(rails, rail - 1, rails[rail - 1].modules.size, area)
 }
 
 proof fn no_starts_pack_from_zero(addresses: Addresses, layout: Layout, origins: Origins) {
@@ -129,8 +123,8 @@ proof fn no_starts_pack_from_zero(addresses: Addresses, layout: Layout, origins:
       starts_at(module, no_starts.first_bit(layout.rails, r, slot, module.part.kind), addresses)
     }
   } by {
-    is_output = module.part.kind.is_output
-    rules_agree_on_origin(origins.of_area(is_output), layout.rails, r, is_output)
-    rules_agree_along_rail(layout.rails, r, slot, is_output)
+    area = module.part.kind.area
+    rules_agree_on_origin(origins.of_area(area), layout.rails, r, area)
+    rules_agree_along_rail(layout.rails, r, slot, area)
   }
 }

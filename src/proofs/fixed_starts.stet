@@ -15,81 +15,70 @@ pub proof fn keeps_every_address(before: Survey, after: Survey) {
       }
     }
   } by {
-    keeps_rail(before, after, r, module.part.kind.is_output)
+    keeps_rail(before, after, r, module.part.kind.area)
   }
 
   prove every signal, address in before.addresses { after.addresses.get(signal) == address }
   prove every signal, address in after.addresses { before.addresses.get(signal) == address }
 }
 
-proof fn keeps_rail(before: Survey, after: Survey, rail: Int, is_output: Bool) {
+proof fn keeps_rail(before: Survey, after: Survey, rail: Int, area: Area) {
   require is_fixed(before, after.layout.rails), 0 <= rail < before.layout.rails.size
-  require before.layout.rails[rail].has_signals(is_output)
+  require before.layout.rails[rail].has_signals(area)
 
   claim addressing.is_packed_from(
     before.layout.rails[rail],
-    before.origins.of_area(is_output)[rail],
-    is_output,
+    before.origins.of_area(area)[rail],
+    area,
     after.addresses,
   )
 
-  (was, now) = (before.origins.of_area(is_output), after.origins.of_area(is_output))
-  stays_put(before.layout.rails, was, after.layout.rails, now, rail, is_output)
+  (was, now) = (before.origins.of_area(area), after.origins.of_area(area))
+  stays_put(before.layout.rails, was, after.layout.rails, now, rail, area)
   addressing.first_settles_the_rest(
     before.layout.rails[rail],
     now[rail],
     was[rail],
-    is_output,
+    area,
     after.addresses,
   )
 }
 
 // The rails ahead of this one stay put too, so none of them pushes it.
-proof fn stays_put(
-  rails: [Rail],
-  was: [Size],
-  fixed: [Rail],
-  now: [Size],
-  rail: Int,
-  is_output: Bool,
-) {
-  require blocks.is_laid_out(was, rails, is_output), blocks.is_laid_out(now, fixed, is_output)
-  require fixed.size == rails.size, 0 <= rail < rails.size, rails[rail].has_signals(is_output)
+proof fn stays_put(rails: [Rail], was: [Size], fixed: [Rail], now: [Size], rail: Int, area: Area) {
+  require blocks.is_laid_out(was, rails, area), blocks.is_laid_out(now, fixed, area)
+  require fixed.size == rails.size, 0 <= rail < rails.size, rails[rail].has_signals(area)
   require every r in 0..rails.size {
     identical(fixed[r].modules, rails[r].modules)
-      and is_fixed_start(fixed[r].starts.of_area(is_output), rails[r], was[r], is_output)
+      and is_fixed_start(fixed[r].starts.of_area(area), rails[r], was[r], area)
   }
 
-  decreases blocks.rail_begin(rails[rail], was[rail], is_output)
+  decreases blocks.rail_begin(rails[rail], was[rail], area)
 
-  spec begin = blocks.rail_begin(rails[rail], was[rail], is_output)
+  spec begin = blocks.rail_begin(rails[rail], was[rail], area)
   claim now[rail] == begin
 
-  prove blocks.block_start(fixed, rail, is_output) == begin
+  prove blocks.block_start(fixed, rail, area) == begin
   prove every a in 0..rails.size {
-    if blocks.is_ahead(fixed, a, rail, is_output) {
-      blocks.rail_end(fixed[a], now[a], is_output) <= begin
-    }
+    if blocks.is_ahead(fixed, a, rail, area) { blocks.rail_end(fixed[a], now[a], area) <= begin }
   } by {
-    prove blocks.block_start(fixed, a, is_output) == blocks.rail_begin(rails[a], was[a], is_output)
-    takes_room(rails[rail], rails[rail].modules.size, was[rail], is_output)
-    prove blocks.is_placed(was, rails, a, is_output)
-      and blocks.is_placed(was, rails, rail, is_output)
-    prove blocks.is_ahead(rails, a, rail, is_output)
-    stays_put(rails, was, fixed, now, a, is_output)
-    blocks.same_begin_same_end(rails[a], rails[a].modules.size, was[a], now[a], is_output)
+    prove blocks.block_start(fixed, a, area) == blocks.rail_begin(rails[a], was[a], area)
+    takes_room(rails[rail], rails[rail].modules.size, was[rail], area)
+    prove blocks.is_placed(was, rails, a, area) and blocks.is_placed(was, rails, rail, area)
+    prove blocks.is_ahead(rails, a, rail, area)
+    stays_put(rails, was, fixed, now, a, area)
+    blocks.same_begin_same_end(rails[a], rails[a].modules.size, was[a], now[a], area)
   }
 }
 
-proof fn takes_room(rail: Rail, count: Int, origin: Int, is_output: Bool) {
+proof fn takes_room(rail: Rail, count: Int, origin: Int, area: Area) {
   require 0 <= count <= rail.modules.size
-  require any slot in 0..count { rail.modules[slot].part.kind.is_output == is_output }
+  require any slot in 0..count { rail.modules[slot].part.kind.area == area }
   decreases count
 
-  claim blocks.rail_begin(rail, origin, is_output)
-    < blocks.packed_end(rail.modules, count, origin, is_output)
+  claim blocks.rail_begin(rail, origin, area) < blocks.packed_end(rail.modules, count, origin, area)
 
-  if any slot in 0..count - 1 { rail.modules[slot].part.kind.is_output == is_output } {
-    takes_room(rail, count - 1, origin, is_output)
+  if any slot in 0..count - 1 { rail.modules[slot].part.kind.area == area } {
+    takes_room(rail, count - 1, origin, area)
   }
 }
