@@ -1,8 +1,23 @@
 # Controller Rail Planner
 
-A lane editor for plug-in control modules. You put input and output modules on rails and move them
-about. The planner inserts the power feeds, assigns the signal addresses and compares them with the
-installed version. It prints a parts list, a readdressing sheet and an address map.
+This is a terminal program for an engineer who is planning or changing a machine's controller. You
+put input and output modules on rails and move them about. The planner inserts the power feeds, gives
+each signal its address, and shows which addresses your change would shift. It prints three sheets: a
+parts list, a readdressing sheet and an address map.
+
+A plan holds two layouts. The *draft* is the one that you edit. The *installed version* is a record of
+how the machine is wired now, which the draft is compared with. Once you've built the draft, you mark
+it as installed, and later changes are compared with that.
+
+## A first move
+
+Build the program, and start a new folder, demo, with a sample machine that's already installed:
+
+    stet release -o out/railplan
+    out/railplan demo --example
+
+The first module, M1, is selected. Press Space to pick it up, then Down, Right and Right to carry it
+along the rail named Filler:
 
 ```
  Filler  ███████████░ 144 of 160 mm · 3 feeds
@@ -14,16 +29,41 @@ installed version. It prints a parts list, a readdressing sheet and an address m
 ```
 
 Each box holds a feed, with its load, and the modules that it supplies. A module shows its first
-address, and after `←` the installed one.
+address, and after `←` the installed one. Press Space to put M1 down, and `q` to quit. Then print the
+signals that need new addresses in the controller's software:
 
-## Running it
+    out/railplan demo --print readdressing
 
-    stet release -o out/railplan                # builds it
-    out/railplan demo --example                 # starts the folder demo with a sample machine
-    out/railplan demo --print readdressing      # prints a sheet: parts, readdressing or addresses
-    out/railplan mill                           # opens the folder mill, or starts it empty
+```
+READDRESSING SHEET
 
-In the sample, press Space, Down, Right, Right and Space to make the move above.
+Signals: 18 readdressed.
+
+Module  Part    Rail          Slot  Channel  Old   New   Signal
+M4      DI2-AC  Main cabinet     3        1  I1.0  I0.0  Mains present
+M4      DI2-AC  Main cabinet     3        2  I1.1  I0.1
+M6      DI4-5V  Filler           1        1  I1.2  I0.2  Encoder A
+M6      DI4-5V  Filler           1        2  I1.3  I0.3  Encoder B
+M6      DI4-5V  Filler           1        3  I1.4  I0.4
+M6      DI4-5V  Filler           1        4  I1.5  I0.5
+M7      DI4     Filler           2        1  I1.6  I0.6  Bottle present
+M7      DI4     Filler           2        2  I1.7  I0.7  Cap present
+M7      DI4     Filler           2        3  I2.0  I1.0
+M7      DI4     Filler           2        4  I2.1  I1.1
+M1      DI8     Filler           3        1  I0.0  I1.2  Start
+M1      DI8     Filler           3        2  I0.1  I1.3  Stop
+M1      DI8     Filler           3        3  I0.2  I1.4  Guard closed
+M1      DI8     Filler           3        4  I0.3  I1.5  Air pressure OK
+M1      DI8     Filler           3        5  I0.4  I1.6
+M1      DI8     Filler           3        6  I0.5  I1.7
+M1      DI8     Filler           3        7  I0.6  I2.0
+M1      DI8     Filler           3        8  I0.7  I2.1
+```
+
+`--print parts` and `--print addresses` print the other two sheets. For a machine of your own, run
+`out/railplan mill`, which opens the folder mill, or starts it empty and with nothing installed.
+
+## Keys
 
 | Key | What it does |
 |-|-|
@@ -44,6 +84,8 @@ In a field, Alt with `b`, `f`, Left or Right moves by a word, and with Backspace
 Otherwise Alt with a key does nothing. A terminal sends Alt as an Esc before the key, so an Esc that's
 followed within 50 ms by another key counts as Alt. For the same reason, a key that comes within 50 ms
 of Alt with Esc, `[`, `]`, `_`, `O` or `P` may be lost, or be read as another, such as an arrow.
+
+## Saving
 
 Each change is saved at once, in the folder's plan.json. The sheets go in parts.txt,
 readdressing.txt and addresses.txt. The editor checks plan.json every 2 seconds, and when you quit. If
@@ -67,12 +109,14 @@ and open the folder again.
 The draft still follows today's catalog and rule for feeds. If either has changed since the mark,
 the sheets may have something to readdress or order even after `R`.
 
-## Starts
+## Addresses and starts
+
+Inputs and outputs are addressed separately, in bytes that count from 0. A digital signal takes a bit,
+such as I1.2 or Q1.2, and an analog one takes a word of two bytes, such as IW4 or QW4.
 
 To leave a rail room to grow, give the next one a start. The rail form's "Inputs from" and "Outputs
 from" are each blank, or a byte from 0 to 9999 with an optional bit from 0 to 7, such as `32` or
-`1.2`. Starts move with their rail, and show in its heading. Inputs and outputs are worked out
-separately:
+`1.2`. Starts move with their rail, and show in its heading.
 
 - A rail with a start begins a *block*. A rail without one continues the block of the rail above,
   and the top rail without one begins a block at 0.0.
@@ -100,17 +144,19 @@ is the number of unused bits before the next row's first signal.
     Main cabinet      -  Q0.0   Q1.5     82
     Filler         11.0  QW12   Q16.7     -
 
-The installed version keeps the starts that it was marked with. Plans that were saved before rails
-had starts open with blank ones, and the same addresses.
+Plans that were saved before rails had starts open with blank ones, and the same addresses.
 
 ## Feeds
 
-Each rail gets the fewest feeds, and of those placements the one whose feeds take the least width.
+Each rail gets the fewest feeds, and of those placements the one whose feeds take the least width. Of
+any that tie, it gets the one whose first feed supplies the most modules, then whose second does, and
+so on. Each feed is the narrowest that would do, and of those the one with the lowest rating.
 
-The installed version keeps the feeds that it had when it was marked. The first release didn't look
-for the least width, and what it marked keeps its feeds too, since they're in the cabinet. The draft
-follows today's rule, so the parts list may show a feed to order though nothing was moved. Once that
-feed is fitted, mark the layout as installed again.
+The installed version keeps the catalog, the starts and the feeds that it had when it was marked. The
+first release gave each feed as many modules as any could supply, whatever the width, and what it
+marked keeps those feeds, since they're in the cabinet. The draft follows today's rule, so the parts
+list may show a feed to order though nothing was moved. Once that feed is fitted, mark the layout as
+installed again.
 
 ## Your own catalog
 
@@ -133,94 +179,54 @@ edit, and read the previews, which have the old figures.
 
 ## What's proved
 
-These hold for every plan that the program works out, from any catalog.
+`stet prove` shows that these hold for every plan, from any catalog.
 
-**Feeds and widths** (src/power.stet, src/plan.stet)
-- Every module is supplied by one feed from the catalog, which has its voltage, and no feed supplies
-  more than its rating. A feed's modules are side by side.
-- No placement that keeps those rules and the rail's order has fewer feeds.
-- In the draft, none has as few with less width. Of any that tie, the draft has the one whose first
-  feed supplies the most modules, then whose second does, and so on.
-- Under the first release's rule, each feed has as many modules as any could supply. That an old file
-  gets this rule is only tested.
-- Each feed is the narrowest that would do, and of those the one with the lowest rating. Its load is
-  what its modules draw, and a rail's width is that of its modules and feeds.
+- **Feeds.** Every module is supplied by the nearest feed on its left, which has its voltage, and no
+  feed supplies more than its rating. Feeds are placed as "Feeds" says, and loads and widths add up.
+- **Addresses.** Every channel has the address that the rules for blocks give it, and nothing else has
+  one. No two overlap or are written alike. A rail with a start is unaffected by other rails, unless
+  the planner finds that it's pushed. A plan with no starts is packed from 0.0.
+- **Changes.** The planner finds every signal whose address differs from the installed version, with
+  its old and new address, and no others.
+- **Editing.** An edit of a module or a rail leaves the other modules on their rails and in their
+  order, and a carried module arrives unchanged. No two modules share a number, and a new one doesn't
+  get an installed one's. The cursor is always on a module or on an empty rail.
+- **Marking and undo.** Marking gives the installed version the draft's feeds and addresses, and no
+  other edit changes it. Undo goes back to before the last change, and redo reverses that.
+- **Fixing starts** sets them to the rails' first addresses, and changes no address. It's refused just
+  when a start would pass 9999.7, and then changes nothing.
+- **Going back** gives the draft the rails, modules and names that "Going back" says, in one step to
+  undo. It's refused just when the planner finds one of the three reasons, and then changes nothing.
+- **Opening.** A plan opens with the rails, starts and modules that its file lists, and its installed
+  version comes from that file alone. The editor doesn't open unless it has locked the folder, and has
+  read the catalog and any saved plan.
+- **Writing.** Files are only written whole, and `--print` writes none. `w` and `I` only act straight
+  after catalog.csv is found to match the editor's copy. When the editor closes, it tries a last save,
+  and prints a plan if that fails.
 
-**Addresses** (src/addressing.stet, src/pushes.stet, with the rule in src/blocks.stet)
-- Every channel of every module has an address of the module's kind, and nothing else has one.
-- Each address is the one that its position and the starts give, by the rules for blocks above. Among
-  the inputs, and among the outputs, addresses rise along a module's channels, along a rail, from rail
-  to rail of a block, and from block to block in order of their starts.
-- If no rail has a start, each address is the one that it was before there were starts
-  (src/packing.stet).
-- A rail with a start has the addresses that this start and its own modules give, whatever is on other
-  rails, unless the planner finds that it's pushed. The warnings are only tested: that each push gets
-  one, in order and with the right addresses, and that nothing else does.
-- Whatever the starts, no two addresses overlap, counting a word as its 16 bits. Each is written as
-  I1.2, Q1.2, IW2 or QW2 according to its kind, and no two are written alike.
-- The planner finds every signal whose address differs from the installed version, with its old and
-  new address, and no others. Printing them on the readdressing sheet is only tested.
+## What's only tested
 
-**Editing** (src/layout.stet, src/editor.stet, src/fixing.stet, src/reverting.stet)
-- No two modules of a layout have the same number, and a new one doesn't get an installed one's.
-- Adding, removing or carrying a module, or naming one of its signals, leaves every other module as it
-  was, on its rail and in its order. A carried module arrives unchanged, however far it goes.
-- Adding, editing, removing or swapping rails leaves every module as it was, on its own rail.
-- `F` never changes an address. It sets a rail's start to its first address wherever it has one, and
-  changes nothing else about the rails. It's refused just when one of those is past 9999.7, and then
-  changes nothing. That it leaves nothing pushed is only tested.
-- `R` gives the draft just the installed rails, in their order, with their names, lengths and starts,
-  and each has just its installed modules, in their slots. A module that stays keeps its signals' names,
-  and one that comes back has its marked ones. Every part is from the draft's catalog. It's one step to
-  undo, and leaves the cursor at the start of the top rail. That it leaves nothing to readdress or
-  order, given the same catalog and rule for feeds, is only tested.
-- `R` is refused just when the draft is already as installed, an installed part has left the catalog,
-  or the planner finds nothing installed. It then changes nothing, not even undo and redo. Telling
-  whether anything is installed, and which reason is given, are only tested.
-- None of those edits changes the installed version, and marking gives it the draft's feeds and
-  addresses. Undo goes back to the version before the last change, and redo reverses that.
-- The cursor is always on a module or on an empty rail.
+The proofs cover the plan and the editor's commands, but not the keys that give those commands or the
+text that shows the result. That a command only comes when it makes sense, such as no removal during
+a carry, is checked as the program runs. `stet test --scripts` tests the rest.
 
-**Files** (src/plan_file.stet, src/project.stet, src/main.stet)
-- A plan that's opened has the rails, starts and modules that its file lists. Its installed version
-  has the catalog and the rule for feeds from that file, whatever catalog.csv now says, and is
-  addressed by the rule above. That an older file's starts are read as blank is only tested.
-- A saved plan's draft is only worked out from a catalog that was read from a file.
-- `w` only writes the sheets, and `I` only marks a version, straight after catalog.csv is found to
-  match the editor's copy of it. That the copy is the catalog it opened with is only tested. Redoing a
-  mark with `U` doesn't check the catalog.
-- Files are only written whole, and `--print` writes none. The editor doesn't open if locking the
-  folder has failed, or if a saved plan or its catalog can't be read.
-- When the editor closes, even if the terminal failed or you made no edit, it tries a last save, and
-  prints a plan if that fails. If there's a text to keep, a save only succeeds by finding that text in
-  a file, or by writing one. That the file is plan.json, and that the text or what's printed is your
-  plan, are only tested.
-
-## Where the proofs stop
-
-They cover the plan and the editor's commands, and not the keys that call them or the text that
-shows the result. They're about calls that return: that a command is only given when it makes sense,
-such as no removal during a carry, is checked as the program runs.
-
-The rest is only tested:
-
-- **The sheets.** Every word of all three is compared with a plain model after each of a series of
-  generated edits, on the made-up catalog and on generated ones. The edits include reordering rails,
-  setting starts, `F`, `R`, undo, and reopening the saved plan with an edited catalog. That covers which
-  of two like feeds is used, and that saving keeps the installed version's rule for feeds. Spacing is
-  checked by examples.
-- **Plans that were saved earlier.** A claim could be changed along with the code, so
-  src/first_release/ keeps a project that the first release saved. It has to open with the same
-  installed addresses and feeds, even after it's saved again.
-- **Saving.** That a saved plan opens again with its signals' names, that a damaged file is refused,
-  that another program's changes aren't overwritten, and that each change reaches the disk, with
-  kills, power cuts and a failing disk. Generated runs replace, spoil, delete and restore plan.json
-  among edits, and check the warning and each way of quitting. One gap remains: a change in the
-  instant between a save's last look at the old file and its replacing that file goes unseen.
-- **A catalog that changes.** That `w` and `I` work just when catalog.csv has the text that was opened,
-  as it's edited, spoiled, removed and put back.
-- **The screen, the keys, the rail form and reading the catalog,** by examples and by random keys. Keys
-  are tried with Alt in every part of the program. Generated lanes, catalogs and screens check that no
-  part of a module's number or a part's code passes for the whole.
+- **The sheets.** Every word of all three, with their warnings, is compared with a plain model after
+  generated edits. That covers what `F` and `R` leave to readdress, order or warn of.
+- **Saving.** Tests check that it's your plan that is saved or printed, that it opens again with its
+  signals' names, and that a damaged file or another program's is left alone. They include kills, power
+  cuts and a failing disk. One gap remains: another program's change goes unseen if it comes in the
+  instant between a save's last look at the old file and its replacing that file.
+- **Older plans.** A project that the first release saved has to open with the same installed
+  addresses and feeds, even after it's saved again.
+- **The catalog.** Tests read good and bad ones, and edit, spoil and remove it while the editor is open.
+- **The screen and the keys.** Examples and random keys try the lanes, the forms, Alt and the reasons
+  for refusals. Generated screens check that no part of a number or a code passes for the whole.
 - **Size.** The built program is run on 10,000 modules, and on 9,999 rails with starts. Undo is run
   within a limit on memory.
+
+## Where things are
+
+NOTES.md has the rules that must always hold, and the finer ones that this page leaves out. In src/,
+the rule for feeds is in power.stet, the rule for addresses in blocks.stet, the commands in editor.stet
+and saving in project.stet. A module's tests are beside it, and the model is plain.tests. Tests that
+type keys have a file for each subject in src/feature_tests/, with their helpers in its support/.
