@@ -182,7 +182,8 @@ edit, and read the previews, which have the old figures.
 `stet prove` shows that these hold for every plan, from any catalog.
 
 - **Feeds.** Every module is supplied by the nearest feed on its left, which has its voltage, and no
-  feed supplies more than its rating. Feeds are placed as "Feeds" says, and loads and widths add up.
+  feed supplies more than its rating. Each rail has the fewest feeds, and in the draft the least width,
+  with ties settled as above. The loads and widths add up.
 - **Addresses.** Every channel has the address that the rules for blocks give it, and nothing else has
   one. No two overlap or are written alike. A rail with a start is unaffected by other rails, unless
   the planner finds that it's pushed. A plan with no starts is packed from 0.0.
@@ -218,7 +219,8 @@ a carry, is checked as the program runs. `stet test --scripts` tests the rest.
   instant between a save's last look at the old file and its replacing that file.
 - **Older plans.** A project that the first release saved has to open with the same installed
   addresses and feeds, even after it's saved again.
-- **The catalog.** Tests read good and bad ones, and edit, spoil and remove it while the editor is open.
+- **The catalog.** Tests read good and bad ones, and check that `w` and `I` work just while
+  catalog.csv has the text that the editor opened with.
 - **The screen and the keys.** Examples and random keys try the lanes, the forms, Alt and the reasons
   for refusals. Generated screens check that no part of a number or a code passes for the whole.
 - **Size.** The built program is run on 10,000 modules, and on 9,999 rails with starts. Undo is run
