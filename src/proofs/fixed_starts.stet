@@ -62,9 +62,12 @@ proof fn stays_put(rails: [Rail], was: [Size], fixed: [Rail], now: [Size], rail:
   prove every a in 0..rails.size {
     if blocks.is_ahead(fixed, a, rail, area) { blocks.rail_end(fixed[a], now[a], area) <= begin }
   } by {
+    // Rail `a`'s block now starts at what was its first address.
     prove blocks.block_start(fixed, a, area) == blocks.rail_begin(rails[a], was[a], area)
     takes_room(rails[rail], rails[rail].modules.size, was[rail], area)
     prove blocks.is_placed(was, rails, a, area) and blocks.is_placed(was, rails, rail, area)
+
+    // So it was already ahead of this rail.
     prove blocks.is_ahead(rails, a, rail, area)
     stays_put(rails, was, fixed, now, a, area)
     blocks.same_begin_same_end(rails[a], rails[a].modules.size, was[a], now[a], area)
